@@ -1,0 +1,18 @@
+test reply_of {
+  ""                => :skipped
+  " \t\n\u{a0}"     => :skipped
+  "yes"             => :yes
+  " Yeah! "         => :yes
+  "Yes, please."    => :yes
+  "NO"              => :no
+  "no thank you"    => :no
+  "no idea"         => :other
+  "no one"          => :other
+  "yes, on Sundays" => :other
+  "yes no"          => :other
+  "no?"             => :other
+  "n/a"             => :other
+  "Norway"          => :other
+  "0"               => :other
+  "."               => :other
+}
