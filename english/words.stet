@@ -1,0 +1,108 @@
+// Splits a question into words, and puts words back together.
+
+import unicode
+
+// The text is the word as it was written, and the key is the spelling that it's looked up by.
+pub data Word { text: Text, key: Text }
+
+pub fn Word.new(text: Str) -> Word { Word { text, key: key_of(text) } }
+
+fn key_of(text: Str) -> Text {
+  // In lower case, these abbreviations would be taken for pronouns.
+  if text is "US" | "IT" { text } else { text.lower_ascii().replace("’", "'") }
+}
+
+pub fn set_of(list: Str) -> Set<Text> {
+  var set = Set<Text>()
+  for word in list.words() { set.add(word) }
+  set
+}
+
+// Returns "" for a position where there's no word, so that a rule can look at a word's neighbors.
+pub fn key_at(words: [Word], at: Int) -> Str {
+  if 0 <= at < words.size { words[at].key } else { "" }
+}
+
+// Splits at spaces. A comma that ends a word becomes a word of its own.
+pub fn split(text: Str) -> List<Word> {
+  var words = List<Word>()
+  for part in unicode.words(text) {
+    if part.size > 1 and part.strip_suffix(",") is some(bare) {
+      words.push(Word(bare))
+      words.push(Word(","))
+    } else {
+      words.push(Word(part))
+    }
+  }
+
+  words
+}
+
+pub fn join(words: [Word]) -> Text {
+  var text = ""
+  for at, word in words {
+    if at > 0 and word.key != "," { text.add(" ") }
+    text.add(word.text)
+  }
+
+  text
+}
+
+// Returns the words of a question, with contractions such as "what's" spelled out. Returns none if
+// it has a quotation, an aside or a second sentence, whose words mustn't be moved or changed.
+pub fn of_question(question: Str) -> List<Word>? {
+  var words = List<Word>()
+  for word in split(question.trim_suffix("?")) {
+    if interrupts(word.text) { return none }
+    (stem, ending) = word.key.cut('\'')
+    if ending is some(short) and spelled_out(stem, short) is some(long) {
+      words.push(Word(word.text.first_bytes(stem.size)))
+      words.push(Word(long))
+    } else {
+      words.push(word)
+    }
+  }
+
+  if words.is_empty() or key_at(words, words.size - 1) == "," { none } else { words }
+}
+
+table spelled_out(stem: Str, ending: Str) -> Str? {
+  "what" or "who" or "where" or "when" or "how" or "why" | "s" => "is"
+  "i"                                     | "m"                => "am"
+  "you" or "we" or "what" or "who"        | "re"               => "are"
+  "you" or "we" or "i"                    | "ve"               => "have"
+  "you" or "we" or "i" or "what" or "who" | "ll"               => "will"
+  _                                       | _                  => none
+}
+
+fn interrupts(word: Str) -> Bool {
+  word.chars.any(c => c is '?' | '!' | ';' | '"' | '“' | '”' | '‘' | '(' | ')' | '[' | ']' | '—')
+    or word is "-" | "–" | "/"
+    or word.starts_with("'")
+    or word.ends_with(":")
+    or (word.ends_with(".") and not is_abbreviation(word))
+}
+
+const abbreviations = set_of("mr mrs ms dr prof st ave rd jr sr inc ltd co corp etc")
+
+// Whether a word's final full stop belongs to the word, as in "Dr.", "p.m." or the initial "J.".
+pub fn is_abbreviation(word: Str) -> Bool {
+  stem = word.strip_suffix(".") else return false
+  abbreviations.has(stem.lower_ascii())
+    or stem.split('.').all(part => part.size == 1 and part[0].is_letter())
+}
+
+const negations = set_of("""
+  no not never none nobody nothing nowhere neither nor cannot hardly scarcely barely
+  aint arent cant couldnt didnt doesnt dont hadnt hasnt havent isnt mustnt shouldnt wasnt werent
+  wont wouldnt
+  """)
+
+// Counts the negative words in a text, even those in a compound such as "no-one".
+pub fn negation_count(text: Str) -> Int {
+  plain = text.lower_ascii().replace("’", "'")
+  unicode.split_where(plain, c => not unicode.is_letter(c) and c != '\'').count(part => {
+    word = part.trim_chars("'")
+    negations.has(word) or word.contains("n't")
+  })
+}
