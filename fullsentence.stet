@@ -5,10 +5,14 @@ pub module
 
 import unicode
 import ./english/answers
+import ./english/words { negation_count }
+import ./english/yes_no
 
 pub type Kind =
-  | fallback  // The text is the question followed by its answer.
-  | skipped   // There was no answer, and the text is just the question.
+  | confirmation  // The text is a statement made from a yes.
+  | denial        // The text is a statement made from a no.
+  | fallback      // The text is the question followed by its answer.
+  | skipped       // There was no answer, and the text is just the question.
 
 pub data Sentence { text: Text, kind: Kind }
 
@@ -20,8 +24,35 @@ Sentence is Shown {
 pub fn restate(question: Str, answer: Str?) -> Sentence {
   asked = unicode.trim(question)
   given = answer else ""
-  if answers.reply_of(given) == :skipped { return Sentence { text: asked, kind: :skipped } }
-  Sentence { text: echo(asked, unicode.trim(given)), kind: :fallback }
+  statement: Sentence? = match answers.reply_of(given) {
+    :skipped => return Sentence { text: asked, kind: :skipped }
+    _ if negation_count(asked) > 0 => none
+    :yes => from_yes_or_no(asked, true)
+    :no => from_yes_or_no(asked, false)
+    :other => none
+  }
+
+  statement else Sentence { text: echo(asked, unicode.trim(given)), kind: :fallback }
+}
+
+fn from_yes_or_no(question: Str, is_yes: Bool) -> Sentence? {
+  statement = words.join(try yes_no.statement(try words.of_question(question), is_yes))
+  text = capitalized_like(question, statement) + full_stop(question, statement)
+
+  // A crash is better than telling someone the opposite of what they said.
+  if negation_count(text) != if is_yes { 0 } else { 1 } { panic("the polarity is wrong") }
+  Sentence { text, kind: if is_yes { :confirmation } else { :denial } }
+}
+
+fn capitalized_like(question: Str, text: Str) -> Text {
+  if question.get(0) is not some('A'..='Z') { return text }
+  first = text.first_chars(1)
+  first.upper_ascii() + text[first.size..]
+}
+
+// A statement gets a full stop if its question had a question mark.
+fn full_stop(question: Str, statement: Str) -> Str {
+  if question.ends_with("?") and not statement.ends_with(".") { "." } else { "" }
 }
 
 fn echo(question: Str, answer: Str) -> Text {

@@ -1,0 +1,125 @@
+// Undoes a question's word order: "did you sleep well" becomes "you slept well".
+
+import ./lexicon
+import ./subjects
+import ./verbs
+import ./words { Word, key_at, set_of }
+
+pub type Tense = present | past
+pub type Auxiliary = be(Tense) | do(Tense) | have(Tense) | modal(Text)
+
+// Which form a verb takes after its subject. "You" takes the plural.
+pub type Agreement = first_singular | third_singular | plural
+
+// The rest is all that follows the subject, and begins with the main verb if there is one.
+pub data Clause {
+  subject: List<Word>,
+  agreement: Agreement,
+  auxiliary: Auxiliary,
+  rest: List<Word>,
+}
+
+const modals = set_of("can could may might must shall should will would")
+
+pub fn auxiliary_of(key: Str) -> Auxiliary? {
+  match key {
+    "am" | "is" | "are" => :be(:present)
+    "was" | "were" => :be(:past)
+    "do" | "does" => :do(:present)
+    "did" => :do(:past)
+    "have" | "has" => :have(:present)
+    "had" => :have(:past)
+    else => if modals.has(key) { :modal(key) } else { none }
+  }
+}
+
+pub fn Auxiliary.spelling(self, agreement: Agreement) -> Text {
+  match (self, agreement) {
+    (:be(:present), :first_singular) => "am"
+    (:be(:present), :third_singular) => "is"
+    (:be(:present), :plural) => "are"
+    (:be(:past), :plural) => "were"
+    (:be(:past), _) => "was"
+    (:do(:present), :third_singular) => "does"
+    (:do(:present), _) => "do"
+    (:do(:past), _) => "did"
+    (:have(:present), :third_singular) => "has"
+    (:have(:present), _) => "have"
+    (:have(:past), _) => "had"
+    (:modal(word), _) => word
+  }
+}
+
+table agreement_shown_by(auxiliary: Str) -> Agreement {
+  "am"                             => :first_singular
+  "is" or "was" or "does" or "has" => :third_singular
+  else                             => :plural
+}
+
+// Reads an auxiliary verb, its subject and what follows them.
+pub fn of_inverted(phrase: [Word]) -> Clause? {
+  var auxiliary = try auxiliary_of(key_at(phrase, 0))
+  if has_second_question(phrase) { return none }
+  size = try subjects.size_in(phrase[1..])
+  var rest = copy phrase[1 + size..]
+
+  // "Have you a car?" means "Do you have a car?".
+  if auxiliary is :have(tense) and lexicon.is_determiner(key_at(rest, 0)) {
+    auxiliary = :do(tense)
+    rest.insert(0, Word("have"))
+  }
+
+  agreement = agreement_shown_by(phrase[0].key)
+  clause = Clause { subject: phrase[1..1 + size], agreement, auxiliary, rest }
+  verb = key_at(clause.rest, clause.verb_position())
+  if auxiliary is :be(_) or verb is "" | "like" or lexicon.is_content(verb) { clause } else { none }
+}
+
+// One answer can't be shared out between the halves of "Do you smoke, and do you drink?".
+fn has_second_question(phrase: [Word]) -> Bool {
+  for at, word in phrase {
+    if not lexicon.conjunctions.has(word.key) { continue }
+    next = key_at(phrase, at + 1)
+    if lexicon.question_words.has(next) or auxiliary_of(next) is not none { return true }
+  }
+
+  false
+}
+
+// The position in the rest of its first word that isn't an adverb.
+pub fn Clause.verb_position(self) -> Size {
+  @rest.find_where(word => not lexicon.adverbs.has(word.key)) else @rest.size
+}
+
+pub fn Clause.affirmed(self) -> List<Word> {
+  if @auxiliary is :do(tense) and @without_do(tense) is some(rest) { return @subject + rest }
+  @subject + [Word(@auxiliary.spelling(@agreement))] + @rest
+}
+
+// Returns the rest with the tense moved onto its verb. Returns none if "do" has to stay, since "you
+// did juggle" is better than a guess at an unknown verb, and "you did eat and drink" than "you ate
+// and drink".
+fn Clause.without_do(self, tense: Tense) -> List<Word>? {
+  at = @verb_position()
+  if at == @rest.size { return none }
+  if tense == :present and @agreement != :third_singular { return @rest }
+  if @rest.any(word => lexicon.conjunctions.has(word.key)) { return none }
+  verb = try verbs.find(@rest[at].key, :base)
+  var rest = copy @rest
+  rest[at] = Word(if tense == :past { verb.past } else { verb.third_singular() })
+  rest
+}
+
+// Returns none where a negation would say more than "no" did.
+pub fn Clause.denied(self) -> List<Word>? {
+  negated = match @auxiliary {
+    :modal("can") => words.split("cannot")
+    // "You must not" would forbid what "no" only excused.
+    :modal("must") => words.split("need not")
+    // "You might not" would leave open what "no" ruled out.
+    :modal("might") => return none
+    else => words.split("{@auxiliary.spelling(@agreement)} not")
+  }
+
+  @subject + negated + @rest
+}
