@@ -45,7 +45,9 @@ fn from_yes_or_no(question: Str, is_yes: Bool) -> Sentence? {
 }
 
 fn capitalized_like(question: Str, text: Str) -> Text {
-  if question.get(0) is not some('A'..='Z') { return text }
+  // A word with a capital inside it, such as "iPhone", is left alone.
+  (word, _) = text.cut(' ')
+  if question.get(0) is not some('A'..='Z') or word != word.lower_ascii() { return text }
   first = text.first_chars(1)
   first.upper_ascii() + text[first.size..]
 }

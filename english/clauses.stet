@@ -50,6 +50,14 @@ pub fn Auxiliary.spelling(self, agreement: Agreement) -> Text {
   }
 }
 
+fn Auxiliary.follower(self) -> subjects.Follower {
+  match self {
+    :be(_) => :complement
+    :have(_) => :participle
+    :do(_) | :modal(_) => :base_verb
+  }
+}
+
 table agreement_shown_by(auxiliary: Str) -> Agreement {
   "am"                             => :first_singular
   "is" or "was" or "does" or "has" => :third_singular
@@ -60,7 +68,7 @@ table agreement_shown_by(auxiliary: Str) -> Agreement {
 pub fn of_inverted(phrase: [Word]) -> Clause? {
   var auxiliary = try auxiliary_of(key_at(phrase, 0))
   if has_second_question(phrase) { return none }
-  size = try subjects.size_in(phrase[1..])
+  size = try subjects.size_in(phrase[1..], auxiliary.follower())
   var rest = copy phrase[1 + size..]
 
   // "Have you a car?" means "Do you have a car?".

@@ -1,5 +1,6 @@
 // The small classes of words that show where one part of a question ends and the next begins.
 
+import ./verbs
 import ./words { set_of }
 
 pub const subject_pronouns = set_of("i you he she it we they")
@@ -29,6 +30,71 @@ pub const adverbs = set_of("""
   mainly mostly normally now occasionally often only originally personally previously primarily
   really recently regularly sometimes still typically usually
   """)
+
+// These can follow "is" by themselves.
+pub const adjectives = set_of("""
+  able accessible accurate active afraid alive allergic alone asleep available awake aware bad big
+  black blue busy cheap clean clear close cold comfortable complete confident convenient correct
+  dangerous deep different difficult due early easy eligible empty excellent expensive fair familiar
+  far fast fine free friendly full good great green happy hard healthy heavy helpful high hot hungry
+  ill important large late likely long low necessary new nice ok okay old open painful poor possible
+  pregnant present quiet ready red responsible right sad safe serious severe short sick slow small
+  suitable sure tall terrible true unhappy unwell urgent useful valid warm well white wide wrong
+  young
+  """)
+
+// These come before a noun, and so don't end a subject.
+const modifiers = set_of("""
+  annual average best current daily favorite favourite final first fourth last main monthly next
+  other own previous primary same second third total usual weekly whole
+  """)
+
+pub const degrees = set_of("""
+  completely extremely fairly highly less moderately more pretty quite rather slightly so somewhat
+  too totally very
+  """)
+
+// These say when or where with no preposition.
+pub const time_adverbs = set_of("immediately later now soon today tomorrow tonight yesterday")
+pub const place_adverbs = set_of("""
+  abroad anywhere downstairs downtown elsewhere everywhere here indoors nearby online outdoors
+  overseas somewhere there upstairs
+  """)
+
+// These are also forms of verbs, but after another noun they're likelier to be nouns.
+const verb_like_nouns = set_of("""
+  answer board book break call change charge check cook cost cover cut damage dance drink drive drop
+  email end exercise fall fit fix fly help hire hit hold land leave log look move name offer order
+  pack park pass pay pick plan practice purchase rain rate register rent reply report request
+  reserve return ride rise run set share ship shop show sign sleep smile smoke snow stand start stay
+  stop store study support talk text travel turn update use visit vote wait walk watch wish work
+  booking building ceiling clothing evening meeting morning parking rating reading setting shipping
+  shopping spring thing training wedding anything everything something
+  bed hundred shed speed
+  """)
+
+pub fn is_verb_like_noun(key: Str) -> Bool { verb_like_nouns.has(key) }
+
+pub fn is_base_verb(key: Str) -> Bool { key == "be" or verbs.has_form(key, :base) }
+
+pub fn is_participle(key: Str) -> Bool {
+  if verb_like_nouns.has(key) { return false }
+  key is "been" | "born"
+    or verbs.has_form(key, :participle)
+    or (key.size > 3 and key.ends_with("ed") and not is_base_verb(key))
+}
+
+pub fn is_gerund(key: Str) -> Bool {
+  key.size > 4 and key.ends_with("ing") and not verb_like_nouns.has(key) and not is_base_verb(key)
+}
+
+pub fn is_modifier(key: Str) -> Bool {
+  modifiers.has(key)
+    or adjectives.has(key)
+    or is_participle(key)
+    or key.ends_with("'s")
+    or key.ends_with("s'")
+}
 
 pub fn is_determiner(key: Str) -> Bool {
   articles.has(key) or possessives.has(key) or demonstratives.has(key) or quantifiers.has(key)

@@ -1,14 +1,150 @@
-// Finds where a question's subject ends.
+// Finds where a question's subject ends. There's no list of nouns, so this looks for the start of
+// whatever follows the subject, and gives up where there's more than one likely place.
 
 import ./lexicon
+import ./verbs
 import ./words { Word, key_at, set_of }
 
+// What the auxiliary leads one to expect after the subject. A complement is what follows "is".
+pub type Follower = base_verb | participle | complement
+
+// A row of content words. The head is the position of the first one that can be its noun.
+pub data Run { head: Int, end: Int }
+
 // These widen a pronoun, as in "you and Ann" or "you both".
-const pronoun_extensions = set_of("and or , all both each guys two three")
+const pronoun_extensions = set_of("and or , all both each guys")
 
 // Returns how many of these words, which followed the auxiliary, are the subject.
-pub fn size_in(phrase: [Word]) -> Size? {
+pub fn size_in(phrase: [Word], follower: Follower) -> Int? {
   first = key_at(phrase, 0)
-  if not (lexicon.subject_pronouns.has(first) or first == "there") { return none }
-  if pronoun_extensions.has(key_at(phrase, 1)) { none } else { 1 }
+  second = key_at(phrase, 1)
+  if lexicon.subject_pronouns.has(first) or first == "there" {
+    return if pronoun_extensions.has(second) { none } else { 1 }
+  }
+
+  if lexicon.demonstratives.has(first) and stands_alone(phrase, follower) { return 1 }
+
+  // Each pass takes one more run, as in "the price | of the room | on the left".
+  var start = 0, has_only_of = true
+  while start < phrase.size {
+    run = try run_at(phrase, start)
+    found = match follower {
+      :base_verb => base_verb_in(phrase, run)
+      :participle => first_in(phrase, run, lexicon.is_participle)
+      :complement if has_only_of => predicate_in(phrase, run) else noun_complement_in(phrase, run)
+      :complement => predicate_in(phrase, run)
+    }
+
+    if found is some(size) { return size }
+    if is_adverb_before_verb(phrase, run.end) { return run.end }
+
+    // A longer run may hold a verb or an adjective that isn't listed.
+    link = key_at(phrase, run.end)
+    if run.end != run.head + 1 or not lexicon.prepositions.has(link) { return none }
+    has_only_of = has_only_of and link == "of"
+    start = run.end + 1
+  }
+
+  none
+}
+
+// Tells "is this your room" from "is this room yours".
+fn stands_alone(phrase: [Word], follower: Follower) -> Bool {
+  second = key_at(phrase, 1)
+  if not lexicon.is_content(second) or phrase.size == 2 { return true }
+  match follower {
+    :base_verb => is_surely_verb(second)
+    :participle => second == "been"
+    :complement => lexicon.adjectives.has(second) and not lexicon.is_content(key_at(phrase, 2))
+  }
+}
+
+// Returns the run of a noun phrase that begins at start, or none if no such phrase does.
+pub fn run_at(phrase: [Word], start: Int) -> Run? {
+  var head = start
+  while lexicon.is_determiner(key_at(phrase, head)) { head += 1 }
+  var end = head
+  while lexicon.is_content(key_at(phrase, end)) { end += 1 }
+  if end == head { return none }
+  while head + 1 < end and comes_before_noun(phrase[head], phrase[head + 1]) { head += 1 }
+  Run { head, end }
+}
+
+fn comes_before_noun(word: Word, next: Word) -> Bool {
+  if word.is_label() and next.is_label() { return true }
+  lexicon.is_modifier(word.key) and not is_surely_verb(next.key)
+}
+
+// The position of the first word after a run's head that passes a test.
+fn first_in(phrase: [Word], run: Run, matches: fn(Str) -> Bool) -> Int? {
+  run.head + 1 + try phrase[run.head + 1..run.end].find_where(word => matches(word.key))
+}
+
+fn is_surely_verb(key: Str) -> Bool {
+  lexicon.is_base_verb(key) and not lexicon.is_verb_like_noun(key)
+}
+
+fn base_verb_in(phrase: [Word], run: Run) -> Int? {
+  if first_in(phrase, run, is_surely_verb) is some(at) { return at }
+
+  // "Work" is the verb of "does your phone work", since no other word could be.
+  at = run.head + 1
+  if first_in(phrase, run, lexicon.is_base_verb) != at { return none }
+  for later in at + 1..phrase.size {
+    key = phrase[later].key
+    is_rival = if later < run.end { lexicon.is_base_verb(key) } else { is_surely_verb(key) }
+    if is_rival and phrase[later - 1].key != "to" { return none }
+  }
+
+  at
+}
+
+fn is_predicate(key: Str) -> Bool {
+  lexicon.adjectives.has(key)
+    or lexicon.degrees.has(key)
+    or lexicon.is_participle(key)
+    or lexicon.is_gerund(key)
+    or lexicon.time_adverbs.has(key)
+    or lexicon.place_adverbs.has(key)
+}
+
+// Finds "clean" in "is your hotel room clean", and "bringing" in "is your son bringing food".
+fn predicate_in(phrase: [Word], run: Run) -> Int? {
+  at = try first_in(phrase, run, is_predicate)
+  key = phrase[at].key
+  if key == "being" or lexicon.degrees.has(key) { return at }
+
+  // In "is the room booked by Ann clean", the first predicate is still a part of the subject.
+  last = phrase.size - 1
+  if at < last and lexicon.adjectives.has(phrase[last].key) { return none }
+  next = key_at(phrase, at + 1)
+  ends_run = at + 1 == run.end or lexicon.time_adverbs.has(next) or lexicon.place_adverbs.has(next)
+  if ends_run or verbs.has_form(key, :gerund) { at } else { none }
+}
+
+// Finds a complement by its position, when no word gives it away.
+fn noun_complement_in(phrase: [Word], run: Run) -> Int? {
+  if first_in(phrase, run, is_predicate) is not none { return none }
+  after_head = run.head + 1
+  if run.end == phrase.size {
+    // "Is your first name Ann", or "is your dog sociable".
+    label = phrase[after_head..].find_where(word => word.is_label())
+    if label is some(offset) { return after_head + offset }
+    return if after_head + 1 == run.end { after_head } else { none }
+  }
+
+  // "Is your son a student".
+  next = phrase[run.end].key
+  if lexicon.articles.has(next) or lexicon.possessives.has(next) { return run.end }
+
+  // "Is your car in the garage", but not "is your car in the garage insured".
+  if run.end != after_head or next == "of" or not lexicon.prepositions.has(next) { return none }
+  place = try run_at(phrase, run.end + 1)
+  if place.head + 1 == phrase.size { run.end } else { none }
+}
+
+fn is_adverb_before_verb(phrase: [Word], at: Int) -> Bool {
+  next = key_at(phrase, at + 1)
+  lexicon.adverbs.has(key_at(phrase, at))
+    and (lexicon.is_base_verb(next) or is_predicate(next) or lexicon.articles.has(next))
 }

@@ -12,6 +12,11 @@ fn key_of(text: Str) -> Text {
   if text is "US" | "IT" { text } else { text.lower_ascii().replace("’", "'") }
 }
 
+// Whether a word begins with a capital or a digit, as a name or a number does.
+pub fn Word.is_label(self) -> Bool {
+  @text.chars.first() is some(c) and (unicode.is_upper(c) or c.is_digit())
+}
+
 pub fn set_of(list: Str) -> Set<Text> {
   var set = Set<Text>()
   for word in list.words() { set.add(word) }

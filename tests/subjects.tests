@@ -1,0 +1,55 @@
+import ./helpers { said }
+
+// A denial's "not" shows where the subject was taken to end.
+fn denial(question: Str) -> Text? { said(question, "no") }
+
+test denial {
+  "Does your dog need help?"                  => "Your dog does not need help."
+  "Does your phone work?"                     => "Your phone does not work."
+  "Does the hotel car park have lights?"      => "The hotel car park does not have lights."
+  "Does Dr. Ann Lee smoke?"                   => "Dr. Ann Lee does not smoke."
+  "Does the room on the left have a view?"    => "The room on the left does not have a view."
+  "Does your son's best friend usually cook?" => "Your son's best friend does not usually cook."
+  "Does this include breakfast?"              => "This does not include breakfast."
+  "Will the return flight be late?"           => "The return flight will not be late."
+  "Has your home address changed?"            => "Your home address has not changed."
+  "Has the room cost been paid?"              => "The room cost has not been paid."
+  "Is breakfast included?"                    => "Breakfast is not included."
+  "Is iCloud working?"                        => "iCloud is not working."
+  "Is this your first visit?"                 => "This is not your first visit."
+  "Is this correct?"                          => "This is not correct."
+  "Is this room free?"                        => "This room is not free."
+  "Is your hotel room very quiet?"            => "Your hotel room is not very quiet."
+  "Is your room close to the lift?"           => "Your room is not close to the lift."
+  "Is your date of birth correct?"            => "Your date of birth is not correct."
+  "Is your son bringing food?"                => "Your son is not bringing food."
+  "Is your son a student?"                    => "Your son is not a student."
+  "Is your dog sociable?"                     => "Your dog is not sociable."
+  "Is your first name Mary Ann?"              => "Your first name is not Mary Ann."
+  "Is your car in the garage?"                => "Your car is not in the garage."
+  "Is the car in the garage insured?"         => "The car in the garage is not insured."
+}
+
+test "a noun's verb gets its tense" {
+  expect said("Does your partner have a key?", "yes") == "Your partner has a key."
+  expect said("Do your children study?", "yes") == "Your children study."
+  expect said("Did the parcel come?", "yes") == "The parcel came."
+}
+
+test "a subject with no clear end falls back" {
+  question = each(
+    "Does your dog bark?",
+    "Does your employer subsidise travel?",
+    "Does your insurance cover travel?",
+    "Does the hotel stay in Paris include breakfast?",
+    "Does your son object to hard work?",
+    "Is the room booked by Ann clean?",
+    "Is the room you booked clean?",
+    "Is your son fond of big dogs?",
+    "Is the room on the left a double?",
+    "Is your company billing address in Ohio?",
+    "Have a nice day",
+    "Will Smith?",
+  )
+  expect said(question, each("yes", "no")) is none
+}
