@@ -5,8 +5,14 @@ pub module
 
 import unicode
 import ./english/answers
+import ./english/viewpoint
 import ./english/words { negation_count }
 import ./english/yes_no
+
+// How a statement speaks of whoever answered: `:first` ("I"), `:second` ("you"), or `:third` with
+// a Pronoun, which is `:they`, `:he` or `:she`.
+pub type Person = viewpoint.Person
+pub type Pronoun = viewpoint.Pronoun
 
 pub type Kind =
   | confirmation  // The text is a statement made from a yes.
@@ -21,22 +27,22 @@ Sentence is Shown {
 }
 
 // Says a question and its answer as one sentence. An answer that's none or blank was skipped.
-pub fn restate(question: Str, answer: Str?) -> Sentence {
+pub fn restate(question: Str, answer: Str?, person: Person = :second) -> Sentence {
   asked = unicode.trim(question)
   given = answer else ""
   statement: Sentence? = match answers.reply_of(given) {
     :skipped => return Sentence { text: asked, kind: :skipped }
     _ if negation_count(asked) > 0 => none
-    :yes => from_yes_or_no(asked, true)
-    :no => from_yes_or_no(asked, false)
+    :yes => from_yes_or_no(asked, true, person)
+    :no => from_yes_or_no(asked, false, person)
     :other => none
   }
 
   statement else Sentence { text: echo(asked, unicode.trim(given)), kind: :fallback }
 }
 
-fn from_yes_or_no(question: Str, is_yes: Bool) -> Sentence? {
-  statement = words.join(try yes_no.statement(try words.of_question(question), is_yes))
+fn from_yes_or_no(question: Str, is_yes: Bool, person: Person) -> Sentence? {
+  statement = words.join(try yes_no.statement(try words.of_question(question), is_yes, person))
   text = capitalized_like(question, statement) + full_stop(question, statement)
 
   // A crash is better than telling someone the opposite of what they said.

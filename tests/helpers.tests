@@ -1,8 +1,8 @@
-import fullsentence { restate }
+import fullsentence { Person, restate }
 
 // Returns the statement, or none if the question and its answer were just repeated.
-pub fn said(question: Str, answer: Str) -> Text? {
-  sentence = restate(question, answer)
+pub fn said(question: Str, answer: Str, person: Person = :second) -> Text? {
+  sentence = restate(question, answer, person)
   if sentence.kind != :fallback { return sentence.text }
   expect sentence.text == "{question} {answer}"
   none

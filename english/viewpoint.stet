@@ -1,0 +1,162 @@
+// Retells a clause in the person that the caller chose. In a question, "you" is whoever answers,
+// and "I" or "we" is whoever asks.
+
+import ./clauses { Agreement, Clause }
+import ./lexicon
+import ./verbs
+import ./words { Word, key_at, set_of }
+
+pub type Pronoun = they | he | she
+pub type Person = first | second | third(Pronoun)
+
+type Role = subject | object | possessive | standalone | reflexive
+
+table Party | forms: Str                          | agreement: Agreement {
+  i         | "I me my mine myself"               | :first_singular
+  we        | "we us our ours ourselves"          | :plural
+  you       | "you you your yours yourself"       | :plural
+  they      | "they them their theirs themselves" | :plural
+  he        | "he him his his himself"            | :third_singular
+  she       | "she her her hers herself"          | :third_singular
+}
+
+fn Party.form(self, role: Role) -> Str { @forms.words().list()[Int(role)] }
+
+// The role is none for "you", whose spelling doesn't show it.
+table mention_in(key: Str) -> (Party, Role?)? {
+  "you"                      => (:you, none)
+  "your"                     => (:you, :possessive)
+  "yours"                    => (:you, :standalone)
+  "yourself" or "yourselves" => (:you, :reflexive)
+  "i"                        => (:i, :subject)
+  "me"                       => (:i, :object)
+  "my"                       => (:i, :possessive)
+  "mine"                     => (:i, :standalone)
+  "myself"                   => (:i, :reflexive)
+  "we"                       => (:we, :subject)
+  "us"                       => (:we, :object)
+  "our"                      => (:we, :possessive)
+  "ours"                     => (:we, :standalone)
+  "ourselves"                => (:we, :reflexive)
+  else                       => none
+}
+
+// Who a party becomes, or none if it stays as it is.
+table retold_as(party: Party, person: Person) -> Party? {
+  :you      | :first        => :i
+  :i or :we | :first        => :you
+  :you      | :third(:they) => :they
+  :you      | :third(:he)   => :he
+  :you      | :third(:she)  => :she
+  _         | _             => none
+}
+
+// Returns none if a pronoun's role, or the verb that has to agree with it, is in doubt.
+pub fn retold(clause: Clause, person: Person) -> Clause? {
+  rest = try retold_phrase(clause.rest, person)
+  if clause.subject is [only] and mention_in(only.key) is some((party, none | some(:subject))) {
+    new = retold_as(party, person) else party
+    return Clause { ..clause, subject: [Word(new.form(:subject))], agreement: new.agreement, rest }
+  }
+
+  Clause { ..clause, subject: try retold_phrase(clause.subject, person), rest }
+}
+
+fn retold_phrase(phrase: [Word], person: Person) -> List<Word>? {
+  var told = copy phrase
+  for at, word in phrase {
+    (stem, contraction) = word.key.cut('\'')
+    (party, shown_role) = mention_in(stem) else continue
+    new = retold_as(party, person) else continue
+    if is_part_of_noun(phrase, at) { continue }
+    if contraction is some(ending) {
+      if ending != "d" { return none }
+      told[at] = Word("{new.form(:subject)}'d")
+      continue
+    }
+
+    role = shown_role else try role_of_you(phrase, at)
+    told[at] = Word(new.form(role))
+    if role == :subject {
+      verb_at = verb_after(phrase, at)
+      told[verb_at] = try agreeing(try phrase.get(verb_at), new.agreement)
+    }
+  }
+
+  // "You need help and want advice" has a second verb that "he" would have to agree with.
+  has_conjunction = phrase.any(word => word.key is "and" | "or" | "but")
+  changed_verb = told.count(is_third_singular) > phrase.count(is_third_singular)
+  if has_conjunction and changed_verb { none } else { told }
+}
+
+fn is_third_singular(word: Word) -> Bool { verbs.has_form(word.key, :third_singular) }
+
+// As in "a us citizen", "a coal mine", "type I" or "a thank you note".
+fn is_part_of_noun(phrase: [Word], at: Int) -> Bool {
+  before = key_at(phrase, at - 1)
+  match phrase[at].key {
+    "us" => lexicon.articles.has(before)
+    "mine" => lexicon.articles.has(before) or key_at(phrase, at - 2) is "a" | "an"
+    "i" => before is "type" | "war" | "class" | "phase" | "stage" | "part" | "level"
+    "you" => before == "thank" and lexicon.is_determiner(key_at(phrase, at - 2))
+    else => false
+  }
+}
+
+fn verb_after(phrase: [Word], subject_at: Int) -> Int {
+  var at = subject_at + 1
+  while lexicon.adverbs.has(key_at(phrase, at)) { at += 1 }
+  at
+}
+
+// These take an object and then a bare verb, as in "help you pack".
+const causatives = set_of("help helped helping helps let lets letting made make makes making")
+
+// These are followed by a clause with no "that", as in "think you paid".
+const reporting_words = set_of("""
+  agree believe confirm feel felt hope said say suppose sure that think thought wish
+  """)
+
+fn role_of_you(phrase: [Word], at: Int) -> Role? {
+  before = key_at(phrase, at - 1)
+  next = key_at(phrase, verb_after(phrase, at))
+  if before is "and" | "or" or key_at(phrase, at + 1) is "both" | "all" | "two" { return none }
+  if causatives.has(before) { return :object }
+  if clauses.auxiliary_of(next) is not none { return :subject }
+  opens_clause = reporting_words.has(before)
+    or lexicon.subordinators.has(before)
+    or lexicon.question_words.has(before)
+  is_verb = verbs.has_form(next, :base) or is_past(next)
+  if opens_clause {
+    return if is_verb or lexicon.is_content(next) { :subject } else { none }
+  }
+
+  if not lexicon.is_content(next) and not is_verb { return :object }
+  if lexicon.time_adverbs.has(next) or lexicon.place_adverbs.has(next) { return :object }
+
+  // What's left is "send you offers", "the room you booked" or "before you leave".
+  follows_verb = is_any_verb(before) and not lexicon.is_determiner(key_at(phrase, at - 2))
+  takes_object = follows_verb or before is "to" | "for" | "with"
+  if is_verb {
+    return if takes_object { none } else { :subject }
+  }
+
+  if takes_object or lexicon.adjectives.has(next) { :object } else { none }
+}
+
+fn is_past(key: Str) -> Bool { verbs.has_form(key, :past) or lexicon.is_participle(key) }
+
+fn is_any_verb(key: Str) -> Bool { verbs.Form.all.any(form => verbs.has_form(key, form)) }
+
+// Makes a verb that followed "I", "we" or "you" agree with its new subject.
+fn agreeing(verb: Word, agreement: Agreement) -> Word? {
+  if clauses.auxiliary_of(verb.key) is some(auxiliary) {
+    return Word(auxiliary.spelling(agreement))
+  }
+
+  if agreement != :third_singular { return verb }
+  base = verbs.find(verb.key, :base) else return if is_past(verb.key) { verb } else { none }
+
+  // "Put" may be in either tense.
+  if base.past == base.base { none } else { Word(base.third_singular()) }
+}

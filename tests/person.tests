@@ -1,0 +1,50 @@
+import ./helpers { said }
+
+fn first(question: Str) -> Text? { said(question, "yes", :first) }
+fn she(question: Str) -> Text? { said(question, "yes", :third(:she)) }
+
+test "each person has its pronouns and its verb" {
+  question = "Do you carry your bags yourself?"
+  expect said(question, "yes", :first) == "I carry my bags myself."
+  expect said(question, "yes", :second) == "You carry your bags yourself."
+  expect said(question, "yes", :third(:they)) == "They carry their bags themselves."
+  expect said(question, "yes", :third(:he)) == "He carries his bags himself."
+  expect said(question, "no", :third(:she)) == "She does not carry her bags herself."
+}
+
+test first {
+  "are you ready"                     => "I am ready"
+  "Were you late?"                    => "I was late."
+  "Is this bag yours?"                => "This bag is mine."
+  "Can we contact you?"               => "You can contact me."
+  "Am I speaking to your doctor?"     => "You are speaking to my doctor."
+  "Do you want us to help you pack?"  => "I want you to help me pack."
+  "May we send you offers?"           => "You may send me offers."
+  "Do you think you're ready?"        => "I think I am ready."
+  "Did you say you'd come?"           => "I said I'd come."
+  "Did you like the room you booked?" => "I liked the room I booked."
+  "Is there a book you use?"          => "There is a book I use."
+  "Did they treat you well?"          => "They did treat me well."
+  "Will you pay before you leave?"    => "I will pay before I leave."
+  "Did Ann arrive before you?"        => "Ann arrived before me."
+  "Are you a US citizen?"             => "I am a US citizen."
+  "are you a us citizen"              => "I am a us citizen"
+  "Do you have type I diabetes?"      => "I have type I diabetes."
+  "Do you work in a coal mine?"       => "I work in a coal mine."
+  "Did you send a thank you note?"    => "I sent a thank you note."
+  "Did Ann see Bo and you?"           => none
+}
+
+test she {
+  "Have you paid?"                       => "She has paid."
+  "Can we call you tomorrow?"            => "We can call her tomorrow."
+  "Do you juggle?"                       => "She does juggle."
+  "Do you smoke when you usually drive?" => "She smokes when she usually drives."
+  "Did you say that you were ill?"       => "She said that she was ill."
+  "Do you smoke when you juggle?"        => none
+  "Do you smoke when you eat and drink?" => none
+}
+
+test "a question that's only repeated keeps its own point of view" {
+  expect said("Don't you smoke?", "no", :first) is none
+}
