@@ -100,8 +100,11 @@ pub fn Clause.verb_position(self) -> Size {
 }
 
 pub fn Clause.affirmed(self) -> List<Word> {
-  if @auxiliary is :do(tense) and @without_do(tense) is some(rest) { return @subject + rest }
-  @subject + [Word(@auxiliary.spelling(@agreement))] + @rest
+  auxiliary = Word(@auxiliary.spelling(@agreement))
+  :do(tense) = @auxiliary else return @subject + [auxiliary] + @rest
+  if @without_do(tense) is some(rest) { return @subject + rest }
+  at = @verb_position()
+  @subject + @rest[..at] + [auxiliary] + @rest[at..]
 }
 
 // Returns the rest with the tense moved onto its verb. Returns none if "do" has to stay, since "you

@@ -27,7 +27,7 @@ pub const subordinators = set_of("although because if once though unless when wh
 // These can stand between a subject and its verb.
 pub const adverbs = set_of("""
   actually already also always currently definitely ever frequently fully generally just legally
-  mainly mostly normally now occasionally often only originally personally previously primarily
+  mainly mostly never normally now occasionally often only originally personally previously primarily
   really recently regularly sometimes still typically usually
   """)
 

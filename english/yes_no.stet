@@ -1,10 +1,105 @@
 // Questions that are answered by yes or no.
 
-import ./clauses
+import ./clauses { Clause }
+import ./lexicon
 import ./viewpoint { Person }
-import ./words { Word }
+import ./words { Word, key_at, set_of }
 
 pub fn statement(question: [Word], is_yes: Bool, person: Person) -> List<Word>? {
   clause = try viewpoint.retold(try clauses.of_inverted(question), person)
-  if is_yes { clause.affirmed() } else { clause.denied() }
+  if is_yes { confirmation(clause) } else { denial(clause) }
+}
+
+// Each of these words has a form for each polarity.
+table Indefinite | any_form: Str | some_form: Str | no_form: Str {
+  determiner     | "any"         | "some"         | "no"
+  one            | "anyone"      | "someone"      | "no one"
+  body           | "anybody"     | "somebody"     | "nobody"
+  thing          | "anything"    | "something"    | "nothing"
+  place          | "anywhere"    | "somewhere"    | "nowhere"
+}
+
+fn indefinite_of(key: Str) -> Indefinite? {
+  Indefinite.all.first_where(row => key == row.any_form or key == row.some_form)
+}
+
+// After one of these, "any" no longer depends on the answer, as in "did you leave without any
+// bags".
+fn main_part_size(rest: [Word]) -> Size {
+  end = rest.find_where(word => {
+    lexicon.subordinators.has(word.key)
+      or lexicon.question_words.has(word.key)
+      or word.key is "before" | "than" | "without"
+  })
+
+  end else rest.size
+}
+
+fn confirmation(take clause: Clause) -> List<Word>? {
+  if clause.rest[..clause.verb_position()].find_where(word => word.key == "ever") is some(at) {
+    _ = clause.rest.remove(at)
+  }
+
+  var size = main_part_size(clause.rest)
+  if key_at(clause.rest, size - 2) == "at" and key_at(clause.rest, size - 1) == "all" {
+    clause.rest.remove_range(size - 2, size)
+    size -= 2
+  }
+
+  if key_at(clause.rest, size - 1) == "yet" { clause.rest[size - 1] = Word("already") }
+  if clause.rest[..size].any(word => word.key == "anymore") { return none }
+  if key_at(clause.subject, 0) == "either" { return none }
+
+  // "Can anyone come?" may ask about someone or about everyone.
+  is_free_choice = clause.auxiliary is :modal(_)
+  try use_some(edit clause.subject, is_free_choice)
+  try use_some(edit clause.rest[..size], is_free_choice)
+  clause.affirmed()
+}
+
+// After "any", these don't ask whether there's some, as in "any day" or "any longer".
+const not_amounts = set_of("better day good longer time way worse")
+
+// Changes each "any" to "some", and returns none where that might change the meaning.
+fn use_some(edit phrase: [Word], is_free_choice: Bool) -> ()? {
+  for at in 0..phrase.size {
+    row = indefinite_of(phrase[at].key) else continue
+    if phrase[at].key != row.any_form { continue }
+    if is_free_choice or (row == :determiner and not_amounts.has(key_at(phrase, at + 1))) {
+      return none
+    }
+
+    phrase[at] = Word(row.some_form)
+  }
+
+  ()
+}
+
+const universals = set_of("everybody everyone everything")
+
+fn denial(take clause: Clause) -> List<Word>? {
+  size = main_part_size(clause.rest)
+  for edit word in clause.rest[..size] {
+    if indefinite_of(word.key) is some(row) { word = Word(row.any_form) }
+  }
+
+  // The negation can replace a word, as in "no one smokes" or "you have never flown".
+  first = key_at(clause.subject, 0)
+  is_plain = clause.auxiliary is not :modal("must" | "might")
+  if is_plain and indefinite_of(first) is some(row) {
+    clause.subject[0] = Word(row.no_form)
+    return clause.affirmed()
+  }
+
+  // "Everyone is not ready" would be taken to mean that no one is.
+  if lexicon.quantifiers.has(first) or universals.has(first) or indefinite_of(first) is not none {
+    return none
+  }
+
+  if is_plain and key_at(clause.rest, 0) == "ever" {
+    clause.rest[0] = Word("never")
+    return clause.affirmed()
+  }
+
+  clause.denied()
 }

@@ -1,0 +1,34 @@
+import ./helpers { said }
+
+fn yes(question: Str) -> Text? { said(question, "yes") }
+fn no(question: Str) -> Text? { said(question, "no") }
+
+test yes {
+  "Do you have any allergies?"           => "You have some allergies."
+  "Is there anything else?"              => "There is something else."
+  "Have you ever been to Peru?"          => "You have been to Peru."
+  "Have you paid yet?"                   => "You have paid already."
+  "Do you smoke at all?"                 => "You smoke."
+  "Does anyone in your household smoke?" => "Someone in your household smokes."
+  "Is everyone ready?"                   => "Everyone is ready."
+  "Did you leave without any bags?"      => "You left without any bags."
+  "Will you call if anything changes?"   => "You will call if anything changes."
+  "Can you come on any date?"            => none
+  "Are you free at any time?"            => none
+  "Do you smoke anymore?"                => none
+}
+
+test no {
+  "Do you have any allergies?"           => "You do not have any allergies."
+  "Would you like some tea?"             => "You would not like any tea."
+  "Have you ever been to Peru?"          => "You have never been to Peru."
+  "Did you ever smoke?"                  => "You never smoked."
+  "Did you ever juggle?"                 => "You never did juggle."
+  "Have you paid yet?"                   => "You have not paid yet."
+  "Does anyone in your household smoke?" => "No one in your household smokes."
+  "Has anyone ever helped you?"          => "No one has ever helped you."
+  "Do any guests need something?"        => "No guests need anything."
+  "Is everyone ready?"                   => none
+  "Are all the rooms clean?"             => none
+  "Must anyone leave?"                   => none
+}
