@@ -5,6 +5,7 @@ pub module
 
 import unicode
 import ./english/answers
+import ./english/open
 import ./english/viewpoint
 import ./english/words { negation_count }
 import ./english/yes_no
@@ -17,6 +18,7 @@ pub type Pronoun = viewpoint.Pronoun
 pub type Kind =
   | confirmation  // The text is a statement made from a yes.
   | denial        // The text is a statement made from a no.
+  | statement     // The text is a statement that has the answer in it.
   | fallback      // The text is the question followed by its answer.
   | skipped       // There was no answer, and the text is just the question.
 
@@ -35,7 +37,7 @@ pub fn restate(question: Str, answer: Str?, person: Person = :second) -> Sentenc
     _ if negation_count(asked) > 0 => none
     :yes => from_yes_or_no(asked, true, person)
     :no => from_yes_or_no(asked, false, person)
-    :other => none
+    :other => from_wording(asked, answers.wording(given), person)
   }
 
   statement else Sentence { text: echo(asked, unicode.trim(given)), kind: :fallback }
@@ -50,6 +52,12 @@ fn from_yes_or_no(question: Str, is_yes: Bool, person: Person) -> Sentence? {
   Sentence { text, kind: if is_yes { :confirmation } else { :denial } }
 }
 
+fn from_wording(question: Str, wording: Str, person: Person) -> Sentence? {
+  (before, after) = try open.frame(try words.of_question(question), wording, person)
+  statement = capitalized_like(question, before) + wording + after
+  Sentence { text: statement + full_stop(question, statement), kind: :statement }
+}
+
 fn capitalized_like(question: Str, text: Str) -> Text {
   // A word with a capital inside it, such as "iPhone", is left alone.
   (word, _) = text.cut(' ')
@@ -60,7 +68,8 @@ fn capitalized_like(question: Str, text: Str) -> Text {
 
 // A statement gets a full stop if its question had a question mark.
 fn full_stop(question: Str, statement: Str) -> Str {
-  if question.ends_with("?") and not statement.ends_with(".") { "." } else { "" }
+  has_stop = statement.trim_suffix("\"").last_bytes(1) is "." | "!"
+  if question.ends_with("?") and not has_stop { "." } else { "" }
 }
 
 fn echo(question: Str, answer: Str) -> Text {

@@ -1,6 +1,9 @@
 // Reads an answer, without regard to its question.
 
 import unicode
+import ./clauses
+import ./lexicon
+import ./words { Word, key_at, set_of }
 
 pub type Reply = skipped | yes | no | other
 
@@ -27,3 +30,44 @@ table reply_of_word(word: Str) -> Reply {
 }
 
 fn is_courtesy(text: Str) -> Bool { text is "please" | "thanks" | "thank you" }
+
+// The answer without the space around it, or a full stop that only ends it. A speech recognizer
+// gives "Three.", whose stop can't go in the middle of a statement.
+pub fn wording(answer: Str) -> Str {
+  claim result == unicode.trim(answer) or result == unicode.trim(answer).trim_suffix(".")
+
+  trimmed = unicode.trim(answer)
+  (before, after) = trimmed.cut_last(' ')
+  keeps_stop = words.is_abbreviation(after else before) or trimmed.ends_with("..")
+  if keeps_stop { trimmed } else { trimmed.trim_suffix(".") }
+}
+
+// A statement made with one of these would claim what wasn't said, as in "your name is skip".
+const evasions = set_of("""
+  depends dunno idk maybe n/a na pardon pass perhaps skip skipped sorry tba tbd undecided unknown
+  unsure what whatever whenever wherever
+  """)
+
+// These make an answer more than a phrase.
+const asides = set_of("""
+  yes yeah please thanks thank um uh i'm i've i'll i'd we're we've we'll we'd it's that's there's
+  he's she's they're
+  """)
+
+// Returns the words of an answer, if it's a phrase that could be a part of a statement.
+pub fn phrase(wording: Str) -> List<Word>? {
+  if wording.has_controls() or wording.has('?') or wording.ends_with(",") { return none }
+  if not wording.chars.any(c => unicode.is_letter(c) or unicode.is_digit(c)) { return none }
+  parts = words.split(wording)
+  if parts is [only] and evasions.has(only.key.trim_end_chars(final_marks)) { return none }
+  if wording.lower_ascii() is "nothing" | "nobody" | "no one" { return parts }
+  if words.negation_count(wording) > 0 or is_clause(parts) { return none }
+  if parts.any(word => asides.has(word.key.trim_end_chars(final_marks))) { none } else { parts }
+}
+
+// "Will", "May" and "5 am" are likelier answers than the verbs that are spelled the same.
+fn is_clause(parts: [Word]) -> Bool {
+  (parts.size > 1 and lexicon.subject_pronouns.has(key_at(parts, 0))) or parts.any(word => {
+    word.key != "am" and clauses.auxiliary_of(word.key) is some(:be(_) | :do(_) | :have(_))
+  })
+}

@@ -16,3 +16,12 @@ test reply_of {
   "0"               => :other
   "."               => :other
 }
+
+test wording {
+  " three "   => "three"
+  "Three."    => "Three"
+  "Acme Inc." => "Acme Inc."
+  "5 p.m."    => "5 p.m."
+  "Yahoo!"    => "Yahoo!"
+  "well..."   => "well..."
+}

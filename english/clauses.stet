@@ -99,6 +99,11 @@ pub fn Clause.verb_position(self) -> Size {
   @rest.find_where(word => not lexicon.adverbs.has(word.key)) else @rest.size
 }
 
+// How much of the rest comes before any inner clause, such as "when you travel".
+pub fn Clause.main_size(self) -> Size {
+  @rest.find_where(word => lexicon.subordinators.has(word.key)) else @rest.size
+}
+
 pub fn Clause.affirmed(self) -> List<Word> {
   auxiliary = Word(@auxiliary.spelling(@agreement))
   :do(tense) = @auxiliary else return @subject + [auxiliary] + @rest

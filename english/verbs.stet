@@ -57,6 +57,9 @@ pub fn find(word: Str, form: Form) -> Verb? {
   if entry.forms.has(form) { entry.verb } else { none }
 }
 
+// Returns the verb that a lower-case word is any form of.
+pub fn find_any(word: Str) -> Verb? { entries.get(word)?.verb }
+
 pub fn has_form(word: Str, form: Form) -> Bool {
   entries.get(word) is some(entry) and entry.forms.has(form)
 }

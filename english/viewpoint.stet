@@ -135,7 +135,8 @@ fn role_of_you(phrase: [Word], at: Int) -> Role? {
   if lexicon.time_adverbs.has(next) or lexicon.place_adverbs.has(next) { return :object }
 
   // What's left is "send you offers", "the room you booked" or "before you leave".
-  follows_verb = is_any_verb(before) and not lexicon.is_determiner(key_at(phrase, at - 2))
+  follows_verb =
+    verbs.find_any(before) is not none and not lexicon.is_determiner(key_at(phrase, at - 2))
   takes_object = follows_verb or before is "to" | "for" | "with"
   if is_verb {
     return if takes_object { none } else { :subject }
@@ -145,8 +146,6 @@ fn role_of_you(phrase: [Word], at: Int) -> Role? {
 }
 
 fn is_past(key: Str) -> Bool { verbs.has_form(key, :past) or lexicon.is_participle(key) }
-
-fn is_any_verb(key: Str) -> Bool { verbs.Form.all.any(form => verbs.has_form(key, form)) }
 
 // Makes a verb that followed "I", "we" or "you" agree with its new subject.
 fn agreeing(verb: Word, agreement: Agreement) -> Word? {
@@ -160,3 +159,10 @@ fn agreeing(verb: Word, agreement: Agreement) -> Word? {
   // "Put" may be in either tense.
   if base.past == base.base { none } else { Word(base.third_singular()) }
 }
+
+// Whether a phrase says "I", "my", "you" or the like.
+pub fn mentions_a_party(phrase: [Word]) -> Bool {
+  phrase.any(word => mention_in(word.key.trim_end_chars(closing_marks)) is not none)
+}
+
+const closing_marks = ascii_set(".!)")

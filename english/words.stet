@@ -68,6 +68,11 @@ pub fn of_question(question: Str) -> List<Word>? {
     }
   }
 
+  // A closing "please" has no place in a statement.
+  if key_at(words, words.size - 1) == "please" {
+    words.truncate(words.size - if key_at(words, words.size - 2) == "," { 2 } else { 1 })
+  }
+
   if words.is_empty() or key_at(words, words.size - 1) == "," { none } else { words }
 }
 

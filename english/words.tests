@@ -7,6 +7,7 @@ test keys {
   "Is it red, white or blue?"  => "is|it|red|,|white|or|blue"
   "Is it 1,000 at 9:30 p.m.?"  => "is|it|1,000|at|9:30|p.m."
   "Are you in the US?"         => "are|you|in|the|US"
+  "Who is it, please?"         => "who|is|it"
   "Do you smoke? How much?"    => none
   "Hello. Do you smoke?"       => none
   "Do you smoke (optional)?"   => none

@@ -1,0 +1,116 @@
+// Finds where in a clause the answer belongs. Every position here is one in the clause's rest.
+
+import ./clauses { Clause }
+import ./lexicon
+import ./verbs
+import ./words { Word, key_at, set_of }
+
+// Stands for the answer while a statement is built. No question can have this as one of its words.
+pub fn marker() -> Word { Word("?") }
+
+// These pass the question on to another verb, as in "what do you want to eat".
+const linking_verbs = set_of("""
+  able agree agreed allowed expect expecting going have hope hoping intend intending like love need
+  plan planned planning prefer supposed try trying want wanted willing wish
+  """)
+
+// Returns the position of the last verb in a chain such as "be planning to bring".
+pub fn main_verb(clause: Clause) -> Int {
+  var at = clause.verb_position()
+  loop {
+    key = key_at(clause.rest, at)
+    next = key_at(clause.rest, at + 1)
+    to_at = if lexicon.object_pronouns.has(next) { at + 2 } else { at + 1 }
+    if passes_to(key, next) {
+      at += 1
+    } else if linking_verbs.has(key)
+        and key_at(clause.rest, to_at) == "to"
+        and lexicon.is_base_verb(key_at(clause.rest, to_at + 1)) {
+      at = to_at + 1
+    } else {
+      return at
+    }
+  }
+}
+
+fn passes_to(verb: Str, next: Str) -> Bool {
+  match verb {
+    "be" | "been" | "being" => {
+      lexicon.is_gerund(next) or lexicon.is_participle(next) or linking_verbs.has(next)
+    }
+    "have" => verbs.has_form(next, :participle) and not lexicon.is_base_verb(next) or next == "been"
+    "like" | "love" | "enjoy" | "prefer" => verbs.has_form(next, :gerund)
+    else => false
+  }
+}
+
+const strandable = set_of("about at by for from in into like of on through to under until with")
+
+// Returns the position after a preposition that has no object, as in "who did you go with".
+pub fn after_stranded(clause: Clause) -> Int? {
+  rest = clause.rest
+  verb_at = main_verb(clause)
+  end = clause.main_size()
+  if (end - 1 > verb_at or clause.auxiliary is :be(_)) and strandable.has(key_at(rest, end - 1)) {
+    return end
+  }
+
+  // "Who did you speak to yesterday", but not "what did you buy for tomorrow".
+  preposition = key_at(rest, verb_at + 1)
+  next = key_at(rest, verb_at + 2)
+  if not strandable.has(preposition) { return none }
+  if not (lexicon.prepositions.has(next) or begins_time(next)) { return none }
+  is_stranded = match verbs.find_any(key_at(rest, verb_at))?.objects else :optional {
+    :no_object => preposition != "for" or not begins_time(next)
+    :optional => preposition is "to" | "with" | "about"
+    :required | :up_to_two => false
+  }
+
+  if is_stranded { verb_at + 2 } else { none }
+}
+
+fn begins_time(key: Str) -> Bool {
+  lexicon.time_adverbs.has(key) or key is "each" | "every" | "last" | "next"
+}
+
+const particles = set_of("away back down off out up")
+
+// Whether a word begins something that isn't the verb's object.
+pub fn begins_adverbial(key: Str) -> Bool {
+  key is "" | "most" | "best" | "first" | "daily" | "weekly" | "monthly" | "home"
+    or begins_time(key)
+    or lexicon.prepositions.has(key)
+    or lexicon.subordinators.has(key)
+    or lexicon.place_adverbs.has(key)
+    or lexicon.adverbs.has(key)
+}
+
+// Returns where the main verb's missing object goes.
+pub fn object(clause: Clause) -> Int? {
+  rest = clause.rest
+  verb_at = main_verb(clause)
+  key = key_at(rest, verb_at)
+  if not (lexicon.is_content(key) or key == "like") { return none }
+  objects = verbs.find_any(key)?.objects else :optional
+
+  // After "is", only an -ing form takes an object, apart from those in "what is it called".
+  follows_be = key_at(rest, verb_at - 1) is "be" | "been" | "being"
+    or (verb_at == clause.verb_position() and clause.auxiliary is :be(_))
+  if follows_be and not (lexicon.is_gerund(key) or key is "called" | "named") { return none }
+
+  // In "what do you need to finish", the answer may be what's needed or what's finished.
+  if key_at(rest, verb_at - 2) == "need" and objects is :no_object | :optional { return none }
+
+  var at = verb_at + 1
+  if particles.has(key_at(rest, at)) and key_at(rest, at + 1) != "of" { at += 1 }
+  if objects == :up_to_two and not begins_adverbial(key_at(rest, at)) {
+    // The other object comes first, as in "what did you give your son".
+    if lexicon.is_determiner(key_at(rest, at)) { at += 1 }
+    at += 1
+    if at > rest.size { return none }
+  }
+
+  // In "who do you want to juggle", an unlisted verb may be the one with the missing object.
+  if linking_verbs.has(key) and key_at(rest, at) == "to" { return none }
+  if begins_adverbial(key_at(rest, at)) { at } else { none }
+}

@@ -1,0 +1,72 @@
+import ./helpers { said }
+
+fn second(question: Str, answer: Str) -> Text? { said(question, answer) }
+
+test second {
+  "What do you want?", "tea"                        => "You want tea."
+  "What would you like to drink with lunch?", "tea" => "You would like to drink tea with lunch."
+  "What did you buy for tomorrow?", "milk"          => "You bought milk for tomorrow."
+  "What does your son study?", "law"                => "Your son studies law."
+  "What are you planning to bring?", "a cake"       => "You are planning to bring a cake."
+  "What do you want us to send?", "a map"           => "You want us to send a map."
+  "What did you pick up at the desk?", "a key"      => "You picked up a key at the desk."
+  "What do you use to shave?", "a razor"            => "You use a razor to shave."
+  "What do you call your dog?", "Rex"               => "You call your dog Rex."
+  "What can I get you?", "tea"                      => "I can get you tea."
+  "Which language do you speak at home?", "Urdu"    => "You speak Urdu at home."
+  "Which room did you book?", "12"                  => "You booked room 12."
+  "Who did you meet?", "nobody"                     => "You met nobody."
+  "Who are you traveling with?", "Ann"              => "You are traveling with Ann."
+  "Who are you traveling with?", "with Ann"         => "You are traveling with Ann."
+  "Who did you speak to yesterday?", "Will"         => "You spoke to Will yesterday."
+  "What are you allergic to?", "nuts"               => "You are allergic to nuts."
+  "In which city do you live?", "Lima"              => "You live in Lima."
+  "Who are you traveling with?", "alone"            => none
+  "Who are you traveling with?", "by myself"        => none
+  "What do you do?", "teacher"                      => none
+  "What do you think of it?", "great"               => none
+  "What is it like?", "great"                       => none
+  "What do you need to travel?", "a visa"           => none
+  "What do you need to open the door?", "a key"     => none
+  "Who do you think will win?", "Ann"               => none
+  "What do you want, tea or coffee?", "tea"         => none
+  "What don't you eat?", "pork"                     => none
+}
+
+test "an answer keeps its spelling, spacing and punctuation" {
+  answer = each("iPhone  15", "ÉCLAIRS", "R&B", "a@b.example", "Ben & Jerry's, vanilla", "寿司")
+  expect said("What do you want?", answer) == "You want {answer}."
+}
+
+test "a statement has one full stop at most" {
+  expect said("What did you buy today?", "Milk.") == "You bought Milk today."
+  expect said("Who do you work for?", "Acme Inc.") == "You work for Acme Inc."
+  expect said("Who do you work for?", "Yahoo!") == "You work for Yahoo!"
+}
+
+test "an answer's own point of view is quoted, and not changed" {
+  expect said("Who did you call?", "my sister", :first) == "I called my sister."
+  expect said("Who did you call?", "my sister") == `You called "my sister".`
+  expect said("Who did you call?", "you", :third(:he)) == `He called "you".`
+}
+
+test "an answer that isn't a phrase falls back" {
+  answer = each(
+    "I don't know",
+    "not sure",
+    "skip",
+    "N/A",
+    "-",
+    "tea?",
+    "I want tea",
+    "it's tea",
+    "tea is fine",
+    "tea, please",
+    "yes, tea",
+    "tea\ncake",
+    "none",
+    "yes",
+    "no",
+  )
+  expect said("What do you want?", answer) is none
+}
