@@ -66,9 +66,14 @@ table agreement_shown_by(auxiliary: Str) -> Agreement {
 
 // Reads an auxiliary verb, its subject and what follows them.
 pub fn of_inverted(phrase: [Word]) -> Clause? {
+  auxiliary = try auxiliary_of(key_at(phrase, 0))
+  with_subject(phrase, try subjects.size_in(phrase[1..], auxiliary.follower()))
+}
+
+// Reads an auxiliary verb, and takes the next `size` words as its subject.
+pub fn with_subject(phrase: [Word], size: Int) -> Clause? {
   var auxiliary = try auxiliary_of(key_at(phrase, 0))
-  if has_second_question(phrase) { return none }
-  size = try subjects.size_in(phrase[1..], auxiliary.follower())
+  if size == 0 or has_second_question(phrase) { return none }
   var rest = copy phrase[1 + size..]
 
   // "Have you a car?" means "Do you have a car?".

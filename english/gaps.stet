@@ -44,7 +44,7 @@ fn passes_to(verb: Str, next: Str) -> Bool {
   }
 }
 
-const strandable = set_of("about at by for from in into like of on through to under until with")
+pub const strandable = set_of("about at by for from in into like of on through to under until with")
 
 // Returns the position after a preposition that has no object, as in "who did you go with".
 pub fn after_stranded(clause: Clause) -> Int? {
@@ -83,6 +83,18 @@ pub fn begins_adverbial(key: Str) -> Bool {
     or lexicon.subordinators.has(key)
     or lexicon.place_adverbs.has(key)
     or lexicon.adverbs.has(key)
+}
+
+// Returns the position after a form of "be" that has nothing to say of its subject.
+pub fn complement(clause: Clause) -> Int? {
+  verb_at = main_verb(clause)
+  if key_at(clause.rest, verb_at) is "be" | "been" {
+    if begins_adverbial(key_at(clause.rest, verb_at + 1)) { verb_at + 1 } else { none }
+  } else if clause.auxiliary is :be(_) and begins_adverbial(key_at(clause.rest, verb_at)) {
+    verb_at
+  } else {
+    none
+  }
 }
 
 // Returns where the main verb's missing object goes.

@@ -3,6 +3,7 @@
 import ./answers
 import ./asks { Ask }
 import ./clauses { Clause }
+import ./copulas
 import ./gaps
 import ./lexicon
 import ./nouns
@@ -27,12 +28,20 @@ pub fn frame(question: [Word], wording: Str, person: Person) -> (Text, Text)? {
 
 // Returns the clause that follows the question's opening, with a marker where the answer goes.
 fn filled(ask: Ask, inverted: [Word], answer: [Word]) -> Clause? {
-  clause = try clauses.of_inverted(inverted)
-  if clause.rest.is_empty() { return none }
+  clause = try clause_of(inverted)
   match ask.topic {
     :person => with_noun(ask, clause, [gaps.marker()], answer)
     :thing(noun) => with_noun(ask, clause, nouns.thing(noun, answer), answer)
   }
+}
+
+fn clause_of(inverted: [Word]) -> Clause? {
+  if clauses.auxiliary_of(key_at(inverted, 0)) is some(:be(_)) {
+    return clauses.with_subject(inverted, try copulas.subject_size(inverted[1..]))
+  }
+
+  clause = try clauses.of_inverted(inverted)
+  if clause.rest.is_empty() { none } else { clause }
 }
 
 // Puts a noun phrase after the preposition or the verb that lacks one.
@@ -50,6 +59,7 @@ fn with_noun(ask: Ask, clause: Clause, phrase: [Word], answer: [Word]) -> Clause
     return inserted(shortened, at - 1, try after(preposition, phrase, answer))
   }
 
+  if gaps.complement(clause) is some(at) { return inserted(clause, at, phrase) }
   verb = verbs.find_any(key_at(clause.rest, gaps.main_verb(clause)))
   if verb is some(known) and (known.objects == :no_object or asks_for_clause(known.base)) {
     return none

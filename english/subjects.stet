@@ -5,8 +5,9 @@ import ./lexicon
 import ./verbs
 import ./words { Word, key_at, set_of }
 
-// What the auxiliary leads one to expect after the subject. A complement is what follows "is".
-pub type Follower = base_verb | participle | complement
+// What the auxiliary leads one to expect after the subject. A complement is whatever follows "is",
+// and a predicate is a complement that's known by its first word, such as "open" or "arriving".
+pub type Follower = base_verb | participle | complement | predicate
 
 // A row of content words. The head is the position of the first one that can be its noun.
 pub data Run { head: Int, end: Int }
@@ -32,7 +33,7 @@ pub fn size_in(phrase: [Word], follower: Follower) -> Int? {
       :base_verb => base_verb_in(phrase, run)
       :participle => first_in(phrase, run, lexicon.is_participle)
       :complement if has_only_of => predicate_in(phrase, run) else noun_complement_in(phrase, run)
-      :complement => predicate_in(phrase, run)
+      :complement | :predicate => predicate_in(phrase, run)
     }
 
     if found is some(size) { return size }
@@ -51,11 +52,12 @@ pub fn size_in(phrase: [Word], follower: Follower) -> Int? {
 // Tells "is this your room" from "is this room yours".
 fn stands_alone(phrase: [Word], follower: Follower) -> Bool {
   second = key_at(phrase, 1)
-  if not lexicon.is_content(second) or phrase.size == 2 { return true }
+  if not lexicon.is_content(second) or (phrase.size == 2 and follower != :predicate) { return true }
+
   match follower {
     :base_verb => is_surely_verb(second)
     :participle => second == "been"
-    :complement => lexicon.adjectives.has(second) and not lexicon.is_content(key_at(phrase, 2))
+    :complement | :predicate => is_predicate(second) and not lexicon.is_content(key_at(phrase, 2))
   }
 }
 
@@ -99,7 +101,7 @@ fn base_verb_in(phrase: [Word], run: Run) -> Int? {
   at
 }
 
-fn is_predicate(key: Str) -> Bool {
+pub fn is_predicate(key: Str) -> Bool {
   lexicon.adjectives.has(key)
     or lexicon.degrees.has(key)
     or lexicon.is_participle(key)

@@ -33,6 +33,30 @@ test second {
   "What don't you eat?", "pork"                     => none
 }
 
+fn first(question: Str, answer: Str) -> Text? { said(question, answer, :first) }
+
+// After "is", the subject may be the whole of the rest.
+test first {
+  "What's your first name, please?", "Ann"            => "My first name is Ann."
+  "Who is your family doctor?", "Dr. Lee"             => "My family doctor is Dr. Lee."
+  "Who are you?", "Ann"                               => "I am Ann."
+  "What is this room?", "the gym"                     => "This room is the gym."
+  "What were your symptoms?", "a cough"               => "My symptoms were a cough."
+  "What will your address be next year?", "4 Elm St." => "My address will be 4 Elm St. next year."
+  "What is your credit rating?", "700"                => "My credit rating is 700."
+  "What is the amount due?", "$5"                     => "The amount due is $5."
+  "What is your reason for visiting?", "work"         => "My reason for visiting is work."
+  "What is the number of guests attending?", "5"      => "The number of guests attending is 5."
+  "What is the street you grew up on?", "Elm"         => "The street I grew up on is Elm."
+  "What is your son studying?", "law"                 => "My son is studying law."
+  "What is your dog called?", "Rex"                   => "My dog is called Rex."
+  "What is your dog allergic to?", "wheat"            => "My dog is allergic to wheat."
+  "Who is the second room for?", "Bo"                 => "The second room is for Bo."
+  "What is your son juggling?", "clubs"               => none
+  "What is the room like?", "great"                   => none
+  "What is your name and where do you live?", "Ann"   => none
+}
+
 test "an answer keeps its spelling, spacing and punctuation" {
   answer = each("iPhone  15", "ÉCLAIRS", "R&B", "a@b.example", "Ben & Jerry's, vanilla", "寿司")
   expect said("What do you want?", answer) == "You want {answer}."
