@@ -2,6 +2,7 @@
 
 import ./clauses
 import ./lexicon
+import ./verbs
 import ./words { Word, key_at }
 
 // What a question asks for. A case's words are those that follow the question word.
@@ -13,10 +14,34 @@ pub data Ask { preposition: Word?, topic: Topic, size: Int }
 pub fn read(question: [Word]) -> Ask? {
   has_preposition = lexicon.prepositions.has(key_at(question, 0))
   start = if has_preposition { 1 } else { 0 }
-  size = try question.find_where(word => clauses.auxiliary_of(word.key) is not none)
-  if size <= start { return none }
+  size = try verb_position(question, start)
   topic = try topic_of(question[start..size])
   Ask { preposition: if has_preposition { question[0] } else { none }, topic, size }
+}
+
+// The position of the verb that ends the opening, whose question word is at start.
+fn verb_position(question: [Word], start: Int) -> Int? {
+  for at in start + 1..question.size {
+    key = question[at].key
+    if clauses.auxiliary_of(key) is not none { return at }
+    if is_finite_verb(question, at, at == start + 1) { return at }
+  }
+
+  none
+}
+
+// Tells "which guest stayed" and "what helps you" from "which used car" and "what books".
+fn is_finite_verb(question: [Word], at: Int, is_first: Bool) -> Bool {
+  key = question[at].key
+  before = question[at - 1].key
+  if lexicon.is_determiner(before) or lexicon.prepositions.has(before) { return false }
+  is_past = verbs.has_form(key, :past) or (key.ends_with("ed") and lexicon.is_participle(key))
+  is_present = verbs.has_form(key, :third_singular) or (not is_first and verbs.has_form(key, :base))
+  if before == "who" { return is_past or is_present }
+  if not (is_past or is_present) { return false }
+  if question[at..].any(word => clauses.auxiliary_of(word.key) is not none) { return false }
+  next = key_at(question, at + 1)
+  not lexicon.is_content(next) or not (is_first or verbs.find_any(next) is not none)
 }
 
 fn topic_of(opening: [Word]) -> Topic? {
@@ -29,10 +54,23 @@ fn topic_of(opening: [Word]) -> Topic? {
   }
 }
 
+// Refuses "guest said breakfast" in "which guest said breakfast was late".
 fn is_noun_phrase(phrase: [Word]) -> Bool {
-  phrase.all(word => {
-    lexicon.is_content(word.key)
-      or lexicon.is_determiner(word.key)
-      or word.key is "of" | "per" | "in"
-  })
+  for at, word in phrase {
+    follows_link = is_link(key_at(phrase, at - 1))
+    if is_link(word.key) or (follows_link and lexicon.is_determiner(word.key)) { continue }
+    if not lexicon.is_content(word.key) { return false }
+    if at > 0 and not follows_link and is_only_verb(word.key) { return false }
+  }
+
+  true
+}
+
+// As in "kind of room" or "days a week".
+fn is_link(key: Str) -> Bool { key is "of" | "in" | "per" | "a" | "each" }
+
+fn is_only_verb(key: Str) -> Bool {
+  verbs.find_any(key) is some(verb)
+    and not verbs.has_form(key, :gerund)
+    and (key == verb.past and key != verb.base or not lexicon.is_verb_like_noun(verb.base))
 }

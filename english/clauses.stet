@@ -6,7 +6,9 @@ import ./verbs
 import ./words { Word, key_at, set_of }
 
 pub type Tense = present | past
-pub type Auxiliary = be(Tense) | do(Tense) | have(Tense) | modal(Text)
+
+// It's absent in a clause whose main verb shows the tense, such as "who paid".
+pub type Auxiliary = be(Tense) | do(Tense) | have(Tense) | modal(Text) | absent
 
 // Which form a verb takes after its subject. "You" takes the plural.
 pub type Agreement = first_singular | third_singular | plural
@@ -47,6 +49,7 @@ pub fn Auxiliary.spelling(self, agreement: Agreement) -> Text {
     (:have(:present), _) => "have"
     (:have(:past), _) => "had"
     (:modal(word), _) => word
+    (:absent, _) => panic("an absent auxiliary has no spelling")
   }
 }
 
@@ -54,7 +57,7 @@ fn Auxiliary.follower(self) -> subjects.Follower {
   match self {
     :be(_) => :complement
     :have(_) => :participle
-    :do(_) | :modal(_) => :base_verb
+    :do(_) | :modal(_) | :absent => :base_verb
   }
 }
 
@@ -110,6 +113,7 @@ pub fn Clause.main_size(self) -> Size {
 }
 
 pub fn Clause.affirmed(self) -> List<Word> {
+  if @auxiliary == :absent { return @subject + @rest }
   auxiliary = Word(@auxiliary.spelling(@agreement))
   :do(tense) = @auxiliary else return @subject + [auxiliary] + @rest
   if @without_do(tense) is some(rest) { return @subject + rest }

@@ -1,7 +1,9 @@
 // Fits an answer to a question that asks for a person or a thing.
 
+import ./clauses { Agreement }
 import ./gaps
-import ./words { Word, set_of }
+import ./lexicon
+import ./words { Word, key_at, set_of }
 
 // A thing of these kinds is known by its number, as "room 12" is.
 const numbered = set_of("""
@@ -21,4 +23,38 @@ pub fn thing(noun: [Word], answer: [Word]) -> List<Word> {
 
 pub fn is_ordinal(key: Str) -> Bool {
   key.get(0) is some('0'..='9') and key.last_bytes(2) is "st" | "nd" | "rd" | "th"
+}
+
+table irregular_singular(plural: Str) -> Str? {
+  "people"   => "person"
+  "children" => "child"
+  "men"      => "man"
+  "women"    => "woman"
+  "feet"     => "foot"
+  "teeth"    => "tooth"
+  else       => none
+}
+
+fn is_plural(key: Str) -> Bool {
+  irregular_singular(key) is not none
+    or (key.ends_with("s") and key.last_bytes(2) is not "ss" | "us" | "is" | "'s")
+}
+
+// How a verb agrees with an answer that's its subject, or none if the answer can't be one.
+pub fn agreement(answer: [Word]) -> Agreement? {
+  first = key_at(answer, 0)
+  if lexicon.prepositions.has(first) or first == "myself" { return none }
+  if answer.size == 1
+      and (lexicon.object_pronouns.has(first) or lexicon.subject_pronouns.has(first)) {
+    return none
+  }
+
+  if answer.any(word => word.key is "and" | "&") or first is "both" | "these" | "those" {
+    return :plural
+  }
+
+  // A capital is taken for a name's, since "James" is one person.
+  end = answer.find_where(word => lexicon.prepositions.has(word.key)) else answer.size
+  head = answer[end - 1]
+  if is_plural(head.key) and not head.is_label() { :plural } else { :third_singular }
 }

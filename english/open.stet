@@ -1,5 +1,6 @@
 // Questions that are answered by a phrase, such as those that begin with "what" or "where".
 
+import ./agents
 import ./answers
 import ./asks { Ask }
 import ./clauses { Clause }
@@ -27,25 +28,29 @@ pub fn frame(question: [Word], wording: Str, person: Person) -> (Text, Text)? {
 }
 
 // Returns the clause that follows the question's opening, with a marker where the answer goes.
-fn filled(ask: Ask, inverted: [Word], answer: [Word]) -> Clause? {
-  clause = try clause_of(inverted)
+fn filled(ask: Ask, remainder: [Word], answer: [Word]) -> Clause? {
   match ask.topic {
-    :person => with_noun(ask, clause, [gaps.marker()], answer)
-    :thing(noun) => with_noun(ask, clause, nouns.thing(noun, answer), answer)
+    :person => with_noun(ask, remainder, [gaps.marker()], answer)
+    :thing(noun) => with_noun(ask, remainder, nouns.thing(noun, answer), answer)
   }
 }
 
-fn clause_of(inverted: [Word]) -> Clause? {
-  if clauses.auxiliary_of(key_at(inverted, 0)) is some(:be(_)) {
-    return clauses.with_subject(inverted, try copulas.subject_size(inverted[1..]))
+fn clause_of(remainder: [Word]) -> Clause? {
+  if clauses.auxiliary_of(key_at(remainder, 0)) is some(:be(_)) {
+    return clauses.with_subject(remainder, try copulas.subject_size(remainder[1..]))
   }
 
-  clause = try clauses.of_inverted(inverted)
+  clause = try clauses.of_inverted(remainder)
   if clause.rest.is_empty() { none } else { clause }
 }
 
-// Puts a noun phrase after the preposition or the verb that lacks one.
-fn with_noun(ask: Ask, clause: Clause, phrase: [Word], answer: [Word]) -> Clause? {
+// Puts a noun phrase where the question lacks one.
+fn with_noun(ask: Ask, remainder: [Word], phrase: [Word], answer: [Word]) -> Clause? {
+  if ask.preposition is none and agents.lacks_subject(remainder) {
+    return agents.clause_with(phrase, try nouns.agreement(answer), remainder)
+  }
+
+  clause = try clause_of(remainder)
   if ask.preposition is some(preposition) {
     return inserted(clause, clause.main_size(), try after(preposition.key, phrase, answer))
   }
