@@ -6,7 +6,7 @@ import ./verbs
 import ./words { Word, key_at }
 
 // What a question asks for. A case's words are those that follow the question word.
-pub type Topic = person | thing(List<Word>)
+pub type Topic = person | thing(List<Word>) | count(List<Word>) | amount(List<Word>)
 
 // The size is how many of the question's words were read.
 pub data Ask { preposition: Word?, topic: Topic, size: Int }
@@ -45,11 +45,20 @@ fn is_finite_verb(question: [Word], at: Int, is_first: Bool) -> Bool {
 }
 
 fn topic_of(opening: [Word]) -> Topic? {
+  if opening[0].key == "how" { return topic_after_how(opening[1..]) }
   tail = opening[1..]
   if not is_noun_phrase(tail) { return none }
   match opening[0].key {
     "who" | "whom" if tail.is_empty() => :person
     "what" | "which" => :thing(tail)
+    else => none
+  }
+}
+
+fn topic_after_how(tail: [Word]) -> Topic? {
+  match key_at(tail, 0) {
+    "many" if is_noun_phrase(tail[1..]) => :count(tail[1..])
+    "much" if is_noun_phrase(tail[1..]) => :amount(tail[1..])
     else => none
   }
 }

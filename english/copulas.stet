@@ -24,3 +24,10 @@ pub fn subject_size(phrase: [Word]) -> Int? {
 
   if is_stranded and run.end == phrase.size - 1 { run.end } else { phrase.size }
 }
+
+// The same, where the question asks when, where or how, as in "when is the pool open".
+pub fn subject_size_before_adverbial(phrase: [Word]) -> Int? {
+  if subjects.size_in(phrase, :predicate) is some(size) { return size }
+  _ = try subjects.run_at(phrase, 0)
+  if gaps.strandable.has(key_at(phrase, phrase.size - 1)) { phrase.size - 1 } else { phrase.size }
+}

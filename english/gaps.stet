@@ -126,3 +126,27 @@ pub fn object(clause: Clause) -> Int? {
   if linking_verbs.has(key) and key_at(rest, at) == "to" { return none }
   if begins_adverbial(key_at(rest, at)) { at } else { none }
 }
+
+// Returns where a phrase that says when, where or how goes. That's the end of the main clause, but
+// before a closing "tomorrow", "per week" or "to relax".
+pub fn adverbial(clause: Clause) -> Int {
+  rest = clause.rest
+  verb_at = main_verb(clause)
+  end = clause.main_size()
+  for at in verb_at..end {
+    key = rest[at].key
+    before = key_at(rest, at - 1)
+    next = key_at(rest, at + 1)
+    if lexicon.prepositions.has(before) or lexicon.is_determiner(before) { continue }
+    if begins_time(key)
+        or key == "per"
+        or (key == "a" and next is "day" | "week" | "month" | "year") {
+      return at
+    }
+
+    is_purpose = key == "to" and lexicon.is_base_verb(next) and not lexicon.is_verb_like_noun(next)
+    if at == verb_at + 1 and is_purpose { return at }
+  }
+
+  end
+}

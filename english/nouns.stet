@@ -32,12 +32,33 @@ table irregular_singular(plural: Str) -> Str? {
   "women"    => "woman"
   "feet"     => "foot"
   "teeth"    => "tooth"
+  "wives"    => "wife"
+  "knives"   => "knife"
+  "lives"    => "life"
+  "loaves"   => "loaf"
+  "shelves"  => "shelf"
+  "halves"   => "half"
+  "series"   => "series"
+  "species"  => "species"
   else       => none
 }
 
-fn is_plural(key: Str) -> Bool {
+pub fn is_plural(key: Str) -> Bool {
   irregular_singular(key) is not none
     or (key.ends_with("s") and key.last_bytes(2) is not "ss" | "us" | "is" | "'s")
+}
+
+// These break the rules below for whether a plural's "e" belongs to its singular.
+const keep_e = set_of("aches brownies calories cookies headaches movies pies smoothies ties")
+const drop_e = set_of("bonuses buses campuses heroes lenses potatoes tomatoes viruses")
+
+pub fn singular(plural: Str) -> Text {
+  key = plural.lower_ascii()
+  if irregular_singular(key) is some(irregular) { return irregular }
+  if keep_e.has(key) { return plural.trim_suffix("s") }
+  if plural.strip_suffix("ies") is some(stem) { return "{stem}y" }
+  drops_e = drop_e.has(key) or ["sses", "xes", "ches", "shes"].any(ending => key.ends_with(ending))
+  plural.trim_suffix(if drops_e { "es" } else { "s" })
 }
 
 // How a verb agrees with an answer that's its subject, or none if the answer can't be one.

@@ -1,9 +1,10 @@
 // Questions that are answered by a phrase, such as those that begin with "what" or "where".
 
 import ./agents
+import ./amounts
 import ./answers
 import ./asks { Ask }
-import ./clauses { Clause }
+import ./clauses { Agreement, Clause }
 import ./copulas
 import ./gaps
 import ./lexicon
@@ -30,47 +31,108 @@ pub fn frame(question: [Word], wording: Str, person: Person) -> (Text, Text)? {
 // Returns the clause that follows the question's opening, with a marker where the answer goes.
 fn filled(ask: Ask, remainder: [Word], answer: [Word]) -> Clause? {
   match ask.topic {
-    :person => with_noun(ask, remainder, [gaps.marker()], answer)
-    :thing(noun) => with_noun(ask, remainder, nouns.thing(noun, answer), answer)
+    :person => with_noun(ask, remainder, [gaps.marker()], nouns.agreement(answer), answer)
+    :thing(noun) =>
+      with_noun(ask, remainder, nouns.thing(noun, answer), nouns.agreement(answer), answer)
+    :count(noun) => with_count(ask, remainder, noun, answer)
+    :amount(noun) =>
+      with_noun(ask, remainder, try amounts.amount(noun, answer), :third_singular, answer)
   }
 }
 
-fn clause_of(remainder: [Word]) -> Clause? {
+fn clause_of(remainder: [Word], subject_size: fn([Word]) -> Int?) -> Clause? {
   if clauses.auxiliary_of(key_at(remainder, 0)) is some(:be(_)) {
-    return clauses.with_subject(remainder, try copulas.subject_size(remainder[1..]))
+    return clauses.with_subject(remainder, try subject_size(remainder[1..]))
   }
 
   clause = try clauses.of_inverted(remainder)
   if clause.rest.is_empty() { none } else { clause }
 }
 
-// Puts a noun phrase where the question lacks one.
-fn with_noun(ask: Ask, remainder: [Word], phrase: [Word], answer: [Word]) -> Clause? {
+// Puts a noun phrase where the question lacks one. It has no agreement if it can't be a subject.
+fn with_noun(
+  ask: Ask,
+  remainder: [Word],
+  phrase: [Word],
+  agreement: Agreement?,
+  answer: [Word],
+) -> Clause? {
   if ask.preposition is none and agents.lacks_subject(remainder) {
-    return agents.clause_with(phrase, try nouns.agreement(answer), remainder)
+    return agents.clause_with(phrase, try agreement, remainder)
   }
 
-  clause = try clause_of(remainder)
   if ask.preposition is some(preposition) {
-    return inserted(clause, clause.main_size(), try after(preposition.key, phrase, answer))
+    clause = try clause_of(remainder, copulas.subject_size_before_adverbial)
+    return inserted(clause, gaps.adverbial(clause), try after(preposition.key, phrase, answer))
   }
 
-  if gaps.after_stranded(clause) is some(at) {
-    // "What is it like" asks for a description, and not a likeness.
-    preposition = clause.rest[at - 1].key
-    if preposition == "like" and clause.auxiliary is :be(_) { return none }
-    var shortened = copy clause
-    _ = shortened.rest.remove(at - 1)
-    return inserted(shortened, at - 1, try after(preposition, phrase, answer))
-  }
-
+  var clause = try clause_of(remainder, copulas.subject_size)
+  if gaps.after_stranded(clause) is some(at) { return after_stranded(clause, at, phrase, answer) }
+  if key_at(clause.subject, 0) == "there" { clause.agreement = try agreement }
   if gaps.complement(clause) is some(at) { return inserted(clause, at, phrase) }
-  verb = verbs.find_any(key_at(clause.rest, gaps.main_verb(clause)))
-  if verb is some(known) and (known.objects == :no_object or asks_for_clause(known.base)) {
-    return none
+
+  // Any verb can take a measure, as in "how many miles do you travel".
+  if ask.topic is :person | :thing(_) and main_verb(clause) is some(verb) {
+    if verb.objects == :no_object or asks_for_clause(verb.base) { return none }
   }
 
   inserted(clause, try gaps.object(clause), phrase)
+}
+
+fn main_verb(clause: Clause) -> verbs.Verb? {
+  verbs.find_any(key_at(clause.rest, gaps.main_verb(clause)))
+}
+
+fn after_stranded(take clause: Clause, at: Int, phrase: [Word], answer: [Word]) -> Clause? {
+  preposition = clause.rest.remove(at - 1)
+
+  // "What is it like" asks for a description, and not a likeness.
+  if preposition.key == "like" and clause.auxiliary is :be(_) { return none }
+  inserted(clause, at - 1, try after(preposition.key, phrase, answer))
+}
+
+fn with_count(ask: Ask, remainder: [Word], noun: [Word], answer: [Word]) -> Clause? {
+  (phrase, agreement) = try amounts.count(noun, answer)
+  if ask.preposition is not none { return with_noun(ask, remainder, phrase, agreement, answer) }
+
+  // "There are three people in your party" reads better than "three people are in your party".
+  if clauses.auxiliary_of(key_at(remainder, 0)) is some(:be(tense))
+      and lexicon.prepositions.has(key_at(remainder, 1)) {
+    return Clause {
+      subject: [Word("there")],
+      agreement,
+      auxiliary: :be(tense),
+      rest: phrase + remainder[1..],
+    }
+  }
+
+  // A count of times, or of nights, may say how often or how long, and not what.
+  head = amounts.head_of(noun) else noun.size
+  unit = key_at(noun, head)
+  if (unit == "times" or amounts.is_time_unit(unit)) and not agents.lacks_subject(remainder) {
+    clause = try clause_of(remainder, copulas.subject_size_before_adverbial)
+    ending = key_at(noun, head + 1)
+    if unit == "times" or ending == "ago" {
+      return inserted(clause, gaps.adverbial(clause), phrase)
+    }
+
+    if ending is "" | "a" | "per" | "each" and not lacks_noun(clause) {
+      return inserted(clause, gaps.adverbial(clause), try after("for", phrase, answer))
+    }
+  }
+
+  with_noun(ask, remainder, phrase, agreement, answer)
+}
+
+// Whether a clause is incomplete without a noun, as "you need" and "your stay is" are.
+fn lacks_noun(clause: Clause) -> Bool {
+  gaps.after_stranded(clause) is not none
+    or (clause.rest.is_empty() or key_at(clause.subject, 0) == "there")
+    or lacks_object(clause)
+}
+
+fn lacks_object(clause: Clause) -> Bool {
+  main_verb(clause)?.objects is some(:required | :up_to_two) and gaps.object(clause) is not none
 }
 
 // The answer to "what do you do" or "what do you think" isn't that verb's object.
@@ -81,7 +143,11 @@ fn asks_for_clause(verb: Str) -> Bool { verb is "do" | "think" | "feel" }
 fn after(preposition: Str, phrase: [Word], answer: [Word]) -> List<Word>? {
   first = key_at(answer, 0)
   if first == preposition { return phrase }
-  if lexicon.prepositions.has(first) or first is "alone" | "myself" { return none }
+  is_estimate = first is "about" | "around" | "over" | "under" and amounts.quantity_size(answer) > 0
+  if (lexicon.prepositions.has(first) and not is_estimate) or first is "alone" | "myself" {
+    return none
+  }
+
   [Word(preposition)] + phrase
 }
 

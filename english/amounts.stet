@@ -1,0 +1,116 @@
+// Fits an answer to "how many" or "how much".
+
+import ./clauses { Agreement }
+import ./gaps
+import ./lexicon
+import ./nouns
+import ./words { Word, key_at, set_of }
+
+const number_words = set_of("""
+  zero one two three four five six seven eight nine ten eleven twelve thirteen fourteen fifteen
+  sixteen seventeen eighteen nineteen twenty thirty forty fifty sixty seventy eighty ninety hundred
+  thousand million billion dozen
+  """)
+
+// These come with a number, as in "at least two" or "two and a half".
+const hedges = set_of("""
+  a about almost an and approximately around at between exactly fewer just least less maybe more
+  most nearly only or over roughly than to under up
+  """)
+
+// These stand in for a number. The second group needs an "of" before a noun.
+const vague = set_of("enough few half little many several some")
+const vague_with_of = set_of("bit couple dozens hundreds lot lots plenty thousands")
+
+const time_units = set_of("second minute hour day night week weekend month year decade")
+
+pub fn is_number(key: Str) -> Bool {
+  is_figure = key.get(0) is some('0'..='9')
+    and key.chars.all(c => c is '0'..='9' | ',' | '.' | '-' | '–' | '/' | '+')
+  is_figure or key.split('-').all(part => number_words.has(part))
+}
+
+// A figure that has its unit attached, such as "$5" or "500ml".
+fn is_measure(key: Str) -> Bool {
+  not is_number(key) and key.chars.first() is some('0'..='9' | '$' | '€' | '£' | '¥')
+}
+
+pub fn is_time_unit(key: Str) -> Bool { time_units.has(key.trim_suffix("s")) }
+
+// How many of an answer's first words give a quantity, as "about two" does in "about two hours".
+pub fn quantity_size(answer: [Word]) -> Size {
+  size =
+    answer.find_where(word => not (is_quantity(word.key) or hedges.has(word.key))) else answer.size
+  has_quantity = answer[..size].any(word => is_quantity(word.key))
+  if has_quantity or (size < answer.size and key_at(answer, size - 1) is "a" | "an") {
+    size
+  } else {
+    0
+  }
+}
+
+fn is_quantity(key: Str) -> Bool {
+  is_number(key) or is_measure(key) or vague.has(key) or vague_with_of.has(key)
+}
+
+// The position of "rooms" in "double rooms with a view".
+pub fn head_of(noun: [Word]) -> Size? {
+  end = noun.find_where(word => not lexicon.is_content(word.key)) else noun.size
+  noun[..end].find_last_where(word => nouns.is_plural(word.key))
+}
+
+// Returns the words that take the place of "how many" and its noun, and how a verb agrees with
+// them.
+pub fn count(noun: [Word], answer: [Word]) -> (List<Word>, Agreement)? {
+  size = quantity_size(answer)
+  if size == 0 or answer.any(word => is_measure(word.key)) { return none }
+  last = answer[size - 1].key
+  is_one = last is "a" | "an"
+    or (last is "one" | "1" and not answer[..size - 1].any(word => is_number(word.key)))
+  agreement: Agreement = if is_one { :third_singular } else { :plural }
+  var counted = copy noun
+  head = head_of(noun)
+  if is_one and head is some(at) { counted[at] = Word(nouns.singular(noun[at].text)) }
+
+  // The answer may bring the noun itself, as "two rooms" does.
+  repeated = answer[if key_at(answer, size) == "of" { size + 1 } else { size }..]
+  if repeated.is_empty() {
+    if size < answer.size or (hedges.has(last) and last != "more") { return none }
+    needs_of = vague_with_of.has(last) and key_at(noun, 0) is not "" | "of"
+    return ([gaps.marker()] + words.split(if needs_of { "of" } else { "" }) + counted, agreement)
+  }
+
+  if noun.is_empty() { return ([gaps.marker()], agreement) }
+  if repeated.size <= (head else noun.size - 1) or not begins_with(counted, repeated) {
+    return none
+  }
+
+  ([gaps.marker()] + counted[repeated.size..], agreement)
+}
+
+fn begins_with(phrase: [Word], start: [Word]) -> Bool {
+  start.size <= phrase.size
+    and phrase[..start.size].map(word => word.key) == start.map(word => word.key)
+}
+
+// Returns the words that take the place of "how much" and its noun.
+pub fn amount(noun: [Word], answer: [Word]) -> List<Word>? {
+  marker: List<Word> = [gaps.marker()]
+  size = quantity_size(answer)
+  if size == 0 {
+    return if noun.is_empty() and key_at(answer, 0) == "nothing" { marker } else { none }
+  }
+
+  if noun.is_empty() or (noun is [only] and only.key is "money" | "time") { return marker }
+  if noun[0].key is "more" | "less" | "longer" | "further" { return none }
+  if answer.size > noun.size and begins_with(answer[answer.size - noun.size..], noun) {
+    return marker
+  }
+
+  last = answer[answer.size - 1].key
+  if vague.has(last) { return marker + noun }
+
+  // "Two" needs a unit, and "two cups of tea" is about something else.
+  if is_number(last) or answer.size > size + 1 { return none }
+  if noun[0].key == "of" { marker + noun } else { marker + [Word("of")] + noun }
+}
