@@ -6,7 +6,7 @@ import ./verbs
 import ./words { Word, key_at }
 
 // What a question asks for. A case's words are those that follow the question word.
-pub type Topic = person | thing(List<Word>) | count(List<Word>) | amount(List<Word>)
+pub type Topic = person | thing(List<Word>) | count(List<Word>) | amount(List<Word>) | time
 
 // The size is how many of the question's words were read.
 pub data Ask { preposition: Word?, topic: Topic, size: Int }
@@ -50,6 +50,7 @@ fn topic_of(opening: [Word]) -> Topic? {
   if not is_noun_phrase(tail) { return none }
   match opening[0].key {
     "who" | "whom" if tail.is_empty() => :person
+    "when" if tail.is_empty() => :time
     "what" | "which" => :thing(tail)
     else => none
   }
@@ -58,6 +59,7 @@ fn topic_of(opening: [Word]) -> Topic? {
 fn topic_after_how(tail: [Word]) -> Topic? {
   match key_at(tail, 0) {
     "many" if is_noun_phrase(tail[1..]) => :count(tail[1..])
+    "soon" if tail.size == 1 => :time
     "much" if is_noun_phrase(tail[1..]) => :amount(tail[1..])
     else => none
   }

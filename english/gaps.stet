@@ -46,6 +46,16 @@ fn passes_to(verb: Str, next: Str) -> Bool {
 
 pub const strandable = set_of("about at by for from in into like of on through to under until with")
 
+// The "in" or "on" after one of these may need no object, as in "what time do you check in".
+const phrasal_verbs = set_of("check come get log move sign turn")
+
+pub fn ends_in_particle(clause: Clause) -> Bool {
+  end = clause.main_size()
+  key_at(clause.rest, end - 1) is "in" | "on"
+    and verbs.find_any(key_at(clause.rest, main_verb(clause))) is some(verb)
+    and phrasal_verbs.has(verb.base)
+}
+
 // Returns the position after a preposition that has no object, as in "who did you go with".
 pub fn after_stranded(clause: Clause) -> Int? {
   rest = clause.rest
@@ -69,7 +79,7 @@ pub fn after_stranded(clause: Clause) -> Int? {
   if is_stranded { verb_at + 2 } else { none }
 }
 
-fn begins_time(key: Str) -> Bool {
+pub fn begins_time(key: Str) -> Bool {
   lexicon.time_adverbs.has(key) or key is "each" | "every" | "last" | "next"
 }
 

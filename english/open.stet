@@ -9,9 +9,10 @@ import ./copulas
 import ./gaps
 import ./lexicon
 import ./nouns
+import ./times
 import ./verbs
 import ./viewpoint { Person }
-import ./words { Word, key_at }
+import ./words { Word, key_at, set_of }
 
 // Returns the statement's text before the answer and after it. The answer itself is only read.
 pub fn frame(question: [Word], wording: Str, person: Person) -> (Text, Text)? {
@@ -32,6 +33,10 @@ pub fn frame(question: [Word], wording: Str, person: Person) -> (Text, Text)? {
 fn filled(ask: Ask, remainder: [Word], answer: [Word]) -> Clause? {
   match ask.topic {
     :person => with_noun(ask, remainder, [gaps.marker()], nouns.agreement(answer), answer)
+    :thing(noun) if asks_when(noun, remainder) => {
+      with_time(ask, remainder, answer, key_at(noun, noun.size - 1) is "time" | "hour" | "age")
+    }
+    :time => with_time(ask, remainder, answer, false)
     :thing(noun) =>
       with_noun(ask, remainder, nouns.thing(noun, answer), nouns.agreement(answer), answer)
     :count(noun) => with_count(ask, remainder, noun, answer)
@@ -133,6 +138,41 @@ fn lacks_noun(clause: Clause) -> Bool {
 
 fn lacks_object(clause: Clause) -> Bool {
   main_verb(clause)?.objects is some(:required | :up_to_two) and gaps.object(clause) is not none
+}
+
+// Tells "what day do you leave" from "what day do you prefer" and "what day is it".
+fn asks_when(noun: [Word], remainder: [Word]) -> Bool {
+  unit = key_at(noun, noun.size - 1)
+  if unit is not "time" | "hour" | "age" | "day" | "days" | "date" | "month" | "year" {
+    return false
+  }
+
+  if agents.lacks_subject(remainder) { return false }
+  clause = clause_of(remainder, copulas.subject_size_before_adverbial) else return false
+  if gaps.complement(clause) is not none { return unit == "time" and clause.subject[0].key != "it" }
+  not (lacks_object(clause) and main_verb(clause) is some(verb) and choosing_verbs.has(verb.base))
+}
+
+const choosing_verbs =
+  set_of("book choose like mean need pick prefer recommend request say select want")
+
+fn with_time(ask: Ask, remainder: [Word], answer: [Word], asks_for_hour: Bool) -> Clause? {
+  var clause = try clause_of(remainder, copulas.subject_size_before_adverbial)
+  lead_in = try times.lead_in(answer, asks_for_hour)
+  var asked = ask.preposition
+  end = clause.main_size()
+  if gaps.after_stranded(clause) == end and not gaps.ends_in_particle(clause) {
+    asked = clause.rest.remove(end - 1)
+  }
+
+  // The answer decides among "at", "on" and "in", but "until" or "by" is a part of the question.
+  phrase = if asked is some(word) and word.key is not "at" | "on" | "in" {
+    try after(word.key, [gaps.marker()], answer)
+  } else {
+    words.split(lead_in) + [gaps.marker()]
+  }
+
+  inserted(clause, gaps.adverbial(clause), phrase)
 }
 
 // The answer to "what do you do" or "what do you think" isn't that verb's object.

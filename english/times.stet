@@ -1,0 +1,86 @@
+// Chooses the preposition for an answer that says when.
+
+import ./amounts
+import ./gaps
+import ./lexicon
+import ./nouns
+import ./words { Word, key_at, set_of }
+
+const weekdays = set_of("""
+  monday tuesday wednesday thursday friday saturday sunday weekday weekend
+  mon tue tues wed thu thur thurs fri sat sun
+  """)
+
+const months = set_of("""
+  january february march april may june july august september october november december
+  jan feb mar apr jun jul aug sep sept oct nov dec
+  """)
+
+const periods = set_of("spring summer autumn fall winter morning afternoon evening")
+const instants = set_of("noon midday midnight dawn dusk sunrise sunset night lunchtime")
+const clock_words = set_of("am pm a.m. p.m. o'clock past")
+
+// Returns the words that go before the answer, which may be none at all, or none if it doesn't look
+// like a time. A bare "5" is only a time if the question asked for an hour.
+pub fn lead_in(answer: [Word], asks_for_hour: Bool) -> Str? {
+  first = key_at(answer, 0)
+  second = key_at(answer, 1)
+  if needs_no_preposition(answer) { return "" }
+  if weekdays.has(first.trim_suffix("s")) or weekdays.has(first) { return "on" }
+  if instants.has(first) or is_clock_time(answer) { return "at" }
+  if periods.has(first.trim_suffix("s")) {
+    return if answer.size == 1 { "in the" } else { "in" }
+  }
+
+  if first == "the" and periods.has(second) { return "in" }
+  if first == "the" and (second == "weekend" or is_day(second)) { return "on" }
+  if months.has(first) {
+    return if second == "the" or is_day(second) { "on" } else { "in" }
+  }
+
+  if is_day(first) and answer.any(word => months.has(word.key)) { return "on" }
+  if asks_for_hour and answer.all(word => amounts.is_number(word.key)) { return "at" }
+  if answer.size == 1 and is_year(first) { return "in" }
+  if is_numeric_date(first) { "on" } else { none }
+}
+
+fn needs_no_preposition(answer: [Word]) -> Bool {
+  first = key_at(answer, 0)
+  lexicon.prepositions.has(first)
+    or gaps.begins_time(first)
+    or first is "this" | "when" | "once" | "anytime" | "asap" | "right" | "recently"
+    or key_at(answer, answer.size - 1) == "ago"
+}
+
+// "9:30", "5pm", "five o'clock" or "half past two".
+fn is_clock_time(answer: [Word]) -> Bool {
+  first = key_at(answer, 0)
+  hour = answer.find_where(word => not amounts.is_number(word.key)) else answer.size
+  if hour > 0 and clock_words.has(key_at(answer, hour)) { return true }
+  if first is "half" | "quarter" { return key_at(answer, 1) is "past" | "to" }
+  first.get(0) is some('0'..='9')
+    and not is_numeric_date(first)
+    and (first.has(':') or clock_words.has(first.trim_start_chars(figure_chars)))
+}
+
+const figure_chars = ascii_set("0123456789.")
+const date_separators = ascii_set("-/.")
+
+const ordinal_words = set_of("""
+  first second third fourth fifth sixth seventh eighth ninth tenth eleventh twelfth thirteenth
+  fourteenth fifteenth sixteenth seventeenth eighteenth nineteenth twentieth thirtieth
+  """)
+
+fn is_day(key: Str) -> Bool {
+  (tens, ones) = key.cut('-')
+  nouns.is_ordinal(key)
+    or ordinal_words.has(ones else tens)
+    or (key.to_u64() is some(day) and 1 <= day <= 31)
+}
+
+fn is_year(key: Str) -> Bool { key.size == 4 and key.to_u64() is not none }
+
+fn is_numeric_date(key: Str) -> Bool {
+  parts = key.split_in(date_separators)
+  parts.size == 3 and parts.all(part => part.to_u64() is not none)
+}

@@ -1,0 +1,56 @@
+import ./helpers { said }
+
+// Returns what the statement has between its verb and the answer.
+fn lead_in(answer: Str) -> Text? {
+  statement = try said("when do you leave", answer)
+  statement.trim_prefix("you leave ").trim_suffix(answer).trim()
+}
+
+test lead_in {
+  "9:30"             => "at"
+  "5pm"              => "at"
+  "5 am"             => "at"
+  "five thirty p.m." => "at"
+  "half past two"    => "at"
+  "noon"             => "at"
+  "Monday at 5"      => "on"
+  "Fridays"          => "on"
+  "May 5"            => "on"
+  "5 May 2027"       => "on"
+  "the twenty-first" => "on"
+  "2027-05-05"       => "on"
+  "May"              => "in"
+  "May 2027"         => "in"
+  "2027"             => "in"
+  "the summer"       => "in"
+  "evening"          => "in the"
+  "tomorrow"         => ""
+  "next week"        => ""
+  "in two days"      => ""
+  "before noon"      => ""
+  "5"                => none
+  "two weeks"        => none
+  "never"            => none
+  "blue"             => none
+}
+
+fn second(question: Str, answer: Str) -> Text? { said(question, answer) }
+
+test second {
+  "When did you arrive in Lima?", "a week ago" => "You arrived in Lima a week ago."
+  "When were you born?", "1990"                => "You were born in 1990."
+  "When is your flight to Lima?", "Monday"     => "Your flight to Lima is on Monday."
+  "When is the pool open?", "Sundays"          => "The pool is open on Sundays."
+  "When are you free until?", "June"           => "You are free until June."
+  "By when do you need it?", "Friday"          => "You need it by Friday."
+  "How soon can you start?", "today"           => "You can start today."
+  "What time do you check in?", "3"            => "You check in at 3."
+  "What time do you leave tomorrow?", "six"    => "You leave at six tomorrow."
+  "What time did you call?", "5 p.m."          => "You called at 5 p.m."
+  "What time is your flight?", "noon"          => "Your flight is at noon."
+  "What time is it?", "noon"                   => "It is noon."
+  "What day do you arrive on?", "tomorrow"     => "You arrive tomorrow."
+  "What day do you prefer?", "Monday"          => "You prefer Monday."
+  "What day would you like to come?", "Monday" => "You would like to come on Monday."
+  "At what age did you start?", "12"           => "You started at 12."
+}
