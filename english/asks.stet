@@ -6,7 +6,7 @@ import ./verbs
 import ./words { Word, key_at }
 
 // What a question asks for. A case's words are those that follow the question word.
-pub type Topic = person | thing(List<Word>) | count(List<Word>) | amount(List<Word>) | time
+pub type Topic = person | thing(List<Word>) | count(List<Word>) | amount(List<Word>) | time | place
 
 // The size is how many of the question's words were read.
 pub data Ask { preposition: Word?, topic: Topic, size: Int }
@@ -51,6 +51,7 @@ fn topic_of(opening: [Word]) -> Topic? {
   match opening[0].key {
     "who" | "whom" if tail.is_empty() => :person
     "when" if tail.is_empty() => :time
+    "where" if tail.is_empty() => :place
     "what" | "which" => :thing(tail)
     else => none
   }

@@ -160,3 +160,15 @@ pub fn adverbial(clause: Clause) -> Int {
 
   end
 }
+
+// A place stays close to its verb, as in "you are going to Lima on Monday".
+pub fn place(clause: Clause) -> Int {
+  at = main_verb(clause) + 1
+  begins_phrase = lexicon.prepositions.has(key_at(clause.rest, at))
+    and not begins_adverbial(key_at(clause.rest, at + 1))
+  if begins_phrase and verbs.find_any(clause.rest[at - 1].key) is not none {
+    at
+  } else {
+    adverbial(clause)
+  }
+}

@@ -9,6 +9,7 @@ import ./copulas
 import ./gaps
 import ./lexicon
 import ./nouns
+import ./places
 import ./times
 import ./verbs
 import ./viewpoint { Person }
@@ -37,6 +38,7 @@ fn filled(ask: Ask, remainder: [Word], answer: [Word]) -> Clause? {
       with_time(ask, remainder, answer, key_at(noun, noun.size - 1) is "time" | "hour" | "age")
     }
     :time => with_time(ask, remainder, answer, false)
+    :place => with_place(ask, remainder, answer)
     :thing(noun) =>
       with_noun(ask, remainder, nouns.thing(noun, answer), nouns.agreement(answer), answer)
     :count(noun) => with_count(ask, remainder, noun, answer)
@@ -173,6 +175,23 @@ fn with_time(ask: Ask, remainder: [Word], answer: [Word], asks_for_hour: Bool) -
   }
 
   inserted(clause, gaps.adverbial(clause), phrase)
+}
+
+fn with_place(ask: Ask, remainder: [Word], answer: [Word]) -> Clause? {
+  var clause = try clause_of(remainder, copulas.subject_size_before_adverbial)
+  var asked = ask.preposition
+  if gaps.after_stranded(clause) is some(at)
+      and key_at(clause.rest, at - 1) is "from" | "to" | "at" {
+    asked = clause.rest.remove(at - 1)
+  }
+
+  phrase = if asked is some(word) and word.key != "at" {
+    try after(word.key, [gaps.marker()], answer)
+  } else {
+    words.split(try places.lead_in(answer, main_verb(clause)?.base else "")) + [gaps.marker()]
+  }
+
+  inserted(clause, gaps.place(clause), phrase)
 }
 
 // The answer to "what do you do" or "what do you think" isn't that verb's object.

@@ -1,0 +1,53 @@
+// Chooses the preposition for an answer that says where.
+
+import ./lexicon
+import ./words { Word, key_at, set_of }
+
+const motion_verbs = set_of("commute drive fly go move relocate return send ship travel")
+
+// After these, a bare name is as likely to be a business as a town.
+const business_verbs = set_of("buy eat shop study teach work")
+
+// Each of these sets has the nouns that take one preposition.
+const take_at = set_of("""
+  airport bank center centre church clinic college desk door entrance gate gym home hospital hotel
+  inn library market office reception restaurant school shop station store university work
+  """)
+
+const take_on = set_of("""
+  ave ave. avenue beach boat bus campus coast farm floor internet island lane left plane rd rd. right
+  road shelf ship st st. street table train website
+  """)
+
+const take_in = set_of("""
+  apartment area bag bathroom bed bedroom box building car city country countryside drawer east flat
+  garage garden house kitchen lobby mountains north park room south suburbs town village west
+  """)
+
+// Returns the words that go before the answer, which may be none at all, or none if there's no
+// telling. The verb is the base form of the question's main verb.
+pub fn lead_in(answer: [Word], verb: Str) -> Str? {
+  first = key_at(answer, 0)
+  if lexicon.prepositions.has(first) or lexicon.place_adverbs.has(first) { return "" }
+  if first is "next" | "close" | "far" | "out" | "back" { return "" }
+  if motion_verbs.has(verb) {
+    return if answer.size == 1 and first == "home" { "" } else { "to" }
+  }
+
+  // The noun is "Hotel" in "the Grand Hotel, Lima", and "room" in "room 12".
+  end = answer.find_where(word => word.key == "," or lexicon.prepositions.has(word.key))
+    else answer.size
+  noun = key_at(answer, if key_at(answer, end - 1).get(0) is some('0'..='9') { 0 } else { end - 1 })
+  is_address = first.get(0) is some('0'..='9') and answer.size > 1 and noun != "floor"
+  if is_address or take_at.has(noun) { return "at" }
+  if take_on.has(noun) { return "on" }
+  if take_in.has(noun) { return "in" }
+
+  // What's left is a name, such as "Lima" or "the Netherlands", or a noun that isn't listed.
+  is_name = not lexicon.is_determiner(first) or (end > 1 and answer[1].is_label())
+  if is_name and not business_verbs.has(verb) and first.get(0) is not some('0'..='9') {
+    "in"
+  } else {
+    none
+  }
+}

@@ -1,0 +1,40 @@
+import ./helpers { said }
+
+fn home(answer: Str) -> Text? { said("Where do you live?", answer) }
+
+test home {
+  "Lima"                  => "You live in Lima."
+  "the Netherlands"       => "You live in the Netherlands."
+  "a small village"       => "You live in a small village."
+  "room 12"               => "You live in room 12."
+  "Elm Street"            => "You live on Elm Street."
+  "the 3rd floor"         => "You live on the 3rd floor."
+  "4 Elm Street, Leeds"   => "You live at 4 Elm Street, Leeds."
+  "the Grand Hotel, Lima" => "You live at the Grand Hotel, Lima."
+  "home"                  => "You live at home."
+  "near Lima"             => "You live near Lima."
+  "abroad"                => "You live abroad."
+  "a yurt"                => none
+  "12"                    => none
+  "nowhere"               => none
+}
+
+fn second(question: Str, answer: Str) -> Text? { said(question, answer) }
+
+test second {
+  "Where are you going on Monday?", "Lima"        => "You are going to Lima on Monday."
+  "Where did you go yesterday?", "home"           => "You went home yesterday."
+  "Where do you go to eat?", "the market"         => "You go to the market to eat."
+  "Where should we send it?", "the office"        => "We should send it to the office."
+  "Where are you from?", "Peru"                   => "You are from Peru."
+  "Where do you come from?", "from Peru"          => "You come from Peru."
+  "Where are you flying to on Monday?", "Lima"    => "You are flying to Lima on Monday."
+  "Where is your hotel room?", "upstairs"         => "Your hotel room is upstairs."
+  "Where is your car parked?", "the garage"       => "Your car is parked in the garage."
+  "Where was your mother born?", "Lima"           => "Your mother was born in Lima."
+  "Where are you now?", "work"                    => "You are now at work."
+  "Where did you check in?", "the desk"           => "You checked in at the desk."
+  "Where do you stay when you travel?", "a hotel" => "You stay at a hotel when you travel."
+  "Where do you work?", "City Hospital"           => "You work at City Hospital."
+  "Where do you work?", "Acme"                    => none
+}
