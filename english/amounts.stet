@@ -1,6 +1,7 @@
 // Fits an answer to "how many" or "how much".
 
-import ./clauses { Agreement }
+import ./asks { Ask }
+import ./clauses { Agreement, Clause }
 import ./gaps
 import ./lexicon
 import ./nouns
@@ -113,4 +114,37 @@ pub fn amount(noun: [Word], answer: [Word]) -> List<Word>? {
   // "Two" needs a unit, and "two cups of tea" is about something else.
   if is_number(last) or answer.size > size + 1 { return none }
   if noun[0].key == "of" { marker + noun } else { marker + [Word("of")] + noun }
+}
+
+pub fn filled_with_count(ask: Ask, noun: [Word], answer: [Word]) -> Clause? {
+  (phrase, agreement) = try count(noun, answer)
+  if ask.preposition is not none { return nouns.filled(ask, phrase, agreement, answer) }
+
+  // "There are three people in your party" reads better than "three people are in your party".
+  if clauses.auxiliary_of(key_at(ask.remainder, 0)) is some(:be(tense))
+      and lexicon.prepositions.has(key_at(ask.remainder, 1)) {
+    return Clause {
+      subject: [Word("there")],
+      agreement,
+      auxiliary: :be(tense),
+      rest: phrase + ask.remainder[1..],
+    }
+  }
+
+  // A count of times, or of nights, may say how often or how long, and not what.
+  head = head_of(noun) else noun.size
+  unit = key_at(noun, head)
+  if (unit == "times" or is_time_unit(unit)) and not ask.is_for_subject() {
+    clause = try ask.clause_before_adverbial()
+    ending = key_at(noun, head + 1)
+    if unit == "times" or ending == "ago" {
+      return clause.inserting(gaps.adverbial(clause), phrase)
+    }
+
+    if ending is "" | "a" | "per" | "each" and not gaps.lacks_noun(clause) {
+      return clause.inserting(gaps.adverbial(clause), try nouns.after("for", phrase, answer))
+    }
+  }
+
+  nouns.filled(ask, phrase, agreement, answer)
 }

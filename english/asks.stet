@@ -1,6 +1,8 @@
 // Reads the words that open a question, such as "with whom" or "which room".
 
-import ./clauses
+import ./agents
+import ./clauses { Clause }
+import ./copulas
 import ./lexicon
 import ./verbs
 import ./words { Word, key_at }
@@ -8,15 +10,37 @@ import ./words { Word, key_at }
 // What a question asks for. A case's words are those that follow the question word.
 pub type Topic = person | thing(List<Word>) | count(List<Word>) | amount(List<Word>) | time | place
 
-// The size is how many of the question's words were read.
-pub data Ask { preposition: Word?, topic: Topic, size: Int }
+// The remainder is what follows the opening, and begins with a verb.
+pub data Ask { preposition: Word?, topic: Topic, remainder: List<Word> }
 
 pub fn read(question: [Word]) -> Ask? {
   has_preposition = lexicon.prepositions.has(key_at(question, 0))
   start = if has_preposition { 1 } else { 0 }
   size = try verb_position(question, start)
   topic = try topic_of(question[start..size])
-  Ask { preposition: if has_preposition { question[0] } else { none }, topic, size }
+  preposition: Word? = if has_preposition { question[0] } else { none }
+  Ask { preposition, topic, remainder: question[size..] }
+}
+
+pub fn Ask.is_for_subject(self) -> Bool {
+  @preposition is none and agents.lacks_subject(@remainder)
+}
+
+// Reads the remainder as a clause that a noun would complete.
+pub fn Ask.clause_before_noun(self) -> Clause? { clause_of(@remainder, copulas.subject_size) }
+
+// Reads the remainder as a clause that a time, a place or the like would complete.
+pub fn Ask.clause_before_adverbial(self) -> Clause? {
+  clause_of(@remainder, copulas.subject_size_before_adverbial)
+}
+
+fn clause_of(remainder: [Word], subject_size: fn([Word]) -> Int?) -> Clause? {
+  if clauses.auxiliary_of(key_at(remainder, 0)) is some(:be(_)) {
+    return clauses.with_subject(remainder, try subject_size(remainder[1..]))
+  }
+
+  clause = try clauses.of_inverted(remainder)
+  if clause.rest.is_empty() { none } else { clause }
 }
 
 // The position of the verb that ends the opening, whose question word is at start.

@@ -148,3 +148,8 @@ pub fn Clause.denied(self) -> List<Word>? {
 
   @subject + negated + @rest
 }
+
+// Returns the clause with a phrase at a position in its rest.
+pub fn Clause.inserting(self, at: Int, phrase: [Word]) -> Clause {
+  Clause { ..self, rest: @rest[..at] + phrase + @rest[at..] }
+}

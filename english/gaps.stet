@@ -172,3 +172,19 @@ pub fn place(clause: Clause) -> Int {
     adverbial(clause)
   }
 }
+
+// The main verb, if it's in the verb list.
+pub fn listed_verb(clause: Clause) -> verbs.Verb? {
+  verbs.find_any(key_at(clause.rest, main_verb(clause)))
+}
+
+// Whether a clause is incomplete without a noun, as "you need" and "your stay is" are.
+pub fn lacks_noun(clause: Clause) -> Bool {
+  after_stranded(clause) is not none
+    or (clause.rest.is_empty() or key_at(clause.subject, 0) == "there")
+    or lacks_object(clause)
+}
+
+pub fn lacks_object(clause: Clause) -> Bool {
+  listed_verb(clause)?.objects is some(:required | :up_to_two) and object(clause) is not none
+}

@@ -1,6 +1,9 @@
 // Fits an answer to a question that asks for a person or a thing.
 
-import ./clauses { Agreement }
+import ./agents
+import ./amounts
+import ./asks { Ask }
+import ./clauses { Agreement, Clause }
 import ./gaps
 import ./lexicon
 import ./words { Word, key_at, set_of }
@@ -78,4 +81,52 @@ pub fn agreement(answer: [Word]) -> Agreement? {
   end = answer.find_where(word => lexicon.prepositions.has(word.key)) else answer.size
   head = answer[end - 1]
   if is_plural(head.key) and not head.is_label() { :plural } else { :third_singular }
+}
+
+// Puts a noun phrase where the question lacks one. It has no agreement if it can't be a subject.
+pub fn filled(ask: Ask, phrase: [Word], agreement: Agreement?, answer: [Word]) -> Clause? {
+  if ask.is_for_subject() {
+    return agents.clause_with(phrase, try agreement, ask.remainder)
+  }
+
+  if ask.preposition is some(preposition) {
+    clause = try ask.clause_before_adverbial()
+    return clause.inserting(gaps.adverbial(clause), try after(preposition.key, phrase, answer))
+  }
+
+  var clause = try ask.clause_before_noun()
+  if gaps.after_stranded(clause) is some(at) { return after_stranded(clause, at, phrase, answer) }
+  if key_at(clause.subject, 0) == "there" { clause.agreement = try agreement }
+  if gaps.complement(clause) is some(at) { return clause.inserting(at, phrase) }
+
+  // Any verb can take a measure, as in "how many miles do you travel".
+  if ask.topic is :person | :thing(_) and gaps.listed_verb(clause) is some(verb) {
+    if verb.objects == :no_object or asks_for_clause(verb.base) { return none }
+  }
+
+  clause.inserting(try gaps.object(clause), phrase)
+}
+
+// The answer to "what do you do" or "what do you think" isn't that verb's object.
+fn asks_for_clause(verb: Str) -> Bool { verb is "do" | "think" | "feel" }
+
+fn after_stranded(take clause: Clause, at: Int, phrase: [Word], answer: [Word]) -> Clause? {
+  preposition = clause.rest.remove(at - 1)
+
+  // "What is it like" asks for a description, and not a likeness.
+  if preposition.key == "like" and clause.auxiliary is :be(_) { return none }
+  clause.inserting(at - 1, try after(preposition.key, phrase, answer))
+}
+
+// Puts a phrase after a preposition, unless the answer has brought that one itself. Returns none if
+// it has brought another, or turns the question down, as "alone" does for "who with".
+pub fn after(preposition: Str, phrase: [Word], answer: [Word]) -> List<Word>? {
+  first = key_at(answer, 0)
+  if first == preposition { return phrase }
+  is_estimate = first is "about" | "around" | "over" | "under" and amounts.quantity_size(answer) > 0
+  if (lexicon.prepositions.has(first) and not is_estimate) or first is "alone" | "myself" {
+    return none
+  }
+
+  [Word(preposition)] + phrase
 }

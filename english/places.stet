@@ -1,6 +1,10 @@
-// Chooses the preposition for an answer that says where.
+// Fits an answer that says where, with the preposition that it needs.
 
+import ./asks { Ask }
+import ./clauses { Clause }
+import ./gaps
 import ./lexicon
+import ./nouns
 import ./words { Word, key_at, set_of }
 
 const motion_verbs = set_of("commute drive fly go move relocate return send ship travel")
@@ -26,7 +30,7 @@ const take_in = set_of("""
 
 // Returns the words that go before the answer, which may be none at all, or none if there's no
 // telling. The verb is the base form of the question's main verb.
-pub fn lead_in(answer: [Word], verb: Str) -> Str? {
+fn lead_in(answer: [Word], verb: Str) -> Str? {
   first = key_at(answer, 0)
   if lexicon.prepositions.has(first) or lexicon.place_adverbs.has(first) { return "" }
   if first is "next" | "close" | "far" | "out" | "back" { return "" }
@@ -50,4 +54,21 @@ pub fn lead_in(answer: [Word], verb: Str) -> Str? {
   } else {
     none
   }
+}
+
+pub fn filled(ask: Ask, answer: [Word]) -> Clause? {
+  var clause = try ask.clause_before_adverbial()
+  var asked = ask.preposition
+  if gaps.after_stranded(clause) is some(at)
+      and key_at(clause.rest, at - 1) is "from" | "to" | "at" {
+    asked = clause.rest.remove(at - 1)
+  }
+
+  phrase = if asked is some(word) and word.key != "at" {
+    try nouns.after(word.key, [gaps.marker()], answer)
+  } else {
+    words.split(try lead_in(answer, gaps.listed_verb(clause)?.base else "")) + [gaps.marker()]
+  }
+
+  clause.inserting(gaps.place(clause), phrase)
 }

@@ -1,6 +1,8 @@
-// Chooses the preposition for an answer that says when.
+// Fits an answer that says when, with the preposition that it needs.
 
 import ./amounts
+import ./asks { Ask }
+import ./clauses { Clause }
 import ./gaps
 import ./lexicon
 import ./nouns
@@ -22,7 +24,7 @@ const clock_words = set_of("am pm a.m. p.m. o'clock past")
 
 // Returns the words that go before the answer, which may be none at all, or none if it doesn't look
 // like a time. A bare "5" is only a time if the question asked for an hour.
-pub fn lead_in(answer: [Word], asks_for_hour: Bool) -> Str? {
+fn lead_in(answer: [Word], asks_for_hour: Bool) -> Str? {
   first = key_at(answer, 0)
   second = key_at(answer, 1)
   if needs_no_preposition(answer) { return "" }
@@ -83,4 +85,43 @@ fn is_year(key: Str) -> Bool { key.size == 4 and key.to_u64() is not none }
 fn is_numeric_date(key: Str) -> Bool {
   parts = key.split_in(date_separators)
   parts.size == 3 and parts.all(part => part.to_u64() is not none)
+}
+
+// Tells "what day do you leave" from "what day do you prefer" and "what day is it".
+pub fn asks_when(ask: Ask, noun: [Word]) -> Bool {
+  unit = key_at(noun, noun.size - 1)
+  if unit is not "time" | "hour" | "age" | "day" | "days" | "date" | "month" | "year" {
+    return false
+  }
+
+  if ask.is_for_subject() { return false }
+  clause = ask.clause_before_adverbial() else return false
+  if gaps.complement(clause) is not none { return unit == "time" and clause.subject[0].key != "it" }
+  not (gaps.lacks_object(clause)
+    and gaps.listed_verb(clause) is some(verb)
+    and choosing_verbs.has(verb.base))
+}
+
+const choosing_verbs =
+  set_of("book choose like mean need pick prefer recommend request say select want")
+
+pub fn filled(ask: Ask, answer: [Word]) -> Clause? {
+  asks_for_hour =
+    ask.topic is :thing(noun) and key_at(noun, noun.size - 1) is "time" | "hour" | "age"
+  var clause = try ask.clause_before_adverbial()
+  preposition = try lead_in(answer, asks_for_hour)
+  var asked = ask.preposition
+  end = clause.main_size()
+  if gaps.after_stranded(clause) == end and not gaps.ends_in_particle(clause) {
+    asked = clause.rest.remove(end - 1)
+  }
+
+  // The answer decides among "at", "on" and "in", but "until" or "by" is a part of the question.
+  phrase = if asked is some(word) and word.key is not "at" | "on" | "in" {
+    try nouns.after(word.key, [gaps.marker()], answer)
+  } else {
+    words.split(preposition) + [gaps.marker()]
+  }
+
+  clause.inserting(gaps.adverbial(clause), phrase)
 }
