@@ -60,7 +60,7 @@ pub fn phrase(wording: Str) -> List<Word>? {
   if not wording.chars.any(c => unicode.is_letter(c) or unicode.is_digit(c)) { return none }
   parts = words.split(wording)
   if parts is [only] and evasions.has(only.key.trim_end_chars(final_marks)) { return none }
-  if wording.lower_ascii() is "nothing" | "nobody" | "no one" { return parts }
+  if wording.lower_ascii() is "nothing" | "nobody" | "no one" | "never" { return parts }
   if words.negation_count(wording) > 0 or is_clause(parts) { return none }
   if parts.any(word => asides.has(word.key.trim_end_chars(final_marks))) { none } else { parts }
 }

@@ -8,7 +8,16 @@ import ./verbs
 import ./words { Word, key_at }
 
 // What a question asks for. A case's words are those that follow the question word.
-pub type Topic = person | thing(List<Word>) | count(List<Word>) | amount(List<Word>) | time | place
+pub type Topic =
+  | person
+  | thing(List<Word>)
+  | count(List<Word>)
+  | amount(List<Word>)
+  | time
+  | place
+  | duration
+  | frequency
+  | degree(Word)
 
 // The remainder is what follows the opening, and begins with a verb.
 pub data Ask { preposition: Word?, topic: Topic, remainder: List<Word> }
@@ -82,10 +91,13 @@ fn topic_of(opening: [Word]) -> Topic? {
 }
 
 fn topic_after_how(tail: [Word]) -> Topic? {
-  match key_at(tail, 0) {
-    "many" if is_noun_phrase(tail[1..]) => :count(tail[1..])
-    "soon" if tail.size == 1 => :time
-    "much" if is_noun_phrase(tail[1..]) => :amount(tail[1..])
+  match tail.map(word => word.key[..]) {
+    ["many", ..] if is_noun_phrase(tail[1..]) => :count(tail[1..])
+    ["much", ..] if is_noun_phrase(tail[1..]) => :amount(tail[1..])
+    ["soon"] | ["long", "ago"] => :time
+    ["long"] => :duration
+    ["often"] | ["frequently"] => :frequency
+    [adjective] if lexicon.is_content(adjective) and adjective != "come" => :degree(tail[0])
     else => none
   }
 }

@@ -8,6 +8,9 @@ import ./words { Word, key_at, set_of }
 // Stands for the answer while a statement is built. No question can have this as one of its words.
 pub fn marker() -> Word { Word("?") }
 
+// The same for an answer such as "always", which a search for the verb has to pass over.
+pub fn adverb_marker() -> Word { Word { ..marker(), key: "always" } }
+
 // These pass the question on to another verb, as in "what do you want to eat".
 const linking_verbs = set_of("""
   able agree agreed allowed expect expecting going have hope hoping intend intending like love need

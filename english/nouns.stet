@@ -85,6 +85,7 @@ pub fn agreement(answer: [Word]) -> Agreement? {
 
 // Puts a noun phrase where the question lacks one. It has no agreement if it can't be a subject.
 pub fn filled(ask: Ask, phrase: [Word], agreement: Agreement?, answer: [Word]) -> Clause? {
+  if key_at(answer, 0) == "never" { return none }
   if ask.is_for_subject() {
     return agents.clause_with(phrase, try agreement, ask.remainder)
   }

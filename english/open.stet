@@ -4,6 +4,7 @@ import ./amounts
 import ./answers
 import ./asks { Ask }
 import ./clauses { Clause }
+import ./degrees
 import ./gaps
 import ./nouns
 import ./places
@@ -36,5 +37,8 @@ fn filled(ask: Ask, answer: [Word]) -> Clause? {
     :amount(noun) => nouns.filled(ask, try amounts.amount(noun, answer), :third_singular, answer)
     :time => times.filled(ask, answer)
     :place => places.filled(ask, answer)
+    :duration => degrees.filled_with_duration(ask, answer)
+    :frequency => degrees.filled_with_frequency(ask, answer)
+    :degree(adjective) => degrees.filled_with_degree(ask, adjective, answer)
   }
 }

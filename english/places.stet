@@ -32,6 +32,7 @@ const take_in = set_of("""
 // telling. The verb is the base form of the question's main verb.
 fn lead_in(answer: [Word], verb: Str) -> Str? {
   first = key_at(answer, 0)
+  if first is "never" | "nothing" | "nobody" | "no" { return none }
   if lexicon.prepositions.has(first) or lexicon.place_adverbs.has(first) { return "" }
   if first is "next" | "close" | "far" | "out" | "back" { return "" }
   if motion_verbs.has(verb) {

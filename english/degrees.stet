@@ -1,0 +1,96 @@
+// Fits an answer to "how long", "how often", or "how" with an adjective such as "old".
+
+import ./amounts
+import ./asks { Ask }
+import ./clauses { Clause }
+import ./gaps
+import ./lexicon
+import ./nouns
+import ./subjects
+import ./words { Word, key_at, set_of }
+
+pub fn filled_with_duration(ask: Ask, answer: [Word]) -> Clause? {
+  clause = try ask.clause_before_adverbial()
+  first = key_at(answer, 0)
+  if first is "for" | "since" | "until" | "till" | "forever" | "overnight" | "all" {
+    if gaps.after_stranded(clause) is none and ask.preposition is none {
+      return clause.inserting(gaps.adverbial(clause), [gaps.marker()])
+    }
+
+    return if first == "for" { nouns.filled(ask, [gaps.marker()], none, answer) } else { none }
+  }
+
+  // A bare "three" could be days or years.
+  size = amounts.quantity_size(answer)
+  if size == 0 or size == answer.size { return none }
+  if ask.preposition is not none or gaps.lacks_noun(clause) {
+    return nouns.filled(ask, [gaps.marker()], none, answer)
+  }
+
+  if not amounts.is_time_unit(answer[answer.size - 1].key) { return none }
+  clause.inserting(gaps.adverbial(clause), [Word("for"), gaps.marker()])
+}
+
+// The first set goes before a verb, and the second begins a phrase that goes after it.
+const early_frequencies =
+  set_of("always frequently never occasionally often rarely seldom sometimes usually")
+
+const late_frequencies = set_of("annually daily every monthly most on once twice weekly yearly")
+
+pub fn filled_with_frequency(ask: Ask, answer: [Word]) -> Clause? {
+  clause = try ask.clause_before_adverbial()
+  if answer is [only] and early_frequencies.has(only.key) {
+    return clause.inserting(clause.verb_position(), [gaps.adverb_marker()])
+  }
+
+  size = amounts.quantity_size(answer)
+  unit = key_at(answer, size)
+  is_rate = size > 0 and (unit is "times" | "once" | "twice" or amounts.is_time_unit(unit))
+  start = if key_at(answer, 0) is "about" | "almost" | "only" { 1 } else { 0 }
+  if not is_rate and not late_frequencies.has(key_at(answer, start)) { return none }
+  clause.inserting(gaps.adverbial(clause), [gaps.marker()])
+}
+
+// These follow their measure, as in "six feet tall". Others, such as "heavy", don't.
+const dimensions = set_of("deep early high late old tall thick wide")
+
+pub fn filled_with_degree(ask: Ask, adjective: Word, answer: [Word]) -> Clause? {
+  if ask.preposition is not none { return none }
+  phrase = try degree(adjective, answer)
+  clause = try clause_with_degree(ask)
+  if clause.auxiliary is :be(_)
+      and not lexicon.is_gerund(key_at(clause.rest, clause.verb_position())) {
+    return clause.inserting(clause.verb_position(), phrase)
+  }
+
+  at = gaps.complement(clause) else gaps.adverbial(clause)
+  clause.inserting(at, phrase)
+}
+
+// In "how far is the hotel from the airport", the last words go with the adjective.
+fn clause_with_degree(ask: Ask) -> Clause? {
+  if clauses.auxiliary_of(ask.remainder[0].key) is some(:be(_))
+      and subjects.run_at(ask.remainder, 1) is some(run)
+      and key_at(ask.remainder, run.end) is "about" | "from" | "to" | "with" {
+    return clauses.with_subject(ask.remainder, run.end - 1)
+  }
+
+  ask.clause_before_adverbial()
+}
+
+// Returns the words that take the place of "how" and its adjective.
+fn degree(adjective: Word, answer: [Word]) -> List<Word>? {
+  last = key_at(answer, answer.size - 1)
+  if last == adjective.key { return [gaps.marker()] }
+  if answer.all(word => lexicon.degrees.has(word.key)) { return [gaps.marker(), adjective] }
+  size = amounts.quantity_size(answer)
+  if size == 0 { return none }
+
+  // A bare number is an age. Otherwise it's a score, or has lost its unit.
+  if amounts.is_number(last) {
+    return if adjective.key == "old" { [gaps.marker()] } else { none }
+  }
+
+  if dimensions.has(adjective.key) { return [gaps.marker(), adjective] }
+  if adjective.key is "big" | "far" | "fast" | "heavy" | "large" { [gaps.marker()] } else { none }
+}

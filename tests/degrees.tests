@@ -1,0 +1,36 @@
+import ./helpers { said }
+
+fn he(question: Str, answer: Str) -> Text? { said(question, answer, :third(:he)) }
+
+test he {
+  "How long have you lived here?", "two years"         => "He has lived here for two years."
+  "How long have you lived here?", "since May"         => "He has lived here since May."
+  "How long are you staying for?", "for a week"        => "He is staying for a week."
+  "How long did it take you?", "an hour"               => "It took him an hour."
+  "How long is your stay?", "a week"                   => "His stay is a week."
+  "How long ago did you move?", "a year ago"           => "He moved a year ago."
+  "How long will you stay?", "three"                   => none
+  "How often do you exercise?", "twice a week"         => "He exercises twice a week."
+  "How often do you visit us?", "3 times a year"       => "He visits us 3 times a year."
+  "How often do you smoke?", "never"                   => "He never smokes."
+  "How often are you late?", "rarely"                  => "He is rarely late."
+  "How often do you smoke?", "cigars"                  => none
+  "How old are you?", "30"                             => "He is 30."
+  "How old is your daughter?", "six months"            => "His daughter is six months old."
+  "How old were you when you moved?", "five years old" => "He was five years old when he moved."
+  "How old will you be in May?", "31"                  => "He will be 31 in May."
+  "How tall are you?", "180cm"                         => "He is 180cm tall."
+  "How far is the hotel from here?", "two miles"       => "The hotel is two miles from here."
+  "How far do you commute?", "5 km"                    => "He commutes 5 km."
+  "How satisfied are you with your room?", "very"      => "He is very satisfied with his room."
+  "How likely are you to return?", "quite likely"      => "He is quite likely to return."
+  "How well do you speak Urdu?", "fairly"              => "He speaks Urdu fairly well."
+  "How satisfied are you?", "5"                        => none
+  "How satisfied are you?", "not very"                 => none
+}
+
+test "never only answers how often" {
+  question =
+    each("What do you want?", "Where do you live?", "When do you smoke?", "How old are you?")
+  expect said(question, "never") is none
+}
