@@ -48,26 +48,32 @@ const evasions = set_of("""
   unsure what whatever whenever wherever
   """)
 
-// These make an answer more than a phrase.
-const asides = set_of("""
-  yes yeah please thanks thank um uh i'm i've i'll i'd we're we've we'll we'd it's that's there's
-  he's she's they're
-  """)
+// These are said to the asker, and aren't a part of what's asked for.
+const asides = set_of("yes yeah please thanks thank um uh")
 
-// Returns the words of an answer, if it's a phrase that could be a part of a statement.
-pub fn phrase(wording: Str) -> List<Word>? {
+// Returns the words of an answer, if it could be a part of a statement.
+pub fn usable_words(wording: Str) -> List<Word>? {
   if wording.has_controls() or wording.has('?') or wording.ends_with(",") { return none }
   if not wording.chars.any(c => unicode.is_letter(c) or unicode.is_digit(c)) { return none }
   parts = words.split(wording)
   if parts is [only] and evasions.has(only.key.trim_end_chars(final_marks)) { return none }
   if wording.lower_ascii() is "nothing" | "nobody" | "no one" | "never" { return parts }
-  if words.negation_count(wording) > 0 or is_clause(parts) { return none }
+  if words.negation_count(wording) > 0 { return none }
   if parts.any(word => asides.has(word.key.trim_end_chars(final_marks))) { none } else { parts }
 }
 
-// "Will", "May" and "5 am" are likelier answers than the verbs that are spelled the same.
-fn is_clause(parts: [Word]) -> Bool {
-  (parts.size > 1 and lexicon.subject_pronouns.has(key_at(parts, 0))) or parts.any(word => {
-    word.key != "am" and clauses.auxiliary_of(word.key) is some(:be(_) | :do(_) | :have(_))
-  })
+// Whether an answer has a subject or a verb of its own, as "I want tea" and "tea is fine" do.
+pub fn is_clause(answer: [Word]) -> Bool {
+  (answer.size > 1 and lexicon.subject_pronouns.has(key_at(answer, 0)))
+    or answer.any(word => is_verb_or_contraction(word.key))
+}
+
+fn is_verb_or_contraction(key: Str) -> Bool {
+  (stem, ending) = key.cut('\'')
+  if ending is not none {
+    return lexicon.subject_pronouns.has(stem) or stem is "that" | "there"
+  }
+
+  // "Will", "May" and "5 am" are likelier answers than the verbs that are spelled the same.
+  key != "am" and clauses.auxiliary_of(key) is some(:be(_) | :do(_) | :have(_))
 }

@@ -18,6 +18,8 @@ pub type Topic =
   | duration
   | frequency
   | degree(Word)
+  | manner
+  | reason
 
 // The remainder is what follows the opening, and begins with a verb.
 pub data Ask { preposition: Word?, topic: Topic, remainder: List<Word> }
@@ -85,6 +87,7 @@ fn topic_of(opening: [Word]) -> Topic? {
     "who" | "whom" if tail.is_empty() => :person
     "when" if tail.is_empty() => :time
     "where" if tail.is_empty() => :place
+    "why" if tail.is_empty() => :reason
     "what" | "which" => :thing(tail)
     else => none
   }
@@ -92,6 +95,7 @@ fn topic_of(opening: [Word]) -> Topic? {
 
 fn topic_after_how(tail: [Word]) -> Topic? {
   match tail.map(word => word.key[..]) {
+    [] => :manner
     ["many", ..] if is_noun_phrase(tail[1..]) => :count(tail[1..])
     ["much", ..] if is_noun_phrase(tail[1..]) => :amount(tail[1..])
     ["soon"] | ["long", "ago"] => :time

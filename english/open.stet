@@ -6,6 +6,7 @@ import ./asks { Ask }
 import ./clauses { Clause }
 import ./degrees
 import ./gaps
+import ./manners
 import ./nouns
 import ./places
 import ./times
@@ -17,7 +18,8 @@ pub fn frame(question: [Word], wording: Str, person: Person) -> (Text, Text)? {
   // One answer can't be placed among a list of choices.
   if question.any(word => word.key is "," | "or") { return none }
   ask = try asks.read(question)
-  answer = try answers.phrase(wording)
+  answer = try answers.usable_words(wording)
+  if answers.is_clause(answer) and ask.topic != :reason { return none }
   clause = try filled(ask, answer)
   statement = words.join((try viewpoint.retold(clause, person)).affirmed())
   (before, after) = statement.cut_text(gaps.marker().text)
@@ -40,5 +42,7 @@ fn filled(ask: Ask, answer: [Word]) -> Clause? {
     :duration => degrees.filled_with_duration(ask, answer)
     :frequency => degrees.filled_with_frequency(ask, answer)
     :degree(adjective) => degrees.filled_with_degree(ask, adjective, answer)
+    :manner => manners.filled_with_manner(ask, answer)
+    :reason => manners.filled_with_reason(ask, answer)
   }
 }

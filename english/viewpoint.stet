@@ -162,7 +162,7 @@ fn agreeing(verb: Word, agreement: Agreement) -> Word? {
 
 // Whether a phrase says "I", "my", "you" or the like.
 pub fn mentions_a_party(phrase: [Word]) -> Bool {
-  phrase.any(word => mention_in(word.key.trim_end_chars(closing_marks)) is not none)
+  phrase.any(word => mention_in(word.key.cut_in(word_enders).0) is not none)
 }
 
-const closing_marks = ascii_set(".!)")
+const word_enders = ascii_set("'!)")
