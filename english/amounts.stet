@@ -63,6 +63,10 @@ pub fn head_of(noun: [Word]) -> Size? {
 // Returns the words that take the place of "how many" and its noun, and how a verb agrees with
 // them.
 pub fn count(noun: [Word], answer: [Word]) -> (List<Word>, Agreement)? {
+  if key_at(noun, 0) == "times" and answer is [only] and only.key is "once" | "twice" {
+    return ([gaps.marker()] + noun[1..], :plural)
+  }
+
   size = quantity_size(answer)
   if size == 0 or answer.any(word => is_measure(word.key)) { return none }
   last = answer[size - 1].key
@@ -102,13 +106,17 @@ pub fn amount(noun: [Word], answer: [Word]) -> List<Word>? {
     return if noun.is_empty() and key_at(answer, 0) == "nothing" { marker } else { none }
   }
 
-  if noun.is_empty() or (noun is [only] and only.key is "money" | "time") { return marker }
+  last = answer[answer.size - 1].key
+  has_unit = is_measure(last) or size < answer.size
+  if noun.is_empty() or (has_unit and noun is [only] and only.key is "money" | "time") {
+    return marker
+  }
+
   if noun[0].key is "more" | "less" | "longer" | "further" { return none }
   if answer.size > noun.size and begins_with(answer[answer.size - noun.size..], noun) {
     return marker
   }
 
-  last = answer[answer.size - 1].key
   if vague.has(last) { return marker + noun }
 
   // "Two" needs a unit, and "two cups of tea" is about something else.

@@ -47,6 +47,7 @@ pub fn Ask.clause_before_adverbial(self) -> Clause? {
 
 fn clause_of(remainder: [Word], subject_size: fn([Word]) -> Int?) -> Clause? {
   if clauses.auxiliary_of(key_at(remainder, 0)) is some(:be(_)) {
+    if agents.lacks_subject(remainder) { return none }
     return clauses.with_subject(remainder, try subject_size(remainder[1..]))
   }
 

@@ -104,7 +104,16 @@ fn has_second_question(phrase: [Word]) -> Bool {
 
 // The position in the rest of its first word that isn't an adverb.
 pub fn Clause.verb_position(self) -> Size {
-  @rest.find_where(word => not lexicon.adverbs.has(word.key)) else @rest.size
+  for at, word in @rest {
+    // "Last" is an adverb in "when did you last eat", but not in "did it last" or "was it last
+    // May".
+    next = key_at(@rest, at + 1)
+    is_order =
+      word.key is "first" | "last" and (lexicon.is_base_verb(next) or lexicon.is_participle(next))
+    if not (is_order or lexicon.adverbs.has(word.key)) { return at }
+  }
+
+  @rest.size
 }
 
 // How much of the rest comes before any inner clause, such as "when you travel".

@@ -28,12 +28,17 @@ pub fn main_verb(clause: Clause) -> Int {
       at += 1
     } else if linking_verbs.has(key)
         and key_at(clause.rest, to_at) == "to"
-        and lexicon.is_base_verb(key_at(clause.rest, to_at + 1)) {
+        and is_infinitive(key, key_at(clause.rest, to_at + 1)) {
       at = to_at + 1
     } else {
       return at
     }
   }
+}
+
+// Any word may be a verb after "want to", but not after "going to" or "prefer to".
+fn is_infinitive(linking_verb: Str, key: Str) -> Bool {
+  lexicon.is_base_verb(key) or (lexicon.is_content(key) and linking_verb is not "going" | "prefer")
 }
 
 fn passes_to(verb: Str, next: Str) -> Bool {
@@ -86,7 +91,7 @@ pub fn begins_time(key: Str) -> Bool {
   lexicon.time_adverbs.has(key) or key is "each" | "every" | "last" | "next"
 }
 
-const particles = set_of("away back down off out up")
+pub fn is_particle(key: Str) -> Bool { key is "away" | "back" | "down" | "off" | "out" | "up" }
 
 // Whether a word begins something that isn't the verb's object.
 pub fn begins_adverbial(key: Str) -> Bool {
@@ -127,7 +132,7 @@ pub fn object(clause: Clause) -> Int? {
   if key_at(rest, verb_at - 2) == "need" and objects is :no_object | :optional { return none }
 
   var at = verb_at + 1
-  if particles.has(key_at(rest, at)) and key_at(rest, at + 1) != "of" { at += 1 }
+  if is_particle(key_at(rest, at)) and key_at(rest, at + 1) != "of" { at += 1 }
   if objects == :up_to_two and not begins_adverbial(key_at(rest, at)) {
     // The other object comes first, as in "what did you give your son".
     if lexicon.is_determiner(key_at(rest, at)) { at += 1 }
@@ -135,9 +140,24 @@ pub fn object(clause: Clause) -> Int? {
     if at > rest.size { return none }
   }
 
-  // In "who do you want to juggle", an unlisted verb may be the one with the missing object.
+  // In "who are you going to cheer", an unlisted verb may be the one with the missing object.
   if linking_verbs.has(key) and key_at(rest, at) == "to" { return none }
-  if begins_adverbial(key_at(rest, at)) { at } else { none }
+  if may_be_stranded(rest, at) { return none }
+  if begins_adverbial(key_at(rest, at)) or begins_rate(rest, at) { at } else { none }
+}
+
+// In "who did you order from last week", the preposition may not go with the words after it.
+fn may_be_stranded(rest: [Word], at: Int) -> Bool {
+  preposition = key_at(rest, at)
+  next = key_at(rest, at + 1)
+  if preposition is "for" | "by" | "until" { return next is "yesterday" | "last" }
+  strandable.has(preposition) and (begins_time(next) or lexicon.prepositions.has(next))
+}
+
+fn begins_rate(rest: [Word], at: Int) -> Bool {
+  key = key_at(rest, at)
+  key == "per"
+    or (key == "a" and key_at(rest, at + 1) is "day" | "night" | "week" | "month" | "year")
 }
 
 // Returns where a phrase that says when, where or how goes. That's the end of the main clause, but
@@ -151,11 +171,7 @@ pub fn adverbial(clause: Clause) -> Int {
     before = key_at(rest, at - 1)
     next = key_at(rest, at + 1)
     if lexicon.prepositions.has(before) or lexicon.is_determiner(before) { continue }
-    if begins_time(key)
-        or key == "per"
-        or (key == "a" and next is "day" | "week" | "month" | "year") {
-      return at
-    }
+    if begins_time(key) or begins_rate(rest, at) { return at }
 
     is_purpose = key == "to" and lexicon.is_base_verb(next) and not lexicon.is_verb_like_noun(next)
     if at == verb_at + 1 and is_purpose { return at }

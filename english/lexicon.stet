@@ -33,14 +33,14 @@ pub const adverbs = set_of("""
 
 // These can follow "is" by themselves.
 pub const adjectives = set_of("""
-  able accessible accurate active afraid alive allergic alone asleep available awake aware bad big
+  able accessible accurate active afraid alive allergic alone asleep available awake aware bad better big
   black blue busy cheap clean clear close cold comfortable complete confident convenient correct
   dangerous deep different difficult due early easy eligible empty excellent expensive fair familiar
   far fast fine free friendly full good great green happy hard healthy heavy helpful high hot hungry
   ill important large late likely long low necessary new nice ok okay old open painful poor possible
   pregnant present quiet ready red responsible right sad safe serious severe short sick slow small
   suitable sure tall terrible true unhappy unwell urgent useful valid warm well white wide wrong
-  young
+  worse young
   """)
 
 // These come before a noun, and so don't end a subject.
@@ -69,7 +69,7 @@ const verb_like_nouns = set_of("""
   reserve return ride rise run set share ship shop show sign sleep smile smoke snow stand start stay
   stop store study support talk text travel turn update use visit vote wait walk watch wish work
   booking building ceiling clothing evening meeting morning parking rating reading setting shipping
-  shopping spring thing training wedding anything everything something
+  shopping spending spring thing training wedding anything everything something
   bed hundred shed speed
   """)
 

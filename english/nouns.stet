@@ -15,13 +15,23 @@ const numbered = set_of("""
   """)
 
 // Returns the words that take the place of "what" or "which" and its noun.
-pub fn thing(noun: [Word], answer: [Word]) -> List<Word> {
+pub fn thing(noun: [Word], answer: [Word]) -> List<Word>? {
+  // To "what type of cancer", "skin" isn't the whole of the thing's name, though "a mole" would be.
+  asks_for_kind = key_at(noun, 0) is "kind" | "sort" | "type" and key_at(noun, 1) == "of"
+  if asks_for_kind and not is_whole_name(noun, answer) { return none }
+
   is_number = answer is [only] and only.key.get(0) is some('0'..='9') and not is_ordinal(only.key)
   if is_number and noun.size == 1 and numbered.has(noun[0].key) {
     [noun[0], gaps.marker()]
   } else {
     [gaps.marker()]
   }
+}
+
+fn is_whole_name(noun: [Word], answer: [Word]) -> Bool {
+  lexicon.is_determiner(key_at(answer, 0))
+    or key_at(answer, answer.size - 1) == key_at(noun, noun.size - 1)
+    or is_plural(key_at(answer, answer.size - 1))
 }
 
 pub fn is_ordinal(key: Str) -> Bool {
@@ -105,7 +115,16 @@ pub fn filled(ask: Ask, phrase: [Word], agreement: Agreement?, answer: [Word]) -
     if verb.objects == :no_object or asks_for_clause(verb.base) { return none }
   }
 
-  clause.inserting(try gaps.object(clause), phrase)
+  at = try gaps.object(clause)
+
+  // A person doesn't come after another object: "you sent the letter Bo".
+  if ask.topic == :person
+      and at > gaps.main_verb(clause) + 1
+      and not gaps.is_particle(clause.rest[at - 1].key) {
+    return none
+  }
+
+  clause.inserting(at, phrase)
 }
 
 // The answer to "what do you do" or "what do you think" isn't that verb's object.

@@ -34,7 +34,8 @@ fn filled(ask: Ask, answer: [Word]) -> Clause? {
   match ask.topic {
     :person => nouns.filled(ask, [gaps.marker()], nouns.agreement(answer), answer)
     :thing(noun) if times.asks_when(ask, noun) => times.filled(ask, answer)
-    :thing(noun) => nouns.filled(ask, nouns.thing(noun, answer), nouns.agreement(answer), answer)
+    :thing(noun) =>
+      nouns.filled(ask, try nouns.thing(noun, answer), nouns.agreement(answer), answer)
     :count(noun) => amounts.filled_with_count(ask, noun, answer)
     :amount(noun) => nouns.filled(ask, try amounts.amount(noun, answer), :third_singular, answer)
     :time => times.filled(ask, answer)

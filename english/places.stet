@@ -10,7 +10,7 @@ import ./words { Word, key_at, set_of }
 const motion_verbs = set_of("commute drive fly go move relocate return send ship travel")
 
 // After these, a bare name is as likely to be a business as a town.
-const business_verbs = set_of("buy eat shop study teach work")
+const business_verbs = set_of("buy eat find get hear learn order read see shop study teach work")
 
 // Each of these sets has the nouns that take one preposition.
 const take_at = set_of("""
@@ -49,8 +49,13 @@ fn lead_in(answer: [Word], verb: Str) -> Str? {
   if take_in.has(noun) { return "in" }
 
   // What's left is a name, such as "Lima" or "the Netherlands", or a noun that isn't listed.
-  is_name = not lexicon.is_determiner(first) or (end > 1 and answer[1].is_label())
-  if is_name and not business_verbs.has(verb) and first.get(0) is not some('0'..='9') {
+  name = answer.get(if first == "the" { 1 } else { 0 }) else return none
+  if name.key[0].is_digit() or lexicon.is_determiner(name.key) or business_verbs.has(verb) {
+    return none
+  }
+
+  // A transcript may have no capitals, and then only the question says that it's a name.
+  if name.is_label() or (first != "the" and verb is "live" | "reside" | "grow") {
     "in"
   } else {
     none
@@ -63,6 +68,14 @@ pub fn filled(ask: Ask, answer: [Word]) -> Clause? {
   if gaps.after_stranded(clause) is some(at)
       and key_at(clause.rest, at - 1) is "from" | "to" | "at" {
     asked = clause.rest.remove(at - 1)
+  }
+
+  // "Where did you go to school" has its destination already.
+  at = gaps.main_verb(clause) + 1
+  has_destination = key_at(clause.rest, at) == "to"
+    and key_at(clause.rest, at + 1) is "school" | "college" | "university" | "church"
+  if has_destination {
+    return clause.inserting(at + 2, words.split(try lead_in(answer, "")) + [gaps.marker()])
   }
 
   phrase = if asked is some(word) and word.key != "at" {

@@ -1,6 +1,7 @@
 // Splits a question into words, and puts words back together.
 
 import unicode
+import ./lexicon
 
 // The text is the word as it was written, and the key is the spelling that it's looked up by.
 pub data Word { text: Text, key: Text }
@@ -57,8 +58,15 @@ pub fn join(words: [Word]) -> Text {
 // it has a quotation, an aside or a second sentence, whose words mustn't be moved or changed.
 pub fn of_question(question: Str) -> List<Word>? {
   var words = List<Word>()
-  for word in split(question.trim_suffix("?")) {
+  written = split(question.trim_suffix("?"))
+  for at, word in written {
     if interrupts(word.text) { return none }
+
+    // "Who's paid" may be "who is paid" or "who has paid".
+    if word.key is "who's" | "what's" and lexicon.is_participle(key_at(written, at + 1)) {
+      return none
+    }
+
     (stem, ending) = word.key.cut('\'')
     if ending is some(short) and spelled_out(stem, short) is some(long) {
       words.push(Word(word.text.first_bytes(stem.size)))

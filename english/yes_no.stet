@@ -96,8 +96,14 @@ fn denial(take clause: Clause) -> List<Word>? {
     return none
   }
 
-  if is_plain and key_at(clause.rest, 0) == "ever" {
-    clause.rest[0] = Word("never")
+  adverb = key_at(clause.rest, 0)
+  if adverb is "sometimes" | "occasionally" { return none }
+  if is_plain and adverb is "ever" | "still" {
+    clause.rest[0] = Word {
+      text: if adverb == "ever" { "never" } else { "no longer" },
+      key: "never",
+    }
+
     return clause.affirmed()
   }
 

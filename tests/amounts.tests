@@ -71,4 +71,8 @@ test second {
   "How much time do you need?", "an hour"             => "You need an hour."
   "How much sugar do you take?", "two"                => none
   "How much do you like it?", "a lot"                 => none
+  "How many cigarettes do you smoke a day?", "10"     => "You smoke 10 cigarettes a day."
+  "How many times have you been to Peru?", "twice"    => "You have been to Peru twice."
+  "How much money do you have?", "a lot"              => "You have a lot of money."
+  "How much would you like to withdraw?", "$50"       => "You would like to withdraw $50."
 }

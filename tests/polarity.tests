@@ -31,4 +31,6 @@ test no {
   "Is everyone ready?"                   => none
   "Are all the rooms clean?"             => none
   "Must anyone leave?"                   => none
+  "Do you still live there?"             => "You no longer live there."
+  "Do you sometimes smoke?"              => none
 }

@@ -31,6 +31,12 @@ test second {
   "Who do you think will win?", "Ann"               => none
   "What do you want, tea or coffee?", "tea"         => none
   "What don't you eat?", "pork"                     => none
+  "What do you want to juggle?", "clubs"            => "You want to juggle clubs."
+  "What kind of room would you like?", "a double"   => "You would like a double."
+  "What type of cancer did you have?", "skin"       => none
+  "Who did you buy it from last week?", "Bo"        => none
+  "Who did you order from yesterday?", "Bo"         => none
+  "Who did you send the letter?", "Bo"              => none
 }
 
 fn first(question: Str, answer: Str) -> Text? { said(question, answer, :first) }

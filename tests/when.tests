@@ -53,4 +53,6 @@ test second {
   "What day do you prefer?", "Monday"          => "You prefer Monday."
   "What day would you like to come?", "Monday" => "You would like to come on Monday."
   "At what age did you start?", "12"           => "You started at 12."
+  "When did you last eat?", "noon"             => "You last ate at noon."
+  "When is good for you?", "Monday"            => none
 }

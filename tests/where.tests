@@ -17,6 +17,7 @@ test home {
   "a yurt"                => none
   "12"                    => none
   "nowhere"               => none
+  "lima"                  => "You live in lima."
 }
 
 fn second(question: Str, answer: Str) -> Text? { said(question, answer) }
@@ -37,4 +38,7 @@ test second {
   "Where do you stay when you travel?", "a hotel" => "You stay at a hotel when you travel."
   "Where do you work?", "City Hospital"           => "You work at City Hospital."
   "Where do you work?", "Acme"                    => none
+  "Where did you go to school?", "Leeds"          => "You went to school in Leeds."
+  "Where did you hear about us?", "Facebook"      => none
+  "Where is the pain?", "lower back"              => none
 }

@@ -28,4 +28,5 @@ test first {
   "Which guest has the room that is free?", "Ann" => "Ann has the room that is free."
   "Who did it?", "Ann"                            => none
   "What a day", "true"                            => none
+  "Who's paid?", "Ann"                            => none
 }
