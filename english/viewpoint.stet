@@ -79,7 +79,8 @@ fn retold_phrase(phrase: [Word], person: Person) -> List<Word>? {
     told[at] = Word(new.form(role))
     if role == :subject {
       verb_at = verb_after(phrase, at)
-      told[verb_at] = try agreeing(try phrase.get(verb_at), new.agreement)
+      verb = try phrase.get(verb_at)
+      told[verb_at] = try agreeing(verb, new.agreement)
     }
   }
 

@@ -32,6 +32,7 @@ test first {
   "Do you have type I diabetes?"      => "I have type I diabetes."
   "Do you work in a coal mine?"       => "I work in a coal mine."
   "Did you send a thank you note?"    => "I sent a thank you note."
+  "Are you taller than I?"            => none
   "Did Ann see Bo and you?"           => none
 }
 

@@ -1,0 +1,138 @@
+// Tries the rules in NOTES.md on questions that are put together from parts.
+
+import fullsentence { Person, restate }
+import random
+
+const persons: List<Person> = [:first, :second, :third(:they), :third(:he), :third(:she)]
+
+// Each row has a question's auxiliary and verb, and then what a yes and a no give for each person.
+const conjugations: List<(Text, Text, Text)> = [
+  (
+    "do you fly",
+    "I fly|you fly|they fly|he flies|she flies",
+    "I do not fly|you do not fly|they do not fly|he does not fly|she does not fly",
+  ),
+  (
+    "did you fly",
+    "I flew|you flew|they flew|he flew|she flew",
+    "I did not fly|you did not fly|they did not fly|he did not fly|she did not fly",
+  ),
+  (
+    "are you in",
+    "I am in|you are in|they are in|he is in|she is in",
+    "I am not in|you are not in|they are not in|he is not in|she is not in",
+  ),
+  (
+    "were you in",
+    "I was in|you were in|they were in|he was in|she was in",
+    "I was not in|you were not in|they were not in|he was not in|she was not in",
+  ),
+  (
+    "have you won",
+    "I have won|you have won|they have won|he has won|she has won",
+    "I have not won|you have not won|they have not won|he has not won|she has not won",
+  ),
+  (
+    "had you won",
+    "I had won|you had won|they had won|he had won|she had won",
+    "I had not won|you had not won|they had not won|he had not won|she had not won",
+  ),
+  (
+    "will you go",
+    "I will go|you will go|they will go|he will go|she will go",
+    "I will not go|you will not go|they will not go|he will not go|she will not go",
+  ),
+]
+
+test "every tense is kept, in every person" {
+  (question, confirmations, denials) = conjugations[each(0..conjugations.size)]
+  expect persons.map(person => restate(question, "yes", person).text).join("|") == confirmations
+  expect persons.map(person => restate(question, "no", person).text).join("|") == denials
+}
+
+const openings = """
+  ||||||what|who|which room|what time|what day|what kind of|how many|how many nights|how many times
+  |how much|how much tea|where|when|why|how|how long|how often|how old|in which city|by when|who's
+  """
+const auxiliaries = "do|does|did|is|are|were|have|has|can|will|must|might|don't|booked|lives|"
+const subjects = "you|you|you|I|we|it|there|this|anyone|your dog|the old room|all|any|Ann Lee|"
+const vocabulary = """
+  need|want|like|go|going|give|pay|live|check|be|been|being|have|called|eating|juggle|last|think
+  |to|to|in|for|with|of|from|at|per|up|a|the|your|you|you'd|us|me|I|it|that|and|,|if|when|any|some
+  |ever|still|usually|yet|all|not|never|no|room|week|school|ready|very|tomorrow|12|é|’|'|please|.
+  """
+const phrases = """
+  three|one|a|a few|about ten|two rooms|a week|twice|$5|noon|May 5|5 p.m.|Lima|the|the garage|Ann
+  |my sister|me|with Ann|to|of|,|, a|a ,|very|fine|never|nobody|card|because I was ill|I|寿司|12|.
+  """
+
+fn pick(edit rng: random.Rng, choices: Str) -> Text {
+  all = choices.split('|').list()
+  all[rng.below(all.size)].trim()
+}
+
+// Most of these aren't English, but each is close enough to get well into the grammar.
+fn question_from(edit rng: random.Rng) -> Text {
+  var parts: List<Text> = [
+    pick(edit rng, openings),
+    pick(edit rng, auxiliaries),
+    pick(edit rng, subjects),
+  ]
+  for _ in 0..rng.below(6) { parts.push(pick(edit rng, vocabulary)) }
+  "{parts.join(" ").trim()}?"
+}
+
+// This knows only the negations that these questions, and their statements, can have.
+fn negations_in(text: Str) -> Int {
+  text.lower_ascii().split_in(ascii_set(" ,.?")).count(word => {
+    word is "no" | "not" | "never" | "nobody" | "nothing" | "nowhere" | "cannot" | "don't"
+  })
+}
+
+test "a no has one negation and a yes has none, or else the question is repeated" (seed: u32) {
+  var rng = random.new(seed)
+  for _ in 0..40 {
+    question = question_from(edit rng)
+    for (answer, negations) in [("yes", 0), ("no", 1)] {
+      sentence = restate(question, answer, persons[rng.below(persons.size)])
+      if sentence.kind == :fallback {
+        expect sentence.text == "{question} {answer}"
+      } else {
+        expect sentence.kind == if negations == 0 { :confirmation } else { :denial }
+        expect negations_in(sentence.text) == negations and negations_in(question) == 0
+      }
+    }
+  }
+}
+
+test "any other answer is kept, and no negation is added to it" (seed: u32) {
+  var rng = random.new(seed)
+  for _ in 0..80 {
+    question = question_from(edit rng)
+    answer = pick(edit rng, phrases)
+    sentence = restate(question, answer, persons[rng.below(persons.size)])
+    if sentence.kind == :fallback {
+      expect sentence.text == "{question} {answer}"
+    } else {
+      expect sentence.kind == :statement and not sentence.text.has('?')
+      expect sentence.text.contains(answer)
+      expect negations_in(sentence.text) == negations_in(answer)
+    }
+  }
+}
+
+test "any text at all gets a sentence" (question: Text, answer: Text, person: Person) {
+  expect restate(question, none, person).kind == :skipped
+  expect restate(question, answer, person).kind != :skipped or answer.chars.all(c => c.is_space())
+  for opening in [
+    "what is",
+    "how many rooms do you",
+    "where do you",
+    "when is",
+    "do you",
+    "is the",
+  ] {
+    expect restate("{opening} {question}", "no", person).kind is :denial | :fallback
+    expect restate("{opening} like", "a{answer}", person).kind is :statement | :fallback
+  }
+}
