@@ -3,6 +3,8 @@
 
 pub module
 
+must only panic explicitly
+
 import unicode
 import ./english/answers
 import ./english/open
@@ -30,6 +32,22 @@ Sentence is Shown {
 
 // Says a question and its answer as one sentence. An answer that's none or blank was skipped.
 pub fn restate(question: Str, answer: Str?, person: Person = :second) -> Sentence {
+  spec reply = answers.reply_of(answer else "")
+  spec question_text = unicode.trim(question)
+  spec answer_text = unicode.trim(answer else "")
+
+  claim (result.kind == :skipped) == answer_text.is_empty()
+  claim match result.kind {
+    :confirmation => reply == :yes and negation_count(result.text) == 0
+    :denial => reply == :no and negation_count(result.text) == 1
+    :statement => reply == :other and result.text.contains(answers.wording(answer else ""))
+    :fallback => result.text
+      == if question_text.is_empty() { answer_text } else { question_text + " " + answer_text }
+    :skipped => result.text == question_text
+  }
+
+  claim if negation_count(question_text) > 0 { result.kind is :fallback | :skipped }
+
   asked = unicode.trim(question)
   given = answer else ""
   statement: Sentence? = match answers.reply_of(given) {

@@ -41,7 +41,7 @@ pub fn lacks_subject(phrase: [Word]) -> Bool {
 
 // "Who is responsible", but not "what is high tea" or "what is there".
 fn is_predicate_by_itself(phrase: [Word]) -> Bool {
-  first = phrase[0].key
+  first = key_at(phrase, 0)
   if first is "there" | "today" | "tomorrow" or not subjects.is_predicate(first) { return false }
   not (lexicon.is_modifier(first) and lexicon.is_content(key_at(phrase, 1)))
     or lexicon.time_adverbs.has(key_at(phrase, 1))

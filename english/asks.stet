@@ -22,7 +22,7 @@ pub type Topic =
   | reason
 
 // The remainder is what follows the opening, and begins with a verb.
-pub data Ask { preposition: Word?, topic: Topic, remainder: List<Word> }
+pub data Ask { preposition: Word?, topic: Topic, remainder: List<Word> } where remainder.size > 0
 
 pub fn read(question: [Word]) -> Ask? {
   has_preposition = lexicon.prepositions.has(key_at(question, 0))
@@ -45,7 +45,7 @@ pub fn Ask.clause_before_adverbial(self) -> Clause? {
   clause_of(@remainder, copulas.subject_size_before_adverbial)
 }
 
-fn clause_of(remainder: [Word], subject_size: fn([Word]) -> Int?) -> Clause? {
+fn clause_of(remainder: [Word], subject_size: fn([Word]) -> Size?) -> Clause? {
   if clauses.auxiliary_of(key_at(remainder, 0)) is some(:be(_)) {
     if agents.lacks_subject(remainder) { return none }
     return clauses.with_subject(remainder, try subject_size(remainder[1..]))
@@ -56,7 +56,9 @@ fn clause_of(remainder: [Word], subject_size: fn([Word]) -> Int?) -> Clause? {
 }
 
 // The position of the verb that ends the opening, whose question word is at start.
-fn verb_position(question: [Word], start: Int) -> Int? {
+fn verb_position(question: [Word], start: Size) -> Size? {
+  claim if result is some(at) { start < at < question.size }
+
   for at in start + 1..question.size {
     key = question[at].key
     if clauses.auxiliary_of(key) is not none { return at }
@@ -67,7 +69,9 @@ fn verb_position(question: [Word], start: Int) -> Int? {
 }
 
 // Tells "which guest stayed" and "what helps you" from "which used car" and "what books".
-fn is_finite_verb(question: [Word], at: Int, is_first: Bool) -> Bool {
+fn is_finite_verb(question: [Word], at: Size, is_first: Bool) -> Bool {
+  require 0 < at < question.size
+
   key = question[at].key
   before = question[at - 1].key
   if lexicon.is_determiner(before) or lexicon.prepositions.has(before) { return false }
@@ -81,6 +85,8 @@ fn is_finite_verb(question: [Word], at: Int, is_first: Bool) -> Bool {
 }
 
 fn topic_of(opening: [Word]) -> Topic? {
+  require not opening.is_empty()
+
   if opening[0].key == "how" { return topic_after_how(opening[1..]) }
   tail = opening[1..]
   if not is_noun_phrase(tail) { return none }

@@ -74,7 +74,9 @@ pub fn of_inverted(phrase: [Word]) -> Clause? {
 }
 
 // Reads an auxiliary verb, and takes the next `size` words as its subject.
-pub fn with_subject(phrase: [Word], size: Int) -> Clause? {
+pub fn with_subject(phrase: [Word], size: Size) -> Clause? {
+  require size < phrase.size
+
   var auxiliary = try auxiliary_of(key_at(phrase, 0))
   if size == 0 or has_second_question(phrase) { return none }
   var rest = copy phrase[1 + size..]
@@ -159,6 +161,8 @@ pub fn Clause.denied(self) -> List<Word>? {
 }
 
 // Returns the clause with a phrase at a position in its rest.
-pub fn Clause.inserting(self, at: Int, phrase: [Word]) -> Clause {
+pub fn Clause.inserting(self, at: Size, phrase: [Word]) -> Clause {
+  require at <= @rest.size
+
   Clause { ..self, rest: @rest[..at] + phrase + @rest[at..] }
 }

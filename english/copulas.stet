@@ -8,7 +8,7 @@ import ./verbs
 import ./words { Word, key_at }
 
 // Returns how many of these words are the subject, where the question asks for a noun.
-pub fn subject_size(phrase: [Word]) -> Int? {
+pub fn subject_size(phrase: [Word]) -> Size? {
   predicate_at = subjects.size_in(phrase, :predicate)
   if predicate_at == 1 and not lexicon.is_content(phrase[0].key) { return 1 }
   if predicate_at == 1 and phrase[0].key == "there" { return 1 }
@@ -26,7 +26,7 @@ pub fn subject_size(phrase: [Word]) -> Int? {
 }
 
 // The same, where the question asks when, where or how, as in "when is the pool open".
-pub fn subject_size_before_adverbial(phrase: [Word]) -> Int? {
+pub fn subject_size_before_adverbial(phrase: [Word]) -> Size? {
   if subjects.size_in(phrase, :predicate) is some(size) { return size }
   _ = try subjects.run_at(phrase, 0)
   if gaps.strandable.has(key_at(phrase, phrase.size - 1)) { phrase.size - 1 } else { phrase.size }

@@ -105,6 +105,8 @@ pub fn begins_adverbial(key: Str) -> Bool {
 
 // Returns the position after a form of "be" that has nothing to say of its subject.
 pub fn complement(clause: Clause) -> Int? {
+  claim if result is some(at) { 0 <= at <= clause.rest.size }
+
   verb_at = main_verb(clause)
   if key_at(clause.rest, verb_at) is "be" | "been" {
     if begins_adverbial(key_at(clause.rest, verb_at + 1)) { verb_at + 1 } else { none }
@@ -147,14 +149,14 @@ pub fn object(clause: Clause) -> Int? {
 }
 
 // In "who did you order from last week", the preposition may not go with the words after it.
-fn may_be_stranded(rest: [Word], at: Int) -> Bool {
+fn may_be_stranded(rest: [Word], at: Size) -> Bool {
   preposition = key_at(rest, at)
   next = key_at(rest, at + 1)
   if preposition is "for" | "by" | "until" { return next is "yesterday" | "last" }
   strandable.has(preposition) and (begins_time(next) or lexicon.prepositions.has(next))
 }
 
-fn begins_rate(rest: [Word], at: Int) -> Bool {
+fn begins_rate(rest: [Word], at: Size) -> Bool {
   key = key_at(rest, at)
   key == "per"
     or (key == "a" and key_at(rest, at + 1) is "day" | "night" | "week" | "month" | "year")

@@ -21,10 +21,10 @@ pub fn filled_with_manner(ask: Ask, answer: [Word]) -> Clause? {
   if gaps.complement(clause) is some(at) {
     // Any word may describe something, but "your stay was 5" leaves out what the score was of.
     is_description = answer.all(word => {
-      (lexicon.is_content(word.key) and not word.key[0].is_digit()) or word.key is "and" | "really"
+      (lexicon.is_content(word.key) and not word.is_figure()) or word.key is "and" | "really"
     })
 
-    return if is_description and answer[0].key != "never" {
+    return if is_description and key_at(answer, 0) != "never" {
       clause.inserting(at, [gaps.marker()])
     } else {
       none

@@ -20,7 +20,7 @@ pub fn thing(noun: [Word], answer: [Word]) -> List<Word>? {
   asks_for_kind = key_at(noun, 0) is "kind" | "sort" | "type" and key_at(noun, 1) == "of"
   if asks_for_kind and not is_whole_name(noun, answer) { return none }
 
-  is_number = answer is [only] and only.key.get(0) is some('0'..='9') and not is_ordinal(only.key)
+  is_number = answer is [only] and only.is_figure() and not is_ordinal(only.key)
   if is_number and noun.size == 1 and numbered.has(noun[0].key) {
     [noun[0], gaps.marker()]
   } else {
@@ -89,7 +89,7 @@ pub fn agreement(answer: [Word]) -> Agreement? {
 
   // A capital is taken for a name's, since "James" is one person.
   end = answer.find_where(word => lexicon.prepositions.has(word.key)) else answer.size
-  head = answer[end - 1]
+  head = try answer[..end].last()
   if is_plural(head.key) and not head.is_label() { :plural } else { :third_singular }
 }
 
@@ -130,7 +130,9 @@ pub fn filled(ask: Ask, phrase: [Word], agreement: Agreement?, answer: [Word]) -
 // The answer to "what do you do" or "what do you think" isn't that verb's object.
 fn asks_for_clause(verb: Str) -> Bool { verb is "do" | "think" | "feel" }
 
-fn after_stranded(take clause: Clause, at: Int, phrase: [Word], answer: [Word]) -> Clause? {
+fn after_stranded(take clause: Clause, at: Size, phrase: [Word], answer: [Word]) -> Clause? {
+  require 0 < at <= clause.rest.size
+
   preposition = clause.rest.remove(at - 1)
 
   // "What is it like" asks for a description, and not a likeness.

@@ -50,9 +50,7 @@ fn lead_in(answer: [Word], verb: Str) -> Str? {
 
   // What's left is a name, such as "Lima" or "the Netherlands", or a noun that isn't listed.
   name = answer.get(if first == "the" { 1 } else { 0 }) else return none
-  if name.key[0].is_digit() or lexicon.is_determiner(name.key) or business_verbs.has(verb) {
-    return none
-  }
+  if name.is_figure() or lexicon.is_determiner(name.key) or business_verbs.has(verb) { return none }
 
   // A transcript may have no capitals, and then only the question says that it's a name.
   if name.is_label() or (first != "the" and verb is "live" | "reside" | "grow") {

@@ -10,13 +10,13 @@ import ./words { Word, key_at, set_of }
 pub type Follower = base_verb | participle | complement | predicate
 
 // A row of content words. The head is the position of the first one that can be its noun.
-pub data Run { head: Int, end: Int }
+pub data Run { head: Size, end: Size } where head < end
 
 // These widen a pronoun, as in "you and Ann" or "you both".
 const pronoun_extensions = set_of("and or , all both each guys")
 
 // Returns how many of these words, which followed the auxiliary, are the subject.
-pub fn size_in(phrase: [Word], follower: Follower) -> Int? {
+pub fn size_in(phrase: [Word], follower: Follower) -> Size? {
   first = key_at(phrase, 0)
   second = key_at(phrase, 1)
   if lexicon.subject_pronouns.has(first) or first == "there" {
@@ -62,7 +62,7 @@ fn stands_alone(phrase: [Word], follower: Follower) -> Bool {
 }
 
 // Returns the run of a noun phrase that begins at start, or none if no such phrase does.
-pub fn run_at(phrase: [Word], start: Int) -> Run? {
+pub fn run_at(phrase: [Word], start: Size) -> Run? {
   var head = start
   while lexicon.is_determiner(key_at(phrase, head)) { head += 1 }
   var end = head
@@ -78,7 +78,9 @@ fn comes_before_noun(word: Word, next: Word) -> Bool {
 }
 
 // The position of the first word after a run's head that passes a test.
-fn first_in(phrase: [Word], run: Run, matches: fn(Str) -> Bool) -> Int? {
+fn first_in(phrase: [Word], run: Run, matches: fn(Str) -> Bool) -> Size? {
+  require run.end <= phrase.size
+
   run.head + 1 + try phrase[run.head + 1..run.end].find_where(word => matches(word.key))
 }
 
@@ -86,7 +88,9 @@ fn is_surely_verb(key: Str) -> Bool {
   lexicon.is_base_verb(key) and not lexicon.is_verb_like_noun(key)
 }
 
-fn base_verb_in(phrase: [Word], run: Run) -> Int? {
+fn base_verb_in(phrase: [Word], run: Run) -> Size? {
+  require run.end <= phrase.size
+
   if first_in(phrase, run, is_surely_verb) is some(at) { return at }
 
   // "Work" is the verb of "does your phone work", since no other word could be.
@@ -111,7 +115,9 @@ pub fn is_predicate(key: Str) -> Bool {
 }
 
 // Finds "clean" in "is your hotel room clean", and "bringing" in "is your son bringing food".
-fn predicate_in(phrase: [Word], run: Run) -> Int? {
+fn predicate_in(phrase: [Word], run: Run) -> Size? {
+  require run.end <= phrase.size
+
   at = try first_in(phrase, run, is_predicate)
   key = phrase[at].key
   if key == "being" or lexicon.degrees.has(key) { return at }
@@ -125,7 +131,9 @@ fn predicate_in(phrase: [Word], run: Run) -> Int? {
 }
 
 // Finds a complement by its position, when no word gives it away.
-fn noun_complement_in(phrase: [Word], run: Run) -> Int? {
+fn noun_complement_in(phrase: [Word], run: Run) -> Size? {
+  require run.end <= phrase.size
+
   if first_in(phrase, run, is_predicate) is not none { return none }
   after_head = run.head + 1
   if run.end == phrase.size {
@@ -145,7 +153,7 @@ fn noun_complement_in(phrase: [Word], run: Run) -> Int? {
   if place.head + 1 == phrase.size { run.end } else { none }
 }
 
-fn is_adverb_before_verb(phrase: [Word], at: Int) -> Bool {
+fn is_adverb_before_verb(phrase: [Word], at: Size) -> Bool {
   next = key_at(phrase, at + 1)
   lexicon.adverbs.has(key_at(phrase, at))
     and (lexicon.is_base_verb(next) or is_predicate(next) or lexicon.articles.has(next))

@@ -93,7 +93,9 @@ fn retold_phrase(phrase: [Word], person: Person) -> List<Word>? {
 fn is_third_singular(word: Word) -> Bool { verbs.has_form(word.key, :third_singular) }
 
 // As in "a us citizen", "a coal mine", "type I" or "a thank you note".
-fn is_part_of_noun(phrase: [Word], at: Int) -> Bool {
+fn is_part_of_noun(phrase: [Word], at: Size) -> Bool {
+  require at < phrase.size
+
   before = key_at(phrase, at - 1)
   match phrase[at].key {
     "us" => lexicon.articles.has(before)
@@ -104,7 +106,7 @@ fn is_part_of_noun(phrase: [Word], at: Int) -> Bool {
   }
 }
 
-fn verb_after(phrase: [Word], subject_at: Int) -> Int {
+fn verb_after(phrase: [Word], subject_at: Size) -> Int {
   var at = subject_at + 1
   while lexicon.adverbs.has(key_at(phrase, at)) { at += 1 }
   at
@@ -118,7 +120,7 @@ const reporting_words = set_of("""
   agree believe confirm feel felt hope said say suppose sure that think thought wish
   """)
 
-fn role_of_you(phrase: [Word], at: Int) -> Role? {
+fn role_of_you(phrase: [Word], at: Size) -> Role? {
   before = key_at(phrase, at - 1)
   next = key_at(phrase, verb_after(phrase, at))
   if before is "and" | "or" or key_at(phrase, at + 1) is "both" | "all" | "two" { return none }

@@ -18,6 +18,8 @@ pub fn Word.is_label(self) -> Bool {
   @text.chars.first() is some(c) and (unicode.is_upper(c) or c.is_digit())
 }
 
+pub fn Word.is_figure(self) -> Bool { @key.get(0) is some('0'..='9') }
+
 pub fn set_of(list: Str) -> Set<Text> {
   var set = Set<Text>()
   for word in list.words() { set.add(word) }
