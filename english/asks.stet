@@ -59,17 +59,18 @@ fn clause_of(remainder: [Word], subject_size: fn([Word]) -> Size?) -> Clause? {
 fn verb_position(question: [Word], start: Size) -> Size? {
   claim if result is some(at) { start < at < question.size }
 
+  has_auxiliary = question.any(word => clauses.auxiliary_of(word.key) is not none)
   for at in start + 1..question.size {
     key = question[at].key
     if clauses.auxiliary_of(key) is not none { return at }
-    if is_finite_verb(question, at, at == start + 1) { return at }
+    if is_finite_verb(question, at, at == start + 1, has_auxiliary) { return at }
   }
 
   none
 }
 
 // Tells "which guest stayed" and "what helps you" from "which used car" and "what books".
-fn is_finite_verb(question: [Word], at: Size, is_first: Bool) -> Bool {
+fn is_finite_verb(question: [Word], at: Size, is_first: Bool, has_auxiliary: Bool) -> Bool {
   require 0 < at < question.size
 
   key = question[at].key
@@ -78,8 +79,7 @@ fn is_finite_verb(question: [Word], at: Size, is_first: Bool) -> Bool {
   is_past = verbs.has_form(key, :past) or (key.ends_with("ed") and lexicon.is_participle(key))
   is_present = verbs.has_form(key, :third_singular) or (not is_first and verbs.has_form(key, :base))
   if before == "who" { return is_past or is_present }
-  if not (is_past or is_present) { return false }
-  if question[at..].any(word => clauses.auxiliary_of(word.key) is not none) { return false }
+  if has_auxiliary or not (is_past or is_present) { return false }
   next = key_at(question, at + 1)
   not lexicon.is_content(next) or not (is_first or verbs.find_any(next) is not none)
 }

@@ -136,3 +136,8 @@ test "any text at all gets a sentence" (question: Text, answer: Text, person: Pe
     expect restate("{opening} like", "a{answer}", person).kind is :statement | :fallback
   }
 }
+
+test "a long question doesn't take time for each pair of its words" {
+  question = "Which {"books ".repeat(30_000)}do you want?"
+  expect restate(question, "novels").text == "You want novels."
+}
