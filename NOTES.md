@@ -12,3 +12,16 @@
 4. A negative question, or one that isn't understood, is repeated as it was asked, followed by my answer.
 5. A statement keeps the question's tense, and speaks of me in the person that the caller chose.
 6. Nothing that I type or say crashes the form.
+
+## Other rules
+- Yes is "yes", "yeah", "yep", "yup" or "y", and no is "no", "nope", "nah" or "n", in any case, and perhaps followed by "please", "thanks" or "thank you". Anything longer, such as "no idea" or "yes, on Sundays", falls back.
+- A yes or a no to a question such as "how many" falls back. So does any other answer to a yes-or-no question, even "tea" to "tea or coffee".
+- An answer falls back if it evades the question ("skip", "maybe", "n/a"), has a negation ("not sure", "none"), or is a sentence already. But "nothing", "nobody", "no one" and "never" are used where they fit, and a sentence can answer "why".
+- A question is negative if it has a word such as "not", "n't", "no", "never", "nobody" or "hardly" anywhere, even in "no-smoking". "Without" doesn't count.
+- A question falls back if it has a quotation, brackets or a second question. A closing "please" is dropped.
+- In a question, "you" is whoever answers, and "I" or "we" is whoever asks. The first person swaps them, so "Can we call you?" gives "You can call me." The third person changes only "you".
+- A fallback and a skipped question aren't put into the chosen person.
+- "Do", "does" or "did" stays where a verb that isn't listed would have to change, or where an "and" may join a second verb: "You did juggle."
+- A no doesn't say more than it meant. "Must you leave?" gives "You need not leave", and a no to "might you" or "is everyone" falls back.
+- A counted noun agrees with its number ("one room"), and isn't repeated if the answer has it. An answer that counts something else falls back.
+- An answer's closing full stop is dropped, unless it's an abbreviation's, as in "5 p.m.".
