@@ -118,6 +118,7 @@ fn is_noun_phrase(phrase: [Word]) -> Bool {
   for at, word in phrase {
     follows_link = is_link(key_at(phrase, at - 1))
     if is_link(word.key) or (follows_link and lexicon.is_determiner(word.key)) { continue }
+    if follows_link and word.key is "it" | "them" { continue }
     if not lexicon.is_content(word.key) { return false }
     if at > 0 and not follows_link and is_only_verb(word.key) { return false }
   }

@@ -20,7 +20,9 @@ const linking_verbs = set_of("""
 // Returns the position of the last verb in a chain such as "be planning to bring".
 pub fn main_verb(clause: Clause) -> Int {
   var at = clause.verb_position()
-  loop {
+  while at < clause.rest.size {
+    decreases clause.rest.size - at
+
     key = key_at(clause.rest, at)
     next = key_at(clause.rest, at + 1)
     to_at = if lexicon.object_pronouns.has(next) { at + 2 } else { at + 1 }
@@ -31,9 +33,11 @@ pub fn main_verb(clause: Clause) -> Int {
         and is_infinitive(key, key_at(clause.rest, to_at + 1)) {
       at = to_at + 1
     } else {
-      return at
+      break
     }
   }
+
+  at
 }
 
 // Any word may be a verb after "want to", but not after "going to" or "prefer to".

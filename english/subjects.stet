@@ -28,6 +28,8 @@ pub fn size_in(phrase: [Word], follower: Follower) -> Size? {
   // Each pass takes one more run, as in "the price | of the room | on the left".
   var start = 0, has_only_of = true
   while start < phrase.size {
+    decreases phrase.size - start
+
     run = try run_at(phrase, start)
     found = match follower {
       :base_verb => base_verb_in(phrase, run)
@@ -63,10 +65,12 @@ fn stands_alone(phrase: [Word], follower: Follower) -> Bool {
 
 // Returns the run of a noun phrase that begins at start, or none if no such phrase does.
 pub fn run_at(phrase: [Word], start: Size) -> Run? {
+  claim if result is some(run) { start <= run.head and run.end <= phrase.size }
+
   var head = start
-  while lexicon.is_determiner(key_at(phrase, head)) { head += 1 }
+  while head < phrase.size and lexicon.is_determiner(phrase[head].key) { head += 1 }
   var end = head
-  while lexicon.is_content(key_at(phrase, end)) { end += 1 }
+  while end < phrase.size and lexicon.is_content(phrase[end].key) { end += 1 }
   if end == head { return none }
   while head + 1 < end and comes_before_noun(phrase[head], phrase[head + 1]) { head += 1 }
   Run { head, end }

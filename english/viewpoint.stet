@@ -108,7 +108,7 @@ fn is_part_of_noun(phrase: [Word], at: Size) -> Bool {
 
 fn verb_after(phrase: [Word], subject_at: Size) -> Int {
   var at = subject_at + 1
-  while lexicon.adverbs.has(key_at(phrase, at)) { at += 1 }
+  while at < phrase.size and lexicon.adverbs.has(phrase[at].key) { at += 1 }
   at
 }
 

@@ -9,23 +9,26 @@ test "the spec's example" {
 fn rooms(answer: Str) -> Text? { said("How many double rooms do you need?", answer) }
 
 test rooms {
-  "0"                => "You need 0 double rooms."
-  "one"              => "You need one double room."
-  "just 1"           => "You need just 1 double room."
-  "twenty one"       => "You need twenty one double rooms."
-  "1.5"              => "You need 1.5 double rooms."
-  "two or three"     => "You need two or three double rooms."
-  "a few"            => "You need a few double rooms."
-  "a couple"         => "You need a couple of double rooms."
-  "two double rooms" => "You need two double rooms."
-  "a double room"    => "You need a double room."
-  "two single rooms" => none
-  "two double"       => none
-  "$5"               => none
-  "blue"             => none
-  "a"                => none
-  "none"             => none
-  "no"               => none
+  "0"                        => "You need 0 double rooms."
+  "one"                      => "You need one double room."
+  "just 1"                   => "You need just 1 double room."
+  "twenty one"               => "You need twenty one double rooms."
+  "1.5"                      => "You need 1.5 double rooms."
+  "two or three"             => "You need two or three double rooms."
+  "a few"                    => "You need a few double rooms."
+  "a couple"                 => "You need a couple of double rooms."
+  "two double rooms"         => "You need two double rooms."
+  "a double room"            => "You need a double room."
+  "two single rooms"         => none
+  "two double"               => none
+  "$5"                       => none
+  "blue"                     => none
+  "a"                        => none
+  "none"                     => none
+  "no"                       => none
+  "a couple of double rooms" => "You need a couple of double rooms."
+  "two or more"              => "You need two or more double rooms."
+  "two at most"              => none
 }
 
 fn one(plural: Str) -> Text? { said("How many {plural} do you have?", "one") }
@@ -75,4 +78,6 @@ test second {
   "How many times have you been to Peru?", "twice"    => "You have been to Peru twice."
   "How much money do you have?", "a lot"              => "You have a lot of money."
   "How much would you like to withdraw?", "$50"       => "You would like to withdraw $50."
+  "How much of it did you eat?", "a bit"              => "You ate a bit of it."
+  "How much longer do you need?", "an hour"           => none
 }

@@ -24,6 +24,8 @@ test first {
   "Why did you cancel?", "was sick"             => none
   "Why did you cancel?", "I don't know"         => none
   "Why didn't you come?", "illness"             => none
+  "How did you get here?", "foot"               => "I got here on foot."
+  "How did you get here?", "walking"            => "I got here by walking."
 }
 
 test "a reason in the answerer's voice is quoted" {

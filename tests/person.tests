@@ -34,6 +34,9 @@ test first {
   "Did you send a thank you note?"    => "I sent a thank you note."
   "Are you taller than I?"            => none
   "Did Ann see Bo and you?"           => none
+  "Do you think I'm late?"            => "I think you are late."
+  "Are you sure you've paid?"         => "I am sure I have paid."
+  "Do you think you'll come?"         => "I think I will come."
 }
 
 test she {

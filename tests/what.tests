@@ -37,6 +37,8 @@ test second {
   "Who did you buy it from last week?", "Bo"        => none
   "Who did you order from yesterday?", "Bo"         => none
   "Who did you send the letter?", "Bo"              => none
+  "Who do you travel with on Mondays?", "Ann"       => "You travel with Ann on Mondays."
+  "Who are you going to cheer?", "Ann"              => none
 }
 
 fn first(question: Str, answer: Str) -> Text? { said(question, answer, :first) }
