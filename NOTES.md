@@ -1,10 +1,5 @@
 # Notes
 
-## Open questions about the spec
-- **Should "my sister" become "your sister"?** The spec restores the point of view, but also preserves the answer's wording. The wording wins. Outside the first person, an answer that speaks of "me" or "my" is put in quotation marks, so that it isn't taken for the asker's: `Your contact is "my sister".`
-- **What does a skipped question give?** The spec only says that it isn't a denial. It gives the question by itself, marked as skipped.
-- **Does a statement have a capital and a full stop?** The spec's example has neither, and nor does its question. So a statement is written the way that its question was.
-
 ## Rules that must always hold
 1. My answer is repeated in my own words. Only a yes or a no is turned into something else.
 2. When my no becomes a statement, it has exactly one negation. When my yes does, it has none.
@@ -14,6 +9,9 @@
 6. Nothing that I type or say crashes the form.
 
 ## Other rules
+- An answer's "my sister" keeps its wording. Outside the first person, an answer that speaks of "me" or "my" is put in quotation marks, so that it isn't taken for the asker's: `Your contact is "my sister".`
+- A skipped question gives the question alone, marked as skipped.
+- A statement's capital and full stop follow its question's.
 - Yes is "yes", "yeah", "yep", "yup" or "y", and no is "no", "nope", "nah" or "n", in any case, and perhaps followed by "please", "thanks" or "thank you". Anything longer, such as "no idea" or "yes, on Sundays", falls back.
 - A yes or a no to a question such as "how many" falls back. So does any other answer to a yes-or-no question, even "tea" to "tea or coffee".
 - An answer falls back if it evades the question ("skip", "maybe", "n/a"), has a negation ("not sure", "none"), or is a sentence already. But "nothing", "nobody", "no one" and "never" are used where they fit, and a sentence can answer "why".
