@@ -53,3 +53,10 @@ test "a subject with no clear end falls back" {
   )
   expect said(question, each("yes", "no")) is none
 }
+
+test "a closing \"above correct\" is split between the subject and what's said of it" {
+  expect said("Is the information above correct?", "yes") == "The information above is correct."
+  expect denial("Are the details below correct?") == "The details below are not correct."
+  expect said("Is your temperature above normal?", "yes") == "Your temperature is above normal."
+  expect denial("Is your income below average?") == "Your income is not below average."
+}
