@@ -17,6 +17,7 @@
 - An answer falls back if it evades the question ("skip", "maybe", "n/a"), has a negation ("not sure", "none"), or is a sentence already. But "nothing", "nobody", "no one" and "never" are used where they fit, and a sentence can answer "why".
 - A question is negative if it has a word such as "not", "n't", "no", "never", "nobody" or "hardly" anywhere, even in "no-smoking". "Without" doesn't count.
 - A question falls back if it has a quotation, brackets or a second question. A closing "please" is dropped.
+- "Above" or "below" belongs to the subject when all that follows it is one of "correct", "accurate", "complete", "right" or "true": "The information above is correct." Otherwise it doesn't: "Your temperature is above normal."
 - In a question, "you" is whoever answers, and "I" or "we" is whoever asks. The first person swaps them, so "Can we call you?" gives "You can call me." The third person changes only "you".
 - A fallback and a skipped question aren't put into the chosen person.
 - "Do", "does" or "did" stays where a verb that isn't listed would have to change, or where an "and" may join a second verb: "You did juggle."

@@ -100,6 +100,9 @@ pub fn is_determiner(key: Str) -> Bool {
   articles.has(key) or possessives.has(key) or demonstratives.has(key) or quantifiers.has(key)
 }
 
+// Other determiners may begin a time, as in "this week", or stand alone.
+pub fn begins_noun_phrase(key: Str) -> Bool { articles.has(key) or possessives.has(key) }
+
 // Whether a word can be a noun, an adjective or a verb.
 pub fn is_content(key: Str) -> Bool {
   not (key.is_empty()

@@ -23,7 +23,14 @@ pub fn size_in(phrase: [Word], follower: Follower) -> Size? {
     return if pronoun_extensions.has(second) { none } else { 1 }
   }
 
-  if lexicon.demonstratives.has(first) and stands_alone(phrase, follower) { return 1 }
+  has_verdict = follower is :complement | :predicate and ends_in_verdict(phrase)
+  if lexicon.demonstratives.has(first) and stands_alone(phrase, follower) {
+    return if has_verdict and phrase.size == 3 { 2 } else { 1 }
+  }
+
+  if has_verdict {
+    return if is_one_subject(phrase[..phrase.size - 1]) { phrase.size - 1 } else { none }
+  }
 
   // Each pass takes one more run, as in "the price | of the room | on the left".
   var start = 0, has_only_of = true
@@ -49,6 +56,26 @@ pub fn size_in(phrase: [Word], follower: Follower) -> Size? {
   }
 
   none
+}
+
+// Tells "is the information above correct" from "is your temperature above normal".
+fn ends_in_verdict(phrase: [Word]) -> Bool {
+  key_at(phrase, phrase.size - 2) is "above" | "below"
+    and key_at(phrase, phrase.size - 1) is "accurate" | "complete" | "correct" | "right" | "true"
+}
+
+// Refuses "your son getting the answers above" and "your name correct and the date above", in which
+// something is said of the subject already. It also refuses "one of the statements above", since
+// "one of them is not true" isn't what a no would mean.
+fn is_one_subject(phrase: [Word]) -> Bool {
+  for at, word in phrase {
+    next = key_at(phrase, at + 1)
+    if lexicon.is_content(word.key) and lexicon.begins_noun_phrase(next) { return false }
+    if lexicon.adjectives.has(word.key) and lexicon.conjunctions.has(next) { return false }
+    if word.key == "one" and next == "of" { return false }
+  }
+
+  true
 }
 
 // Tells "is this your room" from "is this room yours".
@@ -149,7 +176,7 @@ fn noun_complement_in(phrase: [Word], run: Run) -> Size? {
 
   // "Is your son a student".
   next = phrase[run.end].key
-  if lexicon.articles.has(next) or lexicon.possessives.has(next) { return run.end }
+  if lexicon.begins_noun_phrase(next) { return run.end }
 
   // "Is your car in the garage", but not "is your car in the garage insured".
   if run.end != after_head or next == "of" or not lexicon.prepositions.has(next) { return none }

@@ -87,7 +87,9 @@ fn denial(take clause: Clause) -> List<Word>? {
   first = key_at(clause.subject, 0)
   is_plain = clause.auxiliary is not :modal("must" | "might")
   if is_plain and indefinite_of(first) is some(row) {
-    clause.subject[0] = Word(row.no_form)
+    // "No" needs a noun after it, which "any of the details above" doesn't have.
+    lacks_noun = row == :determiner and lexicon.prepositions.has(key_at(clause.subject, 1))
+    clause.subject[0] = Word(if lacks_noun { "none" } else { row.no_form })
     return clause.affirmed()
   }
 

@@ -60,3 +60,15 @@ test "a closing \"above correct\" is split between the subject and what's said o
   expect said("Is your temperature above normal?", "yes") == "Your temperature is above normal."
   expect denial("Is your income below average?") == "Your income is not below average."
 }
+
+test "a no about some of what's above denies it of all" {
+  expect denial("Is any of the information above true?") == "None of the information above is true."
+  expect denial("Is anything below correct?") == "Nothing below is correct."
+  expect denial("Is at least one of the statements above true?") is none
+  expect denial("Is all of the above correct?") is none
+  expect said("Is all of the above correct?", "yes") == "All of the above is correct."
+}
+
+test "an open question's subject keeps its \"below\" too" {
+  expect said("When was the form below complete?", "May") == "The form below was complete in May."
+}
