@@ -53,6 +53,7 @@ test second {
   "How many rooms do you need for May?", "two"        => "You need two rooms for May."
   "How many people are you booking for?", "about ten" => "You are booking for about ten people."
   "How many people are coming?", "one"                => "one person is coming."
+  "How many cars are parking?", "two"                 => "two cars are parking."
   "How many people live with you?", "one"             => "one person lives with you."
   "How many people are in your party?", "four"        => "There are four people in your party."
   "How many beds are there upstairs?", "one"          => "There is one bed upstairs."

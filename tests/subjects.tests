@@ -72,3 +72,15 @@ test "a no about some of what's above denies it of all" {
 test "an open question's subject keeps its \"below\" too" {
   expect said("When was the form below complete?", "May") == "The form below was complete in May."
 }
+
+test "a word that may be a noun or a verb in -ing falls back after the subject's noun" {
+  expect said("Is the product meeting your needs?", "no", :first) is none
+  expect denial("Is your child spending the night?") is none
+  expect said("What is your child reading?", "Matilda") is none
+}
+
+test "such a word is still read where there's no doubt" {
+  expect said("Is your hotel booking confirmed?", "no", :third(:she))
+    == "Her hotel booking is not confirmed."
+  expect said("Are you booking the room?", "yes", :first) == "I am booking the room."
+}
