@@ -71,3 +71,83 @@ test "an above or below doesn't pull a predicate into the subject" {
     check_yes_and_no("is", subject, "{predicate} above right", :restated_or_repeated)
   }
 }
+
+// The package knows each of these as a noun and as a verb.
+const nouns_or_verbs = choices("""
+  booking|building|meeting|parking|rating|reading|setting|shipping|shopping|spending
+  """)
+
+const agents = choices("""
+  your child|the product|this guest|the support team|your oldest child|your son's new school|Ann
+  |Fred|Ann Lee|room 12
+  """)
+
+test "a word that may end the subject or be its verb is refused" {
+  word = nouns_or_verbs[each(0..nouns_or_verbs.size)]
+  for subject in agents {
+    for predicate in [word, "{word} the car", "{word} a room", "{word} your things"] {
+      check_yes_and_no("is", subject, predicate, :repeated)
+      for (opening, answer) in [
+        ("what", "tea"),
+        ("who", "Bo"),
+        ("where", "Lima"),
+        ("when", "Monday"),
+        ("why", "for fun"),
+        ("how much", "$5"),
+        ("how far", "two miles"),
+      ] {
+        check("{opening} was {subject} {predicate}", answer, "", :repeated)
+      }
+    }
+  }
+}
+
+test "a verb that may be a noun is never made a part of the subject" {
+  word = nouns_or_verbs[each(0..nouns_or_verbs.size)]
+  check_yes_and_no("is", "the owner of the car", "{word} your things", :restated_or_repeated)
+  check("is anyone {word} a room", "no", "no one is {word} a room", :restated_or_repeated)
+  check("is anyone {word}", "no", "no one is {word}", :restated)
+  for subject in agents {
+    statement = "{subject} is still {word} tea"
+    check("what is {subject} still {word}", "tea", statement, :restated_or_repeated)
+  }
+
+  for ending in ["", " here", " today", " in the hall", " the car", " your things", " it", " Bo"] {
+    predicate = word + ending
+    check("how many people are {predicate}", "two", "two people are {predicate}", :restated)
+    check("how many people were {predicate}", "one", "one person was {predicate}", :restated)
+    check("who is {predicate}", "Ann", "Ann is {predicate}", :restated)
+    check("which guests are {predicate}", "Al and Jo", "Al and Jo are {predicate}", :restated)
+  }
+
+  check("how many people are {word} books", "two", "two people are {word} books", :restated)
+}
+
+test "a noun that may be a verb is still read as a noun elsewhere" {
+  word = nouns_or_verbs[each(0..nouns_or_verbs.size)]
+  for lead in choices("the|your|your first|your son's|your latest|the overall|your 2026") {
+    subject = "{lead} {word}"
+    check_yes_and_no("is", subject, "a problem", :restated)
+    check("what is {subject}", "ABC", "{subject} is ABC", :restated)
+  }
+
+  for noun in ["the hotel {word}", "the date of your hotel {word}"] {
+    check_yes_and_no("is", noun, "confirmed", :restated)
+    check_yes_and_no("is", "this", noun, :restated)
+    check_yes_and_no("is", "the guest", "paying for {noun}", :restated)
+  }
+
+  check_yes_and_no("is", "the hotel", "offering group {word}", :restated)
+  check(
+    "what is the date of the team {word}",
+    "May 5",
+    "the date of the team {word} is May 5",
+    :restated,
+  )
+  check("how much is {word}", "$5", "{word} is $5", :restated)
+  check("how many days is {word}", "two", "{word} is two days", :restated)
+  check("how many dollars are {word} fees", "two", "{word} fees are two dollars", :restated)
+  check("which day is {word}", "Monday", "{word} is Monday", :restated)
+  check("what are {word} fees", "$5", "{word} fees are $5", :restated)
+  check("who is {word} for", "guests", "{word} is for guests", :restated)
+}
