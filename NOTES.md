@@ -1,5 +1,8 @@
 # Notes
 
+## Open questions about the spec
+- **Is a noun after "of" the subject's noun, for the rule on words in "-ing"?** It's taken to be only where a yes, a no or a "why" would otherwise end the subject at that word, before an article or a possessive. So "Is the quality of the product meeting your needs?" falls back, and "What is the date of your hotel booking?" keeps its statement.
+
 ## Rules that must always hold
 1. My answer is repeated in my own words. Only a yes or a no is turned into something else.
 2. When my no becomes a statement, it has exactly one negation. When my yes does, it has none.
@@ -18,6 +21,8 @@
 - A question is negative if it has a word such as "not", "n't", "no", "never", "nobody" or "hardly" anywhere, even in "no-smoking". "Without" doesn't count.
 - A question falls back if it has a quotation, brackets or a second question. A closing "please" is dropped.
 - "Above" or "below" belongs to the subject when all that follows it is one of "correct", "accurate", "complete", "right" or "true": "The information above is correct." Otherwise it doesn't: "Your temperature is above normal."
+- After a form of "be", a question falls back if a word that's listed both as a noun and as a verb in "-ing" comes straight after the subject's noun, and either ends the question or comes before an article or a possessive. So "What is your child reading?" falls back, and so does "What is your meter reading?". The words are "booking", "building", "meeting", "parking", "rating", "reading", "setting", "shipping", "shopping" and "spending".
+- Such a word is a verb in "How many cars are parking?", "Which child is parking?" and "Who is parking?", and a noun in "How much is parking?".
 - In a question, "you" is whoever answers, and "I" or "we" is whoever asks. The first person swaps them, so "Can we call you?" gives "You can call me." The third person changes only "you".
 - A fallback and a skipped question aren't put into the chosen person.
 - "Do", "does" or "did" stays where a verb that isn't listed would have to change, or where an "and" may join a second verb: "You did juggle."

@@ -43,6 +43,14 @@ pub fn lacks_subject(phrase: [Word]) -> Bool {
 fn is_predicate_by_itself(phrase: [Word]) -> Bool {
   first = key_at(phrase, 0)
   if first is "there" | "today" | "tomorrow" or not subjects.is_predicate(first) { return false }
+
+  // In "what is Fred still eating", the first word only looks like a participle.
+  if phrase[0].is_label()
+      and lexicon.adverbs.has(key_at(phrase, 1))
+      and verbs.has_form(key_at(phrase, 2), :gerund) {
+    return false
+  }
+
   not (lexicon.is_modifier(first) and lexicon.is_content(key_at(phrase, 1)))
     or lexicon.time_adverbs.has(key_at(phrase, 1))
 }

@@ -25,6 +25,9 @@ const vague_with_of = set_of("bit couple dozens hundreds lot lots plenty thousan
 
 const time_units = set_of("second minute hour day night week weekend month year decade")
 
+const other_units =
+  set_of("cents dollars euros feet kilometers kilometres meters metres miles pounds")
+
 pub fn is_number(key: Str) -> Bool {
   is_figure = key.get(0) is some('0'..='9')
     and key.chars.all(c => c is '0'..='9' | ',' | '.' | '-' | '–' | '/' | '+')
@@ -37,6 +40,8 @@ fn is_measure(key: Str) -> Bool {
 }
 
 pub fn is_time_unit(key: Str) -> Bool { time_units.has(key.trim_suffix("s")) }
+
+pub fn is_unit(key: Str) -> Bool { is_time_unit(key) or other_units.has(key) }
 
 // How many of an answer's first words give a quantity, as "about two" does in "about two hours".
 pub fn quantity_size(answer: [Word]) -> Size {

@@ -1,8 +1,10 @@
 // Reads the words that open a question, such as "with whom" or "which room".
 
 import ./agents
+import ./amounts
 import ./clauses { Clause }
 import ./copulas
+import ./gaps
 import ./lexicon
 import ./verbs
 import ./words { Word, key_at }
@@ -34,7 +36,37 @@ pub fn read(question: [Word]) -> Ask? {
 }
 
 pub fn Ask.is_for_subject(self) -> Bool {
-  @preposition is none and agents.lacks_subject(@remainder)
+  @preposition is none and (agents.lacks_subject(@remainder) or @has_noun_as_verb())
+}
+
+// Tells "how many cars are parking" and "who is parking" from "how much is parking", "who is
+// parking for" and "what are parking fees".
+fn Ask.has_noun_as_verb(self) -> Bool {
+  verb = key_at(@remainder, 0)
+  word = key_at(@remainder, 1)
+  if clauses.auxiliary_of(verb) is not some(:be(_))
+      or not (word.ends_with("ing") and lexicon.is_verb_like_noun(word))
+      or gaps.strandable.has(key_at(@remainder, @remainder.size - 1)) {
+    return false
+  }
+
+  // By itself, the noun would take "is".
+  is_plural = verb is "are" | "were"
+  may_go_on = @remainder.get(2) is some(next) and may_continue_noun(next)
+  match @topic {
+    :person => not may_go_on
+    :thing(noun) if lexicon.is_person_noun(key_at(noun, noun.size - 1)) => not may_go_on
+    :thing(_) => is_plural and not may_go_on
+    :count(noun) => is_plural and not (may_go_on and amounts.is_unit(key_at(noun, 0)))
+    else => false
+  }
+}
+
+fn may_continue_noun(word: Word) -> Bool {
+  word.key == "and"
+    or (lexicon.is_content(word.key)
+      and not word.is_label()
+      and not gaps.begins_adverbial(word.key))
 }
 
 // Reads the remainder as a clause that a noun would complete.

@@ -1,5 +1,6 @@
 // Undoes a question's word order: "did you sleep well" becomes "you slept well".
 
+import ./doubts
 import ./lexicon
 import ./subjects
 import ./verbs
@@ -79,6 +80,7 @@ pub fn with_subject(phrase: [Word], size: Size) -> Clause? {
 
   var auxiliary = try auxiliary_of(key_at(phrase, 0))
   if size == 0 or has_second_question(phrase) { return none }
+  if auxiliary is :be(_) and doubts.has_noun_or_verb(phrase[1..], size) { return none }
   var rest = copy phrase[1 + size..]
 
   // "Have you a car?" means "Do you have a car?".

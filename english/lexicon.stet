@@ -61,6 +61,15 @@ pub const place_adverbs = set_of("""
   overseas somewhere there upstairs
   """)
 
+// These are for a person, and don't say which one.
+pub const indefinite_persons = set_of("anybody anyone everybody everyone somebody someone")
+const person_nouns = set_of("""
+  adult applicant child children customer driver employee guest individual man member men passenger
+  patient people person student visitor woman women
+  """)
+
+pub fn is_person_noun(key: Str) -> Bool { person_nouns.has(key.trim_suffix("s")) }
+
 // These are also forms of verbs, but after another noun they're likelier to be nouns.
 const verb_like_nouns = set_of("""
   answer board book break call change charge check cook cost cover cut damage dance drink drive drop

@@ -51,7 +51,7 @@ test first {
   "What is this room?", "the gym"                     => "This room is the gym."
   "What were your symptoms?", "a cough"               => "My symptoms were a cough."
   "What will your address be next year?", "4 Elm St." => "My address will be 4 Elm St. next year."
-  "What is your credit rating?", "700"                => "My credit rating is 700."
+  "What is your credit rating?", "700"                => none
   "What is the amount due?", "$5"                     => "The amount due is $5."
   "What is your reason for visiting?", "work"         => "My reason for visiting is work."
   "What is the number of guests attending?", "5"      => "The number of guests attending is 5."

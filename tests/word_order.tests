@@ -79,7 +79,7 @@ const nouns_or_verbs = choices("""
 
 const agents = choices("""
   your child|the product|this guest|the support team|your oldest child|your son's new school|Ann
-  |Fred|Ann Lee|room 12
+  |Fred|Ann Lee|room 12|your son Tom
   """)
 
 test "a word that may end the subject or be its verb is refused" {
@@ -117,6 +117,7 @@ test "a verb that may be a noun is never made a part of the subject" {
     check("how many people are {predicate}", "two", "two people are {predicate}", :restated)
     check("how many people were {predicate}", "one", "one person was {predicate}", :restated)
     check("who is {predicate}", "Ann", "Ann is {predicate}", :restated)
+    check("which child is {predicate}", "Ann", "Ann is {predicate}", :restated)
     check("which guests are {predicate}", "Al and Jo", "Al and Jo are {predicate}", :restated)
   }
 
