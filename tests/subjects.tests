@@ -84,3 +84,8 @@ test "such a word is still read where there's no doubt" {
     == "Her hotel booking is not confirmed."
   expect said("Are you booking the room?", "yes", :first) == "I am booking the room."
 }
+
+test "a closing participle may be what's said of the subject" {
+  expect denial("Is the person driving the car insured?") is none
+  expect said("Is your son getting married?", "yes") == "Your son is getting married."
+}
