@@ -152,3 +152,56 @@ test "a noun that may be a verb is still read as a noun elsewhere" {
   check("what are {word} fees", "$5", "{word} fees are $5", :restated)
   check("who is {word} for", "guests", "{word} is for guests", :restated)
 }
+
+const states =
+  choices("insured|hurt|fully vaccinated|paid|known|insured today|insured and licensed")
+
+test "a verb in -ing inside the subject isn't taken for the question's verb" {
+  subject = each("the person", "the guest", "the company", "your friend")
+  actions = choices("""
+    driving the car|driving your car|driving it|driving cars|driving to work|living with Ann
+    |living alone|checking in|staying in the room|juggling the clubs|currently using the car
+    |driving the car or van|driving the car you rented|taking the car this week|going to drive
+    |visiting the family|giving them the keys|booking the room
+    """)
+
+  for action in actions {
+    for state in states {
+      check_yes_and_no("is", "{subject} {action}", state, :repeated)
+      check("why is {subject} {action} {state}", "for fun", "", :repeated)
+      check("where was {subject} {action} {state}", "Lima", "", :repeated)
+    }
+  }
+}
+
+test "no other verb inside the subject is taken for the question's verb" {
+  subjects = choices("""
+    the person driving|the person making the claim|the person having the operation
+    |the van leaving the depot|the car being repaired|the car driven by Ann|the car parked outside
+    |the car parked in the garage|the person responsible for the car|those driving the car
+    """)
+
+  state = each("insured", "registered")
+  for subject in subjects {
+    check_yes_and_no("is", subject, state, :restated_or_repeated)
+  }
+}
+
+test "a closing participle that belongs to the predicate leaves it whole" {
+  predicates = choices("""
+    getting married|feeling very tired|getting properly treated|getting dressed and fed|being treated
+    |being kept informed|planning to get married|going to be vaccinated|working or retired
+    |getting the car repaired|having his eyes tested|keeping the door closed|leaving it unlocked
+    |taking the pills as prescribed|taking the pills the doctor prescribed|driving the car you rented
+    |asking whether it is paid|limping because the dog died|traveling unaccompanied|learning to read
+    |planning to travel unaccompanied|helping Ann read|staying with Ahmed|riding a new moped
+    |working with the disabled|driving a rented car|insured and licensed|registered as disabled
+    |included in the price quoted|aware of the risks involved|required to be insured
+    """)
+
+  subject = each("your son", "the school", "Ann")
+  for predicate in predicates { check_yes_and_no("is", subject, predicate, :restated) }
+  for pronoun in ["he", "it"] {
+    check_yes_and_no("is", pronoun, "using the car provided", :restated)
+  }
+}
