@@ -2,6 +2,7 @@
 
 import ./doubts
 import ./lexicon
+import ./participles
 import ./subjects
 import ./verbs
 import ./words { Word, key_at, set_of }
@@ -80,7 +81,7 @@ pub fn with_subject(phrase: [Word], size: Size) -> Clause? {
 
   var auxiliary = try auxiliary_of(key_at(phrase, 0))
   if size == 0 or has_second_question(phrase) { return none }
-  if auxiliary is :be(_) and doubts.has_noun_or_verb(phrase[1..], size) { return none }
+  if auxiliary is :be(_) and is_subject_in_doubt(phrase[1..], size) { return none }
   var rest = copy phrase[1 + size..]
 
   // "Have you a car?" means "Do you have a car?".
@@ -93,6 +94,13 @@ pub fn with_subject(phrase: [Word], size: Size) -> Clause? {
   clause = Clause { subject: phrase[1..1 + size], agreement, auxiliary, rest }
   verb = key_at(clause.rest, clause.verb_position())
   if auxiliary is :be(_) or verb is "" | "like" or lexicon.is_content(verb) { clause } else { none }
+}
+
+// Whether the words after a form of "be" have a second reading, whose subject ends somewhere else.
+fn is_subject_in_doubt(phrase: [Word], size: Size) -> Bool {
+  require size <= phrase.size
+
+  doubts.has_noun_or_verb(phrase, size) or participles.closes_second_predicate(phrase, size)
 }
 
 // One answer can't be shared out between the halves of "Do you smoke, and do you drink?".

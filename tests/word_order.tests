@@ -162,7 +162,8 @@ test "a verb in -ing inside the subject isn't taken for the question's verb" {
     driving the car|driving your car|driving it|driving cars|driving to work|living with Ann
     |living alone|checking in|staying in the room|juggling the clubs|currently using the car
     |driving the car or van|driving the car you rented|taking the car this week|going to drive
-    |visiting the family|giving them the keys|booking the room
+    |visiting the family|giving them the keys|booking the room|driving her|looking after your son
+    |visiting Ann Lee
     """)
 
   for action in actions {
@@ -197,11 +198,16 @@ test "a closing participle that belongs to the predicate leaves it whole" {
     |planning to travel unaccompanied|helping Ann read|staying with Ahmed|riding a new moped
     |working with the disabled|driving a rented car|insured and licensed|registered as disabled
     |included in the price quoted|aware of the risks involved|required to be insured
+    |feeling a bit tired|becoming increasingly isolated|very happily married|saying he paid
+    |working as you expected|coughing since the treatment started|driving the car Ann rented
+    |making the dog tired
     """)
 
   subject = each("your son", "the school", "Ann")
   for predicate in predicates { check_yes_and_no("is", subject, predicate, :restated) }
-  for pronoun in ["he", "it"] {
-    check_yes_and_no("is", pronoun, "using the car provided", :restated)
+  for definite in ["he", "it", "your son", "Ann"] {
+    for predicate in choices("using the car provided|waking up tired|due to have the car cleaned") {
+      check_yes_and_no("is", definite, predicate, :restated)
+    }
   }
 }
