@@ -58,6 +58,11 @@ test "an unrecognized form falls back" {
   expect said(question, each("yes", "no")) is none
 }
 
+test "a second question after \"if so\" falls back" {
+  expect no("Do you smoke, and if so how much?") is none
+  expect yes("Do you drink, and if so how often?") is none
+}
+
 test "a yes-or-no question with another answer falls back" {
   expect said("Do you smoke?", each("sometimes", "no idea", "yes, cigars", "0")) is none
 }
