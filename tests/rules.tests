@@ -141,3 +141,34 @@ test "a long question doesn't take time for each pair of its words" {
   question = "Which {"books ".repeat(30_000)}do you want?"
   expect restate(question, "novels").text == "You want novels."
 }
+
+test "one answer is never given to two questions" {
+  (first, answer) = each(
+    ("Do you smoke", "yes"),
+    ("Is your dog insured", "no"),
+    ("Have you ever flown", "no"),
+    ("Who smokes", "Ann"),
+    ("How many guests are coming", "two"),
+    ("What do you drink", "tea"),
+  )
+  seconds = """
+    what|which one|who|whom|whose|where|when|why|how|how much|what's the reason|what'd it cost
+    |where/when|for how long|since when|roughly how often|please say why|do you mind|is it often
+    """
+
+  for link in [", and if", " and if", ", if", " if", ",if", " but If"] {
+    for condition in ["so ", "so, ", "so,", "yes ", "YES, ", "yes-"] {
+      for second in seconds.split('|') {
+        question = "{first}{link} {condition}{second.trim()}?"
+        for person in persons {
+          expect restate(question, answer, person).text == "{question} {answer}"
+        }
+      }
+    }
+  }
+}
+
+test "an \"if so\" that begins no second question is kept" {
+  ending = each("if so required", "if so many people ask how", "if yes is the answer")
+  expect restate("Will you call {ending}?", "yes").text == "You will call {ending}."
+}
