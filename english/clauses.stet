@@ -114,6 +114,32 @@ fn has_second_question(phrase: [Word]) -> Bool {
   false
 }
 
+// Finds the second question in "do you smoke if so for how long", however it's punctuated.
+pub fn has_follow_up(phrase: [Word]) -> Bool {
+  if not phrase.any(word => word.key.ends_with("if")) { return false }
+  parts = words.without_punctuation(phrase)
+  var is_after_condition = false
+  for at, part in parts {
+    if is_after_condition and lexicon.question_words.has(part.key) { return true }
+    if part.key != "if" or key_at(parts, at + 1) is not "so" | "yes" { continue }
+    if not lexicon.conjunctions.has(key_at(parts, at - 1)) and is_plain_condition(parts[at..]) {
+      continue
+    }
+
+    if auxiliary_of(key_at(parts, at + 2)) is not none { return true }
+    is_after_condition = true
+  }
+
+  false
+}
+
+// These go on with their own clause: "if so required", "if so many come", "if yes is the answer".
+fn is_plain_condition(phrase: [Word]) -> Bool {
+  next = key_at(phrase, 2)
+  if key_at(phrase, 1) == "yes" { return next == "is" and key_at(phrase, 4) == "answer" }
+  lexicon.is_participle(next) or next is "few" | "little" | "many" | "much"
+}
+
 // The position in the rest of its first word that isn't an adverb.
 pub fn Clause.verb_position(self) -> Size {
   for at, word in @rest {

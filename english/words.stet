@@ -56,6 +56,15 @@ pub fn join(words: [Word]) -> Text {
   text
 }
 
+// Returns each row of letters as a word, so that "so,how" is two.
+pub fn without_punctuation(phrase: [Word]) -> List<Word> {
+  text = join(phrase)
+  unicode
+    .split_where(text, c => not unicode.is_letter(c))
+    .filter(part => not part.is_empty())
+    .map(part => Word(part))
+}
+
 // Returns the words of a question, with contractions such as "what's" spelled out. Returns none if
 // it has a quotation, an aside or a second sentence, whose words mustn't be moved or changed.
 pub fn of_question(question: Str) -> List<Word>? {

@@ -6,6 +6,7 @@ import ./viewpoint { Person }
 import ./words { Word, key_at, set_of }
 
 pub fn statement(question: [Word], is_yes: Bool, person: Person) -> List<Word>? {
+  if clauses.has_follow_up(question) { return none }
   clause = try viewpoint.retold(try clauses.of_inverted(question), person)
   if is_yes { confirmation(clause) } else { denial(clause) }
 }

@@ -149,6 +149,7 @@ test "one answer is never given to two questions" {
     ("Have you ever flown", "no"),
     ("Who smokes", "Ann"),
     ("How many guests are coming", "two"),
+    ("How many guests are in your party", "two"),
     ("What do you drink", "tea"),
   )
   seconds = """
@@ -168,7 +169,8 @@ test "one answer is never given to two questions" {
   }
 }
 
-test "an \"if so\" that begins no second question is kept" {
+test "an \"if so\" is kept only if it begins no second question" {
+  expect restate("Were you treated, and if so treated where?", "no").kind == :fallback
   ending = each("if so required", "if so many people ask how", "if yes is the answer")
   expect restate("Will you call {ending}?", "yes").text == "You will call {ending}."
 }
