@@ -41,7 +41,9 @@ pub fn lacks_subject(phrase: [Word]) -> Bool {
 
 // "Who is responsible", but not "what is high tea" or "what is there".
 fn is_predicate_by_itself(phrase: [Word]) -> Bool {
-  first = key_at(phrase, 0)
+  require not phrase.is_empty()
+
+  first = phrase[0].key
   if first is "there" | "today" | "tomorrow" or not subjects.is_predicate(first) { return false }
 
   // In "what is Fred still eating", the first word only looks like a participle.

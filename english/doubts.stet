@@ -37,7 +37,7 @@ fn is_pronoun(key: Str) -> Bool {
 
 // Another word after it is taken to settle which it is, as in "is your hotel booking confirmed".
 fn is_noun_or_verb_at(phrase: [Word], at: Int) -> Bool {
-  key = key_at(phrase, at)
+  key = (phrase.get(at) else return false).key
   lexicon.is_verb_like_noun(key)
     and verbs.has_form(key, :gerund)
     and (at == phrase.size - 1 or lexicon.begins_noun_phrase(key_at(phrase, at + 1)))
