@@ -1,6 +1,6 @@
 // Undoes a question's word order: "did you sleep well" becomes "you slept well".
 
-import ./doubts
+import ./gerunds
 import ./lexicon
 import ./participles
 import ./subjects
@@ -100,7 +100,7 @@ pub fn with_subject(phrase: [Word], size: Size) -> Clause? {
 fn is_subject_in_doubt(phrase: [Word], size: Size) -> Bool {
   require size <= phrase.size
 
-  doubts.has_noun_or_verb(phrase, size) or participles.closes_second_predicate(phrase, size)
+  gerunds.has_noun_or_verb(phrase, size) or participles.closes_second_predicate(phrase, size)
 }
 
 // One answer can't be shared out between the halves of "Do you smoke, and do you drink?".

@@ -1,13 +1,12 @@
-// Notices when the words after a form of "be" have a second reading, in which the subject ends
-// somewhere else. Each function takes those words, and how many of them were found to be the
-// subject.
+// Notices a word in "-ing" that may be the end of a question's subject or the verb after it.
+// Nothing tells "what is your child reading" from "what is your meter reading".
 
 import ./lexicon
 import ./subjects
 import ./verbs
 import ./words { Word, key_at, set_of }
 
-// Nothing tells "what is your child reading" from "what is your meter reading".
+// The phrase is the words after a form of "be", of which `size` were found to be the subject.
 pub fn has_noun_or_verb(phrase: [Word], size: Size) -> Bool {
   // "Is anyone reading" has one reading, and "is this your hotel booking" has its subject already.
   if size == 1 and is_pronoun(key_at(phrase, 0)) { return false }
@@ -45,9 +44,9 @@ fn is_noun_or_verb_at(phrase: [Word], at: Int) -> Bool {
 
 // The lexicon doesn't list these as modifiers, but they're no subject in "your latest reading".
 const never_nouns = set_of("""
-  actual earliest entire exact existing fifth highest ideal initial latest lowest maximum
-  minimum nearest normal ongoing online original outstanding overall pending quarterly recent regular
-  remaining typical upcoming yearly
+  actual earliest entire exact existing fifth highest ideal initial latest lowest maximum minimum nearest
+  normal ongoing online original outstanding overall pending quarterly recent regular remaining
+  typical upcoming yearly
   """)
 
 fn is_noun_at(phrase: [Word], at: Int) -> Bool {
