@@ -44,9 +44,9 @@ fn is_noun_or_verb_at(phrase: [Word], at: Int) -> Bool {
 
 // The lexicon doesn't list these as modifiers, but they're no subject in "your latest reading".
 const never_nouns = set_of("""
-  actual earliest entire exact existing fifth highest ideal initial latest lowest maximum minimum nearest
-  normal ongoing online original outstanding overall pending quarterly recent regular remaining
-  typical upcoming yearly
+  actual earliest entire exact existing fifth highest ideal initial latest lowest maximum minimum
+  nearest normal ongoing online original outstanding overall pending quarterly recent regular
+  remaining typical upcoming yearly
   """)
 
 fn is_noun_at(phrase: [Word], at: Int) -> Bool {
