@@ -34,6 +34,8 @@ It reads yes-or-no questions, and those that begin with what, which, who, where,
 
 It works from some 200 verbs and a few short word lists, and has no dictionary. Where it sees two readings it falls back, but an unusual question can still come out garbled, or with an odd preposition. So try your form's questions once.
 
+In particular, where a subject ends is a guess, and a wrong guess is still marked as a good sentence. "Is your central heating on?" with "no" gives "Your central is not heating on." "Is this meeting your needs?" and "Is the person driving the car insured by us?" go wrong too. Other questions fall back although you can see what they mean, such as "What is your meter reading?", which has the same shape as "What is your child reading?".
+
 ## What's proved
 For every question, answer and person:
 - A result is `:skipped` exactly when the answer is missing or blank, and its text is then just the question. So a skip is never a denial.
