@@ -11,6 +11,7 @@ import ./english/open
 import ./english/viewpoint
 import ./english/words { negation_count }
 import ./english/yes_no
+import ./terms
 
 // How a statement speaks of whoever answered: `:first` ("I"), `:second` ("you"), or `:third` with
 // a Pronoun, which is `:they`, `:he` or `:she`.
@@ -32,15 +33,16 @@ Sentence is Shown {
 
 // Says a question and its answer as one sentence. An answer that's none or blank was skipped.
 pub fn restate(question: Str, answer: Str?, person: Person = :second) -> Sentence {
-  spec reply = answers.reply_of(answer else "")
+  spec is_yes = terms.is_yes(answer else "")
+  spec is_no = terms.is_no(answer else "")
   spec question_text = unicode.trim(question)
   spec answer_text = unicode.trim(answer else "")
 
   claim (result.kind == :skipped) == answer_text.is_empty()
   claim match result.kind {
-    :confirmation => reply == :yes and negation_count(result.text) == 0
-    :denial => reply == :no and negation_count(result.text) == 1
-    :statement => reply == :other and result.text.contains(answers.wording(answer else ""))
+    :confirmation => is_yes and negation_count(result.text) == 0
+    :denial => is_no and negation_count(result.text) == 1
+    :statement => not (is_yes or is_no) and result.text.contains(answers.wording(answer else ""))
     :fallback => result.text
       == if question_text.is_empty() { answer_text } else { question_text + " " + answer_text }
     :skipped => result.text == question_text

@@ -1,6 +1,7 @@
 // Reads an answer, without regard to its question.
 
 import unicode
+import /terms
 import ./clauses
 import ./lexicon
 import ./words { Word, key_at, set_of }
@@ -11,6 +12,8 @@ pub type Reply = skipped | yes | no | other
 // something else, which a statement's polarity would lose.
 pub fn reply_of(answer: Str) -> Reply {
   claim (result == :skipped) == unicode.trim(answer).is_empty()
+  claim (result == :yes) == terms.is_yes(answer)
+  claim (result == :no) == terms.is_no(answer)
 
   trimmed = unicode.trim(answer)
   if trimmed.is_empty() { return :skipped }

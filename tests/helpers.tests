@@ -7,3 +7,5 @@ pub fn said(question: Str, answer: Str, person: Person = :second) -> Text? {
   expect sentence.text == "{question} {answer}"
   none
 }
+
+pub fn choices(list: Str) -> List<Text> { list.split('|').map(choice => Text(choice.trim())) }

@@ -2,7 +2,7 @@
 // any grammar, since it's those two parts with the verb between them.
 
 import fullsentence { Person }
-import ./helpers { said }
+import ./helpers { choices, said }
 
 // How each person says "you" as a subject, and "your".
 const voices: List<(Person, Text, Text)> = [
@@ -15,8 +15,6 @@ const voices: List<(Person, Text, Text)> = [
 
 // Whether a question has to become a statement. None may become a wrong one.
 type Outcome = restated | restated_or_repeated | repeated
-
-fn choices(list: Str) -> List<Text> { list.split('|').map(choice => Text(choice.trim())) }
 
 // The statement is in the second person, and has "you" only as the subject of an inner clause.
 fn check(question: Str, answer: Str, statement: Str, outcome: Outcome) {

@@ -1,0 +1,61 @@
+// Which answers are a yes or a no, as NOTES.md lists them.
+
+import fullsentence { Sentence, restate }
+import ./helpers { choices, said }
+
+const yeses = choices("yes|yeah|yep|yup|y")
+const noes = choices("no|nope|nah|n")
+
+// The ways to write one word as a whole answer.
+fn spellings(word: Str) -> List<Text> {
+  var all = List<Text>()
+  for cased in [Text(word), word.upper_ascii(), word[..1].upper_ascii() + word[1..]] {
+    for courtesy in ["", " please", ", please", ",thanks", " Thanks", ",  thank you"] {
+      for end in ["", ".", "!", "...", " ", "!\n"] {
+        all.push("{cased}{courtesy}{end}")
+        all.push("\u{a0}{cased}{courtesy}{end}")
+      }
+    }
+  }
+
+  all
+}
+
+test "every yes is a confirmation" {
+  for answer in spellings(yeses[each(0..yeses.size)]) {
+    expect restate("Do you smoke?", answer) == Sentence { text: "You smoke.", kind: :confirmation }
+  }
+}
+
+test "every no is a denial" {
+  for answer in spellings(noes[each(0..noes.size)]) {
+    expect restate("Do you smoke?", answer) == Sentence { text: "You do not smoke.", kind: :denial }
+  }
+}
+
+test "a yes or a no is never the answer to an open question" {
+  for answer in (yeses + noes).flat_map(word => spellings(word)) {
+    expect restate("What do you want?", answer).kind == :fallback
+  }
+}
+
+test "an answer that passes over the question is neither a yes nor a no" {
+  for word in choices("""
+    pass|skip|skipped|next|later|n/a|na|idk|dunno|maybe|perhaps|depends|unsure|unknown|undecided
+    |sorry|pardon|whatever|tbd|no comment|no answer|no idea|not sure|rather not say|-|?|.|please
+    |thanks|thank you
+    """) {
+    for answer in spellings(word) {
+      expect (answer, restate("Do you smoke?", answer).kind) == (answer, :fallback)
+    }
+  }
+}
+
+test "nor is an answer that only resembles one" {
+  for answer in choices("""
+    ye|yea|yess|yesterday|ok|okay|sure|true|1|not|none|never|now|nop|na|Noah|false|0|y/n|yes/no
+    |yes no|no yes|yes?|no?|yes, no thanks|no, please do|no please stop|please no|nothanks|no thank
+    """) {
+    expect said("Do you smoke?", answer) is none
+  }
+}
