@@ -52,7 +52,12 @@ const evasions = set_of("""
   """)
 
 // These are said to the asker, and aren't a part of what's asked for.
-const asides = set_of("yes yeah please thanks thank um uh")
+const asides = set_of("yes yeah yep yup nope nah please thanks thank um uh")
+const pauses = ascii_set(",;")
+
+fn is_aside(word: Word) -> Bool {
+  asides.has(word.key.cut_in(pauses).0.trim_end_chars(final_marks))
+}
 
 // Returns the words of an answer, if it could be a part of a statement.
 pub fn usable_words(wording: Str) -> List<Word>? {
@@ -62,7 +67,7 @@ pub fn usable_words(wording: Str) -> List<Word>? {
   if parts is [only] and evasions.has(only.key.trim_end_chars(final_marks)) { return none }
   if wording.lower_ascii() is "nothing" | "nobody" | "no one" | "never" { return parts }
   if words.negation_count(wording) > 0 { return none }
-  if parts.any(word => asides.has(word.key.trim_end_chars(final_marks))) { none } else { parts }
+  if parts.any(is_aside) { none } else { parts }
 }
 
 // Whether an answer has a subject or a verb of its own, as "I want tea" and "tea is fine" do.

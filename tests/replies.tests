@@ -59,3 +59,17 @@ test "nor is an answer that only resembles one" {
     expect said("Do you smoke?", answer) is none
   }
 }
+
+test "a yes or a no with more after it falls back" {
+  question = each("What do you want?", "Do you want tea?")
+  for word in choices("yes|yeah|yep|yup|no|nope|nah|Nope") {
+    for more in [" tea", ", tea", ",tea", "; tea", ". Tea", "! Tea", " - tea"] {
+      expect said(question, word + more) is none
+    }
+  }
+}
+
+test "a lone letter inside an answer isn't a yes or a no" {
+  answer = each("plan Y", "rock n roll")
+  expect said("What do you want?", answer) == "You want {answer}."
+}
