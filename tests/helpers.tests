@@ -1,5 +1,7 @@
 import fullsentence { Person, restate }
 
+pub const persons: List<Person> = [:first, :second, :third(:they), :third(:he), :third(:she)]
+
 // Returns the statement, or none if the question and its answer were just repeated.
 pub fn said(question: Str, answer: Str, person: Person = :second) -> Text? {
   sentence = restate(question, answer, person)

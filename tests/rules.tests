@@ -2,8 +2,7 @@
 
 import fullsentence { Person, restate }
 import random
-
-const persons: List<Person> = [:first, :second, :third(:they), :third(:he), :third(:she)]
+import ./helpers { persons }
 
 // Each row has a question's auxiliary and verb, and then what a yes and a no give for each person.
 const conjugations: List<(Text, Text, Text)> = [
