@@ -10,7 +10,15 @@ pub fn Word.new(text: Str) -> Word { Word { text, key: key_of(text) } }
 
 fn key_of(text: Str) -> Text {
   // In lower case, these abbreviations would be taken for pronouns.
-  if text is "US" | "IT" { text } else { text.lower_ascii().replace("’", "'") }
+  if text is "US" | "IT" { return text }
+  var key = ""
+  for c in text.chars { key.push_char(plain(c)) }
+  key
+}
+
+// Keyboards differ in what they give for an apostrophe.
+fn plain(c: Char) -> Char {
+  if c is '’' | '‘' | 'ʼ' | '´' | '`' { '\'' } else { c.lower_ascii() }
 }
 
 // Whether a word begins with a capital or a digit, as a name or a number does.
@@ -122,16 +130,23 @@ pub fn is_abbreviation(word: Str) -> Bool {
 }
 
 const negations = set_of("""
-  no not never none nobody nothing nowhere neither nor cannot hardly scarcely barely
-  aint arent cant couldnt didnt doesnt dont hadnt hasnt havent isnt mustnt shouldnt wasnt werent
-  wont wouldnt
+  no not never none nobody noone nothing nowhere neither nor cannot hardly scarcely barely
+  aint arent cant couldnt darent didnt doesnt dont hadnt hasnt havent isnt mightnt mustnt neednt
+  oughtnt shant shouldnt wasnt werent wont wouldnt
   """)
 
 // Counts the negative words in a text, even those in a compound such as "no-one".
 pub fn negation_count(text: Str) -> Int {
-  plain = text.lower_ascii().replace("’", "'")
-  unicode.split_where(plain, c => not unicode.is_letter(c) and c != '\'').count(part => {
-    word = part.trim_chars("'")
-    negations.has(word) or word.contains("n't")
-  })
+  var spaced = ""
+  for c in text.chars { spaced.push_char(plain_or_space(c)) }
+  spaced.split(' ').list().count(word => is_negation(word))
+}
+
+fn plain_or_space(c: Char) -> Char {
+  if plain(c) == '\'' or unicode.is_letter(c) { plain(c) } else { ' ' }
+}
+
+// An apostrophe may also be a quotation mark, or join a verb on, as in "nobody's".
+fn is_negation(word: Str) -> Bool {
+  word.contains("n't") or word.split('\'').any(part => negations.has(part))
 }

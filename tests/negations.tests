@@ -3,17 +3,20 @@
 import ./helpers { choices, persons, said }
 
 const plain_negations = choices("""
-  no|not|never|none|nobody|nothing|nowhere|neither|nor|cannot|hardly|scarcely|barely
+  no|not|never|none|nobody|nothing|nowhere|neither|nor|cannot|hardly|scarcely|barely|noone
   """)
 
 const contractions = choices("""
   ain't|aren't|can't|couldn't|didn't|doesn't|don't|hadn't|hasn't|haven't|isn't|mustn't|shouldn't
-  |wasn't|weren't|won't|wouldn't
+  |wasn't|weren't|won't|wouldn't|daren't|mightn't|needn't|oughtn't|shan't
   """)
 
-// A transcript may leave out the apostrophe.
+// Keyboards differ in their apostrophes, and a transcript may leave them out.
 const negations = plain_negations
-  + ["'", "’", ""].flat_map(mark => contractions.map(word => word.replace("'", mark)))
+  + choices("nobody's|nothing’s|nobody'll|none've")
+  + ["'", "’", "‘", "ʼ", "´", "`", ""].flat_map(
+    mark => contractions.map(word => word.replace("'", mark))
+  )
 
 // Each is a question and an answer, with a _ where a word can go.
 const places: List<(Text, Text)> = [

@@ -36,6 +36,7 @@ test first {
   "Did Ann see Bo and you?"           => none
   "Do you think I'm late?"            => "I think you are late."
   "Are you sure you've paid?"         => "I am sure I have paid."
+  "Do you think you´re ready?"        => "I think I am ready."
   "Do you think you'll come?"         => "I think I will come."
 }
 
