@@ -40,15 +40,15 @@ pub fn restate(question: Str, answer: Str?, person: Person = :second) -> Sentenc
 
   claim (result.kind == :skipped) == answer_text.is_empty()
   claim match result.kind {
-    :confirmation => is_yes and negation_count(result.text) == 0
-    :denial => is_no and negation_count(result.text) == 1
+    :confirmation => is_yes and terms.negations_in(result.text) == 0
+    :denial => is_no and terms.negations_in(result.text) == 1
     :statement => not (is_yes or is_no) and result.text.contains(answers.wording(answer else ""))
     :fallback => result.text
       == if question_text.is_empty() { answer_text } else { question_text + " " + answer_text }
     :skipped => result.text == question_text
   }
 
-  claim if negation_count(question_text) > 0 { result.kind is :fallback | :skipped }
+  claim if terms.negations_in(question_text) > 0 { result.kind is :fallback | :skipped }
 
   asked = unicode.trim(question)
   given = answer else ""

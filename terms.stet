@@ -22,3 +22,35 @@ spec fn is_just(answer: Str, word: Str) -> Bool {
   rest.is_empty()
     or (rest[0] is ' ' | ',' and rest[1..].trim() is "please" | "thanks" | "thank you")
 }
+
+// How many of a text's words are negative. A word is a row of letters and apostrophes.
+pub spec fn negations_in(text: [u8]) -> Int {
+  spaced(text).parts(' ').count(word => is_negation(word))
+}
+
+// The text in lower case, with one kind of apostrophe, and a space for whatever isn't in a word.
+pub spec fn spaced(text: [u8]) -> [u8] { utf8_chars(text).flat_map(code => spelling(code)) }
+
+pub spec fn spelling(code: Int) -> [u8] {
+  if code is '\'' | '’' | '‘' | 'ʼ' | '´' | '`' { return ['\''] }
+  if 'A' <= code <= 'Z' { return utf8_of(code - 'A' + 'a') }
+  if 0 <= code <= 0x10ffff and Char.of(u32(code)) is some(c) and unicode.is_letter(c) {
+    utf8_of(code)
+  } else {
+    [' ']
+  }
+}
+
+pub spec fn is_negation(word: [u8]) -> Bool {
+  word.contains("n't") or word.parts('\'').any(part => is_negative_word(part))
+}
+
+pub spec fn is_negative_word(word: [u8]) -> Bool {
+  word is "no" | "not" | "never" | "neither" | "nor" | "cannot"
+    or word is "none" | "nobody" | "noone" | "nothing" | "nowhere"
+    or word is "hardly" | "scarcely" | "barely"
+    or word is "aint" | "arent" | "isnt" | "wasnt" | "werent"
+    or word is "dont" | "doesnt" | "didnt" | "havent" | "hasnt" | "hadnt"
+    or word is "cant" | "couldnt" | "wont" | "wouldnt" | "shant" | "shouldnt"
+    or word is "darent" | "mightnt" | "mustnt" | "neednt" | "oughtnt"
+}

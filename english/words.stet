@@ -1,6 +1,7 @@
 // Splits a question into words, and puts words back together.
 
 import unicode
+import /terms
 import ./lexicon
 
 // The text is the word as it was written, and the key is the spelling that it's looked up by.
@@ -137,16 +138,33 @@ const negations = set_of("""
 
 // Counts the negative words in a text, even those in a compound such as "no-one".
 pub fn negation_count(text: Str) -> Int {
+  claim result == terms.negations_in(text)
+
   var spaced = ""
-  for c in text.chars { spaced.push_char(plain_or_space(c)) }
+  for c in text.chars {
+    invariant spaced.bytes + terms.spaced(_rest) == terms.spaced(text)
+
+    spaced.push_char(plain_or_space(c))
+  }
+
   spaced.split(' ').list().count(word => is_negation(word))
 }
 
 fn plain_or_space(c: Char) -> Char {
+  claim utf8_of(Int(result)) == terms.spelling(Int(c))
+
   if plain(c) == '\'' or unicode.is_letter(c) { plain(c) } else { ' ' }
 }
 
 // An apostrophe may also be a quotation mark, or join a verb on, as in "nobody's".
 fn is_negation(word: Str) -> Bool {
-  word.contains("n't") or word.split('\'').any(part => negations.has(part))
+  claim result == terms.is_negation(word)
+
+  word.contains("n't") or word.split('\'').any(part => is_negative_word(part))
+}
+
+fn is_negative_word(word: Str) -> Bool {
+  claim result == terms.is_negative_word(word)
+
+  negations.has(word)
 }
