@@ -1,3 +1,5 @@
+import /tests/tense { conjugations }
+
 fn finite_forms(base: Str) -> Text? {
   verb = try find(base, :base)
   "{verb.third_singular()} {verb.past}"
@@ -48,5 +50,16 @@ test "no verb is listed twice, or hidden by another's spelling" {
       verb = find(base, :base) else panic("{base} is missing")
       expect verb.base == base and find(verb.past, :past) == verb
     }
+  }
+}
+
+// So a verb can't be added without its forms being spelled out for the tests.
+test "the list has just the verbs and forms that the tests spell out" {
+  bases = entries.keys().filter(word => has_form(word, :base))
+  expect bases.sorted() == conjugations.map(forms => forms[0])
+  for forms in conjugations {
+    expect base_of(forms[1], :third_singular) == forms[0]
+    expect base_of(forms[2], :past) == forms[0]
+    expect base_of(forms[forms.size - 1], :participle) == forms[0]
   }
 }
