@@ -38,6 +38,8 @@ pub fn auxiliary_of(key: Str) -> Auxiliary? {
 }
 
 pub fn Auxiliary.spelling(self, agreement: Agreement) -> Text {
+  require self != :absent
+
   match (self, agreement) {
     (:be(:present), :first_singular) => "am"
     (:be(:present), :third_singular) => "is"
@@ -51,7 +53,7 @@ pub fn Auxiliary.spelling(self, agreement: Agreement) -> Text {
     (:have(:present), _) => "have"
     (:have(:past), _) => "had"
     (:modal(word), _) => word
-    (:absent, _) => panic("an absent auxiliary has no spelling")
+    (:absent, _) => never
   }
 }
 
@@ -184,6 +186,8 @@ fn Clause.without_do(self, tense: Tense) -> List<Word>? {
 
 // Returns none where a negation would say more than "no" did.
 pub fn Clause.denied(self) -> List<Word>? {
+  require @auxiliary != :absent
+
   negated = match @auxiliary {
     :modal("can") => words.split("cannot")
     // "You must not" would forbid what "no" only excused.

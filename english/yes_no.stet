@@ -79,6 +79,8 @@ fn use_some(edit phrase: [Word], is_free_choice: Bool) -> ()? {
 const universals = set_of("everybody everyone everything")
 
 fn denial(take clause: Clause) -> List<Word>? {
+  require clause.auxiliary != :absent
+
   size = main_part_size(clause.rest)
   for edit word in clause.rest[..size] {
     if indefinite_of(word.key) is some(row) { word = Word(row.any_form) }
