@@ -68,6 +68,8 @@ pub fn head_of(noun: [Word]) -> Size? {
 // Returns the words that take the place of "how many" and its noun, and how a verb agrees with
 // them.
 pub fn count(noun: [Word], answer: [Word]) -> (List<Word>, Agreement)? {
+  claim if result is some((phrase, _)) { gaps.has_marker(phrase) }
+
   if key_at(noun, 0) == "times" and answer is [only] and only.key is "once" | "twice" {
     return ([gaps.marker()] + noun[1..], :plural)
   }
@@ -105,6 +107,8 @@ fn begins_with(phrase: [Word], start: [Word]) -> Bool {
 
 // Returns the words that take the place of "how much" and its noun.
 pub fn amount(noun: [Word], answer: [Word]) -> List<Word>? {
+  claim if result is some(phrase) { gaps.has_marker(phrase) }
+
   marker: List<Word> = [gaps.marker()]
   size = quantity_size(answer)
   if size == 0 {
@@ -130,6 +134,8 @@ pub fn amount(noun: [Word], answer: [Word]) -> List<Word>? {
 }
 
 pub fn filled_with_count(ask: Ask, noun: [Word], answer: [Word]) -> Clause? {
+  claim if result is some(done) { gaps.is_filled(done) }
+
   (phrase, agreement) = try count(noun, answer)
   if ask.preposition is not none { return nouns.filled(ask, phrase, agreement, answer) }
 

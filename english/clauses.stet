@@ -1,5 +1,6 @@
 // Undoes a question's word order: "did you sleep well" becomes "you slept well".
 
+import ./gaps
 import ./gerunds
 import ./lexicon
 import ./participles
@@ -162,6 +163,8 @@ pub fn Clause.main_size(self) -> Size {
 }
 
 pub fn Clause.affirmed(self) -> List<Word> {
+  claim if gaps.is_filled(self) { gaps.has_marker(result) }
+
   if @auxiliary == :absent { return @subject + @rest }
   auxiliary = Word(@auxiliary.spelling(@agreement))
   :do(tense) = @auxiliary else return @subject + [auxiliary] + @rest
@@ -174,6 +177,8 @@ pub fn Clause.affirmed(self) -> List<Word> {
 // did juggle" is better than a guess at an unknown verb, and "you did eat and drink" than "you ate
 // and drink".
 fn Clause.without_do(self, tense: Tense) -> List<Word>? {
+  claim if result is some(new) and gaps.has_marker(@rest) { gaps.has_marker(new) }
+
   at = @verb_position()
   if at == @rest.size { return none }
   if tense == :present and @agreement != :third_singular { return @rest }
@@ -203,6 +208,7 @@ pub fn Clause.denied(self) -> List<Word>? {
 // Returns the clause with a phrase at a position in its rest.
 pub fn Clause.inserting(self, at: Size, phrase: [Word]) -> Clause {
   require at <= @rest.size
+  claim if gaps.has_marker(phrase) { gaps.is_filled(result) }
 
   Clause { ..self, rest: @rest[..at] + phrase + @rest[at..] }
 }

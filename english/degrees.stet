@@ -10,6 +10,8 @@ import ./subjects
 import ./words { Word, key_at, set_of }
 
 pub fn filled_with_duration(ask: Ask, answer: [Word]) -> Clause? {
+  claim if result is some(done) { gaps.is_filled(done) }
+
   clause = try ask.clause_before_adverbial()
   first = key_at(answer, 0)
   if first is "for" | "since" | "until" | "till" | "forever" | "overnight" | "all" {
@@ -38,6 +40,8 @@ const early_frequencies =
 const late_frequencies = set_of("annually daily every monthly most on once twice weekly yearly")
 
 pub fn filled_with_frequency(ask: Ask, answer: [Word]) -> Clause? {
+  claim if result is some(done) { gaps.is_filled(done) }
+
   clause = try ask.clause_before_adverbial()
   if answer is [only] and early_frequencies.has(only.key) {
     return clause.inserting(clause.verb_position(), [gaps.adverb_marker()])
@@ -55,6 +59,8 @@ pub fn filled_with_frequency(ask: Ask, answer: [Word]) -> Clause? {
 const dimensions = set_of("deep early high late old tall thick wide")
 
 pub fn filled_with_degree(ask: Ask, adjective: Word, answer: [Word]) -> Clause? {
+  claim if result is some(done) { gaps.is_filled(done) }
+
   if ask.preposition is not none { return none }
   phrase = try degree(adjective, answer)
   clause = try clause_with_degree(ask)
@@ -80,6 +86,8 @@ fn clause_with_degree(ask: Ask) -> Clause? {
 
 // Returns the words that take the place of "how" and its adjective.
 fn degree(adjective: Word, answer: [Word]) -> List<Word>? {
+  claim if result is some(phrase) { gaps.has_marker(phrase) }
+
   last = key_at(answer, answer.size - 1)
   if last == adjective.key { return [gaps.marker()] }
   if answer.all(word => lexicon.degrees.has(word.key)) { return [gaps.marker(), adjective] }

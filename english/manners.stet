@@ -16,6 +16,8 @@ const means = set_of("""
   """)
 
 pub fn filled_with_manner(ask: Ask, answer: [Word]) -> Clause? {
+  claim if result is some(done) { gaps.is_filled(done) }
+
   if ask.preposition is not none { return none }
   clause = try ask.clause_before_adverbial()
   if gaps.complement(clause) is some(at) {
@@ -56,6 +58,8 @@ fn is_descriptive(key: Str) -> Bool {
 const causes = set_of("business cost family illness injury price traffic weather work")
 
 pub fn filled_with_reason(ask: Ask, answer: [Word]) -> Clause? {
+  claim if result is some(done) { gaps.is_filled(done) }
+
   if ask.preposition is not none { return none }
   clause = try clauses.of_inverted(ask.remainder)
   if clause.rest.is_empty() { return none }

@@ -16,6 +16,8 @@ const numbered = set_of("""
 
 // Returns the words that take the place of "what" or "which" and its noun.
 pub fn thing(noun: [Word], answer: [Word]) -> List<Word>? {
+  claim if result is some(phrase) { gaps.has_marker(phrase) }
+
   // To "what type of cancer", "skin" isn't the whole of the thing's name, though "a mole" would be.
   asks_for_kind = key_at(noun, 0) is "kind" | "sort" | "type" and key_at(noun, 1) == "of"
   if asks_for_kind and not is_whole_name(noun, answer) { return none }
@@ -95,6 +97,8 @@ pub fn agreement(answer: [Word]) -> Agreement? {
 
 // Puts a noun phrase where the question lacks one. It has no agreement if it can't be a subject.
 pub fn filled(ask: Ask, phrase: [Word], agreement: Agreement?, answer: [Word]) -> Clause? {
+  claim if result is some(done) and gaps.has_marker(phrase) { gaps.is_filled(done) }
+
   if key_at(answer, 0) == "never" { return none }
   if ask.is_for_subject() {
     return agents.clause_with(phrase, try agreement, ask.remainder)
@@ -143,6 +147,8 @@ fn after_stranded(take clause: Clause, at: Size, phrase: [Word], answer: [Word])
 // Puts a phrase after a preposition, unless the answer has brought that one itself. Returns none if
 // it has brought another, or turns the question down, as "alone" does for "who with".
 pub fn after(preposition: Str, phrase: [Word], answer: [Word]) -> List<Word>? {
+  claim if result is some(longer) and gaps.has_marker(phrase) { gaps.has_marker(longer) }
+
   first = key_at(answer, 0)
   if first == preposition { return phrase }
   is_estimate = first is "about" | "around" | "over" | "under" and amounts.quantity_size(answer) > 0

@@ -23,15 +23,17 @@ pub fn frame(question: [Word], wording: Str, person: Person) -> (Text, Text)? {
   if answers.is_clause(answer) and ask.topic != :reason { return none }
   clause = try filled(ask, answer)
   statement = words.join((try viewpoint.retold(clause, person)).affirmed())
-  (before, after) = statement.cut_text(gaps.marker().text)
+  (before, after) = statement.cut('?')
 
   // The "my" of an answer can't be changed, and the quotation marks show whose it is.
   quote = if person != :first and viewpoint.mentions_a_party(answer) { "\"" } else { "" }
-  (before + quote, quote + (after else panic("the answer has no place")))
+  (before + quote, quote + (after else never))
 }
 
 // Returns the clause that follows the question's opening, with a marker where the answer goes.
 fn filled(ask: Ask, answer: [Word]) -> Clause? {
+  claim if result is some(done) { gaps.is_filled(done) }
+
   match ask.topic {
     :person => nouns.filled(ask, [gaps.marker()], nouns.agreement(answer), answer)
     :thing(noun) if times.asks_when(ask, noun) => times.filled(ask, answer)

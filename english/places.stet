@@ -61,6 +61,8 @@ fn lead_in(answer: [Word], verb: Str) -> Str? {
 }
 
 pub fn filled(ask: Ask, answer: [Word]) -> Clause? {
+  claim if result is some(done) { gaps.is_filled(done) }
+
   var clause = try ask.clause_before_adverbial()
   var asked = ask.preposition
   if gaps.after_stranded(clause) is some(at)

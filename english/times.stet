@@ -106,6 +106,8 @@ const choosing_verbs =
   set_of("book choose like mean need pick prefer recommend request say select want")
 
 pub fn filled(ask: Ask, answer: [Word]) -> Clause? {
+  claim if result is some(done) { gaps.is_filled(done) }
+
   asks_for_hour =
     ask.topic is :thing(noun) and key_at(noun, noun.size - 1) is "time" | "hour" | "age"
   var clause = try ask.clause_before_adverbial()

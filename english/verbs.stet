@@ -53,6 +53,12 @@ const entries: Map<Text, Entry> = index_of([
 
 // Returns the verb that a lower-case word is the given form of.
 pub fn find(word: Str, form: Form) -> Verb? {
+  // The marker that stands for an answer is never a verb.
+  claim if word is "?" | "always" { result is none } by {
+    prove not entries.has("?")
+    prove not entries.has("always")
+  }
+
   entry = try entries.get(word)
   if entry.forms.has(form) { entry.verb } else { none }
 }

@@ -2,6 +2,7 @@
 // and "I" or "we" is whoever asks.
 
 import ./clauses { Agreement, Clause }
+import ./gaps
 import ./lexicon
 import ./verbs
 import ./words { Word, key_at, set_of }
@@ -53,6 +54,8 @@ table retold_as(party: Party, person: Person) -> Party? {
 
 // Returns none if a pronoun's role, or the verb that has to agree with it, is in doubt.
 pub fn retold(clause: Clause, person: Person) -> Clause? {
+  claim if result is some(told) and gaps.is_filled(clause) { gaps.is_filled(told) }
+
   rest = try retold_phrase(clause.rest, person)
   if clause.subject is [only] and mention_in(only.key) is some((party, none | some(:subject))) {
     new = retold_as(party, person) else party
@@ -63,8 +66,15 @@ pub fn retold(clause: Clause, person: Person) -> Clause? {
 }
 
 fn retold_phrase(phrase: [Word], person: Person) -> List<Word>? {
+  claim if result is some(new) and gaps.has_marker(phrase) { gaps.has_marker(new) }
+
   var told = copy phrase
   for at, word in phrase {
+    invariant told.size == phrase.size
+    invariant every i in 0..phrase.size {
+      if gaps.is_marker(phrase[i]) { told[i] == phrase[i] }
+    }
+
     (stem, contraction) = word.key.cut('\'')
     (party, shown_role) = mention_in(stem) else continue
     new = retold_as(party, person) else continue
@@ -152,6 +162,8 @@ fn is_past(key: Str) -> Bool { verbs.has_form(key, :past) or lexicon.is_particip
 
 // Makes a verb that followed "I", "we" or "you" agree with its new subject.
 fn agreeing(verb: Word, agreement: Agreement) -> Word? {
+  claim if gaps.is_marker(verb) { result is none or result == verb }
+
   if clauses.auxiliary_of(verb.key) is some(auxiliary) {
     return Word(auxiliary.spelling(agreement))
   }

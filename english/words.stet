@@ -56,6 +56,8 @@ pub fn split(text: Str) -> List<Word> {
 }
 
 pub fn join(words: [Word]) -> Text {
+  claim if words.any(word => word.text == "?") { result.has('?') }
+
   var text = ""
   for at, word in words {
     if at > 0 and word.key != "," { text.add(" ") }
