@@ -3,7 +3,7 @@
 
 pub module
 
-must only panic explicitly
+must not panic
 
 import unicode
 import ./english/answers
@@ -33,6 +33,8 @@ Sentence is Shown {
 
 // Says a question and its answer as one sentence. An answer that's none or blank was skipped.
 pub fn restate(question: Str, answer: Str?, person: Person = :second) -> Sentence {
+  claim terminates
+
   spec is_yes = terms.is_yes(answer else "")
   spec is_no = terms.is_no(answer else "")
   spec question_text = unicode.trim(question)
@@ -64,11 +66,13 @@ pub fn restate(question: Str, answer: Str?, person: Person = :second) -> Sentenc
 }
 
 fn from_yes_or_no(question: Str, is_yes: Bool, person: Person) -> Sentence? {
+  claim if result is some(sentence) {
+    terms.negations_in(sentence.text) == if is_yes { 0 } else { 1 }
+  }
+
   statement = words.join(try yes_no.statement(try words.of_question(question), is_yes, person))
   text = capitalized_like(question, statement) + full_stop(question, statement)
-
-  // A crash is better than telling someone the opposite of what they said.
-  if negation_count(text) != if is_yes { 0 } else { 1 } { panic("the polarity is wrong") }
+  proof terms.negations_add_up(capitalized_like(question, statement), '.', "")
   Sentence { text, kind: if is_yes { :confirmation } else { :denial } }
 }
 
@@ -79,11 +83,14 @@ fn from_wording(question: Str, wording: Str, person: Person) -> Sentence? {
 }
 
 fn capitalized_like(question: Str, text: Str) -> Text {
+  claim terms.negations_in(result) == terms.negations_in(text)
+
   // A word with a capital inside it, such as "iPhone", is left alone.
   (word, _) = text.cut(' ')
   if question.get(0) is not some('A'..='Z') or word != word.lower_ascii() { return text }
-  first = text.first_chars(1)
-  first.upper_ascii() + text[first.size..]
+  if text.get(0) is not some('a'..='z') { return text }
+  proof terms.capital_keeps_negations(text[0], text[1..])
+  text[..1].upper_ascii() + text[1..]
 }
 
 // A statement gets a full stop if its question had a question mark.

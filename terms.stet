@@ -25,6 +25,10 @@ spec fn is_just(answer: Str, word: Str) -> Bool {
 
 // How many of a text's words are negative. A word is a row of letters and apostrophes.
 pub spec fn negations_in(text: [u8]) -> Int {
+  opaque
+
+  claim result >= 0
+
   spaced(text).parts(' ').count(word => is_negation(word))
 }
 
@@ -53,4 +57,26 @@ pub spec fn is_negative_word(word: [u8]) -> Bool {
     or word is "dont" | "doesnt" | "didnt" | "havent" | "hasnt" | "hadnt"
     or word is "cant" | "couldnt" | "wont" | "wouldnt" | "shant" | "shouldnt"
     or word is "darent" | "mightnt" | "mustnt" | "neednt" | "oughtnt"
+}
+
+// No word runs across a space, a comma or a full stop.
+pub proof fn negations_add_up(before: [u8], mark: u8, after: [u8]) {
+  require is_utf8(before), mark is ' ' | ',' | '.'
+  claim negations_in(before + [mark] + after) == negations_in(before) + negations_in(after)
+
+  utf8_chars_join(before, [mark] + after)
+  utf8_chars_join([mark], after)
+  prove spelling(mark) == [' ']
+  prove spaced(before + [mark] + after) == spaced(before) + [' '] + spaced(after)
+  parts_join(spaced(before), ' ', spaced(after))
+}
+
+pub proof fn capital_keeps_negations(first: u8, rest: [u8]) {
+  require 'a' <= first <= 'z'
+  claim negations_in([first.upper_ascii()] + rest) == negations_in([first] + rest)
+
+  utf8_chars_join([first], rest)
+  utf8_chars_join([first.upper_ascii()], rest)
+  prove spelling(first) == spelling(first.upper_ascii())
+  prove spaced([first.upper_ascii()] + rest) == spaced([first] + rest)
 }

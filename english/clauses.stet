@@ -1,5 +1,6 @@
 // Undoes a question's word order: "did you sleep well" becomes "you slept well".
 
+import /terms
 import ./gaps
 import ./gerunds
 import ./lexicon
@@ -24,9 +25,34 @@ pub data Clause {
   rest: List<Word>,
 }
 
+pub spec fn Auxiliary.is_positive(self) -> Bool {
+  if self is :modal(word) { terms.negations_in(word) == 0 }
+}
+
+pub spec fn Clause.is_positive(self) -> Bool {
+  words.are_positive(@subject) and @auxiliary.is_positive() and words.are_positive(@rest)
+}
+
+// A "never" may have been added, but it isn't a verb whose form could be changed.
+pub spec fn Clause.has_positive_verbs(self) -> Bool {
+  every word in @rest { word.is_positive() or word.key == "never" }
+}
+
 const modals = set_of("can could may might must shall should will would")
 
+proof fn modal_is_positive(word: Str) {
+  require modals.has(word)
+  claim terms.negations_in(word) == 0
+
+  prove ["can", "could", "may", "might", "must", "shall", "should", "will", "would"].all(
+    modal => terms.negations_in(modal) == 0
+  )
+}
+
 pub fn auxiliary_of(key: Str) -> Auxiliary? {
+  claim if result is some(auxiliary) { auxiliary.is_positive() }
+
+  proof if modals.has(key) { modal_is_positive(key) }
   match key {
     "am" | "is" | "are" => :be(:present)
     "was" | "were" => :be(:past)
@@ -40,6 +66,7 @@ pub fn auxiliary_of(key: Str) -> Auxiliary? {
 
 pub fn Auxiliary.spelling(self, agreement: Agreement) -> Text {
   require self != :absent
+  claim if @is_positive() { terms.negations_in(result) == 0 }
 
   match (self, agreement) {
     (:be(:present), :first_singular) => "am"
@@ -81,6 +108,7 @@ pub fn of_inverted(phrase: [Word]) -> Clause? {
 // Reads an auxiliary verb, and takes the next `size` words as its subject.
 pub fn with_subject(phrase: [Word], size: Size) -> Clause? {
   require size < phrase.size
+  claim if result is some(found) and words.are_positive(phrase) { found.is_positive() }
 
   var auxiliary = try auxiliary_of(key_at(phrase, 0))
   if size == 0 or has_second_question(phrase) { return none }
@@ -89,6 +117,7 @@ pub fn with_subject(phrase: [Word], size: Size) -> Clause? {
 
   // "Have you a car?" means "Do you have a car?".
   if auxiliary is :have(tense) and lexicon.is_determiner(key_at(rest, 0)) {
+    prove terms.negations_in("have") == 0
     auxiliary = :do(tense)
     rest.insert(0, Word("have"))
   }
@@ -164,6 +193,9 @@ pub fn Clause.main_size(self) -> Size {
 
 pub fn Clause.affirmed(self) -> List<Word> {
   claim if gaps.is_filled(self) { gaps.has_marker(result) }
+  claim if @auxiliary.is_positive() and @has_positive_verbs() {
+    words.negations_among(result) == words.negations_among(@subject) + words.negations_among(@rest)
+  }
 
   if @auxiliary == :absent { return @subject + @rest }
   auxiliary = Word(@auxiliary.spelling(@agreement))
@@ -178,6 +210,9 @@ pub fn Clause.affirmed(self) -> List<Word> {
 // and drink".
 fn Clause.without_do(self, tense: Tense) -> List<Word>? {
   claim if result is some(new) and gaps.has_marker(@rest) { gaps.has_marker(new) }
+  claim if result is some(new) and @has_positive_verbs() {
+    words.negations_among(new) == words.negations_among(@rest)
+  }
 
   at = @verb_position()
   if at == @rest.size { return none }
@@ -192,14 +227,18 @@ fn Clause.without_do(self, tense: Tense) -> List<Word>? {
 // Returns none where a negation would say more than "no" did.
 pub fn Clause.denied(self) -> List<Word>? {
   require @auxiliary != :absent
+  claim if result is some(told) and @is_positive() { words.negations_among(told) == 1 }
 
-  negated = match @auxiliary {
-    :modal("can") => words.split("cannot")
+  prove terms.negations_in("cannot") == 1
+  prove terms.negations_in("not") == 1
+  prove terms.negations_in("need") == 0
+  negated: List<Word> = match @auxiliary {
+    :modal("can") => [Word("cannot")]
     // "You must not" would forbid what "no" only excused.
-    :modal("must") => words.split("need not")
+    :modal("must") => [Word("need"), Word("not")]
     // "You might not" would leave open what "no" ruled out.
     :modal("might") => return none
-    else => words.split("{@auxiliary.spelling(@agreement)} not")
+    else => [Word(@auxiliary.spelling(@agreement)), Word("not")]
   }
 
   @subject + negated + @rest

@@ -177,6 +177,8 @@ fn begins_rate(rest: [Word], at: Size) -> Bool {
 // Returns where a phrase that says when, where or how goes. That's the end of the main clause, but
 // before a closing "tomorrow", "per week" or "to relax".
 pub fn adverbial(clause: Clause) -> Int {
+  claim 0 <= result <= clause.rest.size
+
   rest = clause.rest
   verb_at = main_verb(clause)
   end = clause.main_size()
@@ -196,6 +198,8 @@ pub fn adverbial(clause: Clause) -> Int {
 
 // A place stays close to its verb, as in "you are going to Lima on Monday".
 pub fn place(clause: Clause) -> Int {
+  claim 0 <= result <= clause.rest.size
+
   at = main_verb(clause) + 1
   begins_phrase = lexicon.prepositions.has(key_at(clause.rest, at))
     and not begins_adverbial(key_at(clause.rest, at + 1))

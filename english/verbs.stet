@@ -1,5 +1,8 @@
 // The verb list, and the forms of its verbs.
 
+import /terms
+import ./words
+
 // Whether a verb takes an object, which decides where an answer can go.
 pub type Objects = no_object | optional | required | up_to_two
 
@@ -44,7 +47,15 @@ const with_two_objects = """
 
 data Entry { verb: Verb, forms: Set<Form> }
 
-const entries: Map<Text, Entry> = index_of([
+// The build tests this of the list. So a change of tense can't add a negation, or replace a
+// denial's "never" or the marker that stands for an answer.
+type Index = Map<Text, Entry>
+  where not (it.has("never") or it.has("?") or it.has("always")) and every _, entry in it {
+    words.negation_count(entry.verb.past) == 0
+      and words.negation_count(entry.verb.third_singular()) == 0
+  }
+
+const entries: Index = index_of([
   (without_object, Objects.no_object),
   (with_optional_object, Objects.optional),
   (with_object, Objects.required),
@@ -53,10 +64,9 @@ const entries: Map<Text, Entry> = index_of([
 
 // Returns the verb that a lower-case word is the given form of.
 pub fn find(word: Str, form: Form) -> Verb? {
-  // The marker that stands for an answer is never a verb.
-  claim if word is "?" | "always" { result is none } by {
-    prove not entries.has("?")
-    prove not entries.has("always")
+  claim if word is "never" | "?" | "always" { result is none }
+  claim if result is some(verb) {
+    terms.negations_in(verb.past) == 0 and terms.negations_in(verb.third_singular()) == 0
   }
 
   entry = try entries.get(word)

@@ -1,6 +1,7 @@
 // Retells a clause in the person that the caller chose. In a question, "you" is whoever answers,
 // and "I" or "we" is whoever asks.
 
+import /terms
 import ./clauses { Agreement, Clause }
 import ./gaps
 import ./lexicon
@@ -12,16 +13,45 @@ pub type Person = first | second | third(Pronoun)
 
 type Role = subject | object | possessive | standalone | reflexive
 
-table Party | forms: Str                          | agreement: Agreement {
-  i         | "I me my mine myself"               | :first_singular
-  we        | "we us our ours ourselves"          | :plural
-  you       | "you you your yours yourself"       | :plural
-  they      | "they them their theirs themselves" | :plural
-  he        | "he him his his himself"            | :third_singular
-  she       | "she her her hers herself"          | :third_singular
+table Party | subject: Str | object: Str | possessive: Str | standalone: Str | reflexive: Str {
+  i         | "I"          | "me"        | "my"            | "mine"          | "myself"
+  we        | "we"         | "us"        | "our"           | "ours"          | "ourselves"
+  you       | "you"        | "you"       | "your"          | "yours"         | "yourself"
+  they      | "they"       | "them"      | "their"         | "theirs"        | "themselves"
+  he        | "he"         | "him"       | "his"           | "his"           | "himself"
+  she       | "she"        | "her"       | "her"           | "hers"          | "herself"
 }
 
-fn Party.form(self, role: Role) -> Str { @forms.words().list()[Int(role)] }
+table agreement_with(party: Party) -> Agreement {
+  :i                   => :first_singular
+  :he or :she          => :third_singular
+  :we or :you or :they => :plural
+}
+
+fn Party.form(self, role: Role) -> Str {
+  claim terms.negations_in(result) == 0
+  claim if role == :subject { terms.negations_in(result + "'d") == 0 }
+
+  proof pronouns_are_positive()
+  match role {
+    :subject => @subject
+    :object => @object
+    :possessive => @possessive
+    :standalone => @standalone
+    :reflexive => @reflexive
+  }
+}
+
+proof fn pronouns_are_positive() {
+  claim ["I", "me", "my", "mine", "myself", "I'd"].all(form => terms.negations_in(form) == 0)
+  claim ["we", "us", "our", "ours", "ourselves", "we'd"].all(form => terms.negations_in(form) == 0)
+  claim ["you", "your", "yours", "yourself", "you'd"].all(form => terms.negations_in(form) == 0)
+  claim ["they", "them", "their", "theirs", "themselves", "they'd"].all(
+    form => terms.negations_in(form) == 0
+  )
+  claim ["he", "him", "his", "himself", "he'd"].all(form => terms.negations_in(form) == 0)
+  claim ["she", "her", "hers", "herself", "she'd"].all(form => terms.negations_in(form) == 0)
+}
 
 // The role is none for "you", whose spelling doesn't show it.
 table mention_in(key: Str) -> (Party, Role?)? {
@@ -55,11 +85,17 @@ table retold_as(party: Party, person: Person) -> Party? {
 // Returns none if a pronoun's role, or the verb that has to agree with it, is in doubt.
 pub fn retold(clause: Clause, person: Person) -> Clause? {
   claim if result is some(told) and gaps.is_filled(clause) { gaps.is_filled(told) }
+  claim if result is some(told) and clause.is_positive() { told.is_positive() }
 
   rest = try retold_phrase(clause.rest, person)
   if clause.subject is [only] and mention_in(only.key) is some((party, none | some(:subject))) {
     new = retold_as(party, person) else party
-    return Clause { ..clause, subject: [Word(new.form(:subject))], agreement: new.agreement, rest }
+    return Clause {
+      ..clause,
+      subject: [Word(new.form(:subject))],
+      agreement: agreement_with(new),
+      rest,
+    }
   }
 
   Clause { ..clause, subject: try retold_phrase(clause.subject, person), rest }
@@ -67,10 +103,12 @@ pub fn retold(clause: Clause, person: Person) -> Clause? {
 
 fn retold_phrase(phrase: [Word], person: Person) -> List<Word>? {
   claim if result is some(new) and gaps.has_marker(phrase) { gaps.has_marker(new) }
+  claim if result is some(new) and words.are_positive(phrase) { words.are_positive(new) }
 
   var told = copy phrase
   for at, word in phrase {
     invariant told.size == phrase.size
+    invariant if words.are_positive(phrase) { words.are_positive(told) }
     invariant every i in 0..phrase.size {
       if gaps.is_marker(phrase[i]) { told[i] == phrase[i] }
     }
@@ -90,7 +128,7 @@ fn retold_phrase(phrase: [Word], person: Person) -> List<Word>? {
     if role == :subject {
       verb_at = verb_after(phrase, at)
       verb = try phrase.get(verb_at)
-      told[verb_at] = try agreeing(verb, new.agreement)
+      told[verb_at] = try agreeing(verb, agreement_with(new))
     }
   }
 
@@ -163,6 +201,7 @@ fn is_past(key: Str) -> Bool { verbs.has_form(key, :past) or lexicon.is_particip
 // Makes a verb that followed "I", "we" or "you" agree with its new subject.
 fn agreeing(verb: Word, agreement: Agreement) -> Word? {
   claim if gaps.is_marker(verb) { result is none or result == verb }
+  claim if result is some(new) and verb.is_positive() { new.is_positive() }
 
   if clauses.auxiliary_of(verb.key) is some(auxiliary) {
     return Word(auxiliary.spelling(agreement))

@@ -7,7 +7,11 @@ import ./lexicon
 // The text is the word as it was written, and the key is the spelling that it's looked up by.
 pub data Word { text: Text, key: Text }
 
-pub fn Word.new(text: Str) -> Word { Word { text, key: key_of(text) } }
+pub fn Word.new(text: Str) -> Word {
+  claim result.text == text
+
+  Word { text, key: key_of(text) }
+}
 
 fn key_of(text: Str) -> Text {
   // In lower case, these abbreviations would be taken for pronouns.
@@ -28,6 +32,18 @@ pub fn Word.is_label(self) -> Bool {
 }
 
 pub fn Word.is_figure(self) -> Bool { @key.get(0) is some('0'..='9') }
+
+// Each step from a question to its statement claims to keep its words positive, apart from the one
+// negation that a denial adds.
+pub spec fn Word.is_positive(self) -> Bool { terms.negations_in(@text) == 0 }
+
+pub spec fn are_positive(phrase: [Word]) -> Bool {
+  every word in phrase { word.is_positive() }
+}
+
+pub spec fn negations_among(phrase: [Word]) -> Int {
+  phrase.sum(word => terms.negations_in(word.text))
+}
 
 pub fn set_of(list: Str) -> Set<Text> {
   var set = Set<Text>()
@@ -57,10 +73,17 @@ pub fn split(text: Str) -> List<Word> {
 
 pub fn join(words: [Word]) -> Text {
   claim if words.any(word => word.text == "?") { result.has('?') }
+  claim terms.negations_in(result) == negations_among(words)
 
   var text = ""
   for at, word in words {
-    if at > 0 and word.key != "," { text.add(" ") }
+    invariant terms.negations_in(text) == negations_among(words[..at])
+    invariant at > 0 or text.is_empty()
+
+    proof terms.negations_add_up(text, ' ', word.text)
+    proof terms.negations_add_up(text, ',', "")
+
+    if at > 0 and word.text != "," { text.add(" ") }
     text.add(word.text)
   }
 
