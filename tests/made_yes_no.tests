@@ -1,0 +1,28 @@
+// Word order, tense and person in yes-or-no questions, for every combination of known parts.
+
+import ./parts { Predicate, mistakes, tenses }
+
+fn predicate(verb: Str, rest: Str) -> Predicate { Predicate { verb, asked: rest, told: rest } }
+
+const predicates: List<Predicate> = [
+  predicate("swim swims swam swum swimming", ""),
+  predicate("travel travels traveled traveled traveling", "to Lima on Monday"),
+  predicate("sell sells sold sold selling", "your car"),
+  predicate("teach teaches taught taught teaching", "our staff"),
+  predicate("study studies studied studied studying", "with us"),
+  predicate("write writes wrote written writing", "to you"),
+  predicate("take takes took taken taking", "yours"),
+  predicate("have has had had having", "breakfast"),
+  predicate("do does did done doing", "the work"),
+  predicate("submit submits submitted submitted submitting", "the form if it helps"),
+  predicate("pay pays paid paid paying", "by card"),
+  predicate("check checks checked checked checking", "in"),
+]
+
+test "a yes or a no keeps the subject, the tense and the rest" {
+  tense = tenses[each(0..tenses.size)]
+  for said_of in predicates {
+    expect mistakes("", tense.asked, tense.told, said_of, "yes") == []
+    expect mistakes("", tense.asked, tense.denied, said_of, "no") == []
+  }
+}
