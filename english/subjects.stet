@@ -39,6 +39,8 @@ pub fn size_in(phrase: [Word], follower: Follower) -> Size? {
 
     run = try run_at(phrase, start)
     found = match follower {
+      // "Like" may be the verb itself, as in "would your guest like a wake-up call".
+      :base_verb if key_at(phrase, start - 1) == "like" => first_in(phrase, run, is_surely_verb)
       :base_verb => base_verb_in(phrase, run)
       :participle => first_in(phrase, run, lexicon.is_participle)
       :complement if has_only_of => predicate_in(phrase, run) else noun_complement_in(phrase, run)

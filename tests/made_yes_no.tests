@@ -17,6 +17,8 @@ const predicates: List<Predicate> = [
   predicate("submit submits submitted submitted submitting", "the form if it helps"),
   predicate("pay pays paid paid paying", "by card"),
   predicate("check checks checked checked checking", "in"),
+  predicate("like likes liked liked liking", "school work"),
+  predicate("like likes liked liked liking", "a wake-up call"),
 ]
 
 test "a yes or a no keeps the subject, the tense and the rest" {

@@ -66,3 +66,8 @@ test "a second question after \"if so\" falls back" {
 test "a yes-or-no question with another answer falls back" {
   expect said("Do you smoke?", each("sometimes", "no idea", "yes, cigars", "0")) is none
 }
+
+test "a \"like\" that may be the verb isn't taken into the subject" {
+  expect no("Would your guest like a wake-up call?") is none
+  expect no("Do guests like Ann arrive late?") == "Guests like Ann do not arrive late."
+}
