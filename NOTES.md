@@ -25,6 +25,7 @@
 - After a form of "be", a question falls back if a word that's listed both as a noun and as a verb in "-ing" comes straight after the subject's noun, and either ends the question or comes before an article or a possessive. So "What is your child reading?" falls back, and so does "What is your meter reading?". The words are "booking", "building", "meeting", "parking", "rating", "reading", "setting", "shipping", "shopping" and "spending".
 - Such a word is a verb in "How many cars are parking?", "Which child is parking?" and "Who is parking?", and a noun in "How much is parking?".
 - After a form of "be", a question falls back if its verb in "-ing" may be a part of the subject, because a participle closes it: "Is the person driving the car insured?". It doesn't where that participle goes with the words before it, as in "getting married", "getting the car repaired" or "driving the car you rented". "Is the car parked in the garage insured?" falls back too.
+- A question that asks for a noun falls back if its subject is a person "of" something, and a verb in "-ing" follows: "What is the owner of the car eating?". So does "Who is the owner of the car blocking the gate?", but not "What is the name of the person paying?". Only some twenty nouns are known to be persons.
 - "Like" after a noun may be a verb or a preposition, so "Does your son like tea?" and "Would your guest like a wake-up call?" fall back. It's a preposition where a word that can only be a verb follows its noun, as in "Do guests like Ann arrive late?".
 - In a question, "you" is whoever answers, and "I" or "we" is whoever asks. The first person swaps them, so "Can we call you?" gives "You can call me." The third person changes only "you".
 - A fallback and a skipped question aren't put into the chosen person.

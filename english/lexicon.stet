@@ -64,8 +64,8 @@ pub const place_adverbs = set_of("""
 // These are for a person, and don't say which one.
 pub const indefinite_persons = set_of("anybody anyone everybody everyone somebody someone")
 const person_nouns = set_of("""
-  adult applicant child children customer driver employee guest individual man member men passenger
-  patient people person student visitor woman women
+  adult applicant child children customer driver employee father guest holder individual man manager
+  member men mother owner parent passenger patient people person student visitor woman women
   """)
 
 pub fn is_person_noun(key: Str) -> Bool { person_nouns.has(key.trim_suffix("s")) }

@@ -117,13 +117,22 @@ pub data Predicate { verb: Text, asked: Text, told: Text }
 
 // Whether the package can't tell where a subject ends, given the question's verbs with the subject
 // among them. Such a question may be repeated, and every other has to become its statement.
-fn is_in_doubt(subject: Subject, verbs: Str) -> Bool {
+fn is_in_doubt(opening: Str, subject: Subject, verbs: Str) -> Bool {
   if subject.asked is "you" | "I" | "we" | "she" | "they" { return false }
-  next = verbs.cut_text(subject.asked).1?.trim() else ""
+  (auxiliary, after) = verbs.cut_text(" {subject.asked} ")
+  next = after else ""
 
-  // "Like" may be a preposition. "Oldest" isn't listed, and may be the noun before "child pay".
-  next.starts_with("like")
-    or (subject.asked == "your oldest child" and next is "check" | "pay" | "study" | "travel")
+  // "Like" may be a preposition.
+  if next.starts_with("like") { return true }
+
+  // "Oldest" isn't listed, and may be the noun before "child pay".
+  if subject.asked == "your oldest child" {
+    return next is "check" | "fly" | "leave" | "pay" | "stay" | "study" | "travel" | "visit"
+  }
+
+  // This has the shape of "who is the owner of the car blocking the gate".
+  asks_for_noun = opening.cut(' ').0 is "what" | "which" | "who" or opening.starts_with("how m")
+  subject.asked == "the owner of your flat" and auxiliary is "is" | "was" and asks_for_noun
 }
 
 // Returns each wrong result that a question of this shape gets, over all subjects and persons.
@@ -143,7 +152,10 @@ pub fn mistakes(
       start = if subject.asked is "you" | "I" | "we" { name } else { retold(name, at) }
       right = "{start} {conjugated(told, number, predicate.verb)} {retold(predicate.told, at)}"
       result = said(question, answer, person)
-      if result == right.trim() or (result is none and is_in_doubt(subject, verb)) { continue }
+      if result == right.trim() or (result is none and is_in_doubt(opening, subject, verb)) {
+        continue
+      }
+
       found.push("{question} + {answer} => {result else "repeated"}")
     }
   }

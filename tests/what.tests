@@ -102,3 +102,11 @@ test "an answer that isn't a phrase falls back" {
   )
   expect said("What do you want?", answer) is none
 }
+
+test "a verb in -ing after a person \"of\" something isn't taken into the subject" {
+  person = each("owner", "driver", "manager", "holder", "mother", "father", "parent")
+  expect said("What is the {person} of the team eating?", "soup") is none
+  expect said("Who is the {person} of the building?", "Bo") == "The {person} of the building is Bo."
+  expect said("What is the name of the {person} paying?", "Bo")
+    == "The name of the {person} paying is Bo."
+}

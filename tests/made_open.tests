@@ -1,0 +1,83 @@
+// Word order, tense and person in open questions, for every combination of known parts.
+
+import ./parts { Predicate, mistakes, tenses }
+
+// A question's opening, its verb's forms, the words after the verb, an answer, and then what the
+// statement has after its verb.
+data Shape { opening: Text, predicate: Predicate, answer: Text }
+
+fn shape(opening: Str, verb: Str, asked: Str, answer: Str, told: Str) -> Shape {
+  Shape { opening, predicate: Predicate { verb, asked, told }, answer }
+}
+
+const buy = "buy buys bought bought buying"
+const eat = "eat eats ate eaten eating"
+const fly = "fly flies flew flown flying"
+const give = "give gives gave given giving"
+const leave = "leave leaves left left leaving"
+const live = "live lives lived lived living"
+const pay = "pay pays paid paid paying"
+const sell = "sell sells sold sold selling"
+const speak = "speak speaks spoke spoken speaking"
+const stay = "stay stays stayed stayed staying"
+const swim = "swim swims swam swum swimming"
+const teach = "teach teaches taught taught teaching"
+const visit = "visit visits visited visited visiting"
+
+const things: List<Shape> = [
+  shape("what", eat, "", "soup", "soup"),
+  shape("what", buy, "for your dog", "a bed", "a bed for your dog"),
+  shape("what", give, "us", "a map", "us a map"),
+  shape("which language", teach, "at home", "Urdu", "Urdu at home"),
+  shape("which room", "choose chooses chose chosen choosing", "", "12", "room 12"),
+  shape("who", visit, "in Lima", "Bo", "Bo in Lima"),
+  shape("who", speak, "to", "Bo", "to Bo"),
+  shape("with whom", stay, "", "Bo", "with Bo"),
+]
+
+const times: List<Shape> = [
+  shape("when", leave, "", "Monday", "on Monday"),
+  shape("when", sell, "your car", "May", "your car in May"),
+  shape("when", visit, "us", "after lunch", "us after lunch"),
+  shape("what time", eat, "", "noon", "at noon"),
+  shape("by when", pay, "you", "Friday", "you by Friday"),
+  shape("how long", stay, "with us", "two days", "with us for two days"),
+  shape("how often", swim, "", "twice a week", "twice a week"),
+]
+
+const places: List<Shape> = [
+  shape("where", live, "", "Lima", "in Lima"),
+  shape("where", fly, "on Monday", "Lima", "to Lima on Monday"),
+  shape("where", fly, "from", "Lima", "from Lima"),
+  shape("where", leave, "your bags", "the hotel", "your bags at the hotel"),
+  shape("in which city", teach, "", "Lima", "in Lima"),
+]
+
+const amounts: List<Shape> = [
+  shape("how many", buy, "", "two", "two"),
+  shape("how many tickets", sell, "", "three", "three tickets"),
+  shape("how many tickets", buy, "for your son", "one", "one ticket for your son"),
+  shape("how many keys", give, "us", "two keys", "us two keys"),
+  shape("how many nights", stay, "", "two", "for two nights"),
+  shape("how many times", visit, "us", "twice", "us twice"),
+  shape("how much", pay, "for your room", "$5", "$5 for your room"),
+  shape("how much bread", eat, "", "two slices", "two slices of bread"),
+]
+
+const ways: List<Shape> = [
+  shape("how", pay, "", "card", "by card"),
+  shape("why", sell, "your car", "the weather", "your car because of the weather"),
+]
+
+fn check(shapes: [Shape]) {
+  tense = tenses[each(0..tenses.size)]
+  for shape in shapes {
+    expect mistakes(shape.opening, tense.asked, tense.told, shape.predicate, shape.answer) == []
+  }
+}
+
+test "what, which and who" { check(things) }
+test "when, how long and how often" { check(times) }
+test "where" { check(places) }
+test "how many and how much" { check(amounts) }
+test "how and why" { check(ways) }
