@@ -102,7 +102,7 @@ const pronouns = choices("""
   |you us us us us
   """)
 
-fn retold(phrase: Str, person_at: Size) -> Text {
+pub fn retold(phrase: Str, person_at: Size) -> Text {
   phrase.words()
     .map(word => {
       forms = pronouns.first_where(row => row.words().get(1) == word) else return Text(word)

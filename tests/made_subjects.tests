@@ -1,0 +1,68 @@
+// Tense, agreement and person where the subject is the answer, "anyone" or an inner clause's "you".
+
+import ./helpers { persons, said }
+import ./parts { Number, conjugated, retold, subjects, tenses }
+
+// Each is a question's opening and its number, an answer, and the subject that they make and its
+// number.
+const agents: List<(Text, Number, Text, Text, Number)> = [
+  ("who", :like_she, "Ann", "Ann", :like_she),
+  ("who", :like_she, "Al and Jo", "Al and Jo", :like_they),
+  ("who", :like_she, "the children", "the children", :like_they),
+  ("which guest", :like_she, "Ann", "Ann", :like_she),
+  ("which guests", :like_they, "Al and Jo", "Al and Jo", :like_they),
+  ("how many people", :like_they, "two", "two people", :like_they),
+  ("how many people", :like_they, "one", "one person", :like_she),
+]
+
+const predicates: List<(Text, Text)> = [
+  ("live lives lived lived living", "with you"),
+  ("drive drives drove driven driving", "your car"),
+  ("write writes wrote written writing", "to us"),
+  ("teach teaches taught taught teaching", "your son"),
+]
+
+test "an answer that's the subject keeps the tense, and its verb agrees with it" {
+  tense = tenses[each(0..tenses.size)]
+
+  // An adverb straight after the opening, as in "who usually drives", isn't recognized.
+  is_recognized = tense.told.cut(' ').0 is not "usually" | "really"
+  for (opening, asked_number, answer, subject, number) in agents {
+    for (verb, rest) in predicates {
+      question = "{opening} {conjugated(tense.told, asked_number, verb)} {rest}"
+      for at, person in persons {
+        right = "{subject} {conjugated(tense.told, number, verb)} {retold(rest, at)}"
+        expect said(question, answer, person) == if is_recognized { some(right) } else { none }
+      }
+    }
+  }
+}
+
+test "a no about anyone puts its negation in the subject, and keeps the tense" {
+  tense = tenses[each(0..tenses.size)]
+
+  // "No one must" would forbid what a no only excused, and "like" may be a preposition.
+  is_recognized = tense.told is not "must GO" | "would like to GO"
+  for (verb, rest) in predicates {
+    question = "{conjugated(tense.asked, :like_she, verb).replace("_", "anyone")} {rest}"
+    for at, person in persons {
+      right = "no one {conjugated(tense.told, :like_she, verb)} {retold(rest, at)}"
+      expect said(question, "no", person) == if is_recognized { some(right) } else { none }
+    }
+  }
+}
+
+test "an inner clause's verb agrees with its new subject, and keeps its tense" {
+  tense = tenses[each(0..tenses.size)]
+  you = subjects[0]
+  for (verb, rest) in predicates {
+    for link in ["if", "when", "because"] {
+      question = "is it fine {link} you {conjugated(tense.told, you.number, verb)} {rest}"
+      for at, person in persons {
+        (name, number) = you.told[at]
+        inner = "{name} {conjugated(tense.told, number, verb)} {retold(rest, at)}"
+        expect said(question, "no", person) == "it is not fine {link} {inner}"
+      }
+    }
+  }
+}
