@@ -1,4 +1,4 @@
-import ./helpers { said }
+import ./helpers { persons, said }
 
 fn first(question: Str) -> Text? { said(question, "yes", :first) }
 fn she(question: Str) -> Text? { said(question, "yes", :third(:she)) }
@@ -52,4 +52,30 @@ test she {
 
 test "a question that's only repeated keeps its own point of view" {
   expect said("Don't you smoke?", "no", :first) is none
+}
+
+test "the asker becomes \"you\" in the first person, and otherwise stays" {
+  (asked, told) = each(
+    ("for me", "for you"),
+    ("my room", "your room"),
+    ("mine", "yours"),
+    ("by myself", "by yourself"),
+    ("for us", "for you"),
+    ("our room", "your room"),
+    ("ours", "yours"),
+    ("by ourselves", "by yourself"),
+  )
+  for person in persons {
+    expect said("is it {asked}", "yes", person)
+      == "it is {if person == :first { told } else { asked }}"
+  }
+}
+
+test "\"yourselves\" is whoever answers" {
+  expect first("Did you enjoy yourselves?") == "I enjoyed myself."
+}
+
+test "an inner verb whose tense or agreement is in doubt falls back" {
+  expect she("Did it ring when you put it down?") is none
+  expect she("Is it true that you'll've paid?") is none
 }

@@ -34,3 +34,25 @@ test no {
   "Do you still live there?"             => "You no longer live there."
   "Do you sometimes smoke?"              => none
 }
+
+test "each indefinite word has its form for a yes and for a no" {
+  (any_form, some_form, no_form) = each(
+    ("any guest", "some guest", "no guest"),
+    ("anyone", "someone", "no one"),
+    ("anybody", "somebody", "nobody"),
+    ("anything", "something", "nothing"),
+    ("anywhere", "somewhere", "nowhere"),
+  )
+  asked = each(any_form, some_form)
+  expect yes("did you find {asked}") == "you found {some_form}"
+  expect no("did you find {asked}") == "you did not find {any_form}"
+  expect yes("was {asked} ready") == "{some_form} was ready"
+  expect no("was {asked} ready") == "{no_form} was ready"
+}
+
+test "an answer falls back where its statement would say something else" {
+  expect no("Is {each("everyone", "everybody", "everything", "every room")} ready?") is none
+  expect no("Do you {each("sometimes", "occasionally")} smoke?") is none
+  expect no(each("Must anyone come?", "Might anyone come?", "Might you ever come?")) is none
+  expect yes("Is either room ready?") is none
+}

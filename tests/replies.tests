@@ -73,3 +73,16 @@ test "a lone letter inside an answer isn't a yes or a no" {
   answer = each("plan Y", "rock n roll")
   expect said("What do you want?", answer) == "You want {answer}."
 }
+
+test "an answer that evades an open question isn't put into a statement" {
+  question = each("What is your name?", "Who is coming?", "Where do you live?", "How are you?")
+  expect said(question, "Lima") is not none
+  for word in choices("""
+    depends|dunno|idk|maybe|n/a|na|pardon|pass|perhaps|skip|skipped|sorry|tba|tbd|undecided|unknown
+    |unsure|what|whatever|whenever|wherever|um|uh|please|thanks|thank you
+    """) {
+    for answer in [word, word.upper_ascii(), "{word}.", "{word}!"] {
+      expect said(question, answer) is none
+    }
+  }
+}

@@ -141,6 +141,22 @@ test "a long question doesn't take time for each pair of its words" {
   expect restate(question, "novels").text == "You want novels."
 }
 
+test "nor does a long question or answer of any other shape" {
+  (start, word, end) = each(
+    ("Do you", "usually", "smoke"),
+    ("Do you want", "to want", "tea"),
+    ("Does the owner", "of the car", "work"),
+    ("Is the person driving the car", "fully", "insured"),
+    ("Is it fine if", "you usually", "smoke"),
+    ("Do you smoke", "if so required", "now"),
+    ("Is it", "n'", "x"),
+  )
+  question = "{start} {"{word} ".repeat(10_000)}{end}?"
+  expect restate(question, "no", :third(:she)).kind is :denial | :fallback
+  expect restate("What {question.lower_ascii()}", "tea").kind is :statement | :fallback
+  expect restate("What do you want?", question.trim_suffix("?")).kind is :statement | :fallback
+}
+
 test "one answer is never given to two questions" {
   (first, answer) = each(
     ("Do you smoke", "yes"),

@@ -85,3 +85,11 @@ test "a verb that isn't listed isn't guessed at" {
   expect said("Did you {verb}?", "yes") == "You did {verb}."
   expect said("Do you {verb}?", "yes", :third(:he)) == "He does {verb}."
 }
+
+test "a verb that the statement adds takes the question's tense" {
+  expect said("Had you a car?", "yes") == "You had a car."
+  expect said("Had you a car?", "no") == "You did not have a car."
+  expect said("Has she a car?", "no") == "She does not have a car."
+  expect said("How many people were in it?", "four") == "There were four people in it."
+  expect said("How many people were in it?", "one") == "There was one person in it."
+}
