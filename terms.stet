@@ -65,7 +65,6 @@ pub proof fn negations_add_up(before: [u8], mark: u8, after: [u8]) {
   claim negations_in(before + [mark] + after) == negations_in(before) + negations_in(after)
 
   utf8_chars_join(before, [mark] + after)
-  utf8_chars_join([mark], after)
   prove spelling(mark) == [' ']
   prove spaced(before + [mark] + after) == spaced(before) + [' '] + spaced(after)
   parts_join(spaced(before), ' ', spaced(after))
@@ -75,8 +74,6 @@ pub proof fn capital_keeps_negations(first: u8, rest: [u8]) {
   require 'a' <= first <= 'z'
   claim negations_in([first.upper_ascii()] + rest) == negations_in([first] + rest)
 
-  utf8_chars_join([first], rest)
-  utf8_chars_join([first.upper_ascii()], rest)
   prove spelling(first) == spelling(first.upper_ascii())
   prove spaced([first.upper_ascii()] + rest) == spaced([first] + rest)
 }

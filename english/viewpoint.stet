@@ -107,8 +107,6 @@ fn retold_phrase(phrase: [Word], person: Person) -> List<Word>? {
 
   var told = copy phrase
   for at, word in phrase {
-    invariant told.size == phrase.size
-    invariant if words.are_positive(phrase) { words.are_positive(told) }
     invariant every i in 0..phrase.size {
       if gaps.is_marker(phrase[i]) { told[i] == phrase[i] }
     }

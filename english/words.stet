@@ -166,12 +166,7 @@ pub fn negation_count(text: Str) -> Int {
   claim result == terms.negations_in(text)
 
   var spaced = ""
-  for c in text.chars {
-    invariant spaced.bytes + terms.spaced(_rest) == terms.spaced(text)
-
-    spaced.push_char(plain_or_space(c))
-  }
-
+  for c in text.chars { spaced.push_char(plain_or_space(c)) }
   spaced.split(' ').list().count(word => is_negation(word))
 }
 

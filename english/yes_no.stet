@@ -84,8 +84,6 @@ fn use_some(edit phrase: [Word], is_free_choice: Bool) -> ()? {
   claim if words.are_positive(old phrase) { words.are_positive(phrase) }
 
   for at in 0..phrase.size {
-    invariant if words.are_positive(old phrase) { words.are_positive(phrase) }
-
     row = indefinite_of(phrase[at].key) else continue
     if phrase[at].key != row.any_form { continue }
     if is_free_choice or (row == :determiner and not_amounts.has(key_at(phrase, at + 1))) {
@@ -102,8 +100,6 @@ fn use_any(edit phrase: [Word]) {
   claim if words.are_positive(old phrase) { words.are_positive(phrase) }
 
   for at in 0..phrase.size {
-    invariant if words.are_positive(old phrase) { words.are_positive(phrase) }
-
     if indefinite_of(phrase[at].key) is some(row) { phrase[at] = Word(row.any_form) }
   }
 }
