@@ -2,6 +2,7 @@
 
 ## Open questions about the spec
 - **Is a noun after "of" the subject's noun, for the rule on words in "-ing"?** It's taken to be only where a yes, a no or a "why" would otherwise end the subject at that word, before an article or a possessive. So "Is the quality of the product meeting your needs?" falls back, and "What is the date of your hotel booking?" keeps its statement.
+- **Do "rarely" and "seldom" make a question negative?** They're taken not to, though "hardly" does, because they're also good answers to "how often". So a no to "Do you rarely smoke?" gives "You do not rarely smoke."
 
 ## Rules that must always hold
 1. My answer is repeated in my own words. Only a yes or a no is turned into something else.

@@ -38,13 +38,23 @@ In particular, where a subject ends is a guess, and a wrong guess is still marke
 
 ## What's proved
 For every question, answer and person:
+- The call ends, and doesn't panic. That doesn't cover running out of memory, or say how long it takes.
 - A result is `:skipped` exactly when the answer is missing or blank, and its text is then just the question. So a skip is never a denial.
+- A `:denial` comes only from "no", "nope", "nah" or "n", and a `:confirmation` only from "yes", "yeah", "yep", "yup" or "y". The word may be in any case, and be followed by "please", "thanks" or "thank you" and by full stops or exclamation marks. Such an answer is never put into a `:statement`.
+- A `:denial` has exactly one negation, and a `:confirmation` has none.
+- A question that has a negation never becomes a statement, a confirmation or a denial.
 - A `:statement` contains the answer byte for byte, less the space around it and at most one closing full stop.
-- A `:denial` comes only from an answer that was read as no, and a `:confirmation` from one that was read as yes. Such an answer is never put into a `:statement`.
-- A question that's found to have a negation never becomes a statement, a confirmation or a denial.
 - A `:fallback` is the question, a space and the answer, each without the space around it. If the question is blank, it's just the answer.
-- No index is out of range, and no sum of positions overflows.
 
-**Checked on every call:** a denial has exactly one negation and a confirmation has none. The call panics before it would return anything else. Two other panics guard the package's own bookkeeping. That no input reaches any of the three is only tested, on generated questions.
+terms.stet defines a yes, a no and a negation for these claims, apart from the code. A negation is a word with "n't" in it, or one of 36 listed words, such as "never", "hardly" and "didnt". No other word counts, so "Do you rarely smoke?" with "no" gives "You do not rarely smoke."
 
-**Only tested:** which answers are read as yes or no, which words count as negations, and all of the grammar, which is word order, tense, person, prepositions and which questions are recognized.
+The proofs stop short of the grammar. They don't say that the negation or the answer is in the right place, or that any pair becomes a statement at all.
+
+**Checked when it's built:** no past or third-person form in the verb list is a negation. No rule is left to a check on the result at run time.
+
+**Only tested:**
+- Word order, tense and person. Questions are made from known parts, with 13 subjects, 24 tenses and modals and all five persons, for yes and no and for each question word. "How" with an adjective has only chosen sentences.
+- The forms of every listed verb, against a list that's spelled out by hand.
+- Prepositions, and which questions are recognized, on chosen sentences.
+- That an answer such as "skip", "not sure" or "nope, coffee" isn't put into a `:statement`.
+- That very long questions of several shapes are answered in good time.
