@@ -1,6 +1,6 @@
 #!/bin/sh
-# Uses the package from a separate program, by following README.md. The package's own tests can't
-# show that this works, since they're compiled with this folder as the top of the project.
+# Uses the package from a separate program, by following README.md. A test inside this project
+# can't show that this works, since the compiler has stricter rules for a package that was added.
 set -eu
 
 package=$PWD
@@ -31,3 +31,18 @@ readme_block "That prints:" > "$work/shown"
 stet build -o "$work/example"
 "$work/example" > "$work/printed"
 diff -u "$work/shown" "$work/printed"
+
+# The example makes only three calls. So the program also takes the demo and every test of the
+# public interface as its own, and runs them against the copy that it added.
+cp -R "$package/tests" "$package/demo" .
+{
+  echo 'import fullsentence { Sentence, restate }'
+  cat "$package/fullsentence.tests"
+} > tests/fullsentence.tests
+
+for file in tests/* demo/*; do
+  sed "s|^import fullsentence|import $name|" "$file" > "$work/edited"
+  mv "$work/edited" "$file"
+done
+
+stet test
