@@ -11,6 +11,7 @@
 4. A negative question, or one that isn't understood, is repeated as it was asked, followed by my answer.
 5. A statement keeps the question's tense, and speaks of me in the person that the caller chose.
 6. Nothing that I type or say crashes the form.
+7. A program that adds the package as README.md says can build and call it, and gets the text and kind that the package's own tests expect.
 
 ## Other rules
 - An answer's "my sister" keeps its wording. Outside the first person, an answer that speaks of "me" or "my" is put in quotation marks, so that it isn't taken for the asker's: `Your contact is "my sister".`

@@ -58,3 +58,4 @@ The proofs stop short of the grammar. They don't say that the negation or the an
 - Prepositions, and which questions are recognized, on chosen sentences.
 - That an answer such as "skip", "not sure" or "nope, coffee" isn't put into a `:statement`.
 - That very long questions of several shapes are answered in good time.
+- That a separate program can add the package as shown above, build the example and print those three lines, and that the tests of `restate` pass in that program too. `stet test --scripts` runs that, and plain `stet test` doesn't.

@@ -1,7 +1,7 @@
 // Reads an answer, without regard to its question.
 
 import unicode
-import /terms
+import ../terms
 import ./clauses
 import ./lexicon
 import ./words { Word, key_at, set_of }

@@ -1,6 +1,6 @@
 // Undoes a question's word order: "did you sleep well" becomes "you slept well".
 
-import /terms
+import ../terms
 import ./gaps
 import ./gerunds
 import ./lexicon

@@ -1,6 +1,6 @@
 // The verb list, and the forms of its verbs.
 
-import /terms
+import ../terms
 import ./words
 
 // Whether a verb takes an object, which decides where an answer can go.

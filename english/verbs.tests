@@ -1,4 +1,4 @@
-import /tests/tense { conjugations }
+import ../tests/tense { conjugations }
 
 fn finite_forms(base: Str) -> Text? {
   verb = try find(base, :base)

@@ -1,7 +1,7 @@
 // Retells a clause in the person that the caller chose. In a question, "you" is whoever answers,
 // and "I" or "we" is whoever asks.
 
-import /terms
+import ../terms
 import ./clauses { Agreement, Clause }
 import ./gaps
 import ./lexicon

@@ -1,7 +1,7 @@
 // Splits a question into words, and puts words back together.
 
 import unicode
-import /terms
+import ../terms
 import ./lexicon
 
 // The text is the word as it was written, and the key is the spelling that it's looked up by.

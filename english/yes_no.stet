@@ -1,6 +1,6 @@
 // Questions that are answered by yes or no.
 
-import /terms
+import ../terms
 import ./clauses { Clause }
 import ./lexicon
 import ./viewpoint { Person }
