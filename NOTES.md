@@ -1,9 +1,5 @@
 # Notes
 
-## Open questions about the spec
-- **Is a noun after "of" the subject's noun, for the rule on words in "-ing"?** It's taken to be only where a yes, a no or a "why" would otherwise end the subject at that word, before an article or a possessive. So "Is the quality of the product meeting your needs?" falls back, and "What is the date of your hotel booking?" keeps its statement.
-- **Do "rarely" and "seldom" make a question negative?** They're taken not to, though "hardly" does, because they're also good answers to "how often". So a no to "Do you rarely smoke?" gives "You do not rarely smoke."
-
 ## Rules that must always hold
 1. My answer is repeated in my own words. Only a yes or a no is turned into something else.
 2. When my no becomes a statement, it has exactly one negation. When my yes does, it has none.
@@ -21,10 +17,12 @@
 - A yes or a no to a question such as "how many" falls back. So does any other answer to a yes-or-no question, even "tea" to "tea or coffee".
 - An answer falls back if it evades the question ("skip", "maybe", "n/a"), has a negation ("not sure", "none"), or is a sentence already. But "nothing", "nobody", "no one" and "never" are used where they fit, and a sentence can answer "why".
 - A question is negative if it has a word such as "not", "n't", "no", "never", "nobody" or "hardly" anywhere, even in "no-smoking" or "nobody's", and in "dont" without its apostrophe. "Without" doesn't count.
+- "Rarely" and "seldom" don't make a question negative, so a no to "Do you rarely smoke?" gives "You do not rarely smoke."
 - Each of ’ ‘ ʼ ´ and ` is read as an apostrophe, though a question with ‘ falls back, as if it had a quotation.
 - A question falls back if it has a quotation, brackets or a second question. Any question word after "if so" or "if yes" begins one, with or without a comma, and so does the "do" of "if so do you mind". A condition such as "if so required" doesn't count. A closing "please" is dropped.
 - "Above" or "below" belongs to the subject when all that follows it is one of "correct", "accurate", "complete", "right" or "true": "The information above is correct." Otherwise it doesn't: "Your temperature is above normal."
 - After a form of "be", a question falls back if a word that's listed both as a noun and as a verb in "-ing" comes straight after the subject's noun, and either ends the question or comes before an article or a possessive. So "What is your child reading?" falls back, and so does "What is your meter reading?". The words are "booking", "building", "meeting", "parking", "rating", "reading", "setting", "shipping", "shopping" and "spending".
+- A noun after "of" counts as the subject's noun there only where the word in "-ing" would otherwise end the subject, before an article or a possessive. So "Is the quality of the product meeting your needs?" falls back, and "What is the date of your hotel booking?" gives a statement.
 - Such a word is a verb in "How many cars are parking?", "Which child is parking?" and "Who is parking?", and a noun in "How much is parking?".
 - After a form of "be", a question falls back if its verb in "-ing" may be a part of the subject, because a participle closes it: "Is the person driving the car insured?". It doesn't where that participle goes with the words before it, as in "getting married", "getting the car repaired" or "driving the car you rented". "Is the car parked in the garage insured?" falls back too.
 - A question that asks for a noun falls back if its subject is a person "of" something, and a verb in "-ing" follows: "What is the owner of the car eating?". So does "Who is the owner of the car blocking the gate?", but not "What is the name of the person paying?". Only some twenty nouns are known to be persons.

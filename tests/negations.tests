@@ -1,5 +1,6 @@
 // Which words make a question or an answer negative. The list here is kept apart from the code's.
 
+import fullsentence { Sentence, restate }
 import ./helpers { choices, persons, said }
 
 const plain_negations = choices("""
@@ -56,4 +57,12 @@ test "a word that only looks like a negation doesn't" {
 
 test "\"without\" isn't a negation" {
   expect said("Did you leave without a bag?", "no") == "You did not leave without a bag."
+}
+
+test "\"rarely\" and \"seldom\" aren't negations" {
+  adverb = each("rarely", "seldom")
+  expect restate("Do you {adverb} smoke?", "no")
+    == Sentence { text: "You do not {adverb} smoke.", kind: :denial }
+  expect restate("Do you {adverb} smoke?", "yes")
+    == Sentence { text: "You {adverb} smoke.", kind: :confirmation }
 }

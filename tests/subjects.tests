@@ -1,3 +1,4 @@
+import fullsentence { Sentence, restate }
 import ./helpers { said }
 
 // A denial's "not" shows where the subject was taken to end.
@@ -83,6 +84,13 @@ test "such a word is still read where there's no doubt" {
   expect said("Is your hotel booking confirmed?", "no", :third(:she))
     == "Her hotel booking is not confirmed."
   expect said("Are you booking the room?", "yes", :first) == "I am booking the room."
+}
+
+test "after a noun that follows \"of\", such a word is refused only if it may have an object" {
+  expect denial("Is the quality of the product meeting your needs?") is none
+  expect said("Why is the quality of the product meeting your needs?", "for now") is none
+  expect restate("What is the date of your hotel booking?", "May 5")
+    == Sentence { text: "The date of your hotel booking is May 5.", kind: :statement }
 }
 
 test "a closing participle may be what's said of the subject" {
