@@ -25,7 +25,7 @@
 - A noun after "of" counts as the subject's noun there only where the word in "-ing" would otherwise end the subject, before an article or a possessive. So "Is the quality of the product meeting your needs?" falls back, and "What is the date of your hotel booking?" gives a statement.
 - Such a word is a verb in "How many cars are parking?", "Which child is parking?" and "Who is parking?", and a noun in "How much is parking?".
 - After a form of "be", a question falls back if its verb in "-ing" may be a part of the subject, because a participle closes it: "Is the person driving the car insured?". It doesn't where that participle goes with the words before it, as in "getting married", "getting the car repaired" or "driving the car you rented". "Is the car parked in the garage insured?" falls back too.
-- A question that asks for a noun falls back if its subject is a person "of" something, and a verb in "-ing" follows: "What is the owner of the car eating?". So does "Who is the owner of the car blocking the gate?", but not "What is the name of the person paying?". Only some twenty nouns are known to be persons.
+- A question that asks for a noun falls back if its subject is a person "of" something, and a listed verb in "-ing" follows: "What is the owner of the car eating?" or "Who is the owner of the car driving the van?". "Block" isn't listed, so "Who is the owner of the car blocking the gate?" gives a statement. So does "What is the name of the person paying?". Only some twenty nouns are known to be persons. A word that's also listed as a noun isn't taken for the verb here, so "What is the owner of the car reading?" is read like "What is the date of your hotel booking?".
 - "Like" after a noun may be a verb or a preposition, so "Does your son like tea?" and "Would your guest like a wake-up call?" fall back. It's a preposition where a word that can only be a verb follows its noun, as in "Do guests like Ann arrive late?".
 - In a question, "you" is whoever answers, and "I" or "we" is whoever asks. The first person swaps them, so "Can we call you?" gives "You can call me." The third person changes only "you".
 - A fallback and a skipped question aren't put into the chosen person.

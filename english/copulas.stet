@@ -22,8 +22,8 @@ pub fn subject_size(phrase: [Word]) -> Size? {
     if lexicon.is_gerund(key) or lexicon.adverbs.has(key) or key == "being" { return none }
   }
 
-  // Nothing tells "who is the owner of the car visiting" from "who is the owner of the car blocking
-  // the gate". After a noun such as "name" or "number", only the second reading is likely.
+  // Nothing tells "who is the owner of the car visiting" from "who is the owner of the car driving
+  // the van". After a noun such as "name" or "number", only the second reading is likely.
   if predicate_at is some(at)
       and verbs.has_form(key_at(phrase, at), :gerund)
       and lexicon.is_person_noun(key_at(phrase, run.end - 1)) {

@@ -130,7 +130,7 @@ fn is_in_doubt(opening: Str, subject: Subject, verbs: Str) -> Bool {
     return next is "check" | "fly" | "leave" | "pay" | "stay" | "study" | "travel" | "visit"
   }
 
-  // This has the shape of "who is the owner of the car blocking the gate".
+  // This has the shape of "who is the owner of the car driving the van".
   asks_for_noun = opening.cut(' ').0 is "what" | "which" | "who" or opening.starts_with("how m")
   subject.asked == "the owner of your flat" and auxiliary is "is" | "was" and asks_for_noun
 }

@@ -1,3 +1,4 @@
+import fullsentence { Sentence, restate }
 import ./helpers { said }
 
 fn first(question: Str, answer: Str) -> Text? { said(question, answer, :first) }
@@ -29,4 +30,11 @@ test first {
   "Who did it?", "Ann"                            => none
   "What a day", "true"                            => none
   "Who's paid?", "Ann"                            => none
+}
+
+test "after a person \"of\" something, a verb in -ing falls back only if it's listed" {
+  expect restate("Who is the owner of the car driving the van?", "Ann")
+    == Sentence { text: "Who is the owner of the car driving the van? Ann", kind: :fallback }
+  expect restate("Who is the owner of the car blocking the gate?", "Ann")
+    == Sentence { text: "The owner of the car blocking the gate is Ann.", kind: :statement }
 }
