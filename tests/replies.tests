@@ -86,3 +86,8 @@ test "an answer that evades an open question isn't put into a statement" {
     }
   }
 }
+
+test "\"skip this question\" isn't taken for a name or a place" {
+  expect said("What is your name?", "skip this question") is none
+  expect said("Where do you live?", "next question") is none
+}
