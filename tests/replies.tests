@@ -91,3 +91,35 @@ test "\"skip this question\" isn't taken for a name or a place" {
   expect said("What is your name?", "skip this question") is none
   expect said("Where do you live?", "next question") is none
 }
+
+test "nothing is said for someone who passes over a question, however it's put" {
+  (question, answer) = each(
+    ("What is your name?", "Ann"),
+    ("Who is coming?", "Ann"),
+    ("Where do you live?", "Lima"),
+    ("When do you arrive?", "next week"),
+    ("How are you?", "fine"),
+    ("Why did you leave?", "I was ill"),
+  )
+  expect said(question, answer) is not none
+
+  var passes = choices("next|next question|maybe later|ask me later|it depends|N.A.|who knows")
+  for start in choices("|just|I|I'll|I’d rather|let's|I want to|I prefer to|sorry,") {
+    for verb in choices("skip|pass|decline|refuse") {
+      for end in choices("|it|this|that one|this question|the question|on that|for now|to answer") {
+        passes.push("{start} {verb} {end}".trim())
+      }
+    }
+  }
+
+  for pass in passes {
+    for written in [pass, pass.upper_ascii(), "({pass})", "\"{pass}\"", "{pass}…"] {
+      expect said(question, written) is none
+    }
+  }
+}
+
+test "an answer that only has such a word in it is used" {
+  answer = each("a skip", "the pass", "a day pass", "skip hire", "pass 3", "the next one", "this")
+  expect said("What do you want?", answer) == "You want {answer}."
+}
