@@ -47,9 +47,34 @@ pub fn wording(answer: Str) -> Str {
 
 // A statement made with one of these would claim what wasn't said, as in "your name is skip".
 const evasions = set_of("""
-  depends dunno idk maybe n/a na pardon pass perhaps skip skipped sorry tba tbd undecided unknown
-  unsure what whatever whenever wherever
+  decline depends dunno idk maybe na pardon pass perhaps refuse skip skipped sorry tba tbd undecided
+  unknown unsure what whatever whenever wherever
   """)
+
+// These add nothing to an evasion, as in "I'd rather skip this one". An apostrophe ends a word
+// here.
+const padding = set_of("""
+  answer d for i it just later let ll now on prefer question rather s say that the this to want
+  """)
+
+// Whether an answer only passes over its question.
+fn is_evasion(wording: Str) -> Bool {
+  said = unicode
+    .split_where(wording, c => not (unicode.is_letter(c) or unicode.is_digit(c)))
+    .filter(part => not part.is_empty())
+    .map(part => Word(part.lower_ascii()))
+  if words.join(said) is "n a" | "next" | "next question" | "ask me later" | "who knows" {
+    return true
+  }
+
+  // "The pass" is a thing.
+  at = said.find_where(word => evasions.has(word.key)) else return false
+  if lexicon.is_determiner(key_at(said, at - 1)) { return false }
+
+  // "Maybe one" is a count, but "skip this one" isn't.
+  end = said.size - if words.join(said.last_items(2)) is "this one" | "that one" { 1 } else { 0 }
+  said[..end].all(word => evasions.has(word.key) or padding.has(word.key))
+}
 
 // These are said to the asker, and aren't a part of what's asked for.
 const asides = set_of("yes yeah yep yup nope nah please thanks thank um uh")
@@ -63,8 +88,8 @@ fn is_aside(word: Word) -> Bool {
 pub fn usable_words(wording: Str) -> List<Word>? {
   if wording.has_controls() or wording.has('?') or wording.ends_with(",") { return none }
   if not wording.chars.any(c => unicode.is_letter(c) or unicode.is_digit(c)) { return none }
+  if is_evasion(wording) { return none }
   parts = words.split(wording)
-  if parts is [only] and evasions.has(only.key.trim_end_chars(final_marks)) { return none }
   if wording.lower_ascii() is "nothing" | "nobody" | "no one" | "never" { return parts }
   if words.negation_count(wording) > 0 { return none }
   if parts.any(is_aside) { none } else { parts }

@@ -12,6 +12,7 @@ test rooms {
   "0"                        => "You need 0 double rooms."
   "one"                      => "You need one double room."
   "just 1"                   => "You need just 1 double room."
+  "maybe one"                => "You need maybe one double room."
   "twenty one"               => "You need twenty one double rooms."
   "1.5"                      => "You need 1.5 double rooms."
   "two or three"             => "You need two or three double rooms."
