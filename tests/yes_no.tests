@@ -71,3 +71,8 @@ test "a \"like\" that may be the verb isn't taken into the subject" {
   expect no("Would your guest like a wake-up call?") is none
   expect no("Do guests like Ann arrive late?") == "Guests like Ann do not arrive late."
 }
+
+test "a follow-up that begins with a preposition or a request falls back" {
+  expect no("Do you smoke, and for how long?") is none
+  expect no("Have you been ill, if yes please give details?") is none
+}
