@@ -2,7 +2,7 @@
 
 import fullsentence { Person, restate }
 import random
-import ./helpers { persons }
+import ./helpers { choices, persons }
 
 // Each row has a question's auxiliary and verb, and then what a yes and a no give for each person.
 const conjugations: List<(Text, Text, Text)> = [
@@ -188,4 +188,38 @@ test "an \"if so\" is kept only if it begins no second question" {
   expect restate("Were you treated, and if so treated where?", "no").kind == :fallback
   ending = each("if so required", "if so many people ask how", "if yes is the answer")
   expect restate("Will you call {ending}?", "yes").text == "You will call {ending}."
+}
+
+test "a follow-up, a request or a prompt never ends up in a statement" {
+  (first, answer) = each(
+    ("Do you smoke", "yes"),
+    ("Is your dog insured", "no"),
+    ("Who smokes", "Ann"),
+    ("How many guests are in your party", "two"),
+    ("What do you drink", "tea"),
+    ("Why did you leave", "illness"),
+  )
+  expect restate("{first}?", answer).kind != :fallback
+
+  var endings = choices("y/n|Y/N|？|？ How often|！")
+  for link in choices("and|, and|,|but") {
+    for second in choices(
+      "how long|for how long|since when|with whom|up to what age|at what time"
+    ) {
+      endings.push("{link} {second}")
+    }
+  }
+
+  for link in choices("if so|, if so,|, if yes|and if yes|, If YES,") {
+    for request in choices("please specify|give details|explain|describe it|number of days") {
+      endings.push("{link} {request}")
+    }
+  }
+
+  for ending in endings {
+    question = "{first} {ending}".replace(" ,", ",")
+    for person in persons {
+      expect restate(question, answer, person).text == "{question} {answer}"
+    }
+  }
 }
