@@ -111,7 +111,7 @@ pub fn with_subject(phrase: [Word], size: Size) -> Clause? {
   claim if result is some(found) and words.are_positive(phrase) { found.is_positive() }
 
   var auxiliary = try auxiliary_of(key_at(phrase, 0))
-  if size == 0 or has_second_question(phrase) { return none }
+  if size == 0 { return none }
   if auxiliary is :be(_) and is_subject_in_doubt(phrase[1..], size) { return none }
   var rest = copy phrase[1 + size..]
 
@@ -136,30 +136,35 @@ fn is_subject_in_doubt(phrase: [Word], size: Size) -> Bool {
 }
 
 // One answer can't be shared out between the halves of "Do you smoke, and do you drink?".
-fn has_second_question(phrase: [Word]) -> Bool {
+pub fn has_second_question(question: [Word]) -> Bool {
+  has_joined_question(question) or has_follow_up(question)
+}
+
+fn has_joined_question(phrase: [Word]) -> Bool {
   for at, word in phrase {
     if not lexicon.conjunctions.has(word.key) { continue }
-    next = key_at(phrase, at + 1)
-    if lexicon.question_words.has(next) or auxiliary_of(next) is not none { return true }
+    after = phrase[at + 1..]
+    if auxiliary_of(key_at(after, 0)) is not none { return true }
+
+    // A question word may come after a preposition, as in "and for how long".
+    opener = after.first_where(next => not (lexicon.prepositions.has(next.key) or next.key == "up"))
+    if opener is some(next) and lexicon.question_words.has(next.key) { return true }
   }
 
   false
 }
 
-// Finds the second question in "do you smoke if so for how long", however it's punctuated.
-pub fn has_follow_up(phrase: [Word]) -> Bool {
+// Finds the second question in "do you smoke if so for how long", or the request in "do you smoke
+// if yes give details", however it's punctuated.
+fn has_follow_up(phrase: [Word]) -> Bool {
   if not phrase.any(word => word.key.ends_with("if")) { return false }
   parts = words.without_punctuation(phrase)
   var is_after_condition = false
   for at, part in parts {
     if is_after_condition and lexicon.question_words.has(part.key) { return true }
     if part.key != "if" or key_at(parts, at + 1) is not "so" | "yes" { continue }
-    if not lexicon.conjunctions.has(key_at(parts, at - 1)) and is_plain_condition(parts[at..]) {
-      continue
-    }
-
-    if auxiliary_of(key_at(parts, at + 2)) is not none { return true }
-    is_after_condition = true
+    if at + 2 < parts.size and not is_plain_condition(parts[at..]) { return true }
+    if lexicon.conjunctions.has(key_at(parts, at - 1)) { is_after_condition = true }
   }
 
   false

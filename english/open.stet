@@ -17,7 +17,7 @@ import ./words { Word }
 pub fn frame(question: [Word], wording: Str, person: Person) -> (Text, Text)? {
   // One answer can't be placed among a list of choices.
   if question.any(word => word.key is "," | "or") { return none }
-  if clauses.has_follow_up(question) { return none }
+  if clauses.has_second_question(question) { return none }
   ask = try asks.read(question)
   answer = try answers.usable_words(wording)
   if answers.is_clause(answer) and ask.topic != :reason { return none }

@@ -140,7 +140,8 @@ table spelled_out(stem: Str, ending: Str) -> Str? {
 
 fn interrupts(word: Str) -> Bool {
   word.chars.any(c => c is '?' | '!' | ';' | '"' | '“' | '”' | '‘' | '(' | ')' | '[' | ']' | '—')
-    or word is "-" | "–" | "/"
+    or word.chars.any(c => c is '？' | '！')
+    or word is "-" | "–" | "/" | "y/n" | "Y/N"
     or word.starts_with("'")
     or word.ends_with(":")
     or (word.ends_with(".") and not is_abbreviation(word))

@@ -13,7 +13,7 @@ pub fn statement(question: [Word], is_yes: Bool, person: Person) -> List<Word>? 
 
   // A negative question has fallen back already, but a proof can't follow its text into words.
   if question.any(word => words.negation_count(word.text) > 0) { return none }
-  if clauses.has_follow_up(question) { return none }
+  if clauses.has_second_question(question) { return none }
   clause = try viewpoint.retold(try clauses.of_inverted(question), person)
   if is_yes { confirmation(clause) } else { denial(clause) }
 }
