@@ -56,3 +56,10 @@ test "an answer falls back where its statement would say something else" {
   expect no(each("Must anyone come?", "Might anyone come?", "Might you ever come?")) is none
   expect yes("Is either room ready?") is none
 }
+
+test "a yes to paying for any damage isn't a yes to paying for some" {
+  expect yes("Do you agree to pay for any damage?") is none
+  expect yes("Do you understand that any false statement is a crime?") is none
+  expect no("Do you understand that some fees apply?")
+    == "You do not understand that some fees apply."
+}
