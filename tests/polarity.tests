@@ -1,4 +1,4 @@
-import ./helpers { said }
+import ./helpers { choices, persons, said }
 
 fn yes(question: Str) -> Text? { said(question, "yes") }
 fn no(question: Str) -> Text? { said(question, "no") }
@@ -62,4 +62,53 @@ test "a yes to paying for any damage isn't a yes to paying for some" {
   expect yes("Do you understand that any false statement is a crime?") is none
   expect no("Do you understand that some fees apply?")
     == "You do not understand that some fees apply."
+}
+
+test "the terms that someone agrees to, or knows of, are never reworded" {
+  lead = each(
+    "do you agree to pay for",
+    "have you agreed to pay for",
+    "do you consent to",
+    "do you promise to report",
+    "do you authorize us to charge for",
+    "do you accept responsibility for",
+    "are you responsible for",
+    "is your son liable for",
+    "are you willing to pay for",
+    "do you understand that we charge for",
+    "do you understand we will charge for",
+    "do you confirm that you will report",
+    "are you aware that we charge for",
+    "do you know that we charge for",
+  )
+  for (any_form, some_form) in [("any damage", "some damage"), ("anything", "something")] {
+    for person in persons {
+      for answer in ["yes", "no"] {
+        plain = said("{lead} damage", answer, person) else panic("the plain question is read")
+        with_some = said("{lead} {some_form}", answer, person)
+        expect with_some == plain.replace("damage", some_form)
+        with_any = said("{lead} {any_form}", answer, person)
+        expect with_any
+          == if answer == "no" { some(plain.replace("damage", any_form)) } else { none }
+      }
+    }
+  }
+}
+
+test "\"any\" becomes \"some\" where it asks whether there's some, and not where it says how much" {
+  for lead in choices("""
+    are you aware of|do you know|did you understand|do you agree with|do you want to add
+    |do you think that we made|did you accept|do you have
+    """) {
+    expect yes("{lead} any changes")?.ends_with("some changes") == true
+  }
+
+  expect yes("Do you need any more?") == "You need some more."
+  expect yes("Are there any more?") == "There are some more."
+  for question in choices("""
+    Are you any taller?|Is it any different?|Is it any use?|Do you feel any different?
+    |Do you smoke any more?|Do you work there any more?
+    """) {
+    expect yes(question) is none
+  }
 }
