@@ -3,6 +3,7 @@
 import ../terms
 import ./clauses { Clause }
 import ./lexicon
+import ./verbs
 import ./viewpoint { Person }
 import ./words { Word, key_at, set_of }
 
@@ -49,6 +50,47 @@ fn main_part_size(rest: [Word]) -> Size {
   end else rest.size
 }
 
+// What follows one of the first set is promised, and a clause after one of the second is a fact.
+const undertakings = set_of("""
+  agree agreed authorise authorize consent consented liability liable promise promised responsibility
+  responsible undertake waive willing
+  """)
+
+const acknowledgements =
+  set_of("accept acknowledge aware certify confirm declare know realise realize understand")
+
+// Where the terms begin that someone is asked to agree to. "Any" may mean "every" there, as in "do
+// you agree to pay for any damage", so it can't be swapped with "some".
+fn terms_start(phrase: [Word]) -> Size {
+  claim result <= phrase.size
+
+  last_verb = phrase.find_last_where(word => clauses.auxiliary_of(word.key) is not none) else 0
+  for at, word in phrase {
+    next = key_at(phrase, at + 1)
+    if undertakings.has(word.key) and next != "with" { return at }
+
+    // The later verb isn't a fact's in "aware of any that are" or "know anyone that has".
+    has_object = next == "of" or (word.key == "know" and indefinite_of(next) is not none)
+    has_clause = next == "that" or (at < last_verb and not has_object)
+    if acknowledgements.has(word.key) and has_clause { return at }
+  }
+
+  phrase.size
+}
+
+// Whether an "any" says how much, as in "are you any taller" or "do you smoke any more".
+fn has_any_of_degree(clause: Clause, size: Size) -> Bool {
+  if key_at(clause.subject, 0) == "there" { return false }
+  if clause.auxiliary is :be(_) and key_at(clause.rest, 0) == "any" {
+    return key_at(clause.rest, 1) != "of"
+  }
+
+  if key_at(clause.rest, size - 2) != "any" { return false }
+  last = key_at(clause.rest, size - 1)
+  is_object = verbs.find_any(key_at(clause.rest, size - 3))?.objects is some(:required | :up_to_two)
+  lexicon.adjectives.has(last) or (last == "more" and not is_object)
+}
+
 fn confirmation(take clause: Clause) -> List<Word>? {
   claim if result is some(told) and (old clause).is_positive() { words.negations_among(told) == 0 }
 
@@ -65,13 +107,15 @@ fn confirmation(take clause: Clause) -> List<Word>? {
 
   if key_at(clause.rest, size - 1) == "yet" { clause.rest[size - 1] = Word("already") }
   if clause.rest[..size].any(word => word.key == "anymore") { return none }
-  if key_at(clause.subject, 0) == "either" { return none }
+  if key_at(clause.subject, 0) == "either" or has_any_of_degree(clause, size) { return none }
 
   // "Can anyone come?" may ask about someone or about everyone.
   is_free_choice = clause.auxiliary is :modal(_)
   prove if (old clause).is_positive() { clause.is_positive() }
   try use_some(edit clause.subject, is_free_choice)
-  try use_some(edit clause.rest[..size], is_free_choice)
+  start = terms_start(clause.rest[..size])
+  try use_some(edit clause.rest[..start], is_free_choice)
+  try use_some(edit clause.rest[start..size], true)
   prove if (old clause).is_positive() { clause.is_positive() }
   clause.affirmed()
 }
@@ -110,7 +154,7 @@ fn denial(take clause: Clause) -> List<Word>? {
   require clause.auxiliary != :absent
   claim if result is some(told) and (old clause).is_positive() { words.negations_among(told) == 1 }
 
-  size = main_part_size(clause.rest)
+  size = terms_start(clause.rest[..main_part_size(clause.rest)])
   use_any(edit clause.rest[..size])
   prove if (old clause).is_positive() { clause.is_positive() }
   prove terms.negations_in("none") == 1

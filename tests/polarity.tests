@@ -73,7 +73,7 @@ test "the terms that someone agrees to, or knows of, are never reworded" {
     "do you authorize us to charge for",
     "do you accept responsibility for",
     "are you responsible for",
-    "is your son liable for",
+    "are you liable for",
     "are you willing to pay for",
     "do you understand that we charge for",
     "do you understand we will charge for",
@@ -103,6 +103,7 @@ test "\"any\" becomes \"some\" where it asks whether there's some, and not where
     expect yes("{lead} any changes")?.ends_with("some changes") == true
   }
 
+  expect yes("Do you know anyone that has it?") == "You know someone that has it."
   expect yes("Do you need any more?") == "You need some more."
   expect yes("Are there any more?") == "There are some more."
   for question in choices("""
