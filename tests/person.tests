@@ -79,3 +79,10 @@ test "an inner verb whose tense or agreement is in doubt falls back" {
   expect she("Did it ring when you put it down?") is none
   expect she("Is it true that you'll've paid?") is none
 }
+
+test "a \"you\" that's an object doesn't become the next verb's subject" {
+  expect first("Do you think the person who called you was rude?")
+    == "I think the person who called me was rude."
+  expect first("Do you know if the person with you is ill?")
+    == "I know if the person with me is ill."
+}
