@@ -66,3 +66,30 @@ test "an inner clause's verb agrees with its new subject, and keeps its tense" {
     }
   }
 }
+
+test "\"you\" stays an object in a subject, and the verb after it stays as it is" {
+  tense = tenses[each(0..tenses.size)]
+  for (noun, number) in [("the man", Number.like_she), ("the people", Number.like_they)] {
+    for link in ["with", "behind", "next to", "who called", "that met"] {
+      verbs = conjugated(tense.told, number, "smoke smokes smoked smoked smoking")
+      inner = "{noun} {link} you {verbs}"
+      for at, person in persons {
+        result = said("is it true that {inner}", "yes", person)
+        is_clear = person == :second or verbs.cut(' ').0 is "is" | "was" | "has"
+        if result is not none or is_clear { expect result == "it is true that {retold(inner, at)}" }
+      }
+    }
+  }
+}
+
+test "\"you\" stays an object before a second one that could be a verb" {
+  verb = each("cause", "give", "send", "offer", "grant", "deny", "refund")
+  for object in ["damage", "help", "support", "money"] {
+    for at, person in persons {
+      result = said("will it {verb} you {object}", "no", person)
+      if result is not none {
+        expect result == "it will not {verb} {retold("you", at)} {object}"
+      }
+    }
+  }
+}
