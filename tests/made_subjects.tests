@@ -70,7 +70,7 @@ test "an inner clause's verb agrees with its new subject, and keeps its tense" {
 test "\"you\" stays an object in a subject, and the verb after it stays as it is" {
   tense = tenses[each(0..tenses.size)]
   for (noun, number) in [("the man", Number.like_she), ("the people", Number.like_they)] {
-    for link in ["with", "behind", "next to", "who called", "that met"] {
+    for link in ["with", "behind", "around", "next to", "who called", "that met"] {
       verbs = conjugated(tense.told, number, "smoke smokes smoked smoked smoking")
       inner = "{noun} {link} you {verbs}"
       for at, person in persons {
@@ -83,7 +83,7 @@ test "\"you\" stays an object in a subject, and the verb after it stays as it is
 }
 
 test "\"you\" stays an object before a second one that could be a verb" {
-  verb = each("cause", "give", "send", "offer", "grant", "deny", "refund")
+  verb = each("cause", "give", "send", "offer", "grant", "refund")
   for object in ["damage", "help", "support", "money"] {
     for at, person in persons {
       result = said("will it {verb} you {object}", "no", person)

@@ -24,6 +24,8 @@ test first {
   "Did you say you'd come?"           => "I said I'd come."
   "Did you like the room you booked?" => "I liked the room I booked."
   "Is there a book you use?"          => "There is a book I use."
+  "Do you like that book you read?"   => "I like that book I read."
+  "Did we hear from you last week?"   => none
   "Did they treat you well?"          => "They did treat me well."
   "Will you pay before you leave?"    => "I will pay before I leave."
   "Did Ann arrive before you?"        => "Ann arrived before me."
