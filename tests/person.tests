@@ -88,3 +88,9 @@ test "a \"you\" that's an object doesn't become the next verb's subject" {
   expect first("Do you know if the person with you is ill?")
     == "I know if the person with me is ill."
 }
+
+test "a second verb isn't left behind in the old person or tense" {
+  expect she("Do you confirm that you are over 18 and live here?") is none
+  expect she("Do you own and/or rent a car?") == "She does own and/or rent a car."
+  expect first("Did you eat then leave?") == "I did eat then leave."
+}
