@@ -93,3 +93,40 @@ test "\"you\" stays an object before a second one that could be a verb" {
     }
   }
 }
+
+test "two verbs that share a subject both agree with it, and are in the same tense" {
+  link = each("and", "or", "but", "&", "and/or", "then", "and then", "and also")
+  you = subjects[0]
+  for at, person in persons {
+    (name, number) = you.told[at]
+    lives = conjugated("GO/GOES/GO", number, "live lives lived lived living")
+    for (asked, told) in [
+      ("are here", "am/is/are here"),
+      ("have paid", "have/has/have paid"),
+      ("swim", "swim/swims/swim"),
+    ] {
+      first_verb = conjugated(told, number, "")
+      result = said("is it true that you {asked} {link} live here", "yes", person)
+      if result is not none or number != :like_she {
+        expect result == "it is true that {name} {first_verb} {link} {lives} here"
+      }
+    }
+
+    result = said("have you read {link} accept the terms", "yes", person)
+    expect (result is none) == (number == :like_she)
+    expect said("did you eat {link} leave", "yes", person) == "{name} did eat {link} leave"
+  }
+
+  expect said("do you eat {link} leave", "yes", :third(:he)) == "he does eat {link} leave"
+}
+
+test "an adverb doesn't hide a verb that has to agree" {
+  adverb = each("probably", "truly", "even", "too", "usually")
+  for at, person in persons {
+    (name, number) = subjects[0].told[at]
+    result = said("is it true that you {adverb} are ill", "yes", person)
+    if result is not none {
+      expect result == "it is true that {name} {adverb} {conjugated("am/is/are", number, "")} ill"
+    }
+  }
+}
