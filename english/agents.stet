@@ -12,7 +12,7 @@ pub fn clause_with(subject: [Word], agreement: Agreement, phrase: [Word]) -> Cla
   require not phrase.is_empty()
 
   // In "who cooks and cleans", a second verb would have to agree too.
-  if phrase.any(word => lexicon.conjunctions.has(word.key)) { return none }
+  if lexicon.may_join_verbs(phrase) { return none }
   first = phrase[0].key
   if clauses.auxiliary_of(first) is some(auxiliary) and not has_object(phrase) {
     return Clause { subject, agreement, auxiliary, rest: phrase[1..] }

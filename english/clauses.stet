@@ -222,7 +222,7 @@ fn Clause.without_do(self, tense: Tense) -> List<Word>? {
   at = @verb_position()
   if at == @rest.size { return none }
   if tense == :present and @agreement != :third_singular { return @rest }
-  if @rest.any(word => lexicon.conjunctions.has(word.key)) { return none }
+  if lexicon.may_join_verbs(@rest) { return none }
   verb = try verbs.find(@rest[at].key, :base)
   var rest = copy @rest
   rest[at] = Word(if tense == :past { verb.past } else { verb.third_singular() })

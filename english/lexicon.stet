@@ -1,7 +1,7 @@
 // The small classes of words that show where one part of a question ends and the next begins.
 
 import ./verbs
-import ./words { set_of }
+import ./words { Word, key_at, set_of }
 
 pub const subject_pronouns = set_of("i you he she it we they")
 pub const object_pronouns = set_of("me you him her it us them")
@@ -85,6 +85,18 @@ const verb_like_nouns = set_of("""
 pub fn is_verb_like_noun(key: Str) -> Bool { verb_like_nouns.has(key) }
 
 pub fn is_base_verb(key: Str) -> Bool { key == "be" or verbs.has_form(key, :base) }
+
+// Whether a phrase has a word that may join a second verb to its first.
+pub fn may_join_verbs(phrase: [Word]) -> Bool {
+  for at, word in phrase {
+    if conjunctions.has(word.key) { return true }
+
+    // These have other uses, as in "Marks & Spencer" or "did you eat then".
+    if word.key is "&" | "and/or" | "then" and is_base_verb(key_at(phrase, at + 1)) { return true }
+  }
+
+  false
+}
 
 pub fn is_participle(key: Str) -> Bool {
   if verb_like_nouns.has(key) { return false }

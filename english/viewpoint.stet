@@ -90,6 +90,10 @@ pub fn retold(clause: Clause, person: Person) -> Clause? {
   rest = try retold_phrase(clause.rest, person)
   if clause.subject is [only] and mention_in(only.key) is some((party, none | some(:subject))) {
     new = retold_as(party, person) else party
+
+    // After "do" or a modal, a second verb has no form of its own to change.
+    is_changed = agreement_with(new) == :third_singular and clause.auxiliary is :be(_) | :have(_)
+    if is_changed and has_second_verb(clause.rest) { return none }
     return Clause {
       ..clause,
       subject: [Word(new.form(:subject))],
@@ -126,17 +130,48 @@ fn retold_phrase(phrase: [Word], person: Person) -> List<Word>? {
     if role == :subject {
       verb_at = verb_after(phrase, at)
       verb = try phrase.get(verb_at)
+      if is_hidden_verb(phrase, verb_at + 1) { return none }
+      is_changed = verb.key == "are" and agreement_with(new) == :third_singular
+      if is_changed and has_second_verb(phrase[verb_at + 1..]) { return none }
       told[verb_at] = try agreeing(verb, agreement_with(new))
     }
   }
 
   // "You need help and want advice" has a second verb that "he" would have to agree with.
-  has_conjunction = phrase.any(word => word.key is "and" | "or" | "but")
   changed_verb = told.count(is_third_singular) > phrase.count(is_third_singular)
-  if has_conjunction and changed_verb { none } else { told }
+  if changed_verb and lexicon.may_join_verbs(phrase) { none } else { told }
 }
 
 fn is_third_singular(word: Word) -> Bool { verbs.has_form(word.key, :third_singular) }
+
+// The phrase follows a form of "be" or "have". This finds "accept" in "read and accept", but not in
+// "able to read and accept", and "work" in "18 and work here", but not in "at home or work".
+fn has_second_verb(phrase: [Word]) -> Bool {
+  for at, word in phrase {
+    before = key_at(phrase, at - 1)
+    if clauses.auxiliary_of(word.key) is some(:be(_) | :modal(_)) { return false }
+    if not lexicon.is_base_verb(word.key) { continue }
+    if before == "to" { return false }
+    is_joined = at > 1 and before is "and" | "or" | "but" | "&" | "and/or" | "then" | "also"
+    next = key_at(phrase, at + 1)
+    is_verb = not lexicon.is_verb_like_noun(word.key)
+      or lexicon.begins_noun_phrase(next)
+      or lexicon.place_adverbs.has(next)
+    if is_joined and is_verb and not (is_past(word.key) or lexicon.adjectives.has(word.key)) {
+      return true
+    }
+  }
+
+  false
+}
+
+// Finds "are" in "you probably are", whose adverb isn't listed.
+fn is_hidden_verb(phrase: [Word], at: Int) -> Bool {
+  before = key_at(phrase, at - 1)
+  key_at(phrase, at) is "am" | "are" | "was" | "were"
+    and not (lexicon.is_base_verb(before) or is_past(before))
+    and clauses.auxiliary_of(before) is none
+}
 
 // As in "a us citizen", "a coal mine", "type I" or "a thank you note".
 fn is_part_of_noun(phrase: [Word], at: Size) -> Bool {

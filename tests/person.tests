@@ -50,6 +50,10 @@ test she {
   "Did you say that you were ill?"       => "She said that she was ill."
   "Do you smoke when you juggle?"        => none
   "Do you smoke when you eat and drink?" => none
+  "Do you smoke when you drink & drive?" => none
+  "Are you over 18 and work here?"       => none
+  "Are you at home or work?"             => "She is at home or work."
+  "Are you sure you can read and write?" => "She is sure she can read and write."
 }
 
 test "a question that's only repeated keeps its own point of view" {
