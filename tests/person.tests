@@ -98,3 +98,10 @@ test "a second verb isn't left behind in the old person or tense" {
   expect she("Do you own and/or rent a car?") == "She does own and/or rent a car."
   expect first("Did you eat then leave?") == "I did eat then leave."
 }
+
+test "a word that's only spelled like a pronoun isn't swapped, and a real one is" {
+  expect first("do you have us citizenship") == "I have us citizenship"
+  expect first("Did you read Section I carefully?") == "I read Section I carefully."
+  expect first("Is this the part I ordered?") == "This is the part you ordered."
+  expect first("Is it for you/your family?") is none
+}
