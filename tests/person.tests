@@ -1,4 +1,4 @@
-import ./helpers { persons, said }
+import ./helpers { choices, persons, said }
 
 fn first(question: Str) -> Text? { said(question, "yes", :first) }
 fn she(question: Str) -> Text? { said(question, "yes", :third(:she)) }
@@ -104,4 +104,43 @@ test "a word that's only spelled like a pronoun isn't swapped, and a real one is
   expect first("Did you read Section I carefully?") == "I read Section I carefully."
   expect first("Is this the part I ordered?") == "This is the part you ordered."
   expect first("Is it for you/your family?") is none
+}
+
+test "\"I\" is a numeral or the asker, whichever noun comes before it" {
+  noun = each("type", "class", "stage", "part", "level", "section", "schedule", "chapter", "form")
+  title = noun[..1].upper_ascii() + noun[1..]
+  for ending in ["of it", "today", "carefully"] {
+    expect first("did you finish {title} I {ending}") == "I finished {title} I {ending}"
+  }
+
+  for verb in ["need", "chose", "ordered", "should take", "usually take"] {
+    expect first("is this the {noun} I {verb}") == "this is the {noun} you {verb}"
+  }
+}
+
+test "\"us\", \"ME\" and \"mine\" are only swapped where they're the asker" {
+  for rest in choices("""
+    have us citizenship|pay in us dollars|hold a valid us passport|live in Portland, ME|have ME
+    |work in the coal mine|mine coal|own a big gold mine
+    """) {
+    if said("do you {rest}", "no", :first) is some(text) { expect text == "I do not {rest}" }
+  }
+
+  expect first("will you give us feedback") == "I will give you feedback"
+  expect first("is the coal for us") == "the coal is for you"
+  expect first("did you use mine today") == "I used yours today"
+}
+
+// Each has a _ where a pronoun can go.
+const marked = choices("_/Ann|Ann/_|Ann,_|_&Ann|_*|_…")
+
+test "a pronoun with a mark against it is never left in the wrong person" {
+  pattern = marked[each(0..marked.size)]
+  for pronoun in ["you", "yourself", "yours", "me", "us"] {
+    question = "is it for {pattern.replace("_", pronoun)}"
+    for person in persons {
+      is_kept = person == :second or (person != :first and pronoun is "me" | "us")
+      expect (said(question, "yes", person) is not none) == is_kept
+    }
+  }
 }
