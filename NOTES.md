@@ -28,8 +28,9 @@
 - A question that asks for a noun falls back if its subject is a person "of" something, and a listed verb in "-ing" follows: "What is the owner of the car eating?" or "Who is the owner of the car driving the van?". "Block" isn't listed, so "Who is the owner of the car blocking the gate?" gives a statement. So does "What is the name of the person paying?". Only some twenty nouns are known to be persons. A word that's also listed as a noun isn't taken for the verb here, so "What is the owner of the car reading?" is read like "What is the date of your hotel booking?".
 - "Like" after a noun may be a verb or a preposition, so "Does your son like tea?" and "Would your guest like a wake-up call?" fall back. It's a preposition where a word that can only be a verb follows its noun, as in "Do guests like Ann arrive late?".
 - In a question, "you" is whoever answers, and "I" or "we" is whoever asks. The first person swaps them, so "Can we call you?" gives "You can call me." The third person changes only "you".
+- A question falls back if a pronoun that has to change is in doubt, or is joined to another word, as in "you/your family".
 - A fallback and a skipped question aren't put into the chosen person.
-- "Do", "does" or "did" stays where a verb that isn't listed would have to change, or where an "and" may join a second verb: "You did juggle."
+- "Do", "does" or "did" stays where a verb that isn't listed would have to change, or where a word such as "and", "&" or "then" may join a second verb: "You did juggle."
 - A no doesn't say more than it meant. "Must you leave?" gives "You need not leave", and a no to "might you" or "is everyone" falls back.
 - A yes turns "any" into "some", and a no turns "some" into "any". The terms of a promise or an acknowledgement aren't reworded, so a yes to "Do you agree to pay for any damage?" falls back.
 - A counted noun agrees with its number ("one room"), and isn't repeated if the answer has it. An answer that counts something else falls back.

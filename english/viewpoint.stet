@@ -1,6 +1,7 @@
 // Retells a clause in the person that the caller chose. In a question, "you" is whoever answers,
 // and "I" or "we" is whoever asks.
 
+import unicode
 import ../terms
 import ./clauses { Agreement, Clause }
 import ./gaps
@@ -116,8 +117,14 @@ fn retold_phrase(phrase: [Word], person: Person) -> List<Word>? {
     }
 
     (stem, contraction) = word.key.cut('\'')
-    (party, shown_role) = mention_in(stem) else continue
+    (party, shown_role) = mention_in(stem) else {
+      // The pronouns of "you/your family" can't be changed one by one.
+      if parties_in(word).any(party => retold_as(party, person) is not none) { return none }
+      continue
+    }
+
     new = retold_as(party, person) else continue
+    if may_be_other_word(phrase, at) { return none }
     if is_part_of_noun(phrase, at) { continue }
     if contraction is some(ending) {
       if ending != "d" { return none }
@@ -173,16 +180,52 @@ fn is_hidden_verb(phrase: [Word], at: Int) -> Bool {
     and clauses.auxiliary_of(before) is none
 }
 
+// A transcript writes "US" in lower case before these too.
+const after_country = set_of("""
+  address army citizen citizens citizenship dollar dollars military passport resident residents visa
+  """)
+
+// These can have a Roman numeral. The second set has one only when it's a title.
+const graded = set_of("class level part phase stage type war")
+const titles = set_of("annex appendix category chapter form grade schedule section tier title")
+
 // As in "a us citizen", "a coal mine", "type I" or "a thank you note".
 fn is_part_of_noun(phrase: [Word], at: Size) -> Bool {
   require at < phrase.size
 
   before = key_at(phrase, at - 1)
   match phrase[at].key {
-    "us" => lexicon.articles.has(before)
-    "mine" => lexicon.articles.has(before) or key_at(phrase, at - 2) is "a" | "an"
-    "i" => before is "type" | "war" | "class" | "phase" | "stage" | "part" | "level"
+    "us" if verbs.find_any(before)?.objects == some(:up_to_two) => false
+    "us" => lexicon.articles.has(before) or after_country.has(key_at(phrase, at + 1))
+    "mine" => lexicon.articles.has(before)
+      or key_at(phrase, at - 2) is "a" | "an"
+      or before is "coal" | "copper" | "diamond" | "gold" | "salt"
+    "i" => is_numeral(phrase, at)
     "you" => before == "thank" and lexicon.is_determiner(key_at(phrase, at - 2))
+    else => false
+  }
+}
+
+// Tells "part I" from "the part I ordered".
+fn is_numeral(phrase: [Word], at: Size) -> Bool {
+  noun = phrase.get(at - 1) else return false
+  if not (graded.has(noun.key) or (noun.is_label() and titles.has(noun.key))) { return false }
+  next = key_at(phrase, verb_after(phrase, at))
+  has_verb = is_past(next) or lexicon.is_base_verb(next) or clauses.auxiliary_of(next) is not none
+  not (has_verb and key_at(phrase, at - 2) == "the")
+}
+
+// As in "Portland, ME", "do you mine coal" or "the phase I study".
+fn may_be_other_word(phrase: [Word], at: Size) -> Bool {
+  require at < phrase.size
+
+  next = key_at(phrase, at + 1)
+  match phrase[at].key {
+    "me" => phrase[at].text == "ME"
+    "mine" => at == 0 and lexicon.is_content(next) and not gaps.begins_adverbial(next)
+    "i" => key_at(phrase, at - 2) == "the"
+      and graded.has(key_at(phrase, at - 1))
+      and lexicon.is_verb_like_noun(next)
     else => false
   }
 }
@@ -272,6 +315,17 @@ fn agreeing(verb: Word, agreement: Agreement) -> Word? {
   // "Put" may be in either tense.
   if base.past == base.base { none } else { Word(base.third_singular()) }
 }
+
+// Whom a word speaks of, even if it has marks in it, as "you/your" and "(my" do.
+fn parties_in(word: Word) -> List<Party> {
+  key = unicode.trim_where(word.key, c => not (unicode.is_letter(c) or unicode.is_digit(c)))
+
+  // An address speaks of no one, even if it's "example.com/me".
+  if key.has('.') or key.has('@') { return [] }
+  key.split_in(word_joiners).filter_map(part => mention_in(part.cut('\'').0)?.0)
+}
+
+const word_joiners = ascii_set("/,;&+()")
 
 // Whether a phrase says "I", "my", "you" or the like.
 pub fn mentions_a_party(phrase: [Word]) -> Bool {

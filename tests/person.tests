@@ -113,8 +113,11 @@ test "\"I\" is a numeral or the asker, whichever noun comes before it" {
     expect first("did you finish {title} I {ending}") == "I finished {title} I {ending}"
   }
 
+  expect first("are you in the phase I study") is none
   for verb in ["need", "chose", "ordered", "should take", "usually take"] {
-    expect first("is this the {noun} I {verb}") == "this is the {noun} you {verb}"
+    for written in [noun, title] {
+      expect first("is this the {written} I {verb}") == "this is the {written} you {verb}"
+    }
   }
 }
 
@@ -127,7 +130,8 @@ test "\"us\", \"ME\" and \"mine\" are only swapped where they're the asker" {
   }
 
   expect first("will you give us feedback") == "I will give you feedback"
-  expect first("is the coal for us") == "the coal is for you"
+  expect first("will you send us dollars") == "I will send you dollars"
+  expect first("is there coal for us") == "there is coal for you"
   expect first("did you use mine today") == "I used yours today"
 }
 
