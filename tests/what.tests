@@ -110,3 +110,7 @@ test "a verb in -ing after a person \"of\" something isn't taken into the subjec
   expect said("What is the name of the {person} paying?", "Bo")
     == "The name of the {person} paying is Bo."
 }
+
+test "an answer's \"my\" is quoted when it's in brackets too" {
+  expect said("Who is it for?", "Ann (my sister)") == `It is for "Ann (my sister)".`
+}
