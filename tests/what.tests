@@ -1,4 +1,4 @@
-import ./helpers { said }
+import ./helpers { choices, persons, said }
 
 fn second(question: Str, answer: Str) -> Text? { said(question, answer) }
 
@@ -113,4 +113,22 @@ test "a verb in -ing after a person \"of\" something isn't taken into the subjec
 
 test "an answer's \"my\" is quoted when it's in brackets too" {
   expect said("Who is it for?", "Ann (my sister)") == `It is for "Ann (my sister)".`
+}
+
+test "an answer that speaks of a party is quoted, whatever marks are around the pronoun" {
+  pronoun = each("me", "my son", "us", "our son", "you", "mine")
+  for pattern in choices(
+    "(_)|Ann (_)|Ann(_)|Ann/_|_/Ann|Ann,_|_; Ann|_&Ann|Ann+_|Ann -_|_. Ann|[_]"
+  ) {
+    answer = pattern.replace("_", pronoun)
+    for person in persons {
+      quote = if person == :first { "" } else { "\"" }
+      expect said("Who is it for?", answer, person) == "It is for {quote}{answer}{quote}."
+    }
+  }
+}
+
+test "an address or a code isn't quoted" {
+  answer = each("me@a.example", "a.example/me", "my.name", "I-94", "Mei", "the US")
+  expect said("What is it?", answer) == "It is {answer}."
 }
