@@ -325,11 +325,9 @@ fn parties_in(word: Word) -> List<Party> {
   key.split_in(word_joiners).filter_map(part => mention_in(part.cut('\'').0)?.0)
 }
 
-const word_joiners = ascii_set("/,;&+()")
+const word_joiners = ascii_set("/,;&+()!")
 
 // Whether a phrase says "I", "my", "you" or the like.
 pub fn mentions_a_party(phrase: [Word]) -> Bool {
-  phrase.any(word => mention_in(word.key.cut_in(word_enders).0) is not none)
+  phrase.any(word => not parties_in(word).is_empty())
 }
-
-const word_enders = ascii_set("'!)")
