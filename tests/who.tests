@@ -38,3 +38,8 @@ test "after a person \"of\" something, a verb in -ing falls back only if it's li
   expect restate("Who is the owner of the car blocking the gate?", "Ann")
     == Sentence { text: "The owner of the car blocking the gate is Ann.", kind: :statement }
 }
+
+test "an \"'s\" that stands for \"has\" isn't read as \"is\"" {
+  expect said("Who's already paid?", "Ann") is none
+  expect said("Where's your son been?", "Lima") is none
+}
