@@ -20,6 +20,7 @@
 - "Rarely" and "seldom" don't make a question negative, so a no to "Do you rarely smoke?" gives "You do not rarely smoke."
 - Each of ’ ‘ ʼ ´ and ` is read as an apostrophe, though a question with ‘ falls back, as if it had a quotation.
 - A question falls back if it has a quotation, brackets, "y/n" or a second question. That's known by a question mark, or by what follows a comma, "and", "or" or "but", as in "and do you drink" or "and for how long". Whatever follows "if so" or "if yes" counts as one too, with or without a comma, unless it's a condition such as "if so required". A closing "please" is dropped.
+- A question word's "'s" is read as "is". Where a participle shows that it may be "has", as in "Who's already paid?" or "Where's he been?", the question falls back.
 - "Above" or "below" belongs to the subject when all that follows it is one of "correct", "accurate", "complete", "right" or "true": "The information above is correct." Otherwise it doesn't: "Your temperature is above normal."
 - After a form of "be", a question falls back if a word that's listed both as a noun and as a verb in "-ing" comes straight after the subject's noun, and either ends the question or comes before an article or a possessive. So "What is your child reading?" falls back, and so does "What is your meter reading?". The words are "booking", "building", "meeting", "parking", "rating", "reading", "setting", "shipping", "shopping" and "spending".
 - A noun after "of" counts as the subject's noun there only where the word in "-ing" would otherwise end the subject, before an article or a possessive. So "Is the quality of the product meeting your needs?" falls back, and "What is the date of your hotel booking?" gives a statement.

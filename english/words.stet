@@ -2,7 +2,7 @@
 
 import unicode
 import ../terms
-import ./lexicon
+import ./contractions
 
 // The text is the word as it was written, and the key is the spelling that it's looked up by.
 pub data Word { text: Text, key: Text }
@@ -106,14 +106,9 @@ pub fn of_question(question: Str) -> List<Word>? {
   written = split(question.trim_suffix("?"))
   for at, word in written {
     if interrupts(word.text) { return none }
-
-    // "Who's paid" may be "who is paid" or "who has paid".
-    if word.key is "who's" | "what's" and lexicon.is_participle(key_at(written, at + 1)) {
-      return none
-    }
-
     (stem, ending) = word.key.cut('\'')
     if ending is some(short) and spelled_out(stem, short) is some(long) {
+      if long == "is" and contractions.may_be_has(stem, written[at + 1..]) { return none }
       words.push(Word(word.text.first_bytes(stem.size)))
       words.push(Word(long))
     } else {

@@ -34,18 +34,18 @@ const with_is: List<(Text, Text)> = [
   ("who is _ married to", "Bo"),
   ("who is already here", "Bo"),
   ("what is your preferred language", "Urdu"),
+  ("what is your longest lived pet", "Rex"),
   ("what is the amount paid", "$5"),
   ("what is the number of hours worked", "5"),
   ("what is the last place you lived", "Lima"),
 ]
 
-test "\"'s\" for \"has\" falls back, or gives what \"has\" gives" {
+test "\"'s\" for \"has\" falls back" {
   (pattern, answer) = with_has[each(0..with_has.size)]
   for subject in subjects {
     question = pattern.replace("_", subject)
     for person in persons {
-      result = said(question.replace(" has ", "'s "), answer, person)
-      if result is not none { expect result == said(question, answer, person) }
+      expect said(question.replace(" has ", "'s "), answer, person) is none
     }
   }
 }
