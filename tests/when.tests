@@ -56,3 +56,9 @@ test second {
   "When did you last eat?", "noon"             => "You last ate at noon."
   "When is good for you?", "Monday"            => none
 }
+
+test "a verb's particle isn't dropped, or put in front of the time" {
+  expect second("When did you put it on?", "May") == "You put it on in May."
+  expect second("When is check in?", "5pm") == "Check in is at 5pm."
+  expect second("When can you come by?", "Monday") is none
+}
