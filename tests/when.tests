@@ -62,3 +62,49 @@ test "a verb's particle isn't dropped, or put in front of the time" {
   expect second("When is check in?", "5pm") == "Check in is at 5pm."
   expect second("When can you come by?", "Monday") is none
 }
+
+test "a verb keeps its particle, and the time gets its own preposition" {
+  action = each(
+    "opt in",
+    "clock in",
+    "check in",
+    "hand it in",
+    "fill the form in",
+    "put it on",
+    "carry on",
+    "log on",
+    "bring it in",
+  )
+  for (opening, answer, told) in [
+    ("when", "May", "in May"),
+    ("when", "Monday", "on Monday"),
+    ("when", "tomorrow", "tomorrow"),
+    ("how soon", "noon", "at noon"),
+    ("what time", "5", "at 5"),
+    ("how long", "two days", "for two days"),
+    ("how long", "since May", "since May"),
+  ] {
+    expect second("{opening} will you {action}", answer) == "you will {action} {told}"
+  }
+}
+
+test "a closing word that may be a particle or the time's preposition falls back" {
+  opening = each("when", "what time", "what day")
+  for action in ["come by", "stop by", "drop by", "call by", "go through", "come through"] {
+    expect second("{opening} will it {action}", "noon") is none
+  }
+
+  expect second("{opening} will you pay by", "noon") == "you will pay by noon"
+  expect second("{opening} will you send it by", "noon") == "you will send it by noon"
+}
+
+test "a closing preposition that goes with the question's noun gives way to the answer's" {
+  (noun, preposition, answer, told) = each(
+    ("time", "at", "5", "at 5"),
+    ("day", "on", "Monday", "on Monday"),
+    ("date", "on", "May 5", "on May 5"),
+    ("month", "in", "May", "in May"),
+    ("year", "in", "2020", "in 2020"),
+  )
+  expect second("what {noun} will you retire {preposition}", answer) == "you will retire {told}"
+}
