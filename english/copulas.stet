@@ -37,5 +37,9 @@ pub fn subject_size(phrase: [Word]) -> Size? {
 pub fn subject_size_before_adverbial(phrase: [Word]) -> Size? {
   if subjects.size_in(phrase, :predicate) is some(size) { return size }
   _ = try subjects.run_at(phrase, 0)
+  if key_at(phrase, phrase.size - 2) == "check" and key_at(phrase, phrase.size - 1) == "in" {
+    return phrase.size
+  }
+
   if gaps.strandable.has(key_at(phrase, phrase.size - 1)) { phrase.size - 1 } else { phrase.size }
 }

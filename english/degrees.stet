@@ -14,8 +14,18 @@ pub fn filled_with_duration(ask: Ask, answer: [Word]) -> Clause? {
 
   clause = try ask.clause_before_adverbial()
   first = key_at(answer, 0)
+
+  // The last word of "how long have you been logged in" doesn't go with the answer, though that of
+  // "how long can you run a mile in" does.
+  end = clause.main_size()
+  has_particle = match key_at(clause.rest, end - 1) {
+    "on" | "under" => true
+    "in" => end <= gaps.main_verb(clause) + 2
+    else => false
+  }
+
   if first is "for" | "since" | "until" | "till" | "forever" | "overnight" | "all" {
-    if gaps.after_stranded(clause) is none and ask.preposition is none {
+    if (has_particle or gaps.after_stranded(clause) is none) and ask.preposition is none {
       return clause.inserting(gaps.adverbial(clause), [gaps.marker()])
     }
 
@@ -25,7 +35,7 @@ pub fn filled_with_duration(ask: Ask, answer: [Word]) -> Clause? {
   // A bare "three" could be days or years.
   size = amounts.quantity_size(answer)
   if size == 0 or size == answer.size { return none }
-  if ask.preposition is not none or gaps.lacks_noun(clause) {
+  if ask.preposition is not none or (gaps.lacks_noun(clause) and not has_particle) {
     return nouns.filled(ask, [gaps.marker()], none, answer)
   }
 

@@ -6,6 +6,7 @@ import ./clauses { Clause }
 import ./gaps
 import ./lexicon
 import ./nouns
+import ./verbs
 import ./words { Word, key_at, set_of }
 
 const weekdays = set_of("""
@@ -105,6 +106,31 @@ pub fn asks_when(ask: Ask, noun: [Word]) -> Bool {
 const choosing_verbs =
   set_of("book choose like mean need pick prefer recommend request say select want")
 
+// A closing "in" or "on" is the verb's unless it goes with the question's noun, as it does in "what
+// day do you arrive on".
+fn ends_in_particle(ask: Ask, clause: Clause) -> Bool {
+  unit = if ask.topic is :thing(noun) { key_at(noun, noun.size - 1) } else { "" }
+  end = clause.main_size()
+  before = key_at(clause.rest, end - 2)
+  if (verbs.find_any(before)?.base else before) is "arrive" | "born" | "depart" | "leave" {
+    return false
+  }
+
+  match key_at(clause.rest, end - 1) {
+    "in" if unit is not "month" | "year" => true
+    "on" if unit is not "day" | "days" | "date" => true
+    else => gaps.ends_in_particle(clause)
+  }
+}
+
+// "When can you come by" may ask about a visit or a deadline.
+fn may_end_in_particle(clause: Clause) -> Bool {
+  end = clause.main_size()
+  verb = verbs.find_any(key_at(clause.rest, end - 2)) else return false
+  key_at(clause.rest, end - 1) is "by" | "through"
+    and verb.base is "call" | "come" | "drop" | "fall" | "get" | "go" | "pass" | "stop"
+}
+
 pub fn filled(ask: Ask, answer: [Word]) -> Clause? {
   claim if result is some(done) { gaps.is_filled(done) }
 
@@ -114,7 +140,8 @@ pub fn filled(ask: Ask, answer: [Word]) -> Clause? {
   preposition = try lead_in(answer, asks_for_hour)
   var asked = ask.preposition
   end = clause.main_size()
-  if gaps.after_stranded(clause) == end and not gaps.ends_in_particle(clause) {
+  if gaps.after_stranded(clause) == end and not ends_in_particle(ask, clause) {
+    if may_end_in_particle(clause) { return none }
     asked = clause.rest.remove(end - 1)
   }
 

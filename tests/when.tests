@@ -55,6 +55,7 @@ test second {
   "At what age did you start?", "12"           => "You started at 12."
   "When did you last eat?", "noon"             => "You last ate at noon."
   "When is good for you?", "Monday"            => none
+  "When are you leaving on?", "Monday"         => "You are leaving on Monday."
 }
 
 test "a verb's particle isn't dropped, or put in front of the time" {
@@ -81,11 +82,18 @@ test "a verb keeps its particle, and the time gets its own preposition" {
     ("when", "tomorrow", "tomorrow"),
     ("how soon", "noon", "at noon"),
     ("what time", "5", "at 5"),
-    ("how long", "two days", "for two days"),
-    ("how long", "since May", "since May"),
   ] {
     expect second("{opening} will you {action}", answer) == "you will {action} {told}"
   }
+}
+
+test "so does a length of time, unless the closing word is its own" {
+  state = each("in", "logged in", "staying in", "on", "going on", "leaving it on", "under")
+  for (answer, told) in [("two days", "for two days"), ("since May", "since May")] {
+    expect second("how long have you been {state}", answer) == "you have been {state} {told}"
+  }
+
+  expect second("how long can you run a mile in", "8 minutes") == "you can run a mile in 8 minutes"
 }
 
 test "a closing word that may be a particle or the time's preposition falls back" {
