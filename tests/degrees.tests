@@ -34,3 +34,10 @@ test "never only answers how often" {
     each("What do you want?", "Where do you live?", "When do you smoke?", "How old are you?")
   expect said(question, "never") is none
 }
+
+test "an answer doesn't come between words that belong together" {
+  expect said("How long does it last?", "two days") == "It lasts for two days."
+  expect said("How did you pay last month's rent?", "card") == "You paid last month's rent by card."
+  expect said("How do you feel about it?", "fine") == "You feel fine about it."
+  expect said("Where are you from originally?", "Peru") == "You are from Peru originally."
+}
