@@ -1,5 +1,6 @@
 // Word order, tense and person in open questions, for every combination of known parts.
 
+import ./helpers { choices, said }
 import ./parts { Predicate, mistakes, tenses }
 
 // A question's opening, its verb's forms, the words after the verb, an answer, and then what the
@@ -81,3 +82,29 @@ test "when, how long and how often" { check(times) }
 test "where" { check(places) }
 test "how many and how much" { check(amounts) }
 test "how and why" { check(ways) }
+
+test "an answer goes before a closing time, and never into a verb or its object" {
+  (opening, answer, told) =
+    each(("how", "card", "by card"), ("where", "Lima", "in Lima"), ("what time", "noon", "at noon"))
+  for word in ["last", "next", "each", "every"] {
+    for time in choices("week|Monday|summer|May|time|night|morning|two weeks|other day") {
+      expect said("{opening} will you pay {word} {time}", answer)
+        == "you will pay {told} {word} {time}"
+    }
+
+    for object in choices("{word} month's rent|{word} bill|Ann's {word} bill") {
+      expect said("{opening} will you pay {object}", answer) == "you will pay {object} {told}"
+    }
+  }
+}
+
+test "an answer stays with the verb or preposition that asks for it" {
+  check([
+    shape("how long", "last lasts lasted lasted lasting", "", "two days", "for two days"),
+    shape("how", "feel feels felt felt feeling", "about your room", "fine", "fine about your room"),
+    shape("how sure", "feel feels felt felt feeling", "of it", "very", "very sure of it"),
+    shape("how far", live, "from Lima", "two miles", "two miles from Lima"),
+    shape("where", fly, "from normally", "Lima", "from Lima normally"),
+    shape("who", speak, "to mainly", "Bo", "to Bo mainly"),
+  ])
+}
