@@ -7,6 +7,7 @@ import ./gaps
 import ./lexicon
 import ./nouns
 import ./subjects
+import ./verbs
 import ./words { Word, key_at, set_of }
 
 pub fn filled_with_duration(ask: Ask, answer: [Word]) -> Clause? {
@@ -79,7 +80,7 @@ pub fn filled_with_degree(ask: Ask, adjective: Word, answer: [Word]) -> Clause? 
     return clause.inserting(clause.verb_position(), phrase)
   }
 
-  at = gaps.complement(clause) else gaps.adverbial(clause)
+  at = gaps.complement(clause) else gaps.description(clause)
   clause.inserting(at, phrase)
 }
 
@@ -87,11 +88,18 @@ pub fn filled_with_degree(ask: Ask, adjective: Word, answer: [Word]) -> Clause? 
 fn clause_with_degree(ask: Ask) -> Clause? {
   if clauses.auxiliary_of(ask.remainder[0].key) is some(:be(_))
       and subjects.run_at(ask.remainder, 1) is some(run)
-      and key_at(ask.remainder, run.end) is "about" | "from" | "to" | "with" {
+      and key_at(ask.remainder, run.end) is "about" | "from" | "to" | "with"
+      and not ends_in_verb(ask.remainder, run) {
     return clauses.with_subject(ask.remainder, run.end - 1)
   }
 
   ask.clause_before_adverbial()
+}
+
+// "Living" is no part of the subject in "how far is Ann living from Lima".
+fn ends_in_verb(phrase: [Word], run: subjects.Run) -> Bool {
+  last = key_at(phrase, run.end - 1)
+  run.end > run.head + 1 and lexicon.is_gerund(last) and verbs.has_form(last, :gerund)
 }
 
 // Returns the words that take the place of "how" and its adjective.

@@ -2,6 +2,7 @@
 
 import ./clauses { Clause }
 import ./lexicon
+import ./times
 import ./verbs
 import ./words { Word, key_at, set_of }
 
@@ -80,7 +81,11 @@ pub fn ends_in_particle(clause: Clause) -> Bool {
 pub fn after_stranded(clause: Clause) -> Int? {
   rest = clause.rest
   verb_at = main_verb(clause)
-  end = clause.main_size()
+
+  // An adverb may follow it, as in "where are you from originally", but not in "for now".
+  size = clause.main_size()
+  last = key_at(rest, size - 1)
+  end = if lexicon.adverbs.has(last) and last.ends_with("ly") { size - 1 } else { size }
   if (end - 1 > verb_at or clause.auxiliary is :be(_)) and strandable.has(key_at(rest, end - 1)) {
     return end
   }
@@ -174,6 +179,31 @@ fn begins_rate(rest: [Word], at: Size) -> Bool {
     or (key == "a" and key_at(rest, at + 1) is "day" | "night" | "week" | "month" | "year")
 }
 
+// Tells "go next" and "pay last month" from "pay last month's rent" and "does it last".
+fn is_time_at(clause: Clause, at: Size, verb_at: Int) -> Bool {
+  key = key_at(clause.rest, at)
+  if lexicon.time_adverbs.has(key) { return true }
+  if not begins_time(key) or (at == verb_at and clause.auxiliary is not :be(_)) { return false }
+  next = key_at(clause.rest, at + 1)
+  takes_object = verbs.find_any(key_at(clause.rest, verb_at))?.objects != some(:no_object)
+  times.names_time(next) or begins_adverbial(next) or (at == verb_at + 1 and not takes_object)
+}
+
+// A description follows "feel" straight away, and a distance comes before its "from".
+pub fn description(clause: Clause) -> Int {
+  claim 0 <= result <= clause.rest.size
+
+  at = main_verb(clause) + 1
+  next = key_at(clause.rest, at)
+  follows_verb = match listed_verb(clause)?.base else "" {
+    "feel" => lexicon.prepositions.has(next)
+    "live" | "stay" | "work" => next == "from"
+    else => false
+  }
+
+  if follows_verb { at } else { adverbial(clause) }
+}
+
 // Returns where a phrase that says when, where or how goes. That's the end of the main clause, but
 // before a closing "tomorrow", "per week" or "to relax".
 pub fn adverbial(clause: Clause) -> Int {
@@ -187,7 +217,7 @@ pub fn adverbial(clause: Clause) -> Int {
     before = key_at(rest, at - 1)
     next = key_at(rest, at + 1)
     if lexicon.prepositions.has(before) or lexicon.is_determiner(before) { continue }
-    if begins_time(key) or begins_rate(rest, at) { return at }
+    if is_time_at(clause, at, verb_at) or begins_rate(rest, at) { return at }
 
     is_purpose = key == "to" and lexicon.is_base_verb(next) and not lexicon.is_verb_like_noun(next)
     if at == verb_at + 1 and is_purpose { return at }

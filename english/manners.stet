@@ -34,7 +34,11 @@ pub fn filled_with_manner(ask: Ask, answer: [Word]) -> Clause? {
   }
 
   phrase = words.split(try manner_lead_in(answer)) + [gaps.marker()]
-  clause.inserting(gaps.adverbial(clause), phrase)
+  is_adjective = answer.all(word => is_descriptive(word.key))
+  clause.inserting(
+    if is_adjective { gaps.description(clause) } else { gaps.adverbial(clause) },
+    phrase,
+  )
 }
 
 fn manner_lead_in(answer: [Word]) -> Str? {

@@ -64,10 +64,11 @@ pub fn filled(ask: Ask, answer: [Word]) -> Clause? {
   claim if result is some(done) { gaps.is_filled(done) }
 
   var clause = try ask.clause_before_adverbial()
-  var asked = ask.preposition
+  var asked = ask.preposition, stranded_at: Size? = none
   if gaps.after_stranded(clause) is some(at)
       and key_at(clause.rest, at - 1) is "from" | "to" | "at" {
     asked = clause.rest.remove(at - 1)
+    stranded_at = at - 1
   }
 
   // "Where did you go to school" has its destination already.
@@ -84,5 +85,5 @@ pub fn filled(ask: Ask, answer: [Word]) -> Clause? {
     words.split(try lead_in(answer, gaps.listed_verb(clause)?.base else "")) + [gaps.marker()]
   }
 
-  clause.inserting(gaps.place(clause), phrase)
+  clause.inserting(stranded_at else gaps.place(clause), phrase)
 }

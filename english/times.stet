@@ -55,6 +55,16 @@ fn needs_no_preposition(answer: [Word]) -> Bool {
     or key_at(answer, answer.size - 1) == "ago"
 }
 
+// Whether a word makes a time of the "last" or "every" before it.
+pub fn names_time(key: Str) -> Bool {
+  amounts.is_time_unit(key)
+    or amounts.is_number(key)
+    or weekdays.has(key)
+    or months.has(key)
+    or periods.has(key)
+    or key is "christmas" | "easter" | "few" | "other" | "quarter" | "season" | "term" | "time"
+}
+
 // "9:30", "5pm", "five o'clock" or "half past two".
 fn is_clock_time(answer: [Word]) -> Bool {
   first = key_at(answer, 0)

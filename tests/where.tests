@@ -25,6 +25,8 @@ fn second(question: Str, answer: Str) -> Text? { said(question, answer) }
 test second {
   "Where are you going on Monday?", "Lima"        => "You are going to Lima on Monday."
   "Where did you go yesterday?", "home"           => "You went home yesterday."
+  "Where will you go next?", "Lima"               => "You will go to Lima next."
+  "Where did you go last trip?", "Lima"           => "You went to Lima last trip."
   "Where do you go to eat?", "the market"         => "You go to the market to eat."
   "Where should we send it?", "the office"        => "We should send it to the office."
   "Where are you from?", "Peru"                   => "You are from Peru."
