@@ -83,3 +83,8 @@ test second {
   "How much of it did you eat?", "a bit"              => "You ate a bit of it."
   "How much longer do you need?", "an hour"           => none
 }
+
+test "days that are left or lost aren't how long something went on" {
+  expect said("How many days do you have left?", "two") == "You have two days left."
+  expect said("How many nights did you cancel?", "two") == "You canceled two nights."
+}
