@@ -108,3 +108,31 @@ test "an answer stays with the verb or preposition that asks for it" {
     shape("who", speak, "to mainly", "Bo", "to Bo mainly"),
   ])
 }
+
+test "what's counted is the verb's object, whether or not it's a time" {
+  (opening, answer, told) = each(
+    ("how many tickets", "two", "two tickets"),
+    ("how many days", "two", "two days"),
+    ("how many nights", "one", "one night"),
+    ("how much money", "$5", "$5"),
+    ("how much time", "an hour", "an hour"),
+  )
+  check([
+    shape(opening, "lose loses lost lost losing", "", answer, told),
+    shape(opening, "cancel cancels canceled canceled canceling", "", answer, told),
+  ])
+
+  for verb in ["waste", "skip"] {
+    expect said("{opening} will you {verb}", answer) == "you will {verb} {told}"
+  }
+
+  for (asked, start) in [
+    ("do you", "you have"),
+    ("did Ann", "Ann had"),
+    ("will we", "we will have"),
+  ] {
+    for rest in ["left", "remaining", "left this year"] {
+      expect said("{opening} {asked} have {rest}", answer) == "{start} {told} {rest}"
+    }
+  }
+}
