@@ -160,7 +160,8 @@ pub fn filled_with_count(ask: Ask, noun: [Word], answer: [Word]) -> Clause? {
       return clause.inserting(gaps.adverbial(clause), phrase)
     }
 
-    if ending is "" | "a" | "per" | "each" and not gaps.lacks_noun(clause) {
+    is_object = gaps.lacks_noun(clause) or gaps.takes_time_as_object(clause)
+    if ending is "" | "a" | "per" | "each" and not is_object {
       return clause.inserting(gaps.adverbial(clause), try nouns.after("for", phrase, answer))
     }
   }

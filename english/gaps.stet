@@ -29,6 +29,7 @@ const linking_verbs = set_of("""
 // Returns the position of the last verb in a chain such as "be planning to bring".
 pub fn main_verb(clause: Clause) -> Int {
   var at = clause.verb_position()
+  if has_some_left(clause) { return at }
   while at < clause.rest.size {
     decreases clause.rest.size - at
 
@@ -47,6 +48,15 @@ pub fn main_verb(clause: Clause) -> Int {
   }
 
   at
+}
+
+// "Have" is the main verb of "what do you have left", but not of "will you have left the hotel".
+fn has_some_left(clause: Clause) -> Bool {
+  at = clause.verb_position()
+  clause.auxiliary is :do(_) | :modal("will")
+    and key_at(clause.rest, at) == "have"
+    and key_at(clause.rest, at + 1) is "left" | "remaining"
+    and not lexicon.begins_noun_phrase(key_at(clause.rest, at + 2))
 }
 
 // Any word may be a verb after "want to", but not after "going to" or "prefer to".
@@ -151,6 +161,7 @@ pub fn object(clause: Clause) -> Int? {
   if key_at(rest, verb_at - 2) == "need" and objects is :no_object | :optional { return none }
 
   var at = verb_at + 1
+  if has_some_left(clause) { return at }
   if is_particle(key_at(rest, at)) and key_at(rest, at + 1) != "of" { at += 1 }
   if objects == :up_to_two and not begins_adverbial(key_at(rest, at)) {
     // The other object comes first, as in "what did you give your son".
@@ -250,6 +261,12 @@ pub fn lacks_noun(clause: Clause) -> Bool {
   after_stranded(clause) is not none
     or (clause.rest.is_empty() or key_at(clause.subject, 0) == "there")
     or lacks_object(clause)
+}
+
+// These needn't have an object, but a time after one of them is its object.
+pub fn takes_time_as_object(clause: Clause) -> Bool {
+  verb = listed_verb(clause)?.base else key_at(clause.rest, main_verb(clause))
+  verb is "cancel" | "lose" | "skip" | "skipped" | "waste" | "wasted" and object(clause) is not none
 }
 
 pub fn lacks_object(clause: Clause) -> Bool {
