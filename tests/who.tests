@@ -43,3 +43,9 @@ test "an \"'s\" that stands for \"has\" isn't read as \"is\"" {
   expect said("Who's already paid?", "Ann") is none
   expect said("Where's your son been?", "Lima") is none
 }
+
+test "a question that asks for its subject isn't turned round" {
+  expect said("How many guests are children?", "two") == "two guests are children."
+  expect said("What time is best for you?", "5pm") == "5pm is best for you."
+  expect said("Who has a car parked outside?", "Ann") is none
+}
