@@ -1,6 +1,6 @@
 // Tense, agreement and person where the subject is the answer, "anyone" or an inner clause's "you".
 
-import ./helpers { persons, said }
+import ./helpers { choices, persons, said }
 import ./parts { Number, conjugated, retold, subjects, tenses }
 
 // Each is a question's opening and its number, an answer, and the subject that they make and its
@@ -129,4 +129,39 @@ test "an adverb doesn't hide a verb that has to agree" {
       expect result == "it is true that {name} {adverb} {conjugated("am/is/are", number, "")} ill"
     }
   }
+}
+
+test "a question that asks for its subject keeps its other words in their order" {
+  (opening, answer, subject, rests) = each(
+    ("how many guests", "two", "two guests", plural_rests),
+    ("how many of the guests", "two", "two of the guests", plural_rests),
+    ("who", "Ann", "Ann", singular_rests),
+    ("which guest", "Ann", "Ann", singular_rests),
+    ("what time", "5pm", "5pm", choices("is best|is best for you|was best today")),
+  )
+  for rest in rests {
+    for at, person in persons {
+      result = said("{opening} {rest}", answer, person)
+
+      // These have the shape of "who has a doctor seen".
+      if result is none and rest.contains(" a") and rest.starts_with("ha") { continue }
+      expect result == "{subject} {retold(rest, at)}"
+    }
+  }
+}
+
+const plural_rests = choices("""
+  are children|are adults|were smokers|are vegetarian|are full time students|are ready
+  |have a car parked here|have an account registered|will help pay
+  """)
+const singular_rests = choices("""
+  is best|is best for you|has a car parked outside|has a room booked|will help pay|can help clean
+  """)
+
+test "one that only looks like it still has its own subject" {
+  expect said("How many rooms are guests using?", "two") == "Guests are using two rooms."
+  expect said("How many miles is Lima?", "two") == "Lima is two miles."
+  expect said("How many days are courses?", "two") == "Courses are two days."
+  expect said("What has a doctor prescribed?", "rest") == "A doctor has prescribed rest."
+  expect said("How many guests are children?", "one") is none
 }
