@@ -34,6 +34,7 @@ pub fn lacks_subject(phrase: [Word]) -> Bool {
   match auxiliary {
     :be(_) => lexicon.prepositions.has(next) or is_predicate_by_itself(phrase[1 + at..])
     :have(_) => lexicon.is_participle(next) or has_object(phrase)
+    :modal(_) if next == "help" => true
     :modal(_) => lexicon.is_base_verb(next) and subjects.size_in(phrase[1..], :base_verb) is none
     :do(_) | :absent => false
   }
@@ -44,7 +45,8 @@ fn is_predicate_by_itself(phrase: [Word]) -> Bool {
   require not phrase.is_empty()
 
   first = phrase[0].key
-  if first is "there" | "today" | "tomorrow" or not subjects.is_predicate(first) { return false }
+  if first is "there" | "today" | "tomorrow" { return false }
+  if not (subjects.is_predicate(first) or first == "best") { return false }
 
   // In "what is Fred still eating", the first word only looks like a participle.
   if phrase[0].is_label()

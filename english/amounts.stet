@@ -1,10 +1,12 @@
 // Fits an answer to "how many" or "how much".
 
+import ./agents
 import ./asks { Ask }
 import ./clauses { Agreement, Clause }
 import ./gaps
 import ./lexicon
 import ./nouns
+import ./subjects
 import ./words { Word, key_at, set_of }
 
 const number_words = set_of("""
@@ -133,6 +135,18 @@ pub fn amount(noun: [Word], answer: [Word]) -> List<Word>? {
   if noun[0].key == "of" { marker + noun } else { marker + [Word("of")] + noun }
 }
 
+// Tells "are children" from "are guests using" and "are there".
+fn says_what_they_are(remainder: [Word]) -> Bool {
+  remainder.size > 1
+    and remainder[0].key is "are" | "were"
+    and remainder[1..].all(word => {
+      lexicon.is_content(word.key)
+        and not word.key.ends_with("ing")
+        and (lexicon.adjectives.has(word.key) or not subjects.is_predicate(word.key))
+    })
+    and not subjects.is_predicate(remainder[remainder.size - 1].key)
+}
+
 pub fn filled_with_count(ask: Ask, noun: [Word], answer: [Word]) -> Clause? {
   claim if result is some(done) { gaps.is_filled(done) }
 
@@ -150,9 +164,16 @@ pub fn filled_with_count(ask: Ask, noun: [Word], answer: [Word]) -> Clause? {
     }
   }
 
-  // A count of times, or of nights, may say how often or how long, and not what.
   head = head_of(noun) else noun.size
   unit = key_at(noun, head)
+  if not is_unit(unit) and says_what_they_are(ask.remainder) {
+    // "One guest is children" would need a second noun to change.
+    last = key_at(ask.remainder, ask.remainder.size - 1)
+    if agreement != :plural and nouns.is_plural(last) { return none }
+    return agents.clause_with(phrase, agreement, ask.remainder)
+  }
+
+  // A count of times, or of nights, may say how often or how long, and not what.
   if (unit == "times" or is_time_unit(unit)) and not ask.is_for_subject() {
     clause = try ask.clause_before_adverbial()
     ending = key_at(noun, head + 1)

@@ -70,7 +70,18 @@ fn may_continue_noun(word: Word) -> Bool {
 }
 
 // Reads the remainder as a clause that a noun would complete.
-pub fn Ask.clause_before_noun(self) -> Clause? { clause_of(@remainder, copulas.subject_size) }
+pub fn Ask.clause_before_noun(self) -> Clause? {
+  // Nothing tells "who has a car parked" from "who has a doctor seen".
+  if @may_be_for_owner() { none } else { clause_of(@remainder, copulas.subject_size) }
+}
+
+fn Ask.may_be_for_owner(self) -> Bool {
+  @preposition is none
+    and @topic is not :thing([]) | :amount(_)
+    and not (@topic is :count(_) and key_at(@remainder, 0) == "has")
+    and clauses.auxiliary_of(key_at(@remainder, 0)) is some(:have(_))
+    and key_at(@remainder, 1) is "a" | "an"
+}
 
 // Reads the remainder as a clause that a time, a place or the like would complete.
 pub fn Ask.clause_before_adverbial(self) -> Clause? {

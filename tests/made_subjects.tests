@@ -163,5 +163,8 @@ test "one that only looks like it still has its own subject" {
   expect said("How many miles is Lima?", "two") == "Lima is two miles."
   expect said("How many days are courses?", "two") == "Courses are two days."
   expect said("What has a doctor prescribed?", "rest") == "A doctor has prescribed rest."
+  expect said("How many pills has a doctor given you?", "two")
+    == "A doctor has given you two pills."
+  expect said("How many cars are electric?", "one") == "one car is electric."
   expect said("How many guests are children?", "one") is none
 }
