@@ -88,3 +88,9 @@ test "days that are left or lost aren't how long something went on" {
   expect said("How many days do you have left?", "two") == "You have two days left."
   expect said("How many nights did you cancel?", "two") == "You canceled two nights."
 }
+
+test "a count of one gets a real singular" {
+  expect one("grandchildren") == "You have one grandchild."
+  expect one("selfies") == "You have one selfie."
+  expect said("How many rooms do you need?", "one more") == "You need one more room."
+}
