@@ -79,8 +79,10 @@ pub fn count(noun: [Word], answer: [Word]) -> (List<Word>, Agreement)? {
   size = quantity_size(answer)
   if size == 0 or answer.any(word => is_measure(word.key)) { return none }
   last = answer[size - 1].key
+  number_at = if last == "more" and size > 1 { size - 2 } else { size - 1 }
   is_one = last is "a" | "an"
-    or (last is "one" | "1" and not answer[..size - 1].any(word => is_number(word.key)))
+    or (answer[number_at].key is "one" | "1"
+      and not answer[..number_at].any(word => is_number(word.key)))
   agreement: Agreement = if is_one { :third_singular } else { :plural }
   var counted = copy noun
   head = head_of(noun)
@@ -90,6 +92,7 @@ pub fn count(noun: [Word], answer: [Word]) -> (List<Word>, Agreement)? {
   repeated = answer[if key_at(answer, size) == "of" { size + 1 } else { size }..]
   if repeated.is_empty() {
     if size < answer.size or (hedges.has(last) and last != "more") { return none }
+    if last == "more" and key_at(counted, 0) == "more" { _ = counted.remove(0) }
     needs_of = vague_with_of.has(last) and key_at(noun, 0) is not "" | "of"
     return ([gaps.marker()] + words.split(if needs_of { "of" } else { "" }) + counted, agreement)
   }

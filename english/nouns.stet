@@ -40,22 +40,50 @@ pub fn is_ordinal(key: Str) -> Bool {
   key.get(0) is some('0'..='9') and key.last_bytes(2) is "st" | "nd" | "rd" | "th"
 }
 
-table irregular_singular(plural: Str) -> Str? {
-  "people"   => "person"
-  "children" => "child"
-  "men"      => "man"
-  "women"    => "woman"
-  "feet"     => "foot"
-  "teeth"    => "tooth"
-  "wives"    => "wife"
-  "knives"   => "knife"
-  "lives"    => "life"
-  "loaves"   => "loaf"
-  "shelves"  => "shelf"
-  "halves"   => "half"
-  "series"   => "series"
-  "species"  => "species"
-  else       => none
+// Each is a plural's ending and its singular's, where that isn't the plural less an "s" or "es". A
+// word may have more in front of one, as "grandchildren" does.
+const irregular_endings: List<(Text, Text)> = [
+  ("people", "person"),
+  ("children", "child"),
+  ("women", "woman"),
+  ("emen", "eman"),
+  ("smen", "sman"),
+  ("mice", "mouse"),
+  ("geese", "goose"),
+  ("feet", "foot"),
+  ("teeth", "tooth"),
+  ("wives", "wife"),
+  ("knives", "knife"),
+  ("leaves", "leaf"),
+  ("loaves", "loaf"),
+  ("shelves", "shelf"),
+  ("halves", "half"),
+  ("calves", "calf"),
+  ("wolves", "wolf"),
+  ("scarves", "scarf"),
+  ("thieves", "thief"),
+  ("quizzes", "quiz"),
+  ("diagnoses", "diagnosis"),
+  ("analyses", "analysis"),
+  ("crises", "crisis"),
+  ("taxis", "taxi"),
+  ("menus", "menu"),
+]
+
+// These are whole words, since "specimen" and "olives" only end like them.
+table irregular_word(plural: Str) -> Str? {
+  "men"     => "man"
+  "lives"   => "life"
+  "skis"    => "ski"
+  "series"  => "series"
+  "species" => "species"
+  else      => none
+}
+
+fn irregular_singular(key: Str) -> Text? {
+  if irregular_word(key) is some(word) { return word }
+  (plural, one) = try irregular_endings.first_where(((ending, _)) => key.ends_with(ending))
+  key.trim_suffix(plural) + one
 }
 
 pub fn is_plural(key: Str) -> Bool {
@@ -64,16 +92,23 @@ pub fn is_plural(key: Str) -> Bool {
 }
 
 // These break the rules below for whether a plural's "e" belongs to its singular.
-const keep_e = set_of("aches brownies calories cookies headaches movies pies smoothies ties")
-const drop_e = set_of("bonuses buses campuses heroes lenses potatoes tomatoes viruses")
+const keep_e = set_of("""
+  aches backaches brownies calories cookies headaches hoodies lies movies niches pies quiches
+  selfies smoothies ties toothaches zombies
+  """)
+
+const drop_e = set_of("""
+  bonuses buses campuses heroes lenses mangoes minibuses potatoes statuses tomatoes viruses
+  """)
 
 pub fn singular(plural: Str) -> Text {
   key = plural.lower_ascii()
   if irregular_singular(key) is some(irregular) { return irregular }
-  if keep_e.has(key) { return plural.trim_suffix("s") }
+  if keep_e.has(key) { return plural.first_bytes(plural.size - 1) }
   if plural.strip_suffix("ies") is some(stem) { return "{stem}y" }
+  if plural.strip_suffix("IES") is some(stem) { return "{stem}Y" }
   drops_e = drop_e.has(key) or ["sses", "xes", "ches", "shes"].any(ending => key.ends_with(ending))
-  plural.trim_suffix(if drops_e { "es" } else { "s" })
+  plural.first_bytes(plural.size - if drops_e { 2 } else { 1 })
 }
 
 // How a verb agrees with an answer that's its subject, or none if the answer can't be one.

@@ -92,7 +92,9 @@ test "days that are left or lost aren't how long something went on" {
 test "a count of one gets a real singular" {
   expect one("grandchildren") == "You have one grandchild."
   expect one("selfies") == "You have one selfie."
+  expect one("BABIES") == "You have one BABY."
   expect said("How many rooms do you need?", "one more") == "You need one more room."
+  expect said("How many more rooms do you need?", "one more") == "You need one more room."
 }
 
 // Each is a singular and its plural, spelled out apart from the code's rules.
