@@ -41,3 +41,9 @@ test "an answer doesn't come between words that belong together" {
   expect said("How do you feel about it?", "fine") == "You feel fine about it."
   expect said("Where are you from originally?", "Peru") == "You are from Peru originally."
 }
+
+test "an adjective isn't added to an answer that's no measure of it" {
+  expect said("How old are you?", "30 next week") is none
+  expect said("How late can you stay?", "9pm") is none
+  expect said("How old is your son?", "5 and a half") == "Your son is 5 and a half."
+}
