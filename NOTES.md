@@ -35,4 +35,5 @@
 - A no doesn't say more than it meant. "Must you leave?" gives "You need not leave", and a no to "might you" or "is everyone" falls back.
 - A yes turns "any" into "some", and a no turns "some" into "any". The terms of a promise or an acknowledgement aren't reworded, so a yes to "Do you agree to pay for any damage?" falls back.
 - A counted noun agrees with its number ("one room"), and isn't repeated if the answer has it. An answer that counts something else falls back.
+- "Old", "late", "tall" and the like follow an answer that ends in one of their units: "six months old". With another unit, as in "9pm" for "how late", the answer falls back.
 - An answer's closing full stop is dropped, unless it's an abbreviation's, as in "5 p.m.".

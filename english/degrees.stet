@@ -67,7 +67,35 @@ pub fn filled_with_frequency(ask: Ask, answer: [Word]) -> Clause? {
 }
 
 // These follow their measure, as in "six feet tall". Others, such as "heavy", don't.
-const dimensions = set_of("deep early high late old tall thick wide")
+const spans = set_of("early late old")
+const dimensions = set_of("deep high tall thick wide")
+
+const short_time_units = set_of("hr hrs min mins mo mos mths wk wks yr yrs")
+const length_units = set_of("""
+  centimeter centimeters centimetre centimetres cm fathoms feet floors foot ft in inch inches
+  kilometers kilometres km m meter meters metre metres mile miles millimeters millimetres mm storeys
+  stories yard yards
+  """)
+
+const figure_chars = ascii_set("0123456789.,")
+
+// Whether an answer that begins with a quantity ends in a unit of this adjective.
+fn is_measure_of(adjective: Str, answer: [Word]) -> Bool {
+  last = key_at(answer, answer.size - 1)
+  unit = last.trim_start_chars(figure_chars).trim_suffix(".")
+
+  // "Next week" has no number of its own.
+  before = key_at(answer, answer.size - 2)
+  is_counted = last.get(0) is some('0'..='9')
+    or amounts.quantity_size(answer) == answer.size - 1
+    or amounts.is_number(before)
+  if not is_counted { return false }
+  if spans.has(adjective) {
+    return amounts.is_time_unit(unit) or short_time_units.has(unit)
+  }
+
+  length_units.has(unit) or unit.starts_with("'") or unit == "\""
+}
 
 pub fn filled_with_degree(ask: Ask, adjective: Word, answer: [Word]) -> Clause? {
   claim if result is some(done) { gaps.is_filled(done) }
@@ -113,10 +141,13 @@ fn degree(adjective: Word, answer: [Word]) -> List<Word>? {
   if size == 0 { return none }
 
   // A bare number is an age. Otherwise it's a score, or has lost its unit.
-  if amounts.is_number(last) {
+  if amounts.is_number(last) or (last == "half" and size == answer.size) {
     return if adjective.key == "old" { [gaps.marker()] } else { none }
   }
 
-  if dimensions.has(adjective.key) { return [gaps.marker(), adjective] }
+  if spans.has(adjective.key) or dimensions.has(adjective.key) {
+    return if is_measure_of(adjective.key, answer) { [gaps.marker(), adjective] } else { none }
+  }
+
   if adjective.key is "big" | "far" | "fast" | "heavy" | "large" { [gaps.marker()] } else { none }
 }
