@@ -97,3 +97,8 @@ test "a closing participle may be what's said of the subject" {
   expect denial("Is the person driving the car insured?") is none
   expect said("Is your son getting married?", "yes") == "Your son is getting married."
 }
+
+test "a measure and its adjective are both said of the subject" {
+  expect denial("Is your son 18 years old?") == "Your son is not 18 years old."
+  expect said("Is the driver over 21 years old?", "yes") == "The driver is over 21 years old."
+}
