@@ -1,5 +1,6 @@
 // Word order, tense and person in yes-or-no questions, for every combination of known parts.
 
+import ./helpers { choices, said }
 import ./parts { Predicate, mistakes, tenses }
 
 fn predicate(verb: Str, rest: Str) -> Predicate { Predicate { verb, asked: rest, told: rest } }
@@ -27,4 +28,23 @@ test "a yes or a no keeps the subject, the tense and the rest" {
     expect mistakes("", tense.asked, tense.told, said_of, "yes") == []
     expect mistakes("", tense.asked, tense.denied, said_of, "no") == []
   }
+}
+
+test "a measure goes with its adjective, and not with the subject" {
+  hedge = each("", "over", "under", "at least", "more than", "about")
+  for measure in choices("""
+    18 years old|one year old|twenty one years old|6 feet tall|two hours late|20 weeks pregnant
+    """) {
+    said_of = predicate("", "{hedge} {measure}".trim())
+    for forms in ["am/is/are", "was/was/were"] {
+      expect mistakes("", "{forms} _", forms, said_of, "yes") == []
+      expect mistakes("", "{forms} _", "{forms} not", said_of, "no") == []
+    }
+  }
+}
+
+test "a number that's a part of the subject stays there" {
+  subject = each("a stay of two weeks", "room 12", "flight 123")
+  adjective = each("free", "long", "late")
+  expect said("was {subject} {adjective}", "no") == "{subject} was not {adjective}"
 }
