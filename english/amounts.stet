@@ -36,6 +36,9 @@ pub fn is_number(key: Str) -> Bool {
   is_figure or key.split('-').all(part => number_words.has(part))
 }
 
+// Whether a word can be in a number such as "at least twenty one".
+pub fn is_part_of_number(key: Str) -> Bool { is_number(key) or hedges.has(key) }
+
 // A figure that has its unit attached, such as "$5" or "500ml".
 fn is_measure(key: Str) -> Bool {
   not is_number(key) and key.chars.first() is some('0'..='9' | '$' | '€' | '£' | '¥')

@@ -1,6 +1,7 @@
 // Finds where a question's subject ends. There's no list of nouns, so this looks for the start of
 // whatever follows the subject, and gives up where there's more than one likely place.
 
+import ./amounts
 import ./lexicon
 import ./verbs
 import ./words { Word, key_at, set_of }
@@ -32,6 +33,12 @@ pub fn size_in(phrase: [Word], follower: Follower) -> Size? {
     return if is_one_subject(phrase[..phrase.size - 1]) { phrase.size - 1 } else { none }
   }
 
+  if follower == :complement and closing_measure(phrase) is some(at) and is_bare(phrase[..at]) {
+    // The measure may be the last noun's in "is the room for guests over 18 years old".
+    has_link = phrase[..at].any(word => lexicon.prepositions.has(word.key) and word.key != "of")
+    return if has_link { none } else { at }
+  }
+
   // Each pass takes one more run, as in "the price | of the room | on the left".
   var start = 0, has_only_of = true
   while start < phrase.size {
@@ -58,6 +65,35 @@ pub fn size_in(phrase: [Word], follower: Follower) -> Size? {
   }
 
   none
+}
+
+const measured = set_of("deep early high late long old overdue pregnant tall thick wide")
+
+// The position of an ending such as "over 18 years old", where a noun comes before it.
+fn closing_measure(phrase: [Word]) -> Size? {
+  claim if result is some(at) { at <= phrase.size }
+
+  unit_at = phrase.size - 2
+  if unit_at < 2 or not measured.has(phrase[unit_at + 1].key) { return none }
+  if not (amounts.is_unit(phrase[unit_at].key) and amounts.is_number(phrase[unit_at - 1].key)) {
+    return none
+  }
+
+  noun_at = try phrase[..unit_at].find_last_where(word => not amounts.is_part_of_number(word.key))
+  noun = phrase[noun_at]
+  is_noun = lexicon.is_content(noun.key) and (noun.is_label() or not lexicon.is_modifier(noun.key))
+  if not (is_noun or lexicon.demonstratives.has(noun.key)) { return none }
+
+  // The first figure is the noun's in "is flight 123 two hours late".
+  is_numbered = phrase[noun_at + 1].is_figure() and amounts.is_number(key_at(phrase, noun_at + 2))
+  noun_at + if is_numbered { 2 } else { 1 }
+}
+
+// Whether nothing is said of a subject yet, as it is in "your son arriving" or "your son a child".
+fn is_bare(phrase: [Word]) -> Bool {
+  is_one_subject(phrase) and not phrase.any(word => {
+    lexicon.is_gerund(word.key) or (lexicon.is_participle(word.key) and not word.is_label())
+  })
 }
 
 // Tells "is the information above correct" from "is your temperature above normal".

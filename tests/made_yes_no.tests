@@ -44,7 +44,7 @@ test "a measure goes with its adjective, and not with the subject" {
 }
 
 test "a number that's a part of the subject stays there" {
-  subject = each("a stay of two weeks", "room 12", "flight 123")
+  subject = each("a stay of two weeks", "room 12", "flight 123", "the number 12 bus")
   adjective = each("free", "long", "late")
   expect said("was {subject} {adjective}", "no") == "{subject} was not {adjective}"
 }

@@ -100,5 +100,7 @@ test "a closing participle may be what's said of the subject" {
 
 test "a measure and its adjective are both said of the subject" {
   expect denial("Is your son 18 years old?") == "Your son is not 18 years old."
+  expect denial("Is flight 123 two hours late?") == "Flight 123 is not two hours late."
+  expect denial("Is the room for guests over 18 years old?") is none
   expect said("Is the driver over 21 years old?", "yes") == "The driver is over 21 years old."
 }
