@@ -49,3 +49,8 @@ test "a question that asks for its subject isn't turned round" {
   expect said("What time is best for you?", "5pm") == "5pm is best for you."
   expect said("Who has a car parked outside?", "Ann") is none
 }
+
+test "\"nobody\" or \"never\" after \"must\" doesn't forbid what it only excused" {
+  expect said("Who must sign?", "nobody") is none
+  expect said("How often must you take it?", "never") is none
+}
