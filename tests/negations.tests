@@ -66,3 +66,23 @@ test "\"rarely\" and \"seldom\" aren't negations" {
   expect restate("Do you {adverb} smoke?", "yes")
     == Sentence { text: "You {adverb} smoke.", kind: :confirmation }
 }
+
+test "a negative answer to an open question falls back wherever a no would say too much" {
+  modal = each("can", "could", "may", "might", "must", "shall", "should", "will", "would")
+  is_safe = said("{modal} anyone come", "no") is not none
+  for (question, answer) in [
+    ("who {modal} come", "nobody"),
+    ("who {modal} come", "no one"),
+    ("who {modal} you bring", "nobody"),
+    ("what {modal} you bring", "nothing"),
+    ("how much {modal} you pay", "nothing"),
+    ("how often {modal} you come", "never"),
+  ] {
+    expect (said(question, answer) is not none) == is_safe
+  }
+
+  for subject in choices("everyone|everybody|every guest|all guests|each guest|anyone") {
+    expect said("how often {modal} {subject} come", "never") is none
+    expect said("how often {modal} {subject} come", "often") is not none
+  }
+}
