@@ -32,7 +32,7 @@
 - A question falls back if a pronoun that has to change is in doubt, or is joined to another word, as in "you/your family".
 - A fallback and a skipped question aren't put into the chosen person.
 - "Do", "does" or "did" stays where a verb that isn't listed would have to change, or where a word such as "and", "&" or "then" may join a second verb: "You did juggle."
-- A no doesn't say more than it meant. "Must you leave?" gives "You need not leave", and a no to "might you" or "is everyone" falls back.
+- A no doesn't say more than it meant. "Must you leave?" gives "You need not leave", and a no to "might you" or "is everyone" falls back. So does "nobody", "nothing" or "never" after "must" or "might".
 - A yes turns "any" into "some", and a no turns "some" into "any". The terms of a promise or an acknowledgement aren't reworded, so a yes to "Do you agree to pay for any damage?" falls back.
 - A counted noun agrees with its number ("one room"), and isn't repeated if the answer has it. An answer that counts something else falls back.
 - "Old", "late", "tall" and the like follow an answer that ends in one of their units: "six months old". With another unit, as in "9pm" for "how late", the answer falls back.

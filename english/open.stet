@@ -6,12 +6,13 @@ import ./asks { Ask }
 import ./clauses { Clause }
 import ./degrees
 import ./gaps
+import ./lexicon
 import ./manners
 import ./nouns
 import ./places
 import ./times
 import ./viewpoint { Person }
-import ./words { Word }
+import ./words { Word, key_at }
 
 // Returns the statement's text before the answer and after it. The answer itself is only read.
 pub fn frame(question: [Word], wording: Str, person: Person) -> (Text, Text)? {
@@ -22,12 +23,21 @@ pub fn frame(question: [Word], wording: Str, person: Person) -> (Text, Text)? {
   answer = try answers.usable_words(wording)
   if answers.is_clause(answer) and ask.topic != :reason { return none }
   clause = try filled(ask, answer)
+  if words.negation_count(wording) > 0 and says_too_much(clause, answer) { return none }
   statement = words.join((try viewpoint.retold(clause, person)).affirmed())
   (before, after) = statement.cut('?')
 
   // The "my" of an answer can't be changed, and the quotation marks show whose it is.
   quote = if person != :first and viewpoint.mentions_a_party(answer) { "\"" } else { "" }
   (before + quote, quote + (after else never))
+}
+
+// "Nobody must sign" would forbid what "nobody" only excused, and "everyone never comes" is
+// unclear.
+fn says_too_much(clause: Clause, answer: [Word]) -> Bool {
+  first = key_at(clause.subject, 0)
+  is_general = lexicon.quantifiers.has(first) or lexicon.indefinite_persons.has(first)
+  clause.auxiliary is :modal("must" | "might") or (is_general and key_at(answer, 0) == "never")
 }
 
 // Returns the clause that follows the question's opening, with a marker where the answer goes.
