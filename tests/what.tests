@@ -132,3 +132,8 @@ test "an address or a code isn't quoted" {
   answer = each("me@a.example", "a.example/me", "my.name", "I-94", "Mei", "the US")
   expect said("What is it?", answer) == "It is {answer}."
 }
+
+test "an answer that's a sentence isn't put inside another" {
+  expect said("What do you want?", "tea would be nice") is none
+  expect said("What happened?", "the car stalled") is none
+}
