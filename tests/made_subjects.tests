@@ -168,3 +168,24 @@ test "one that only looks like it still has its own subject" {
   expect said("How many cars are electric?", "one") == "one car is electric."
   expect said("How many guests are children?", "one") is none
 }
+
+test "an answer with an auxiliary in it is a sentence, in every tense" {
+  tense = tenses[each(0..tenses.size)]
+  for noun in ["Ann", "the bus"] {
+    answer = "{noun} {conjugated(tense.told, :like_she, "come comes came come coming")} late"
+    expect said("What happened?", answer) is none
+    if tense.asked.starts_with("d") { continue }
+    for question in ["What do you want?", "Who is coming?", "Where do you live?"] {
+      expect said(question, answer) is none
+    }
+
+    expect said("Why did you leave?", answer) == "You left because {answer}."
+  }
+}
+
+test "a noun that's spelled like a verb is still a phrase" {
+  answer = each("Will", "May Lee", "Will Cook", "a can", "a can opener", "my will", "baked beans")
+  expect said("What do you want?", answer, :first) == "I want {answer}."
+  event = each("a crash", "a fall", "a broken pipe", "two accidents", "a delayed flight")
+  expect said("What happened?", event) == "{event} happened."
+}
