@@ -15,7 +15,7 @@
 - A statement's capital and full stop follow its question's.
 - Yes is "yes", "yeah", "yep", "yup" or "y", and no is "no", "nope", "nah" or "n", in any case, and perhaps followed by "please", "thanks" or "thank you". Anything longer, such as "no idea" or "yes, on Sundays", falls back.
 - A yes or a no to a question such as "how many" falls back. So does any other answer to a yes-or-no question, even "tea" to "tea or coffee".
-- An answer falls back if it evades the question ("skip", "I'd rather skip this one", "next question", "maybe", "n/a"), has a negation ("not sure", "none"), or is a sentence already. But "nothing", "nobody", "no one" and "never" are used where they fit, and a sentence can answer "why".
+- An answer falls back if it evades the question ("skip", "I'd rather skip this one", "next question", "maybe", "n/a"), has a negation ("not sure", "none"), or is a sentence already. A sentence is known by a pronoun at its start or a verb such as "is" or "would", and after "what happened" by other verbs too. But "nothing", "nobody", "no one" and "never" are used where they fit, and a sentence can answer "why".
 - A question is negative if it has a word such as "not", "n't", "no", "never", "nobody" or "hardly" anywhere, even in "no-smoking" or "nobody's", and in "dont" without its apostrophe. "Without" doesn't count.
 - "Rarely" and "seldom" don't make a question negative, so a no to "Do you rarely smoke?" gives "You do not rarely smoke."
 - Each of ’ ‘ ʼ ´ and ` is read as an apostrophe, though a question with ‘ falls back, as if it had a quotation.

@@ -4,6 +4,8 @@ import unicode
 import ../terms
 import ./clauses
 import ./lexicon
+import ./subjects
+import ./verbs
 import ./words { Word, key_at, set_of }
 
 pub type Reply = skipped | yes | no | other
@@ -99,6 +101,33 @@ pub fn usable_words(wording: Str) -> List<Word>? {
 pub fn is_clause(answer: [Word]) -> Bool {
   (answer.size > 1 and lexicon.subject_pronouns.has(key_at(answer, 0)))
     or answer.any(word => is_verb_or_contraction(word.key))
+    or has_modal(answer)
+}
+
+// Tells "tea would be nice" from "Will Cook" and "a can opener".
+fn has_modal(answer: [Word]) -> Bool {
+  for at, word in answer {
+    next = key_at(answer, at + 1)
+    if at > 0
+        and not (word.is_label() or lexicon.is_determiner(answer[at - 1].key))
+        and clauses.auxiliary_of(word.key) is some(:modal(_))
+        and (lexicon.is_base_verb(next) or lexicon.adverbs.has(next)) {
+      return true
+    }
+  }
+
+  false
+}
+
+// Whether a verb may follow an answer's noun, as in "the car stalled". So it may in "the room
+// booked by Ann", and this is only for a question that's usually answered by a sentence.
+pub fn may_be_clause(answer: [Word]) -> Bool {
+  run = subjects.run_at(answer, 0) else return false
+  answer[run.head + 1..].any(word => {
+    lexicon.is_participle(word.key)
+      or verbs.has_form(word.key, :past)
+      or verbs.has_form(word.key, :third_singular)
+  })
 }
 
 fn is_verb_or_contraction(key: Str) -> Bool {

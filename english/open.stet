@@ -22,6 +22,10 @@ pub fn frame(question: [Word], wording: Str, person: Person) -> (Text, Text)? {
   ask = try asks.read(question)
   answer = try answers.usable_words(wording)
   if answers.is_clause(answer) and ask.topic != :reason { return none }
+  if question.any(word => word.key == "happened") and ask.is_for_subject() {
+    if answers.may_be_clause(answer) { return none }
+  }
+
   clause = try filled(ask, answer)
   if words.negation_count(wording) > 0 and says_too_much(clause, answer) { return none }
   statement = words.join((try viewpoint.retold(clause, person)).affirmed())
