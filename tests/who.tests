@@ -54,3 +54,8 @@ test "\"nobody\" or \"never\" after \"must\" doesn't forbid what it only excused
   expect said("Who must sign?", "nobody") is none
   expect said("How often must you take it?", "never") is none
 }
+
+test "a verb agrees with an answer that's several people" {
+  expect first("Who is coming?", "three of us") == "three of us are coming."
+  expect first("Who lives with you?", "Parents") == "Parents live with me."
+}
