@@ -189,3 +189,22 @@ test "a noun that's spelled like a verb is still a phrase" {
   event = each("a crash", "a fall", "a broken pipe", "two accidents", "a delayed flight")
   expect said("What happened?", event) == "{event} happened."
 }
+
+test "a verb agrees with its answer's number, however that's shown" {
+  tense = tenses[each(0..tenses.size)]
+  several = choices("""
+    three of us|2 of them|all of us|some of my friends|most of the guests|two of my sons|Parents
+    |Children|My Parents|my Friends|Two Guests
+    """)
+  single = choices("one of us|one of my sons|James|my friend James|all of it|some of the food|Ann")
+  for (answers, number) in [(several, Number.like_they), (single, Number.like_she)] {
+    for answer in answers {
+      verb = "come comes came come coming"
+      if said("who {conjugated(tense.told, :like_she, verb)}", answer, :first) is some(text) {
+        expect text == "{answer} {conjugated(tense.told, number, verb)}"
+      } else {
+        expect tense.told.cut(' ').0 is "usually" | "really"
+      }
+    }
+  }
+}
