@@ -124,10 +124,24 @@ pub fn agreement(answer: [Word]) -> Agreement? {
     return :plural
   }
 
-  // A capital is taken for a name's, since "James" is one person.
   end = answer.find_where(word => lexicon.prepositions.has(word.key)) else answer.size
   head = try answer[..end].last()
-  if is_plural(head.key) and not head.is_label() { :plural } else { :third_singular }
+  if key_at(answer, end) == "of"
+      and is_share_of_several(head.key, key_at(answer, answer.size - 1)) {
+    return :plural
+  }
+
+  // A capital is taken for a name's, since "James" is one person, but not in "My Parents".
+  is_name = head.is_label()
+    and not (lexicon.is_person_noun(head.key) or lexicon.possessives.has(key_at(answer, end - 2)))
+  if is_plural(head.key) and not is_name { :plural } else { :third_singular }
+}
+
+// Tells "two of us" and "some of my friends" from "one of us" and "some of the food".
+fn is_share_of_several(share: Str, last: Str) -> Bool {
+  is_several = share is "all" | "few" | "many" | "most" | "several" | "some"
+    or (amounts.is_number(share) and share is not "one" | "1")
+  is_several and (last is "us" | "you" | "them" or is_plural(last))
 }
 
 // Puts a noun phrase where the question lacks one. It has no agreement if it can't be a subject.

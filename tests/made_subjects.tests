@@ -199,7 +199,7 @@ test "a verb agrees with its answer's number, however that's shown" {
   single = choices("one of us|one of my sons|James|my friend James|all of it|some of the food|Ann")
   for (answers, number) in [(several, Number.like_they), (single, Number.like_she)] {
     for answer in answers {
-      verb = "come comes came come coming"
+      verb = "drive drives drove driven driving"
       if said("who {conjugated(tense.told, :like_she, verb)}", answer, :first) is some(text) {
         expect text == "{answer} {conjugated(tense.told, number, verb)}"
       } else {
