@@ -197,7 +197,7 @@ fn is_time_at(clause: Clause, at: Size, verb_at: Int) -> Bool {
   if not begins_time(key) or (at == verb_at and clause.auxiliary is not :be(_)) { return false }
   next = key_at(clause.rest, at + 1)
   takes_object = verbs.find_any(key_at(clause.rest, verb_at))?.objects != some(:no_object)
-  times.names_time(next) or begins_adverbial(next) or (at == verb_at + 1 and not takes_object)
+  times.names_time(next) or begins_adverbial(next) or (at - 1 == verb_at and not takes_object)
 }
 
 // A description follows "feel" straight away, and a distance comes before its "from".
@@ -205,10 +205,10 @@ pub fn description(clause: Clause) -> Int {
   claim 0 <= result <= clause.rest.size
 
   at = main_verb(clause) + 1
-  next = key_at(clause.rest, at)
+  next = clause.rest.get(at) else return adverbial(clause)
   follows_verb = match listed_verb(clause)?.base else "" {
-    "feel" => lexicon.prepositions.has(next)
-    "live" | "stay" | "work" => next == "from"
+    "feel" => lexicon.prepositions.has(next.key)
+    "live" | "stay" | "work" => next.key == "from"
     else => false
   }
 

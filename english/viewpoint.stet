@@ -137,7 +137,7 @@ fn retold_phrase(phrase: [Word], person: Person) -> List<Word>? {
     if role == :subject {
       verb_at = verb_after(phrase, at)
       verb = try phrase.get(verb_at)
-      if is_hidden_verb(phrase, verb_at + 1) { return none }
+      if hides_verb(verb, key_at(phrase, verb_at + 1)) { return none }
       is_changed = verb.key == "are" and agreement_with(new) == :third_singular
       if is_changed and has_second_verb(phrase[verb_at + 1..]) { return none }
       told[verb_at] = try agreeing(verb, agreement_with(new))
@@ -172,12 +172,11 @@ fn has_second_verb(phrase: [Word]) -> Bool {
   false
 }
 
-// Finds "are" in "you probably are", whose adverb isn't listed.
-fn is_hidden_verb(phrase: [Word], at: Int) -> Bool {
-  before = key_at(phrase, at - 1)
-  key_at(phrase, at) is "am" | "are" | "was" | "were"
-    and not (lexicon.is_base_verb(before) or is_past(before))
-    and clauses.auxiliary_of(before) is none
+// Whether the word after a subject is an unlisted adverb, as in "you probably are".
+fn hides_verb(word: Word, next: Str) -> Bool {
+  next is "am" | "are" | "was" | "were"
+    and not (lexicon.is_base_verb(word.key) or is_past(word.key))
+    and clauses.auxiliary_of(word.key) is none
 }
 
 // A transcript writes "US" in lower case before these too.
