@@ -34,7 +34,7 @@ pub fn lacks_subject(phrase: [Word]) -> Bool {
   match auxiliary {
     :be(_) => lexicon.prepositions.has(next) or is_predicate_by_itself(phrase[1 + at..])
     :have(_) => lexicon.is_participle(next) or has_object(phrase)
-    :modal(_) if next == "help" => true
+    :modal(_) if next == "help" and lexicon.is_base_verb(key_at(phrase, at + 2)) => true
     :modal(_) => lexicon.is_base_verb(next) and subjects.size_in(phrase[1..], :base_verb) is none
     :do(_) | :absent => false
   }

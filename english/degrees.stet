@@ -70,31 +70,35 @@ pub fn filled_with_frequency(ask: Ask, answer: [Word]) -> Clause? {
 const spans = set_of("early late old")
 const dimensions = set_of("deep high tall thick wide")
 
-const short_time_units = set_of("hr hrs min mins mo mos mths wk wks yr yrs")
+const other_time_units = set_of("centuries century hr hrs min mins mo mos mths wk wks yr yrs")
 const length_units = set_of("""
-  centimeter centimeters centimetre centimetres cm fathoms feet floors foot ft in inch inches
-  kilometers kilometres km m meter meters metre metres mile miles millimeters millimetres mm storeys
-  stories yard yards
+  centimeter centimetre cm feet foot ft in inch inches kilometer kilometre km m meter meters metre
+  metres mile miles mm px yard yards
   """)
 
 const figure_chars = ascii_set("0123456789.,")
 
 // Whether an answer that begins with a quantity ends in a unit of this adjective.
 fn is_measure_of(adjective: Str, answer: [Word]) -> Bool {
-  last = key_at(answer, answer.size - 1)
-  unit = last.trim_start_chars(figure_chars).trim_suffix(".")
+  has_half = words.join(answer.last_items(3)) == "and a half"
+  measure = answer.first_items(if has_half { answer.size - 3 } else { answer.size })
+  last = key_at(measure, measure.size - 1)
+  if last is "bit" | "little" { return true }
 
   // "Next week" has no number of its own.
-  before = key_at(answer, answer.size - 2)
-  is_counted = last.get(0) is some('0'..='9')
-    or amounts.quantity_size(answer) == answer.size - 1
-    or amounts.is_number(before)
+  before = key_at(measure, measure.size - 2)
+  has_number = amounts.is_number(before)
+  is_counted = has_number
+    or last.get(0) is some('0'..='9')
+    or amounts.quantity_size(measure) == measure.size - if before == "of" { 2 } else { 1 }
   if not is_counted { return false }
-  if spans.has(adjective) {
-    return amounts.is_time_unit(unit) or short_time_units.has(unit)
-  }
+  unit = last.trim_chars(figure_chars)
+  is_time = amounts.is_time_unit(unit) or other_time_units.has(unit)
+  if spans.has(adjective) { return is_time }
 
-  length_units.has(unit) or unit.starts_with("'") or unit == "\""
+  // Most things can be counted for a size, as in "two lanes wide".
+  is_count = has_number and nouns.is_plural(unit) and not is_time and unit != "degrees"
+  is_count or length_units.has(unit) or unit.starts_with("'") or unit == "\""
 }
 
 pub fn filled_with_degree(ask: Ask, adjective: Word, answer: [Word]) -> Clause? {

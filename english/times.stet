@@ -62,6 +62,7 @@ pub fn names_time(key: Str) -> Bool {
     or weekdays.has(key)
     or months.has(key)
     or periods.has(key)
+    or instants.has(key)
     or key is "christmas" | "easter" | "few" | "other" | "quarter" | "season" | "term" | "time"
 }
 

@@ -70,7 +70,8 @@ fn terms_start(phrase: [Word]) -> Size {
     if undertakings.has(word.key) and next != "with" { return at }
 
     // The later verb isn't a fact's in "aware of any that are" or "know anyone that has".
-    has_object = next == "of" or (word.key == "know" and indefinite_of(next) is not none)
+    has_object =
+      next == "of" or (word.key is "declare" | "know" and indefinite_of(next) is not none)
     has_clause = next == "that" or (at < last_verb and not has_object)
     if acknowledgements.has(word.key) and has_clause { return at }
   }

@@ -25,6 +25,12 @@ test he {
   "How satisfied are you with your room?", "very"      => "He is very satisfied with his room."
   "How likely are you to return?", "quite likely"      => "He is quite likely to return."
   "How well do you speak Urdu?", "fairly"              => "He speaks Urdu fairly well."
+  "How old is your son?", "a year and a half"          => "His son is a year and a half old."
+  "How old is your son?", "a couple of months"         => "His son is a couple of months old."
+  "How old is your house?", "two centuries"            => "His house is two centuries old."
+  "How late were you?", "a bit"                        => "He was a bit late."
+  "How tall are you?", "1m80"                          => "He is 1m80 tall."
+  "How wide is it?", "two lanes"                       => "It is two lanes wide."
   "How satisfied are you?", "5"                        => none
   "How satisfied are you?", "not very"                 => none
 }

@@ -87,7 +87,7 @@ test "an answer goes before a closing time, and never into a verb or its object"
   (opening, answer, told) =
     each(("how", "card", "by card"), ("where", "Lima", "in Lima"), ("what time", "noon", "at noon"))
   for word in ["last", "next", "each", "every"] {
-    for time in choices("week|Monday|summer|May|time|night|morning|two weeks|other day") {
+    for time in choices("week|Monday|summer|May|time|night|lunchtime|morning|two weeks|other day") {
       expect said("{opening} will you pay {word} {time}", answer)
         == "you will pay {told} {word} {time}"
     }

@@ -161,6 +161,7 @@ const singular_rests = choices("""
 test "one that only looks like it still has its own subject" {
   expect said("How many rooms are guests using?", "two") == "Guests are using two rooms."
   expect said("How many miles is Lima?", "two") == "Lima is two miles."
+  expect said("What will help desk send?", "a map") == "Help desk will send a map."
   expect said("How many days are courses?", "two") == "Courses are two days."
   expect said("What has a doctor prescribed?", "rest") == "A doctor has prescribed rest."
   expect said("How many pills has a doctor given you?", "two")

@@ -104,6 +104,7 @@ test "\"any\" becomes \"some\" where it asks whether there's some, and not where
   }
 
   expect yes("Do you know anyone that has it?") == "You know someone that has it."
+  expect yes("Did you declare any goods you have?") == "You declared some goods you have."
   expect yes("Do you need any more?") == "You need some more."
   expect yes("Are there any more?") == "There are some more."
   for question in choices("""
