@@ -9,13 +9,13 @@ import ./words { Word, key_at }
 // The phrase is the words after a contraction such as "what's", whose stem is "what".
 pub fn may_be_has(stem: Str, phrase: [Word]) -> Bool {
   asks_for_noun = stem is "what" | "who"
-  if asks_for_noun and lexicon.is_participle(key_at(phrase, after_adverbs(phrase, 0))) {
+  if asks_for_noun and lexicon.is_participle(key_at(phrase, lexicon.after_adverbs(phrase, 0))) {
     return true
   }
 
   // Only a short subject is looked past, since "the number of hours worked" is all one.
   first = key_at(phrase, 0)
-  at = after_adverbs(phrase, if lexicon.is_determiner(first) { 2 } else { 1 })
+  at = lexicon.after_adverbs(phrase, if lexicon.is_determiner(first) { 2 } else { 1 })
   participle = key_at(phrase, at)
   if not lexicon.is_participle(participle) { return false }
   if participle is "been" | "got" | "had" { return true }
@@ -34,10 +34,4 @@ pub fn may_be_has(stem: Str, phrase: [Word]) -> Bool {
     and participle is not "called" | "named"
     and not gaps.strandable.has(key_at(phrase, phrase.size - 1))
   lacks_object or not has_passive
-}
-
-fn after_adverbs(phrase: [Word], start: Size) -> Int {
-  var at = start
-  while at < phrase.size and lexicon.adverbs.has(phrase[at].key) { at += 1 }
-  at
 }

@@ -86,6 +86,13 @@ pub fn is_verb_like_noun(key: Str) -> Bool { verb_like_nouns.has(key) }
 
 pub fn is_base_verb(key: Str) -> Bool { key == "be" or verbs.has_form(key, :base) }
 
+// The first position from start on that isn't an adverb's.
+pub fn after_adverbs(phrase: [Word], start: Size) -> Size {
+  var at = start
+  while at < phrase.size and adverbs.has(phrase[at].key) { at += 1 }
+  at
+}
+
 // Whether a phrase has a word that may join a second verb to its first.
 pub fn may_join_verbs(phrase: [Word]) -> Bool {
   for at, word in phrase {

@@ -35,10 +35,8 @@ pub fn filled_with_manner(ask: Ask, answer: [Word]) -> Clause? {
 
   phrase = words.split(try manner_lead_in(answer)) + [gaps.marker()]
   is_adjective = answer.all(word => is_descriptive(word.key))
-  clause.inserting(
-    if is_adjective { gaps.description(clause) } else { gaps.adverbial(clause) },
-    phrase,
-  )
+  at = if is_adjective { gaps.description(clause) } else { gaps.adverbial(clause) }
+  clause.inserting(at, phrase)
 }
 
 fn manner_lead_in(answer: [Word]) -> Str? {

@@ -22,10 +22,8 @@ pub fn frame(question: [Word], wording: Str, person: Person) -> (Text, Text)? {
   ask = try asks.read(question)
   answer = try answers.usable_words(wording)
   if answers.is_clause(answer) and ask.topic != :reason { return none }
-  if question.any(word => word.key == "happened") and ask.is_for_subject() {
-    if answers.may_be_clause(answer) { return none }
-  }
-
+  asks_for_event = ask.is_for_subject() and question.any(word => word.key == "happened")
+  if asks_for_event and answers.may_be_clause(answer) { return none }
   clause = try filled(ask, answer)
   if words.negation_count(wording) > 0 and says_too_much(clause, answer) { return none }
   statement = words.join((try viewpoint.retold(clause, person)).affirmed())

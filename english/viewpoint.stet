@@ -135,7 +135,7 @@ fn retold_phrase(phrase: [Word], person: Person) -> List<Word>? {
     role = shown_role else try role_of_you(phrase, at)
     told[at] = Word(new.form(role))
     if role == :subject {
-      verb_at = verb_after(phrase, at)
+      verb_at = lexicon.after_adverbs(phrase, at + 1)
       verb = try phrase.get(verb_at)
       if hides_verb(verb, key_at(phrase, verb_at + 1)) { return none }
       is_changed = verb.key == "are" and agreement_with(new) == :third_singular
@@ -207,9 +207,11 @@ fn is_part_of_noun(phrase: [Word], at: Size) -> Bool {
 
 // Tells "part I" from "the part I ordered".
 fn is_numeral(phrase: [Word], at: Size) -> Bool {
+  require at < phrase.size
+
   noun = phrase.get(at - 1) else return false
   if not (graded.has(noun.key) or (noun.is_label() and titles.has(noun.key))) { return false }
-  next = key_at(phrase, verb_after(phrase, at))
+  next = key_at(phrase, lexicon.after_adverbs(phrase, at + 1))
   has_verb = is_past(next) or lexicon.is_base_verb(next) or clauses.auxiliary_of(next) is not none
   not (has_verb and key_at(phrase, at - 2) == "the")
 }
@@ -229,12 +231,6 @@ fn may_be_other_word(phrase: [Word], at: Size) -> Bool {
   }
 }
 
-fn verb_after(phrase: [Word], subject_at: Size) -> Int {
-  var at = subject_at + 1
-  while at < phrase.size and lexicon.adverbs.has(phrase[at].key) { at += 1 }
-  at
-}
-
 // These take an object and then a bare verb, as in "help you pack".
 const causatives = set_of("help helped helping helps let lets letting made make makes making")
 
@@ -249,8 +245,10 @@ const unlisted_givers = set_of("""
   """)
 
 fn role_of_you(phrase: [Word], at: Size) -> Role? {
+  require at < phrase.size
+
   before = key_at(phrase, at - 1)
-  next = key_at(phrase, verb_after(phrase, at))
+  next = key_at(phrase, lexicon.after_adverbs(phrase, at + 1))
   if before is "and" | "or" or key_at(phrase, at + 1) is "both" | "all" | "two" { return none }
   if causatives.has(before) { return :object }
   opens_clause = reporting_words.has(before)
