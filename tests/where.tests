@@ -44,3 +44,9 @@ test second {
   "Where did you hear about us?", "Facebook"      => none
   "Where is the pain?", "lower back"              => none
 }
+
+test "an answer that isn't a place's name isn't treated as one" {
+  expect second("Where is the pain?", "back") is none
+  expect home("alone") is none
+  expect home("2 miles away") == "You live 2 miles away."
+}
