@@ -1,4 +1,4 @@
-import ./helpers { said }
+import ./helpers { choices, said }
 
 fn home(answer: Str) -> Text? { said("Where do you live?", answer) }
 
@@ -49,4 +49,27 @@ test "an answer that isn't a place's name isn't treated as one" {
   expect second("Where is the pain?", "back") is none
   expect home("alone") is none
   expect home("2 miles away") == "You live 2 miles away."
+}
+
+test "an answer that says where by itself gets no preposition, and a name gets one" {
+  (question, start) = each(
+    ("where do you live", "you live"),
+    ("where is it", "it is"),
+    ("where were you born", "you were born"),
+  )
+  for distance in choices("2 miles|two miles|ten minutes|about 5 miles|an hour") {
+    for way in choices("away|from here|north of Lima|outside Lima") {
+      expect said(question, "{distance} {way}") == "{start} {distance} {way}"
+    }
+  }
+
+  for answer in choices("just outside Lima|right here|north of Lima|back home|far away") {
+    expect said(question, answer) == "{start} {answer}"
+  }
+
+  for name in choices("Back Bay|Far Rockaway|North Berwick|Ten Mile") {
+    expect said(question, name) == "{start} in {name}"
+  }
+
+  for answer in choices("back|Back|alone|Alone|fine") { expect said(question, answer) is none }
 }
