@@ -1,5 +1,6 @@
 // Fits an answer that says where, with the preposition that it needs.
 
+import ./amounts
 import ./asks { Ask }
 import ./clauses { Clause }
 import ./gaps
@@ -28,13 +29,36 @@ const take_in = set_of("""
   garage garden house kitchen lobby mountains north park room south suburbs town village west
   """)
 
+// Whether an answer needs no preposition, as with "near Lima", "right here" or "2 miles away".
+fn says_where(answer: [Word]) -> Bool {
+  size = amounts.quantity_size(answer)
+  at = if size > 0 and amounts.is_unit(key_at(answer, size)) {
+    size + 1
+  } else if key_at(answer, 0) is "just" | "right" {
+    1
+  } else {
+    0
+  }
+
+  key = key_at(answer, at)
+  if lexicon.prepositions.has(key) or lexicon.place_adverbs.has(key) { return true }
+  if key is "north" | "south" | "east" | "west" { return key_at(answer, at + 1) == "of" }
+  is_name = answer.size > 1 and answer.all(word => word.is_label())
+  key is "away" | "back" | "close" | "far" | "next" | "out" and not is_name
+}
+
 // Returns the words that go before the answer, which may be none at all, or none if there's no
 // telling. The verb is the base form of the question's main verb.
 fn lead_in(answer: [Word], verb: Str) -> Str? {
   first = key_at(answer, 0)
   if first is "never" | "nothing" | "nobody" | "no" { return none }
-  if lexicon.prepositions.has(first) or lexicon.place_adverbs.has(first) { return "" }
-  if first is "next" | "close" | "far" | "out" | "back" { return "" }
+
+  // "Back" may be a part of the body.
+  if answer.size == 1 and first == "back" and not motion_verbs.has(verb) { return none }
+  if says_where(answer) { return "" }
+
+  // An adjective such as "alone" is no place, though Nice is.
+  if answer.size == 1 and lexicon.adjectives.has(first) and first != "nice" { return none }
   if motion_verbs.has(verb) {
     return if answer.size == 1 and first == "home" { "" } else { "to" }
   }
