@@ -1,5 +1,14 @@
 # Notes
 
+## Open questions
+Each of these is marked as a good sentence today. The other choice is to fall back, which would also lose the right sentence that's named beside it.
+1. Should a yes or a no to a question with "or" fall back? "Are you married or single?" with "yes" gives "You are married or single." The words don't tell it from "Do you smoke or drink?".
+2. Should "Is this meeting your needs?" fall back? With "no" it gives "This meeting is not your needs." It has the shape of "Is this building your home?".
+3. Should "Is the person driving the car insured by us?" fall back? With "no" it gives "The person is not driving the car insured by us." It has the shape of "Is your son driving a car insured by us?".
+4. Should "What is the owner of the car reading?" fall back? It gives "The owner of the car reading is Matilda." It has the shape of "Who is the owner of the hotel booking?".
+5. Does "non-" make a question negative? It doesn't now, so "Are you a non-smoker?" with "no" gives "You are not a non-smoker.", which is true but has two negatives. The same shape gives "You do not want non-fat milk."
+6. Should the third person fall back where the question has its pronoun already? "Did he call you?" with "yes", as "he", gives "He called him.", which is right if the reader knows that they're two people.
+
 ## Rules that must always hold
 1. My answer is repeated in my own words. Only a yes or a no is turned into something else.
 2. When my no becomes a statement, it has exactly one negation. When my yes does, it has none.

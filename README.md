@@ -36,6 +36,8 @@ It works from some 200 verbs and a few short word lists, and has no dictionary. 
 
 In particular, where a subject ends is a guess, and a wrong guess is still marked as a good sentence. "Is your central heating on?" with "no" gives "Your central is not heating on." "Is this meeting your needs?" and "Is the person driving the car insured by us?" go wrong too. Other questions fall back although you can see what they mean, such as "What is your meter reading?", which has the same shape as "What is your child reading?".
 
+An answer is read by short word lists too, and you can't try those beforehand. "Tea sounds good" isn't known to be a sentence, an evasion that isn't listed is taken as an answer, and "james" without its capital is taken for a plural. Nor is a second question noticed if nothing sets it apart, as in "do you smoke how many a day".
+
 ## What's proved
 For every question, answer and person:
 - The call ends, and doesn't panic. That doesn't cover running out of memory, or say how long it takes.
@@ -48,14 +50,15 @@ For every question, answer and person:
 
 terms.stet defines a yes, a no and a negation for these claims, apart from the code. A negation is a word with "n't" in it, or one of 36 listed words, such as "never", "hardly" and "didnt". No other word counts, so "Do you rarely smoke?" with "no" gives "You do not rarely smoke."
 
-The proofs stop short of the grammar. They don't say that the negation or the answer is in the right place, or that any pair becomes a statement at all.
+The proofs stop short of the grammar. They don't say that the negation or the answer is in the right place, or that any pair becomes a statement at all. They don't count the negations of a `:statement`, or say that the question's other words are kept.
 
 **Checked when it's built:** no past or third-person form in the verb list is a negation. No rule is left to a check on the result at run time.
 
 **Only tested:**
-- Word order, tense and person. Questions are made from known parts, with 13 subjects, 24 tenses and modals and all five persons, for yes and no and for each question word. "How" with an adjective has only chosen sentences.
+- Word order, tense and person. Questions are made from known parts, with 13 subjects, 24 tenses and modals and all five persons, for yes and no and for each question word. "How" with an adjective is tried with each kind of measure, but mostly on chosen sentences.
 - The forms of every listed verb, against a list that's spelled out by hand.
 - Prepositions, and which questions are recognized, on chosen sentences.
-- That an answer such as "skip", "not sure" or "nope, coffee" isn't put into a `:statement`.
+- That an answer such as "skip", "skip this question", "not sure" or "nope, coffee" isn't put into a `:statement`, and that a `:statement` has no negation but its answer's.
+- That "any" and "some" aren't swapped in a promise, such as "Do you agree to pay for any damage?", for a list of ways to ask for one.
 - That very long questions of several shapes are answered in good time.
 - That a separate program can add the package as shown above, build the example and print those three lines, and that the tests of `restate` pass in that program too. `stet test --scripts` runs that, and plain `stet test` doesn't.
