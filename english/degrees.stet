@@ -80,7 +80,7 @@ const figure_chars = ascii_set("0123456789.,")
 
 // Whether an answer that begins with a quantity ends in a unit of this adjective.
 fn is_measure_of(adjective: Str, answer: [Word]) -> Bool {
-  has_half = words.join(answer.last_items(3)) == "and a half"
+  has_half = answer.size > 3 and words.join(answer.last_items(3)) == "and a half"
   measure = answer.first_items(if has_half { answer.size - 3 } else { answer.size })
   last = key_at(measure, measure.size - 1)
   if last is "bit" | "little" { return true }
