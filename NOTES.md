@@ -17,6 +17,7 @@ Each of these is marked as a good sentence today. The other choice is to fall ba
 5. A statement keeps the question's tense, and speaks of me in the person that the caller chose.
 6. Nothing that I type or say crashes the form.
 7. A program that adds the package as README.md says can build and call it, and gets the text and kind that the package's own tests expect.
+8. Where "any" may mean "whichever", by the rule below, my yes or no is never read back as saying more or less than I said.
 
 ## Other rules
 - An answer's "my sister" keeps its wording. Outside the first person, an answer that speaks of "me" or "my" is put in quotation marks, so that it isn't taken for the asker's: `Your contact is "my sister".`
@@ -43,6 +44,7 @@ Each of these is marked as a good sentence today. The other choice is to fall ba
 - "Do", "does" or "did" stays where a verb that isn't listed would have to change, or where a word such as "and", "&" or "then" may join a second verb: "You did juggle."
 - A no doesn't say more than it meant. "Must you leave?" gives "You need not leave", and a no to "might you" or "is everyone" falls back. So does "nobody", "nothing" or "never" after "must" or "might".
 - A yes turns "any" into "some", and a no turns "some" into "any". The terms of a promise or an acknowledgement aren't reworded, so a yes to "Do you agree to pay for any damage?" falls back.
+- "Any", "anyone", "anybody", "anything", "anywhere" or "anytime" may mean "whichever" where it comes anywhere after "can", "could", "may", "able", "willing", "happy", "available" or a form of "accept", or begins the subject of a question that ends in "OK", "okay", "fine" or "acceptable". There a no falls back, and so does a yes that would change that word, or another "any" in such a subject. Only spelling counts, so the month of May does too, and so do "O.K.", "anyone's" and "able/willing".
 - A counted noun agrees with its number ("one room"), and isn't repeated if the answer has it. An answer that counts something else falls back.
 - "Old", "late", "tall" and the like follow an answer that ends in one of their units: "six months old". With another unit, as in "9pm" for "how late", the answer falls back.
 - An answer's closing full stop is dropped, unless it's an abbreviation's, as in "5 p.m.".

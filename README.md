@@ -36,6 +36,12 @@ It works from some 200 verbs and a few short word lists, and has no dictionary. 
 
 In particular, where a subject ends is a guess, and a wrong guess is still marked as a good sentence. "Is your central heating on?" with "no" gives "Your central is not heating on." "Is this meeting your needs?" and "Is the person driving the car insured by us?" go wrong too. Other questions fall back although you can see what they mean, such as "What is your meter reading?", which has the same shape as "What is your child reading?".
 
+"Any" may mean "whichever", and then a no only rules out some. It's taken that way, as are "anyone", "anybody", "anything", "anywhere" and "anytime", in two places:
+- Anywhere after "can", "could", "may", "able", "willing", "happy", "available" or a form of "accept", as in "Can you work any shift?".
+- At the start of the subject of a question that ends in "OK", "okay", "fine" or "acceptable", as in "Is any time OK?".
+
+There a no falls back, and so does a yes that would change the word. Elsewhere "any" may still be misread: "Do you take any card?" with "yes" gives "You take some card."
+
 An answer is read by short word lists too, and you can't try those beforehand. "Tea sounds good" isn't known to be a sentence, an evasion that isn't listed is taken as an answer, and "james" without its capital is taken for a plural. Nor is a second question noticed if nothing sets it apart, as in "do you smoke how many a day".
 
 ## What's proved
@@ -60,5 +66,6 @@ The proofs stop short of the grammar. They don't say that the negation or the an
 - Prepositions, and which questions are recognized, on chosen sentences.
 - That an answer such as "skip", "skip this question", "not sure" or "nope, coffee" isn't put into a `:statement`, and that a `:statement` has no negation but its answer's.
 - That "any" and "some" aren't swapped in a promise, such as "Do you agree to pay for any damage?", for a list of ways to ask for one.
+- That a yes or a no says no more and no less where "any" is taken as "whichever", for each of the words above and on random questions.
 - That very long questions of several shapes are answered in good time.
 - That a separate program can add the package as shown above, build the example and print those three lines, and that the tests of `restate` pass in that program too. `stet test --scripts` runs that, and plain `stet test` doesn't.

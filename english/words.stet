@@ -33,6 +33,13 @@ pub fn Word.is_label(self) -> Bool {
 
 pub fn Word.is_figure(self) -> Bool { @key.get(0) is some('0'..='9') }
 
+// Tests each row of letters and digits in a word, in lower case, such as the two in "Any/all".
+pub fn Word.has_part(self, matches: fn(Str) -> Bool) -> Bool {
+  unicode
+    .split_where(@key.lower_ascii(), c => not (unicode.is_letter(c) or unicode.is_digit(c)))
+    .any(part => matches(part))
+}
+
 // Each step from a question to its statement claims to keep its words positive, apart from the one
 // negation that a denial adds.
 pub spec fn Word.is_positive(self) -> Bool { terms.negations_in(@text) == 0 }

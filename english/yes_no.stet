@@ -5,6 +5,7 @@ import ./clauses { Clause }
 import ./lexicon
 import ./verbs
 import ./viewpoint { Person }
+import ./whichever
 import ./words { Word, key_at, set_of }
 
 pub fn statement(question: [Word], is_yes: Bool, person: Person) -> List<Word>? {
@@ -16,7 +17,11 @@ pub fn statement(question: [Word], is_yes: Bool, person: Person) -> List<Word>? 
   if question.any(word => words.negation_count(word.text) > 0) { return none }
   if clauses.has_second_question(question) { return none }
   clause = try viewpoint.retold(try clauses.of_inverted(question), person)
-  if is_yes { confirmation(clause) } else { denial(clause) }
+  if is_yes {
+    return confirmation(clause, whichever.begins_subject(question))
+  }
+
+  if whichever.is_in(question) { none } else { denial(clause) }
 }
 
 // Each of these words has a form for each polarity.
@@ -92,7 +97,7 @@ fn has_any_of_degree(clause: Clause, size: Size) -> Bool {
   lexicon.adjectives.has(last) or (last == "more" and not is_object)
 }
 
-fn confirmation(take clause: Clause) -> List<Word>? {
+fn confirmation(take clause: Clause, is_subject_free_choice: Bool) -> List<Word>? {
   claim if result is some(told) and (old clause).is_positive() { words.negations_among(told) == 0 }
 
   if clause.rest[..clause.verb_position()].find_where(word => word.key == "ever") is some(at) {
@@ -113,9 +118,9 @@ fn confirmation(take clause: Clause) -> List<Word>? {
   // "Can anyone come?" may ask about someone or about everyone.
   is_free_choice = clause.auxiliary is :modal(_)
   prove if (old clause).is_positive() { clause.is_positive() }
-  try use_some(edit clause.subject, is_free_choice)
+  try use_some(edit clause.subject, is_free_choice or is_subject_free_choice)
   start = terms_start(clause.rest[..size])
-  try use_some(edit clause.rest[..start], is_free_choice)
+  try use_some(edit clause.rest[..start], is_free_choice or clause.subject.any(whichever.is_offer))
   try use_some(edit clause.rest[start..size], true)
   prove if (old clause).is_positive() { clause.is_positive() }
   clause.affirmed()
@@ -128,13 +133,12 @@ const not_amounts = set_of("better day good longer time way worse")
 fn use_some(edit phrase: [Word], is_free_choice: Bool) -> ()? {
   claim if words.are_positive(old phrase) { words.are_positive(phrase) }
 
+  offer_at = phrase.find_where(whichever.is_offer) else phrase.size
   for at in 0..phrase.size {
     row = indefinite_of(phrase[at].key) else continue
     if phrase[at].key != row.any_form { continue }
-    if is_free_choice or (row == :determiner and not_amounts.has(key_at(phrase, at + 1))) {
-      return none
-    }
-
+    if is_free_choice or at > offer_at { return none }
+    if row == :determiner and not_amounts.has(key_at(phrase, at + 1)) { return none }
     phrase[at] = Word(row.some_form)
   }
 

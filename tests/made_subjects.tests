@@ -40,11 +40,13 @@ test "an answer that's the subject keeps the tense, and its verb agrees with it"
 
 test "a no about anyone puts its negation in the subject, and keeps the tense" {
   tense = tenses[each(0..tenses.size)]
+  subject = each("anyone", "someone")
+  may_be_whoever = subject == "anyone" and tense.told is "can GO" | "could GO" | "may GO"
 
   // "No one must" would forbid what a no only excused, and "like" may be a preposition.
-  is_recognized = tense.told is not "must GO" | "would like to GO"
+  is_recognized = tense.told is not "must GO" | "would like to GO" and not may_be_whoever
   for (verb, rest) in predicates {
-    question = "{conjugated(tense.asked, :like_she, verb).replace("_", "anyone")} {rest}"
+    question = "{conjugated(tense.asked, :like_she, verb).replace("_", subject)} {rest}"
     for at, person in persons {
       right = "no one {conjugated(tense.told, :like_she, verb)} {retold(rest, at)}"
       expect said(question, "no", person) == if is_recognized { some(right) } else { none }

@@ -69,7 +69,7 @@ test "\"rarely\" and \"seldom\" aren't negations" {
 
 test "a negative answer to an open question falls back wherever a no would say too much" {
   modal = each("can", "could", "may", "might", "must", "shall", "should", "will", "would")
-  is_safe = said("{modal} anyone come", "no") is not none
+  is_safe = said("{modal} someone come", "no") is not none
   for (question, answer) in [
     ("who {modal} come", "nobody"),
     ("who {modal} come", "no one"),

@@ -81,6 +81,7 @@ test "the terms that someone agrees to, or knows of, are never reworded" {
     "are you aware that we charge for",
     "do you know that we charge for",
   )
+  may_be_whichever = lead is "do you accept responsibility for" | "are you willing to pay for"
   for (any_form, some_form) in [("any damage", "some damage"), ("anything", "something")] {
     for person in persons {
       for answer in ["yes", "no"] {
@@ -88,8 +89,8 @@ test "the terms that someone agrees to, or knows of, are never reworded" {
         with_some = said("{lead} {some_form}", answer, person)
         expect with_some == plain.replace("damage", some_form)
         with_any = said("{lead} {any_form}", answer, person)
-        expect with_any
-          == if answer == "no" { some(plain.replace("damage", any_form)) } else { none }
+        is_told = answer == "no" and not may_be_whichever
+        expect with_any == if is_told { some(plain.replace("damage", any_form)) } else { none }
       }
     }
   }
@@ -98,11 +99,12 @@ test "the terms that someone agrees to, or knows of, are never reworded" {
 test "\"any\" becomes \"some\" where it asks whether there's some, and not where it says how much" {
   for lead in choices("""
     are you aware of|do you know|did you understand|do you agree with|do you want to add
-    |do you think that we made|did you accept|do you have
+    |do you think that we made|do you have
     """) {
     expect yes("{lead} any changes")?.ends_with("some changes") == true
   }
 
+  expect yes("did you accept any changes") is none
   expect yes("Do you know anyone that has it?") == "You know someone that has it."
   expect yes("Did you declare any goods you have?") == "You declared some goods you have."
   expect yes("Do you need any more?") == "You need some more."

@@ -73,3 +73,14 @@ test "an answer that says where by itself gets no preposition, and a name gets o
 
   for answer in choices("back|Back|alone|Alone|fine") { expect said(question, answer) is none }
 }
+
+test "a place doesn't come between a verb and its \"in\" or \"on\"" {
+  expect second("Where did you check in your bags?", "the airport")
+    == "You checked in your bags at the airport."
+  expect second("Where did you try on the dress?", "the shop")
+    == "You tried on the dress at the shop."
+  expect second("Where did you send in the form?", "the office")
+    == "You sent in the form to the office."
+  expect second("Where do you work in the morning?", "the shop")
+    == "You work at the shop in the morning."
+}

@@ -24,13 +24,13 @@ test "any other \"any\" is still read back, and so is a yes that keeps its word"
 
 // A yes turns each of the first into "some" where it asks whether there's some. It keeps the rest.
 const changing = choices("any room|any of them|anyone|anybody|anything|anywhere|ANY room")
-const unchanging = choices("anytime|anyone's room|any/all rooms")
+const unchanging = choices("anytime|anyone's room|any/all")
 
 // Each has a _ where one of those can go.
 const offers = choices("""
   can you take _|could you take _|may we take _|CAN you take _|do you think you can take _
   |are you able to take _|are you willing to take _|are you able/willing to take _
-  |would you be happy with _|are you available for _|is the available car fit for _
+  |would you be happy with _|are you available for _|does the available car take _
   |do you accept _|is it a shop that accepts _|have you accepted _|are you accepting _
   |did you accept the offer of a room with a view from _ today
   |is _ OK|is _ ok|is _ O.K.|is _ okay|was _ fine|is _ acceptable|is _ OK, please
@@ -59,7 +59,7 @@ test "where \"any\" may mean \"whichever\", a no falls back, and a yes keeps it 
   for phrase in unchanging { expect_kept(pattern, phrase, "yes") }
 
   // These only look like those words.
-  for phrase in choices("Anya|Germany|company") { expect_kept(pattern, phrase, each("yes", "no")) }
+  for phrase in choices("anya|canyon|company") { expect_kept(pattern, phrase, each("yes", "no")) }
 }
 
 test "a yes only falls back if it's that \"any\" which would change" {
