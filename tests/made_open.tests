@@ -83,6 +83,55 @@ test "where" { check(places) }
 test "how many and how much" { check(amounts) }
 test "how and why" { check(ways) }
 
+// Each is a verb's forms, and the preposition that "the office" gets after it.
+const particle_verbs: List<(Text, Text)> = [
+  ("bring brings brought brought bringing", "at"),
+  ("check checks checked checked checking", "at"),
+  (pay, "at"),
+  ("send sends sent sent sending", "to"),
+  ("sign signs signed signed signing", "at"),
+  ("try tries tried tried trying", "at"),
+  ("turn turns turned turned turning", "at"),
+]
+
+test "a verb keeps its \"in\" or \"on\" and its object, and the place follows them" {
+  (verb, preposition) = particle_verbs[each(0..particle_verbs.size)]
+  check(["in your things", "on the radio"].map(asked => {
+    shape("where", verb, asked, "the office", "{asked} {preposition} the office")
+  }))
+}
+
+test "so it does after another verb, and before a closing time or clause" {
+  (verb, preposition) = particle_verbs[each(0..particle_verbs.size)]
+  for object in choices("in your things|on the radio|in two|in it|on Ann's new coat") {
+    action = "{verb.cut(' ').0} {object}"
+    for ending in ["", " today", " last week", " when it rains"] {
+      for lead in ["", "want to ", "get to ", "choose to ", "usually "] {
+        expect said("where will you {lead}{action}{ending}", "the office")
+          == "you will {lead}{action} {preposition} the office{ending}"
+      }
+    }
+
+    // Here the question asks about the first verb.
+    expect said("where will you go to {action}", "the office")
+      == "you will go to the office to {action}"
+    expect said("where will you park before you {action}", "the office")
+      == "you will park at the office before you {action}"
+  }
+}
+
+test "a place still comes before another verb's \"in\", and these verbs' other prepositions" {
+  for (verb, rest) in [
+    ("work", "in the morning"),
+    ("stay", "on Monday"),
+    ("pay", "for your room"),
+    ("sign", "with a pen"),
+  ] {
+    expect said("where will you {verb} {rest}", "the office")
+      == "you will {verb} at the office {rest}"
+  }
+}
+
 test "an answer goes before a closing time, and never into a verb or its object" {
   (opening, answer, told) =
     each(("how", "card", "by card"), ("where", "Lima", "in Lima"), ("what time", "noon", "at noon"))
