@@ -220,8 +220,14 @@ pub fn description(clause: Clause) -> Int {
 pub fn adverbial(clause: Clause) -> Int {
   claim 0 <= result <= clause.rest.size
 
+  adverbial_after(clause, main_verb(clause))
+}
+
+// The same, for the verb at a given position.
+pub fn adverbial_after(clause: Clause, verb_at: Size) -> Int {
+  claim 0 <= result <= clause.rest.size
+
   rest = clause.rest
-  verb_at = main_verb(clause)
   end = clause.main_size()
   for at in verb_at..end {
     key = rest[at].key

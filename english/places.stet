@@ -6,6 +6,7 @@ import ./clauses { Clause }
 import ./gaps
 import ./lexicon
 import ./nouns
+import ./verbs
 import ./words { Word, key_at, set_of }
 
 const motion_verbs = set_of("commute drive fly go move relocate return send ship travel")
@@ -103,11 +104,28 @@ pub fn filled(ask: Ask, answer: [Word]) -> Clause? {
     return clause.inserting(at + 2, words.split(try lead_in(answer, "")) + [gaps.marker()])
   }
 
+  particle_verb_at = particle_verb(clause)
+  verb = verbs.find_any(key_at(clause.rest, particle_verb_at else gaps.main_verb(clause)))
   phrase = if asked is some(word) and word.key != "at" {
     try nouns.after(word.key, [gaps.marker()], answer)
   } else {
-    words.split(try lead_in(answer, gaps.listed_verb(clause)?.base else "")) + [gaps.marker()]
+    words.split(try lead_in(answer, verb?.base else "")) + [gaps.marker()]
   }
 
-  clause.inserting(stranded_at else gaps.place(clause), phrase)
+  after_object = particle_verb_at.map(verb_at => gaps.adverbial_after(clause, verb_at))
+  clause.inserting(stranded_at else after_object else gaps.place(clause), phrase)
+}
+
+// An "in" or "on" straight after one of these is the verb's own, as in "check in your bags".
+const particle_verbs = set_of("bring check pay send sign try turn")
+
+// The position of such a verb, where it's the one that's asked about. It is in "where did you get
+// to try on the dress", but not in "where did you go to try on the dress".
+fn particle_verb(clause: Clause) -> Int? {
+  var at = gaps.main_verb(clause)
+  is_motion = motion_verbs.has(gaps.listed_verb(clause)?.base else "")
+  if key_at(clause.rest, at + 1) == "to" and not is_motion { at += 2 }
+  verb = try verbs.find_any(key_at(clause.rest, at))
+  has_particle = key_at(clause.rest, at + 1) is "in" | "on"
+  if has_particle and particle_verbs.has(verb.base) { at } else { none }
 }

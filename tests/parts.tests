@@ -128,6 +128,7 @@ fn is_in_doubt(opening: Str, subject: Subject, verbs: Str) -> Bool {
   // "Oldest" isn't listed, and may be the noun before "child pay".
   if subject.asked == "your oldest child" {
     return next is "check" | "fly" | "leave" | "pay" | "stay" | "study" | "travel" | "visit"
+      or next is "sign" | "turn"
   }
 
   // This has the shape of "who is the owner of the car driving the van".
