@@ -1,3 +1,4 @@
+import fullsentence { Sentence, restate }
 import ./helpers { choices, persons, said }
 
 fn first(question: Str) -> Text? { said(question, "yes", :first) }
@@ -147,4 +148,15 @@ test "a pronoun with a mark against it is never left in the wrong person" {
       expect (said(question, "yes", person) is not none) == is_kept
     }
   }
+}
+
+test "whoever answers isn't given the pronoun that the question has for someone else" {
+  expect said("Do you know his name?", "yes", :third(:he)) is none
+  expect said("Did he call you?", "yes", :third(:he)) is none
+  expect said("Did they call you?", "no", :third(:they)) is none
+  expect restate("Do you know his name?", "yes", :third(:she))
+    == Sentence { text: "She knows his name.", kind: :confirmation }
+  expect said("Do your children have their passports?", "yes", :third(:they))
+    == "Their children have their passports."
+  expect said("Do you know him?", "yes", :third(:he)) == "He knows him."
 }
