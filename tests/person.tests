@@ -1,4 +1,4 @@
-import fullsentence { Sentence, restate }
+import fullsentence { Pronoun, Sentence, restate }
 import ./helpers { choices, persons, said }
 
 fn first(question: Str) -> Text? { said(question, "yes", :first) }
@@ -159,4 +159,60 @@ test "whoever answers isn't given the pronoun that the question has for someone 
   expect said("Do your children have their passports?", "yes", :third(:they))
     == "Their children have their passports."
   expect said("Do you know him?", "yes", :third(:he)) == "He knows him."
+}
+
+// Each is a question with a _ for someone else's pronoun, and its answer.
+const with_other_subject: List<(Text, Text)> = [
+  ("Did _ call you?", "yes"),
+  ("Did _ call You?", "no"),
+  ("Do you think _ paid?", "no"),
+  ("Do you think _'ll pay?", "yes"),
+  ("Do you think _ʼd pay?", "yes"),
+  ("Did _ say you're late?", "yes"),
+  ("Did _ say you’d pay?", "yes"),
+  ("Do you think it/_ paid?", "yes"),
+  ("When did _ call you?", "Monday"),
+  ("Why do you think _ left?", "the rain"),
+]
+
+const with_other_owner: List<(Text, Text)> = [
+  ("Do you know _ name?", "yes"),
+  ("Has _ son paid you?", "no"),
+  ("Who gave you _ key?", "Ann"),
+  ("Where did you park _ car?", "the garage"),
+  ("Which of _ books do you want?", "Emma"),
+]
+
+test "a question with \"you\" falls back in just the person whose word it has" {
+  (pronoun, subject, owner) =
+    each((Pronoun.he, "he", "his"), (Pronoun.she, "she", "her"), (Pronoun.they, "they", "their"))
+  is_in_capitals = each(false, true)
+  for (pairs, word) in [(with_other_subject, subject), (with_other_owner, owner)] {
+    for (pattern, answer) in pairs {
+      question = pattern.replace("_", if is_in_capitals { word.upper_ascii() } else { word })
+      for person in persons {
+        expect (said(question, answer, person) is none) == (person == :third(pronoun))
+      }
+
+      expect restate(question, none, :third(pronoun)).kind == :skipped
+    }
+  }
+}
+
+test "no other word, and no answer, makes it fall back" {
+  for person in persons {
+    for word in choices("him|them|hers|theirs|himself|the shed|this hero|heirs|HE1") {
+      expect said("Did you pay for {word}?", "yes", person) is not none
+    }
+
+    for word in choices("he|she|they|his son|her son|their son") {
+      for rest in choices("your bill|yours|the young man") {
+        expect said("Did {word} pay {rest}?", "yes", person) is not none
+      }
+    }
+
+    for answer in choices("his son|her son|their son") {
+      expect said("Who did you pay?", answer, person) is not none
+    }
+  }
 }
