@@ -7,7 +7,6 @@ Each of these is marked as a good sentence today. The other choice is to fall ba
 3. Should "Is the person driving the car insured by us?" fall back? With "no" it gives "The person is not driving the car insured by us." It has the shape of "Is your son driving a car insured by us?".
 4. Should "What is the owner of the car reading?" fall back? It gives "The owner of the car reading is Matilda." It has the shape of "Who is the owner of the hotel booking?".
 5. Does "non-" make a question negative? It doesn't now, so "Are you a non-smoker?" with "no" gives "You are not a non-smoker.", which is true but has two negatives. The same shape gives "You do not want non-fat milk."
-6. Should the third person fall back where the question has its pronoun already? "Did he call you?" with "yes", as "he", gives "He called him.", which is right if the reader knows that they're two people.
 
 ## Rules that must always hold
 1. My answer is repeated in my own words. Only a yes or a no is turned into something else.
@@ -39,6 +38,7 @@ Each of these is marked as a good sentence today. The other choice is to fall ba
 - A question that asks for a noun falls back if its subject is a person "of" something, and a listed verb in "-ing" follows: "What is the owner of the car eating?" or "Who is the owner of the car driving the van?". "Block" isn't listed, so "Who is the owner of the car blocking the gate?" gives a statement. So does "What is the name of the person paying?". Only some twenty nouns are known to be persons. A word that's also listed as a noun isn't taken for the verb here, so "What is the owner of the car reading?" is read like "What is the date of your hotel booking?".
 - "Like" after a noun may be a verb or a preposition, so "Does your son like tea?" and "Would your guest like a wake-up call?" fall back. It's a preposition where a word that can only be a verb follows its noun, as in "Do guests like Ann arrive late?".
 - In a question, "you" is whoever answers, and "I" or "we" is whoever asks. The first person swaps them, so "Can we call you?" gives "You can call me." The third person changes only "you".
+- In the third person, a question falls back if it has both the word "you" and one of the chosen person's own words: "he" or "his", "she" or "her", "they" or "their". They count in "you're", "he's" and "his/her" too. "Your" alone doesn't count, and nor does "him" or "them", so "Do you know him?" as "he" gives "He knows him."
 - A question falls back if a pronoun that has to change is in doubt, or is joined to another word, as in "you/your family".
 - A fallback and a skipped question aren't put into the chosen person.
 - "Do", "does" or "did" stays where a verb that isn't listed would have to change, or where a word such as "and", "&" or "then" may join a second verb: "You did juggle."

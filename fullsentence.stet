@@ -57,6 +57,7 @@ pub fn restate(question: Str, answer: Str?, person: Person = :second) -> Sentenc
   statement: Sentence? = match answers.reply_of(given) {
     :skipped => return Sentence { text: asked, kind: :skipped }
     _ if negation_count(asked) > 0 => none
+    _ if viewpoint.confuses_parties(asked, person) => none
     :yes => from_yes_or_no(asked, true, person)
     :no => from_yes_or_no(asked, false, person)
     :other => from_wording(asked, answers.wording(given), person)

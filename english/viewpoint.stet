@@ -83,6 +83,21 @@ table retold_as(party: Party, person: Person) -> Party? {
   _         | _             => none
 }
 
+// Whether a listener couldn't tell who's who, if this question were retold in this person.
+pub fn confuses_parties(question: Str, person: Person) -> Bool {
+  match person {
+    :first | :second => false
+    :third(_) => shares_pronoun(words.split(question), person)
+  }
+}
+
+// As "he", "do you know his name" would give "he knows his name".
+fn shares_pronoun(question: [Word], person: Person) -> Bool {
+  new = retold_as(:you, person) else return false
+  question.any(word => word.has_part(part => part == new.subject or part == new.possessive))
+    and question.any(word => word.has_part(part => part == "you"))
+}
+
 // Returns none if a pronoun's role, or the verb that has to agree with it, is in doubt.
 pub fn retold(clause: Clause, person: Person) -> Clause? {
   claim if result is some(told) and gaps.is_filled(clause) { gaps.is_filled(told) }

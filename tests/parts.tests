@@ -136,6 +136,12 @@ fn is_in_doubt(opening: Str, subject: Subject, verbs: Str) -> Bool {
   subject.asked == "the owner of your flat" and auxiliary is "is" | "was" and asks_for_noun
 }
 
+// Whether "she" or "they" would stand for two parties, so that the question has to be repeated.
+fn is_shared(subject: Subject, question: Str, person: Person) -> Bool {
+  question.words().has("you")
+    and (subject.asked, person) is ("she", :third(:she)) | ("they", :third(:they))
+}
+
 // Returns each wrong result that a question of this shape gets, over all subjects and persons.
 pub fn mistakes(
   opening: Str,
@@ -153,10 +159,8 @@ pub fn mistakes(
       start = if subject.asked is "you" | "I" | "we" { name } else { retold(name, at) }
       right = "{start} {conjugated(told, number, predicate.verb)} {retold(predicate.told, at)}"
       result = said(question, answer, person)
-      if result == right.trim() or (result is none and is_in_doubt(opening, subject, verb)) {
-        continue
-      }
-
+      expected = if is_shared(subject, question, person) { none } else { some(right.trim()) }
+      if result == expected or (result is none and is_in_doubt(opening, subject, verb)) { continue }
       found.push("{question} + {answer} => {result else "repeated"}")
     }
   }
