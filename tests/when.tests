@@ -116,3 +116,10 @@ test "a closing preposition that goes with the question's noun gives way to the 
   )
   expect second("what {noun} will you retire {preposition}", answer) == "you will retire {told}"
 }
+
+test "a closing \"on\" isn't said twice after a form of \"be\"" {
+  expect second("When is your appointment on?", "Friday") == "Your appointment is on Friday."
+  expect second("When will the show be on?", "Friday") == "The show will be on Friday."
+  expect second("When is the show on?", "tonight") == "The show is on tonight."
+  expect second("When did you put it on?", "Monday") == "You put it on on Monday."
+}
