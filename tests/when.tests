@@ -1,4 +1,4 @@
-import ./helpers { said }
+import ./helpers { choices, said }
 
 // Returns what the statement has between its verb and the answer.
 fn lead_in(answer: Str) -> Text? {
@@ -122,4 +122,57 @@ test "a closing \"on\" isn't said twice after a form of \"be\"" {
   expect second("When will the show be on?", "Friday") == "The show will be on Friday."
   expect second("When is the show on?", "tonight") == "The show is on tonight."
   expect second("When did you put it on?", "Monday") == "You put it on on Monday."
+}
+
+// Each is a question's opening, an answer that needs or has an "on", and what's told of it.
+const answers_with_on: List<(Text, Text, Text)> = [
+  ("when", "Friday", "on Friday"),
+  ("when", "May 5", "on May 5"),
+  ("when", "on Friday", "on Friday"),
+  ("when", "On Friday", "On Friday"),
+  ("how soon", "the 5th", "on the 5th"),
+  ("what time", "Friday at 5", "on Friday at 5"),
+  ("on what day", "Friday", "on Friday"),
+  ("how often", "on Fridays", "on Fridays"),
+  ("where", "the beach", "on the beach"),
+]
+
+test "\"be\" shares its closing \"on\" with an answer's, and keeps it before any other answer" {
+  (asked, told) = each(
+    ("is the show", "the show is"),
+    ("were your exams", "your exams were"),
+    ("is it usually", "it is usually"),
+    ("will the show be", "the show will be"),
+    ("has it been", "it has been"),
+    ("would it have been", "it would have been"),
+    ("is it going to be", "it is going to be"),
+    ("do you want it to be", "you want it to be"),
+    ("will the power be back", "the power will be back"),
+    ("are you free", "you are free"),
+    ("is there a meeting", "there is a meeting"),
+  )
+  for (opening, answer, phrase) in answers_with_on {
+    expect second("{opening} {asked} on", answer) == "{told} {phrase}"
+  }
+
+  for (answer, phrase) in [("tonight", "tonight"), ("5pm", "at 5pm"), ("May", "in May")] {
+    expect second("when {asked} on", answer) == "{told} on {phrase}"
+  }
+
+  expect second("until when {asked} on", "Friday") == "{told} on until Friday"
+}
+
+test "any other verb keeps its closing \"on\", even after a form of \"be\"" {
+  for action in choices("""
+    put it|log|be put|be switched|be going|be carrying it|be meeting|be able to move|have been turned
+    |be safe to switch it
+    """) {
+    for (opening, answer, phrase) in answers_with_on {
+      if opening is not "when" | "how soon" | "what time" { continue }
+      expect second("{opening} will you {action} on", answer) == "you will {action} on {phrase}"
+    }
+  }
+
+  expect second("when is it switched on", "Friday") == "it is switched on on Friday"
+  expect second("when is it going to come on", "Friday") == "it is going to come on on Friday"
 }
