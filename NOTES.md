@@ -46,6 +46,7 @@ Each of these is marked as a good sentence today. The other choice is to fall ba
 - A yes turns "any" into "some", and a no turns "some" into "any". The terms of a promise or an acknowledgement aren't reworded, so a yes to "Do you agree to pay for any damage?" falls back.
 - "Any", "anyone", "anybody", "anything", "anywhere" or "anytime" may mean "whichever" where it comes anywhere after "can", "could", "may", "able", "willing", "happy", "available" or a form of "accept", or begins the subject of a question that ends in "OK", "okay", "fine" or "acceptable". There a no falls back, and so does a yes that would change that word, or another "any" in such a subject. Only spelling counts, so the month of May does too, and so do "O.K.", "anyone's" and "able/willing".
 - In a "where" question, an "in" or "on" straight after a form of "check", "sign", "send", "turn", "pay", "bring" or "try" stays beside its verb, and the place comes after the words that follow: "You checked in your bags at the airport." Like any place, it still comes before a closing "yesterday" or an inner clause. Where the question asks about an earlier verb, the place stays with that one: "You went to the airport to check in your bags."
+- Where a form of "be" is the main verb, a closing "on" isn't said twice, whatever the question word, and even if the answer brings its own: "Your appointment is on Friday." It stays before any other answer ("The show is on at 5pm."), and where it's another verb's ("It is switched on on Friday.").
 - A counted noun agrees with its number ("one room"), and isn't repeated if the answer has it. An answer that counts something else falls back.
 - "Old", "late", "tall" and the like follow an answer that ends in one of their units: "six months old". With another unit, as in "9pm" for "how late", the answer falls back.
 - An answer's closing full stop is dropped, unless it's an abbreviation's, as in "5 p.m.".

@@ -144,6 +144,30 @@ pub fn complement(clause: Clause) -> Int? {
   }
 }
 
+// Whether "be" is the main verb, and the word at this position is no other verb's, as the "on" of
+// "is it safe to turn it on" is.
+pub fn goes_with_be(clause: Clause, at: Size) -> Bool {
+  require at <= clause.rest.size
+
+  is_be = clause.auxiliary is :be(_) or is_be_form(key_at(clause.rest, main_verb(clause)))
+  start = if clause.rest[..at].find_last_where(word => is_be_form(word.key)) is some(be_at) {
+    be_at + 1
+  } else {
+    0
+  }
+
+  // Straight after "be", a word such as "meeting" is a verb.
+  between = clause.rest[start..at]
+  first = key_at(between, lexicon.after_adverbs(between, 0))
+  is_be
+    and not (verbs.has_form(first, :gerund) or verbs.has_form(first, :participle))
+    and not between.any(word => {
+      word.key == "to" or lexicon.is_gerund(word.key) or lexicon.is_participle(word.key)
+    })
+}
+
+fn is_be_form(key: Str) -> Bool { key is "be" | "been" }
+
 // Returns where the main verb's missing object goes.
 pub fn object(clause: Clause) -> Int? {
   rest = clause.rest

@@ -24,7 +24,7 @@ pub fn frame(question: [Word], wording: Str, person: Person) -> (Text, Text)? {
   if answers.is_clause(answer) and ask.topic != :reason { return none }
   asks_for_event = ask.is_for_subject() and question.any(word => word.key == "happened")
   if asks_for_event and answers.may_be_clause(answer) { return none }
-  clause = try filled(ask, answer)
+  clause = with_one_on(try filled(ask, answer), answer)
   if words.negation_count(wording) > 0 and says_too_much(clause, answer) { return none }
   statement = words.join((try viewpoint.retold(clause, person)).affirmed())
   (before, after) = statement.cut('?')
@@ -40,6 +40,22 @@ fn says_too_much(clause: Clause, answer: [Word]) -> Bool {
   first = key_at(clause.subject, 0)
   is_general = lexicon.quantifiers.has(first) or lexicon.indefinite_persons.has(first)
   clause.auxiliary is :modal("must" | "might") or (is_general and key_at(answer, 0) == "never")
+}
+
+// "The show is on" and "on Friday" share their "on". Another verb needs its own, as in "you put it
+// on on Monday".
+fn with_one_on(take clause: Clause, answer: [Word]) -> Clause {
+  claim if gaps.is_filled(old clause) { gaps.is_filled(result) }
+
+  answer_at = clause.rest.find_where(word => word.text == "?") else return clause
+  is_in_answer = key_at(answer, 0) == "on"
+  if not (is_in_answer or key_at(clause.rest, answer_at - 1) == "on") { return clause }
+  at = answer_at - if is_in_answer { 1 } else { 2 }
+  if key_at(clause.rest, at) == "on" and gaps.goes_with_be(clause, at) {
+    _ = clause.rest.remove(at)
+  }
+
+  clause
 }
 
 // Returns the clause that follows the question's opening, with a marker where the answer goes.
