@@ -216,3 +216,9 @@ test "no other word, and no answer, makes it fall back" {
     }
   }
 }
+
+test "a \"US\" that capitals hide isn't left to mean whoever answers" {
+  expect first("DO YOU WANT US TO CALL?") is none
+  expect first("DO YOU LIVE IN THE US?") == "I LIVE IN THE US."
+  expect first("Do you pay US taxes?") == "I pay US taxes."
+}
