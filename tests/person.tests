@@ -222,3 +222,34 @@ test "a \"US\" that capitals hide isn't left to mean whoever answers" {
   expect first("DO YOU LIVE IN THE US?") == "I LIVE IN THE US."
   expect first("Do you pay US taxes?") == "I pay US taxes."
 }
+
+// Each is a question with a _ where "US" can go, and its answer.
+const in_capitals: List<(Text, Text)> = [
+  ("DO YOU WANT _ TO CALL?", "yes"),
+  ("DID YOU PAY _?", "no"),
+  ("WILL YOU CALL _, PLEASE?", "yes"),
+  ("DO YOU THINK YOU'RE READY FOR _?", "yes"),
+  ("WILL YOU VISIT _ AT THE CAFÉ?", "yes"),
+  ("WILL YOU CALL _ FROM THE US?", "yes"),
+  ("IS THE US TOO FAR FOR _?", "no"),
+  ("WHEN WILL YOU VISIT _?", "Monday"),
+  ("WHAT'S YOUR NAME FOR _?", "Acme"),
+]
+
+test "in capitals, \"US\" falls back in just the first person, unless it has an article" {
+  (pattern, answer) = in_capitals[each(0..in_capitals.size)]
+  for person in persons {
+    for phrase in choices("US|US/ANN|US STAFF|US-BASED STAFF|A 2020 US AGENT") {
+      expect (said(pattern.replace("_", phrase), answer, person) is none) == (person == :first)
+    }
+
+    for phrase in choices("THE US|A US AGENT|A US-BASED AGENT|USERS|RUSS|U.S. STAFF") {
+      expect said(pattern.replace("_", phrase), answer, person)?.contains(phrase) == true
+    }
+
+    // One lower-case letter shows that the capitals of "US" were chosen.
+    for phrase in choices("US iPHONES|US CAFéS") {
+      expect said(pattern.replace("_", phrase), answer, person)?.contains(phrase) == true
+    }
+  }
+}
