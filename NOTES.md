@@ -39,6 +39,7 @@ Each of these is marked as a good sentence today. The other choice is to fall ba
 - "Like" after a noun may be a verb or a preposition, so "Does your son like tea?" and "Would your guest like a wake-up call?" fall back. It's a preposition where a word that can only be a verb follows its noun, as in "Do guests like Ann arrive late?".
 - In a question, "you" is whoever answers, and "I" or "we" is whoever asks. The first person swaps them, so "Can we call you?" gives "You can call me." The third person changes only "you".
 - In the third person, a question falls back if it has both the word "you" and one of the chosen person's own words: "he" or "his", "she" or "her", "they" or "their". They count in "you're", "he's" and "his/her" too. "Your" alone doesn't count, and nor does "him" or "them", so "Do you know him?" as "he" gives "He knows him."
+- In the first person, a question that has "US" and no lower-case letter falls back, unless "THE" or "A" comes straight before each "US". It counts in "US-BASED" too.
 - A question falls back if a pronoun that has to change is in doubt, or is joined to another word, as in "you/your family".
 - A fallback and a skipped question aren't put into the chosen person.
 - "Do", "does" or "did" stays where a verb that isn't listed would have to change, or where a word such as "and", "&" or "then" may join a second verb: "You did juggle."

@@ -86,9 +86,20 @@ table retold_as(party: Party, person: Person) -> Party? {
 // Whether a listener couldn't tell who's who, if this question were retold in this person.
 pub fn confuses_parties(question: Str, person: Person) -> Bool {
   match person {
-    :first | :second => false
+    :first => not question.chars.any(unicode.is_lower) and has_bare_us(words.split(question))
+    :second => false
     :third(_) => shares_pronoun(words.split(question), person)
   }
+}
+
+// Capitals hide whether "US" is the asker or the country, unless it has an article.
+fn has_bare_us(question: [Word]) -> Bool {
+  for at, word in question {
+    has_article = key_at(question, at - 1) is "the" | "a"
+    if not has_article and word.has_part(part => part == "us") { return true }
+  }
+
+  false
 }
 
 // As "he", "do you know his name" would give "he knows his name".

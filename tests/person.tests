@@ -231,7 +231,7 @@ const in_capitals: List<(Text, Text)> = [
   ("DO YOU THINK YOU'RE READY FOR _?", "yes"),
   ("WILL YOU VISIT _ AT THE CAFÉ?", "yes"),
   ("WILL YOU CALL _ FROM THE US?", "yes"),
-  ("IS THE US TOO FAR FOR _?", "no"),
+  ("DID YOU LEAVE THE US FOR _?", "no"),
   ("WHEN WILL YOU VISIT _?", "Monday"),
   ("WHAT'S YOUR NAME FOR _?", "Acme"),
 ]
