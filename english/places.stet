@@ -121,7 +121,7 @@ const particle_verbs = set_of("bring check pay send sign try turn")
 
 // The position of such a verb, where it's the one that's asked about. It is in "where did you get
 // to try on the dress", but not in "where did you go to try on the dress".
-fn particle_verb(clause: Clause) -> Int? {
+fn particle_verb(clause: Clause) -> Size? {
   var at = gaps.main_verb(clause)
   is_motion = motion_verbs.has(gaps.listed_verb(clause)?.base else "")
   if key_at(clause.rest, at + 1) == "to" and not is_motion { at += 2 }
