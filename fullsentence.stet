@@ -57,7 +57,6 @@ pub fn restate(question: Str, answer: Str?, person: Person = :second) -> Sentenc
   statement: Sentence? = match answers.reply_of(given) {
     :skipped => return Sentence { text: asked, kind: :skipped }
     _ if negation_count(asked) > 0 => none
-    _ if viewpoint.confuses_parties(asked, person) => none
     :yes => from_yes_or_no(asked, true, person)
     :no => from_yes_or_no(asked, false, person)
     :other => from_wording(asked, answers.wording(given), person)
@@ -71,14 +70,15 @@ fn from_yes_or_no(question: Str, is_yes: Bool, person: Person) -> Sentence? {
     terms.negations_in(sentence.text) == if is_yes { 0 } else { 1 }
   }
 
-  statement = words.join(try yes_no.statement(try words.of_question(question), is_yes, person))
+  asked = try viewpoint.words_to_retell(question, person)
+  statement = words.join(try yes_no.statement(asked, is_yes, person))
   text = capitalized_like(question, statement) + full_stop(question, statement)
   proof terms.negations_add_up(capitalized_like(question, statement), '.', "")
   Sentence { text, kind: if is_yes { :confirmation } else { :denial } }
 }
 
 fn from_wording(question: Str, wording: Str, person: Person) -> Sentence? {
-  (before, after) = try open.frame(try words.of_question(question), wording, person)
+  (before, after) = try open.frame(try viewpoint.words_to_retell(question, person), wording, person)
   statement = capitalized_like(question, before) + wording + after
   Sentence { text: statement + full_stop(question, statement), kind: :statement }
 }

@@ -83,13 +83,16 @@ table retold_as(party: Party, person: Person) -> Party? {
   _         | _             => none
 }
 
-// Whether a listener couldn't tell who's who, if this question were retold in this person.
-pub fn confuses_parties(question: Str, person: Person) -> Bool {
-  match person {
-    :first => not question.chars.any(unicode.is_lower) and has_bare_us(words.split(question))
+// Returns a question's words, or none if a listener couldn't tell who's who once they were retold.
+pub fn words_to_retell(question: Str, person: Person) -> List<Word>? {
+  asked = try words.of_question(question)
+  is_unclear = match person {
+    :first => not question.chars.any(unicode.is_lower) and has_bare_us(asked)
     :second => false
-    :third(_) => shares_pronoun(words.split(question), person)
+    :third(_) => shares_pronoun(asked, person)
   }
+
+  if is_unclear { none } else { asked }
 }
 
 // Capitals hide whether "US" is the asker or the country, unless it has an article.

@@ -35,6 +35,8 @@ pub fn Word.is_figure(self) -> Bool { @key.get(0) is some('0'..='9') }
 
 // Tests each row of letters and digits in a word, in lower case, such as the two in "Any/all".
 pub fn Word.has_part(self, matches: fn(Str) -> Bool) -> Bool {
+  // Most words are one such row already, and are quicker to test as they are.
+  if @key.bytes.all(byte => byte is 'a'..='z') { return matches(@key) }
   unicode
     .split_where(@key.lower_ascii(), c => not (unicode.is_letter(c) or unicode.is_digit(c)))
     .any(part => matches(part))
