@@ -1,18 +1,13 @@
 # Notes
 
 ## Open questions
-Each of these is marked as a good sentence today. The other choice is to fall back, which would also lose the right sentence that's named beside it.
-1. Should a yes or a no to a question with "or" fall back? "Are you married or single?" with "yes" gives "You are married or single." The words don't tell it from "Do you smoke or drink?".
-2. Should "Is this meeting your needs?" fall back? With "no" it gives "This meeting is not your needs." It has the shape of "Is this building your home?".
-3. Should "Is the person driving the car insured by us?" fall back? With "no" it gives "The person is not driving the car insured by us." It has the shape of "Is your son driving a car insured by us?".
-4. Should "What is the owner of the car reading?" fall back? It gives "The owner of the car reading is Matilda." It has the shape of "Who is the owner of the hotel booking?".
-5. Does "non-" make a question negative? It doesn't now, so "Are you a non-smoker?" with "no" gives "You are not a non-smoker.", which is true but has two negatives. The same shape gives "You do not want non-fat milk."
+There are none.
 
 ## Rules that must always hold
 1. My answer is repeated in my own words. Only a yes or a no is turned into something else.
 2. When my no becomes a statement, it has exactly one negation. When my yes does, it has none.
 3. Nothing is denied unless I said no. If I skip a question, nothing is said on my behalf.
-4. A negative question, or one that isn't understood, is repeated as it was asked, followed by my answer.
+4. A negative question, or one that isn't understood, falls back. A question that falls back is repeated as it was asked, followed by my answer.
 5. A statement keeps the question's tense, and speaks of me in the person that the caller chose.
 6. Nothing that I type or say crashes the form.
 7. A program that adds the package as README.md says can build and call it, and gets the text and kind that the package's own tests expect.
@@ -24,9 +19,11 @@ Each of these is marked as a good sentence today. The other choice is to fall ba
 - A statement's capital and full stop follow its question's.
 - Yes is "yes", "yeah", "yep", "yup" or "y", and no is "no", "nope", "nah" or "n", in any case, and perhaps followed by "please", "thanks" or "thank you". Anything longer, such as "no idea" or "yes, on Sundays", falls back.
 - A yes or a no to a question such as "how many" falls back. So does any other answer to a yes-or-no question, even "tea" to "tea or coffee".
+- A yes or a no to a question with "or" gives a statement, since the words don't tell "Are you married or single?" from "Do you smoke or drink?".
 - An answer falls back if it evades the question ("skip", "I'd rather skip this one", "next question", "maybe", "n/a"), has a negation ("not sure", "none"), or is a sentence already. A sentence is known by a pronoun at its start or a verb such as "is" or "would", and after "what happened" by other verbs too. But "nothing", "nobody", "no one" and "never" are used where they fit, and a sentence can answer "why".
 - A question is negative if it has a word such as "not", "n't", "no", "never", "nobody" or "hardly" anywhere, even in "no-smoking" or "nobody's", and in "dont" without its apostrophe. "Without" doesn't count.
 - "Rarely" and "seldom" don't make a question negative, so a no to "Do you rarely smoke?" gives "You do not rarely smoke."
+- Nor does "non-", so a no to "Are you a non-smoker?" gives "You are not a non-smoker."
 - Each of ’ ‘ ʼ ´ and ` is read as an apostrophe, though a question with ‘ falls back, as if it had a quotation.
 - A question falls back if it has a quotation, brackets, "y/n" or a second question. That's known by a question mark, or by what follows a comma, "and", "or" or "but", as in "and do you drink" or "and for how long". Whatever follows "if so" or "if yes" counts as one too, with or without a comma, unless it's a condition such as "if so required". A closing "please" is dropped.
 - A question word's "'s" is read as "is". Where a participle shows that it may be "has", as in "Who's already paid?" or "Where's he been?", the question falls back.

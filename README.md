@@ -27,14 +27,18 @@ demo/main.stet reads back a whole booking form.
 | `:statement` | The answer has a place in it | When do you arrive? | May 5 | You arrive on May 5. |
 | `:confirmation` | The answer is yes | Do you have any pets? | yes | You have some pets. |
 | `:denial` | The answer is no | Have you ever smoked? | no | You have never smoked. |
-| `:fallback` | The question is negative, or the pair isn't recognized | Don't you smoke? | no | Don't you smoke? no |
+| `:fallback` | The question is negative, or the pair isn't recognized or would be unclear | Don't you smoke? | no | Don't you smoke? no |
 | `:skipped` | The answer is `none` or blank | Do you smoke? | | Do you smoke? |
 
 It reads yes-or-no questions, and those that begin with what, which, who, where, when, why, how, how many, how much, how long, how often, or how with an adjective. A statement gets a capital if its question had one, and a full stop if its question had a question mark. An answer's letters are never changed, even at the start of a sentence.
 
 It works from some 200 verbs and a few short word lists, and has no dictionary. Where it sees two readings it falls back, but an unusual question can still come out garbled, or with an odd preposition. So try your form's questions once.
 
-In particular, where a subject ends is a guess, and a wrong guess is still marked as a good sentence. "Is your central heating on?" with "no" gives "Your central is not heating on." "Is this meeting your needs?" and "Is the person driving the car insured by us?" go wrong too. Other questions fall back although you can see what they mean, such as "What is your meter reading?", which has the same shape as "What is your child reading?".
+In particular, where a subject ends is a guess, and a wrong guess is still marked as a good sentence. "Is your central heating on?" with "no" gives "Your central is not heating on." "Is this meeting your needs?", "Is the person driving the car insured by us?" and "What is the owner of the car reading?" go wrong too, since each has the shape of a question that's read rightly, such as "Is this building your home?". Other questions fall back although you can see what they mean, such as "What is your meter reading?", which has the same shape as "What is your child reading?".
+
+A question with "or" isn't taken as a choice, so "Are you married or single?" with "yes" gives "You are married or single." Only seven verbs are known to keep their "in" or "on" in a "where" question, and "Where did you log in your hours?" comes out garbled.
+
+A question also falls back where the chosen person would hide who's who, as "Do you know his name?" would as "he", and "DO YOU WANT US TO CALL?" would in the first person. "Him" and "them" don't count, so "Do you know him?" as "he" gives "He knows him."
 
 "Any" may mean "whichever", and then a no only rules out some. It's taken that way, as are "anyone", "anybody", "anything", "anywhere" and "anytime", in two places:
 - Anywhere after "can", "could", "may", "able", "willing", "happy", "available" or a form of "accept", as in "Can you work any shift?".
@@ -63,7 +67,7 @@ The proofs stop short of the grammar. They don't say that the negation or the an
 **Only tested:**
 - Word order, tense and person. Questions are made from known parts, with 13 subjects, 24 tenses and modals and all five persons, for yes and no and for each question word. "How" with an adjective is tried with each kind of measure, but mostly on chosen sentences.
 - The forms of every listed verb, against a list that's spelled out by hand.
-- Prepositions, and which questions are recognized, on chosen sentences.
+- Prepositions, which questions are recognized, and which would hide who's who, on chosen sentences.
 - That an answer such as "skip", "skip this question", "not sure" or "nope, coffee" isn't put into a `:statement`, and that a `:statement` has no negation but its answer's.
 - That "any" and "some" aren't swapped in a promise, such as "Do you agree to pay for any damage?", for a list of ways to ask for one.
 - That a yes or a no says no more and no less where "any" is taken as "whichever", for each of the words above and on random questions.

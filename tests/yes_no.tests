@@ -76,3 +76,9 @@ test "a follow-up that begins with a preposition or a request falls back" {
   expect no("Do you smoke, and for how long?") is none
   expect no("Have you been ill, if yes please give details?") is none
 }
+
+test "\"or\" doesn't make a question fall back, and nor does \"non-\"" {
+  expect yes("Are you married or single?") == "You are married or single."
+  expect no("Do you smoke or drink?") == "You do not smoke or drink."
+  expect no("Are you a non-smoker?") == "You are not a non-smoker."
+}
