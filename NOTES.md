@@ -4,22 +4,24 @@
 There are none.
 
 ## Rules that must always hold
-1. My answer is repeated in my own words. Only a yes or a no is turned into something else.
+1. My answer is repeated in my own words. Only a yes or a no is turned into something else, or "both", "all", "neither" or "none" to a listed choice.
 2. When my no becomes a statement, it has exactly one negation. When my yes does, it has none.
-3. Nothing is denied unless I said no. If I skip a question, nothing is said on my behalf.
+3. Nothing is denied unless I said no, or "neither" or "none" to a listed choice, and a denial has exactly one negation. If I skip a question, nothing is said on my behalf.
 4. A negative question, or one that isn't understood, falls back. A question that falls back is repeated as it was asked, followed by my answer.
 5. A statement keeps the question's tense, and speaks of me in the person that the caller chose.
 6. Nothing that I type or say crashes the form.
 7. A program that adds the package as README.md says can build and call it, and gets the text and kind that the package's own tests expect.
 8. Where "any" may mean "whichever", by the rule below, my yes or no is never read back as saying more or less than I said.
+9. A statement of a choice says that I chose every option that I named, in my own words, and no other.
+10. An answer that wasn't offered is never read back as a choice.
 
 ## Other rules
 - An answer's "my sister" keeps its wording. Outside the first person, an answer that speaks of "me" or "my" is put in quotation marks, so that it isn't taken for the asker's: `Your contact is "my sister".`
 - A skipped question gives the question alone, marked as skipped.
 - A statement's capital and full stop follow its question's.
 - Yes is "yes", "yeah", "yep", "yup" or "y", and no is "no", "nope", "nah" or "n", in any case, and perhaps followed by "please", "thanks" or "thank you". Anything longer, such as "no idea" or "yes, on Sundays", falls back.
-- A yes or a no to a question such as "how many" falls back. So does any other answer to a yes-or-no question, even "tea" to "tea or coffee".
-- A yes or a no to a question with "or" gives a statement, since the words don't tell "Are you married or single?" from "Do you smoke or drink?".
+- A yes or a no to a question such as "how many" falls back. Without options, so does any other answer to a yes-or-no question, even "tea" to "tea or coffee".
+- Without options, a yes or a no to a question with "or" gives a statement, since the words don't tell "Are you married or single?" from "Do you smoke or drink?".
 - An answer falls back if it evades the question ("skip", "I'd rather skip this one", "next question", "maybe", "n/a"), has a negation ("not sure", "none"), or is a sentence already. A sentence is known by a pronoun at its start or a verb such as "is" or "would", and after "what happened" by other verbs too. But "nothing", "nobody", "no one" and "never" are used where they fit, and a sentence can answer "why".
 - A question is negative if it has a word such as "not", "n't", "no", "never", "nobody" or "hardly" anywhere, even in "no-smoking" or "nobody's", and in "dont" without its apostrophe. "Without" doesn't count.
 - "Rarely" and "seldom" don't make a question negative, so a no to "Do you rarely smoke?" gives "You do not rarely smoke."
@@ -48,3 +50,18 @@ There are none.
 - A counted noun agrees with its number ("one room"), and isn't repeated if the answer has it. An answer that counts something else falls back.
 - "Old", "late", "tall" and the like follow an answer that ends in one of their units: "six months old". With another unit, as in "9pm" for "how late", the answer falls back.
 - An answer's closing full stop is dropped, unless it's an abbreviation's, as in "5 p.m.".
+
+### Where the caller gives options
+- An answer picks an option if it has the same words, ignoring case, spacing, a leading "a", "an" or "the", and a closing full stop, "please", "thanks" or "thank you". Failing that, it picks several if it is different options joined by commas or "and". Any other answer falls back, except as below.
+- A sentence drops the courtesy and the stop, unless they're the option's own, as in "a note of thanks" or "5 p.m.".
+- A question lists its options if they stand in it in a row, in order, as whole words in any case, with only commas, "or" and articles between them. If they do so twice, it falls back. "Tea-cake", "1,500" and "9:30" are one word each.
+- Where a yes-or-no question lists them, the answer takes the list's place. It's worded as a yes to that shorter question would be, and falls back if that would.
+  - The answer's own article replaces the question's. Without one, it takes that of the first option it names, or else shares one that stands before the list. For a later option, a shared "a" or "an" is "an" before a vowel letter, and "a" otherwise.
+  - The answer's words never change, so "does" or "did" stays where its verb would have to, and its "any" stays too. It falls back if they'd change in another way, or be parted.
+  - An answer falls back if it has a pronoun or possessive for me or the asker.
+  - "Both", to exactly two options, or "all", is a confirmation, with "and" for the list's "or". A no, "neither" or "none" gives what a no gives without options. These words allow what a yes or a no does: any case, a courtesy and closing marks. A yes falls back.
+  - An option comes before any of those words, so "both" picks the last of "tea, coffee or both", and "N" the last of "row M or N".
+  - Where the list is in the subject, only a single pick gives a sentence.
+- Where the list closes a question that begins with a question word, or with a preposition and one, after a comma, a colon or a question mark, it's left out. A picking answer is restated as it is without options for what remains, with a full stop if the whole question had a question mark. A list elsewhere in such a question falls back.
+- Where the question doesn't list them, a picking answer is restated as it is without options.
+- With fewer than two options, a blank one, or two that one answer would match, every answer falls back. A skip is still a skip, and a question is negative even if its negation is in an option.
