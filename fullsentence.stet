@@ -8,6 +8,7 @@ must not panic
 import unicode
 import ./english/answers
 import ./english/open
+import ./english/picks
 import ./english/viewpoint
 import ./english/words { negation_count }
 import ./english/yes_no
@@ -63,6 +64,35 @@ pub fn restate(question: Str, answer: Str?, person: Person = :second) -> Sentenc
   }
 
   statement else Sentence { text: echo(asked, unicode.trim(given)), kind: :fallback }
+}
+
+// The same for a question that offers a choice, whose options are given in order.
+pub fn restate_choice(
+  question: Str,
+  options: [Text],
+  answer: Str?,
+  person: Person = :second,
+) -> Sentence {
+  asked = unicode.trim(question)
+  given = answer else ""
+  if answers.reply_of(given) == :skipped { return Sentence { text: asked, kind: :skipped } }
+  statement = if negation_count(asked) > 0 {
+    none
+  } else {
+    from_choice(asked, options, given, person)
+  }
+
+  statement else Sentence { text: echo(asked, unicode.trim(given)), kind: :fallback }
+}
+
+fn from_choice(question: Str, options: [Text], answer: Str, person: Person) -> Sentence? {
+  menu = try picks.menu_of(options)
+  pick = try menu.pick(unicode.trim(answer))
+  match answers.reply_of(answer) {
+    :yes => from_yes_or_no(question, true, person)
+    :no => from_yes_or_no(question, false, person)
+    :other | :skipped => from_wording(question, pick.wording, person)
+  }
 }
 
 fn from_yes_or_no(question: Str, is_yes: Bool, person: Person) -> Sentence? {

@@ -34,7 +34,7 @@ table reply_of_word(word: Str) -> Reply {
   else                                     => :other
 }
 
-fn is_courtesy(text: Str) -> Bool { text is "please" | "thanks" | "thank you" }
+pub fn is_courtesy(text: Str) -> Bool { text is "please" | "thanks" | "thank you" }
 
 // The answer without the space around it, or a full stop that only ends it. A speech recognizer
 // gives "Three.", whose stop can't go in the middle of a statement.

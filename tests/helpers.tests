@@ -1,4 +1,4 @@
-import fullsentence { Person, restate }
+import fullsentence { Kind, Person, restate, restate_choice }
 
 pub const persons: List<Person> = [:first, :second, :third(:they), :third(:he), :third(:she)]
 
@@ -11,3 +11,17 @@ pub fn said(question: Str, answer: Str, person: Person = :second) -> Text? {
 }
 
 pub fn choices(list: Str) -> List<Text> { list.split('|').map(choice => Text(choice.trim())) }
+
+// The same for a choice, whose options are parted by "|". A sentence has to be of the given kind.
+pub fn chose(
+  question: Str,
+  options: Str,
+  answer: Str,
+  person: Person = :second,
+  kind: Kind = :statement,
+) -> Text? {
+  sentence = restate_choice(question, choices(options), answer, person)
+  if sentence.kind == kind { return sentence.text }
+  expect sentence.kind == :fallback and sentence.text == "{question} {answer}"
+  none
+}
