@@ -4,25 +4,29 @@ import unicode
 import ./answers
 import ./tokens { Token, key_at }
 
-// Has each option's position under every key that names it, such as "a coffee" and "coffee".
-pub type Menu { positions: Map<Text, Size> }
+// Has each option's position under every key that names it, such as "a coffee" and "coffee". The
+// sizes say how many tokens an answer may spend on one option.
+pub type Menu { positions: Map<Text, Size>, sizes: Set<Int> }
 
-// The wording is the answer without its courtesy and its stop.
-pub data Pick { position: Size, wording: Text }
+// The positions are those of the options that an answer names, in its order. The wording is the
+// answer without its courtesy and its stop.
+pub data Pick { positions: List<Size>, wording: Text }
 
 // Returns none if there's no choice to make, or if an answer couldn't tell two options apart.
 pub fn menu_of(options: [Text]) -> Menu? {
   if options.size < 2 or options.any(option => unicode.trim(option).is_empty()) { return none }
-  var positions = Map<Text, Size>()
+  var positions = Map<Text, Size>(), sizes = Set<Int>()
   for position, option in options {
     for name in names_of(option) {
+      // An answer may leave out an article, or add one.
+      sizes.extend([max(name.size - 1, 1), name.size, name.size + 1])
       for key in keys_of(name) {
         if positions.get_or_insert(key, position) != position { return none }
       }
     }
   }
 
-  Menu { positions }
+  Menu { positions, sizes }
 }
 
 // An option goes by all of its words, as "5 p.m." and "a note of thanks" need to, and by those
@@ -67,13 +71,51 @@ fn without_courtesy(phrase: [Token]) -> [Token] {
 
 pub fn Menu.pick(self, answer: Str) -> Pick? {
   whole = tokens.of(answer)
-  for size in sizes_without_ending(whole) {
-    said = whole.first_items(size)
-    position = @position_of(said) else continue
-    return Pick { position, wording: answer.first_bytes((try said.last()).end) }
+  readings =
+    sizes_without_ending(whole).filter_map(size => @reading(answer, whole.first_items(size)))
+  readings.min_by(pick => pick.positions.size)
+}
+
+fn Menu.reading(self, answer: Str, said: [Token]) -> Pick? {
+  positions = try @positions_in(said)
+  if Set.of(positions).size < positions.size { return none }
+  Pick { positions, wording: answer.first_bytes((try said.last()).end) }
+}
+
+// An option that an answer names, and the token where it begins.
+data Mention { position: Size, start: Size }
+
+// Reads a phrase as options joined by commas or "and". An option may have those in it too, so this
+// finds every place where one can begin. The first way to reach a place has the longest option
+// before it, which makes "fish and chips" one option where it could be two.
+fn Menu.positions_in(self, phrase: [Token]) -> List<Size>? {
+  var mention_before = Map<Int, Mention>()
+  for start in 0..phrase.size {
+    if start > 0 and not mention_before.has(start) { continue }
+    for size in @sizes {
+      next = after_joiner(phrase, start + size) else continue
+      position = @position_of(phrase[start..start + size]) else continue
+      _ = mention_before.get_or_insert(next, Mention { position, start })
+    }
   }
 
-  none
+  var positions = List<Size>(), at = phrase.size
+  while at > 0 {
+    mention = try mention_before.get(at)
+    positions.push(mention.position)
+    at = mention.start
+  }
+
+  positions.reversed()
+}
+
+// Where the next option begins after one that ends here, or the phrase's size after the last.
+fn after_joiner(phrase: [Token], end: Int) -> Int? {
+  if end == phrase.size { return end }
+  var next = end
+  if key_at(phrase, next) == "," { next += 1 }
+  if key_at(phrase, next) == "and" { next += 1 }
+  if end < next < phrase.size { next } else { none }
 }
 
 fn Menu.position_of(self, phrase: [Token]) -> Size? {

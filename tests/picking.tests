@@ -103,3 +103,55 @@ test "a negative question still falls back" {
   expect chose("Don't you smoke?", "Yes|No", each("yes", "no")) is none
   expect chose("What do you not want?", "tea|coffee", "tea") is none
 }
+
+test "different options may be joined by commas or \"and\", in any order" {
+  answer = each(
+    "salad and soup",
+    "soup, salad",
+    "Soup,salad",
+    "a soup AND the salad",
+    "bread, soup and salad",
+    "soup, salad, and bread",
+    "soup and salad and bread",
+  )
+  expect wanted("soup|salad|bread", "{answer}{each("", ", please.")}") == "You want {answer}."
+}
+
+test "several are only picked if each was offered, and is named once" {
+  answer = each(
+    "soup and soup",
+    "soup, salad and the Soup",
+    "soup and bread",
+    "bread and soup",
+    "soup or salad",
+    "soup salad",
+    "soup & salad",
+    "soup and",
+    "and soup",
+    "soup and and salad",
+    "soup,, salad",
+    "soup and, salad",
+    "soup. and salad",
+    "soup please and salad",
+    "soup and please",
+  )
+  expect wanted("soup|salad|fish", answer) is none
+}
+
+test "an option may have \"and\" or a comma in it" {
+  options = "fish|fish and chips|chips and peas|salt, pepper"
+  answer = each(
+    "fish and chips",
+    "fish and chips and peas",
+    "fish and chips and fish",
+    "fish and salt, pepper",
+  )
+  expect wanted(options, answer) == "You want {answer}."
+  expect wanted(options, each("chips", "fish and peas", "fish, chips", "fish and salt")) is none
+}
+
+test "the comma of a number doesn't join two options" {
+  expect wanted("1|2|500", "1,500") is none
+  expect wanted("1|2|500", "1,2") == "You want 1,2."
+  expect wanted("1,500|2,000", "1,500 and 2,000") == "You want 1,500 and 2,000."
+}
