@@ -7,8 +7,9 @@ must not panic
 
 import unicode
 import ./english/answers
+import ./english/lists { Listing }
 import ./english/open
-import ./english/picks
+import ./english/picks { Pick }
 import ./english/viewpoint
 import ./english/words { negation_count }
 import ./english/yes_no
@@ -88,11 +89,21 @@ pub fn restate_choice(
 fn from_choice(question: Str, options: [Text], answer: Str, person: Person) -> Sentence? {
   menu = try picks.menu_of(options)
   pick = try menu.pick(unicode.trim(answer))
-  match answers.reply_of(answer) {
-    :yes => from_yes_or_no(question, true, person)
-    :no => from_yes_or_no(question, false, person)
-    :other | :skipped => from_wording(question, pick.wording, person)
+  match lists.search(question, options) {
+    :absent => match answers.reply_of(answer) {
+      :yes => from_yes_or_no(question, true, person)
+      :no => from_yes_or_no(question, false, person)
+      :other | :skipped => from_wording(question, pick.wording, person)
+    }
+    :once(listing) => from_pick(listing, pick, answer, person)
+    :twice => none
   }
+}
+
+fn from_pick(listing: Listing, pick: Pick, answer: Str, person: Person) -> Sentence? {
+  // Without options too, a yes or a no doesn't answer "which".
+  if answers.reply_of(answer) != :other { return none }
+  from_wording(try listing.question_without_list(), pick.wording, person)
 }
 
 fn from_yes_or_no(question: Str, is_yes: Bool, person: Person) -> Sentence? {
