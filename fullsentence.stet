@@ -7,6 +7,7 @@ must not panic
 
 import unicode
 import ./english/answers
+import ./english/choices
 import ./english/lists { Listing }
 import ./english/open
 import ./english/picks { Pick }
@@ -95,12 +96,23 @@ fn from_choice(question: Str, options: [Text], answer: Str, person: Person) -> S
       :no => from_yes_or_no(question, false, person)
       :other | :skipped => from_wording(question, pick.wording, person)
     }
-    :once(listing) => from_pick(listing, pick, answer, person)
+    :once(listing) => from_pick(question, listing, pick, answer, person)
     :twice => none
   }
 }
 
-fn from_pick(listing: Listing, pick: Pick, answer: Str, person: Person) -> Sentence? {
+fn from_pick(
+  question: Str,
+  listing: Listing,
+  pick: Pick,
+  answer: Str,
+  person: Person,
+) -> Sentence? {
+  if choices.is_yes_or_no_question(listing) {
+    (before, after) = try choices.frame(listing, pick, person)
+    return statement_of(question, before, pick.wording, after)
+  }
+
   // Without options too, a yes or a no doesn't answer "which".
   if answers.reply_of(answer) != :other { return none }
   from_wording(try listing.question_without_list(), pick.wording, person)
@@ -120,6 +132,10 @@ fn from_yes_or_no(question: Str, is_yes: Bool, person: Person) -> Sentence? {
 
 fn from_wording(question: Str, wording: Str, person: Person) -> Sentence? {
   (before, after) = try open.frame(try viewpoint.words_to_retell(question, person), wording, person)
+  statement_of(question, before, wording, after)
+}
+
+fn statement_of(question: Str, before: Str, wording: Str, after: Str) -> Sentence {
   statement = capitalized_like(question, before) + wording + after
   Sentence { text: statement + full_stop(question, statement), kind: :statement }
 }

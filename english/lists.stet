@@ -4,8 +4,11 @@ import unicode
 import ./lexicon
 import ./tokens { Token, key_at }
 
-// A question, cut around its list. An article that stands before the list is in neither part.
-pub data Listing { before: Text, after: Text }
+// A question, cut around its list. The article is one that stands before the first option.
+pub data Listing { before: Text, article: Text?, items: List<Item>, after: Text }
+
+// An option as the question spells it. Its article stands before it, or else is its first word.
+pub data Item { text: Text, article: Text? }
 
 pub type Search = absent | once(Listing) | twice
 
@@ -57,11 +60,44 @@ fn has_at(question: [Token], start: Size, option: [Token]) -> Bool {
 fn may_be_between(key: Str) -> Bool { key is "," | "or" or lexicon.articles.has(key) }
 
 fn listing_of(question: Str, asked: [Token], spans: [Span]) -> Listing? {
-  first = try spans.first()
-  has_article = lexicon.articles.has(key_at(asked, first.start - 1))
-  start = (try asked.get(first.start - if has_article { 1 } else { 0 })).start
-  end = (try asked.get((try spans.last()).end - 1)).end
-  Listing { before: question.first_bytes(start), after: question.last_bytes(question.size - end) }
+  var items = List<Item>(), end: Size = 0
+  for span in spans {
+    option = try asked.slice(span.start, span.end)
+    text = tokens.between(question, (try option.first()).start, (try option.last()).end)
+    outer: Token? = if span.start > end { article_before(asked, span.start) } else { none }
+    own: Token? = if tokens.has_article(option) { option.first() } else { none }
+    items.push(Item { text, article: outer?.text else own?.text })
+    end = span.end
+  }
+
+  start = (try spans.first()).start
+  shared = article_before(asked, start)
+  Listing {
+    before: question.first_bytes((shared else try asked.get(start)).start),
+    article: shared?.text,
+    items,
+    after: question.last_bytes(question.size - (try asked.get(end - 1)).end),
+  }
+}
+
+fn article_before(question: [Token], at: Size) -> Token? {
+  token = try question.get(at - 1)
+
+  // The "A" of "take exam A late or early" is a part of a name.
+  is_letter = token.text == "A" and (try question.get(at)).text.get(0) is some('a'..='z')
+  if lexicon.articles.has(token.key) and not is_letter { token } else { none }
+}
+
+// The article that an option takes when it stands alone.
+pub fn Listing.article_of(self, position: Size) -> Text? {
+  item = try @items.get(position)
+  if item.article is some(article) { return article }
+  shared = try @article
+  if shared.lower_ascii() == "the" { return shared }
+
+  // An accent comes after its letter in this form.
+  first = unicode.nfd(item.text).first_bytes(1).lower_ascii()
+  if first is "a" | "e" | "i" | "o" | "u" { "an" } else { "a" }
 }
 
 // Returns "When will you arrive?" for "When will you arrive, Friday or Saturday?", or none unless

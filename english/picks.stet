@@ -6,16 +6,16 @@ import ./tokens { Token, key_at }
 
 // Has each option's position under every key that names it, such as "a coffee" and "coffee". The
 // sizes say how many tokens an answer may spend on one option.
-pub type Menu { positions: Map<Text, Size>, sizes: Set<Int> }
+pub type Menu { positions: Map<Text, Size>, sizes: Set<Size> }
 
 // The positions are those of the options that an answer names, in its order. The wording is the
-// answer without its courtesy and its stop.
-pub data Pick { positions: List<Size>, wording: Text }
+// answer without its courtesy and its stop, and may begin with an article.
+pub data Pick { positions: List<Size>, wording: Text, has_article: Bool }
 
 // Returns none if there's no choice to make, or if an answer couldn't tell two options apart.
 pub fn menu_of(options: [Text]) -> Menu? {
   if options.size < 2 or options.any(option => unicode.trim(option).is_empty()) { return none }
-  var positions = Map<Text, Size>(), sizes = Set<Int>()
+  var positions = Map<Text, Size>(), sizes = Set<Size>()
   for position, option in options {
     for name in names_of(option) {
       // An answer may leave out an article, or add one.
@@ -77,36 +77,41 @@ pub fn Menu.pick(self, answer: Str) -> Pick? {
 }
 
 fn Menu.reading(self, answer: Str, said: [Token]) -> Pick? {
-  positions = try @positions_in(said)
+  mentions = try @mentions_in(said)
+  positions = mentions.map(mention => mention.position)
   if Set.of(positions).size < positions.size { return none }
-  Pick { positions, wording: answer.first_bytes((try said.last()).end) }
+  Pick {
+    positions,
+    wording: answer.first_bytes((try said.last()).end),
+    has_article: tokens.has_article(said.first_items((try mentions.first()).size)),
+  }
 }
 
-// An option that an answer names, and the token where it begins.
-data Mention { position: Size, start: Size }
+// An option that an answer names, and the tokens that name it.
+data Mention { position: Size, start: Size, size: Size }
 
 // Reads a phrase as options joined by commas or "and". An option may have those in it too, so this
 // finds every place where one can begin. The first way to reach a place has the longest option
 // before it, which makes "fish and chips" one option where it could be two.
-fn Menu.positions_in(self, phrase: [Token]) -> List<Size>? {
+fn Menu.mentions_in(self, phrase: [Token]) -> List<Mention>? {
   var mention_before = Map<Int, Mention>()
   for start in 0..phrase.size {
     if start > 0 and not mention_before.has(start) { continue }
     for size in @sizes {
       next = after_joiner(phrase, start + size) else continue
       position = @position_of(phrase[start..start + size]) else continue
-      _ = mention_before.get_or_insert(next, Mention { position, start })
+      _ = mention_before.get_or_insert(next, Mention { position, start, size })
     }
   }
 
-  var positions = List<Size>(), at = phrase.size
+  var mentions = List<Mention>(), at = phrase.size
   while at > 0 {
     mention = try mention_before.get(at)
-    positions.push(mention.position)
+    mentions.push(mention)
     at = mention.start
   }
 
-  positions.reversed()
+  mentions.reversed()
 }
 
 // Where the next option begins after one that ends here, or the phrase's size after the last.

@@ -5,8 +5,8 @@ import unicode
 import ./lexicon
 import ./words { Word }
 
-// A word or a punctuation mark, and the bytes of its text that it covers.
-pub data Token { key: Text, start: Size, end: Size }
+// A word or a punctuation mark, the key that it's compared by, and the bytes that it covers.
+pub data Token { text: Text, key: Text, start: Size, end: Size }
 
 pub fn of(text: Str) -> List<Token> {
   var tokens = List<Token>(), start: Size = 0
@@ -23,7 +23,8 @@ pub fn of(text: Str) -> List<Token> {
 }
 
 fn token(text: Str, start: Size, end: Size) -> Token {
-  Token { key: unicode.fold_full(Word(between(text, start, end)).key), start, end }
+  word = Word(between(text, start, end))
+  Token { text: word.text, key: unicode.fold_full(word.key), start, end }
 }
 
 // The text from one token's edge to another's.

@@ -86,13 +86,16 @@ table retold_as(party: Party, person: Person) -> Party? {
 // Returns a question's words, or none if a listener couldn't tell who's who once they were retold.
 pub fn words_to_retell(question: Str, person: Person) -> List<Word>? {
   asked = try words.of_question(question)
-  is_unclear = match person {
-    :first => not question.chars.any(unicode.is_lower) and has_bare_us(asked)
+  if is_unclear(asked, question, person) { none } else { asked }
+}
+
+// The text is the asker's, and shows whether they wrote in capitals.
+pub fn is_unclear(asked: [Word], text: Str, person: Person) -> Bool {
+  match person {
+    :first => not text.chars.any(unicode.is_lower) and has_bare_us(asked)
     :second => false
     :third(_) => shares_pronoun(asked, person)
   }
-
-  if is_unclear { none } else { asked }
 }
 
 // Capitals hide whether "US" is the asker or the country, unless it has an article.

@@ -4,8 +4,9 @@ import unicode
 import ../terms
 import ./contractions
 
-// The text is the word as it was written, and the key is the spelling that it's looked up by.
-pub data Word { text: Text, key: Text }
+// The text is the word as it was written, and the key is the spelling that it's looked up by. A
+// word of an answer is marked while it stands in its question, and one that replaces it isn't.
+pub data Word { text: Text, key: Text, is_answer: Bool = false }
 
 pub fn Word.new(text: Str) -> Word {
   claim result.text == text
@@ -110,9 +111,16 @@ pub fn without_punctuation(phrase: [Word]) -> List<Word> {
 
 // Returns the words of a question, with contractions such as "what's" spelled out. Returns none if
 // it has a quotation, an aside or a second sentence, whose words mustn't be moved or changed.
-pub fn of_question(question: Str) -> List<Word>? {
+pub fn of_question(question: Str) -> List<Word>? { of_written(split(question.trim_suffix("?"))) }
+
+// The same for a question that has an answer between its two parts.
+pub fn of_answered(before: Str, answer: Str, after: Str) -> List<Word>? {
+  marked = split(answer).map(word => Word { ..word, is_answer: true })
+  of_written(split(before) + marked + split(after.trim_suffix("?")))
+}
+
+fn of_written(written: [Word]) -> List<Word>? {
   var words = List<Word>()
-  written = split(question.trim_suffix("?"))
   for at, word in written {
     if interrupts(word.text) { return none }
     (stem, ending) = word.key.cut('\'')
