@@ -206,13 +206,22 @@ pub fn Clause.affirmed(self) -> List<Word> {
   auxiliary = Word(@auxiliary.spelling(@agreement))
   :do(tense) = @auxiliary else return @subject + [auxiliary] + @rest
   if @without_do(tense) is some(rest) { return @subject + rest }
-  at = @verb_position()
+  at = @do_position()
   @subject + @rest[..at] + [auxiliary] + @rest[at..]
+}
+
+// A "do" that stays comes after any adverbs, but not inside an answer such as "always walk".
+fn Clause.do_position(self) -> Size {
+  claim result <= @rest.size
+
+  at = @verb_position()
+  if @rest.get(at)?.is_answer != true { return at }
+  @rest.find_where(word => word.is_answer) else at
 }
 
 // Returns the rest with the tense moved onto its verb. Returns none if "do" has to stay, since "you
 // did juggle" is better than a guess at an unknown verb, and "you did eat and drink" than "you ate
-// and drink".
+// and drink". An answer's verb never changes.
 fn Clause.without_do(self, tense: Tense) -> List<Word>? {
   claim if result is some(new) and gaps.has_marker(@rest) { gaps.has_marker(new) }
   claim if result is some(new) and @has_positive_verbs() {
@@ -224,8 +233,13 @@ fn Clause.without_do(self, tense: Tense) -> List<Word>? {
   if tense == :present and @agreement != :third_singular { return @rest }
   if lexicon.may_join_verbs(@rest) { return none }
   verb = try verbs.find(@rest[at].key, :base)
+  form = if tense == :past { verb.past } else { verb.third_singular() }
+  if @rest[at].is_answer {
+    return if form == @rest[at].key { @rest } else { none }
+  }
+
   var rest = copy @rest
-  rest[at] = Word(if tense == :past { verb.past } else { verb.third_singular() })
+  rest[at] = Word(form)
   rest
 }
 

@@ -335,7 +335,8 @@ fn agreeing(verb: Word, agreement: Agreement) -> Word? {
   claim if result is some(new) and verb.is_positive() { new.is_positive() }
 
   if clauses.auxiliary_of(verb.key) is some(auxiliary) {
-    return Word(auxiliary.spelling(agreement))
+    spelling = auxiliary.spelling(agreement)
+    return if verb.is_answer and spelling == verb.key { verb } else { Word(spelling) }
   }
 
   if agreement != :third_singular { return verb }

@@ -129,7 +129,8 @@ fn confirmation(take clause: Clause, is_subject_free_choice: Bool) -> List<Word>
 // After "any", these don't ask whether there's some, as in "any day" or "any longer".
 const not_amounts = set_of("better day good longer time way worse")
 
-// Changes each "any" to "some", and returns none where that might change the meaning.
+// Changes each "any" to "some", and returns none where that might change the meaning. An answer
+// keeps its own "any".
 fn use_some(edit phrase: [Word], is_free_choice: Bool) -> ()? {
   claim if words.are_positive(old phrase) { words.are_positive(phrase) }
 
@@ -139,7 +140,7 @@ fn use_some(edit phrase: [Word], is_free_choice: Bool) -> ()? {
     if phrase[at].key != row.any_form { continue }
     if is_free_choice or at > offer_at { return none }
     if row == :determiner and not_amounts.has(key_at(phrase, at + 1)) { return none }
-    phrase[at] = Word(row.some_form)
+    if not phrase[at].is_answer { phrase[at] = Word(row.some_form) }
   }
 
   ()

@@ -115,3 +115,42 @@ test "an answer whose words would be parted falls back" {
   expect chose("Is the tea hot or the milk cold?", "the tea hot|the milk cold", "the tea hot")
     is none
 }
+
+test "the answer's verb never changes" {
+  question = "Do you rent or own your home?"
+  expect chose(question, "rent|own", "own", :first) == "I own my home."
+  expect chose(question, "rent|own", "own", :third(:he)) == "He does own his home."
+  expect chose("Did you drive or fly?", "drive|fly", "fly") == "You did fly."
+  expect chose("Did you drive or fly?", "drive|fly", "Fly and drive") == "You did Fly and drive."
+}
+
+test "\"does\" or \"did\" only stays where the answer's verb would have to change" {
+  expect chose("Did you cut or fix it?", "cut|fix", "Cut") == "You Cut it."
+  expect chose("Did you buy tea or coffee?", "tea|coffee", "tea") == "You bought tea."
+  expect chose("Did you fly to fly or drive?", "fly|drive", "fly") == "You flew to fly."
+  expect chose("Does Ann or Bo drive?", "Ann|Bo", "Bo") == "Bo drives."
+  expect chose("Does Ann often or always walk?", "often|always", "always") == "Ann always walks."
+}
+
+test "\"does\" comes after the question's adverb, and before the answer's" {
+  expect chose("Does Ann usually drive or walk?", "drive|walk", "walk") == "Ann usually does walk."
+  expect chose("Does Ann often drive or always walk?", "often drive|always walk", "always walk")
+    == "Ann does always walk."
+}
+
+test "an inner clause has no \"does\" to keep, so a verb that would change there falls back" {
+  question = "Do you think you drive or walk?"
+  expect chose(question, "drive|walk", "walk", :first) == "I think I walk."
+  expect chose(question, "drive|walk", "walk", :third(:he)) is none
+  expect chose("Do you think you can or must go?", "can|must", "must", :first)
+    == "I think I must go."
+  expect chose("Do you think you are or were ill?", "are|were", "are", :first) is none
+}
+
+test "nor do the answer's other words change" {
+  expect chose("Do you want red or any colour?", "red|any colour", "any colour")
+    == "You want any colour."
+  expect chose("Can you work days or any shift?", "days|any shift", "any shift") is none
+  expect chose("Do you smoke a lot or at all?", "a lot|at all", "at all") is none
+  expect chose("Have you paid in part or yet?", "in part|yet", "yet") is none
+}
