@@ -58,7 +58,8 @@ There are none.
 - Where a yes-or-no question lists them, the answer takes the list's place. It's worded as a yes to that shorter question would be, and falls back if that would.
   - The answer's own article replaces the question's. Without one, it takes that of the first option it names, or else shares one that stands before the list. For a later option, a shared "a" or "an" is "an" before a vowel letter, and "a" otherwise.
   - The answer's words never change, so "does" or "did" stays where its verb would have to, and its "any" stays too. It falls back if they'd change in another way, or be parted.
-  - An answer falls back if it has a pronoun or possessive for me or the asker.
+  - An answer falls back if it has a pronoun or possessive for me or the asker. The "I" of "type I" isn't one, and nor is "US", unless the question spells it "us".
+  - A pick, "both" or "all" falls back if an "or" stands next to the list, or "either" before it. By rule 9, "You would like tea or both." doesn't say what I chose.
   - "Both", to exactly two options, or "all", is a confirmation, with "and" for the list's "or". A no, "neither" or "none" gives what a no gives without options. These words allow what a yes or a no does: any case, a courtesy and closing marks. A yes falls back.
   - An option comes before any of those words, so "both" picks the last of "tea, coffee or both", and "N" the last of "row M or N".
   - Where the list is in the subject, only a single pick gives a sentence.

@@ -21,10 +21,39 @@ pub fn frame(listing: Listing, pick: Pick, person: Person) -> (Text, Text)? {
     listing.article_of(try pick.positions.first())
   }
 
-  lead = if article is some(word) { listing.before + " " + word } else { listing.before }
-  asked = try words.of_answered(lead, pick.wording, listing.after)
+  asked = try shorter_question(listing, article, pick.wording)
+  if listing.leaves_choice_open() or mentions_a_party(listing, pick, asked) { return none }
+  if pick.positions.size > 1 and is_in_subject(listing, asked) { return none }
   if viewpoint.is_unclear(asked, listing.before + listing.after, person) { return none }
   around_answer(try yes_no.statement(asked, true, person), words.split(pick.wording).size)
+}
+
+fn shorter_question(listing: Listing, article: Text?, answer: Str) -> List<Word>? {
+  words.of_answered(listing.before + " " + (article else ""), answer, listing.after)
+}
+
+// An answer's "you" may repeat the question's, or may mean the asker.
+fn mentions_a_party(listing: Listing, pick: Pick, asked: [Word]) -> Bool {
+  // "US" is taken for the country, but not where the question spells it "us".
+  hides_us = asked.any(word => word.is_answer and word.key == "US")
+    and pick.positions.any(position => {
+      listing.items.get(position) is some(item)
+        and words.split(item.text).any(word => word.key == "us")
+    })
+
+  hides_us or viewpoint.answer_mentions_a_party(asked)
+}
+
+// An "and" or an "or" can mislead the search for a subject, so the first option is tried alone too.
+fn is_in_subject(listing: Listing, asked: [Word]) -> Bool {
+  first = listing.items.first() else return false
+  has_answer_in_subject(asked)
+    or (shorter_question(listing, listing.article, first.text) is some(alone)
+      and has_answer_in_subject(alone))
+}
+
+fn has_answer_in_subject(question: [Word]) -> Bool {
+  clauses.of_inverted(question) is some(clause) and clause.subject.any(word => word.is_answer)
 }
 
 // Returns none unless the answer's words are all still there, in a row.

@@ -100,6 +100,14 @@ pub fn Listing.article_of(self, position: Size) -> Text? {
   if first is "a" | "e" | "i" | "o" | "u" { "an" } else { "a" }
 }
 
+// Whether the question's choice is wider than its list, or begins with "either". A pick in the
+// list's place would give "you would like tea or both", which doesn't say what was chosen.
+pub fn Listing.leaves_choice_open(self) -> Bool {
+  before = tokens.of(@before).last_where(token => token.key != ",")?.key else ""
+  after = tokens.of(@after).first_where(token => token.key != ",")?.key else ""
+  before is "either" | "or" or after == "or"
+}
+
 // Returns "When will you arrive?" for "When will you arrive, Friday or Saturday?", or none unless
 // the list is set apart at the question's end.
 pub fn Listing.question_without_list(self) -> Text? {

@@ -361,3 +361,14 @@ const word_joiners = ascii_set("/,;&+()!")
 pub fn mentions_a_party(phrase: [Word]) -> Bool {
   phrase.any(word => not parties_in(word).is_empty())
 }
+
+// The same for an answer that stands in its question, where "type I" shows itself to be no one.
+pub fn answer_mentions_a_party(question: [Word]) -> Bool {
+  for at, word in question {
+    if word.is_answer and not (parties_in(word).is_empty() or is_part_of_noun(question, at)) {
+      return true
+    }
+  }
+
+  false
+}

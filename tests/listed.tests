@@ -1,6 +1,6 @@
 // Yes-or-no questions that list their options, and answers that pick among them.
 
-import ./helpers { chose }
+import ./helpers { chose, persons }
 
 test "the answer takes the list's place" {
   question = "Would you like green tea or coffee?"
@@ -153,4 +153,78 @@ test "nor do the answer's other words change" {
   expect chose("Can you work days or any shift?", "days|any shift", "any shift") is none
   expect chose("Do you smoke a lot or at all?", "a lot|at all", "at all") is none
   expect chose("Have you paid in part or yet?", "in part|yet", "yet") is none
+}
+
+test "an answer falls back if it speaks of me or the asker" {
+  person = persons[each(0..persons.size)]
+  expect chose(
+    "Is this for you or your child?",
+    "you|your child",
+    each("your child", "you"),
+    person,
+  ) is none
+  party = each(
+    "you",
+    "yours",
+    "yourself",
+    "YOUR son",
+    "me",
+    "my son",
+    "mine",
+    "us",
+    "our staff",
+    "Ann/you",
+  )
+  question = "Is it for Bo or {party}?"
+  expect chose(question, "Bo|{party}", each(party, party.upper_ascii(), "Bo and {party}"), person)
+    is none
+  expect chose(question, "Bo|{party}", "Bo", person) == "It is for Bo."
+}
+
+test "but not for a word that's only spelled that way" {
+  expect chose("Do you have type I or II diabetes?", "I|II", "I", :first)
+    == "I have type I diabetes."
+  expect chose("Do you live in the UK or the US?", "UK|US", "US", :first) == "I live in the US."
+  expect chose(
+    "Do you want a birthday or thank you card?",
+    "birthday|thank you",
+    "thank you",
+    :first,
+  ) == "I want a thank you card."
+  expect chose(
+    "Do you want cash or a note of thanks?",
+    "cash|a note of thanks",
+    "note of thanks, please",
+  ) == "You want a note of thanks."
+}
+
+test "a list in the subject takes only a single pick" {
+  (question, options, single) = each(
+    ("Is Monday or Tuesday better?", "Monday|Tuesday", "Tuesday is better."),
+    ("Is the name or date above correct?", "name|date", "The date above is correct."),
+    (
+      "Is the room cleaning or laundry included?",
+      "cleaning|laundry",
+      "The room laundry is included.",
+    ),
+    (
+      "Is your son or daughter over 18 years old?",
+      "son|daughter",
+      "Your daughter is over 18 years old.",
+    ),
+  )
+  expect chose(question, options, options.cut('|').1 else "") == single
+  expect chose(question, options, options.replace("|", each(" and ", ", "))) is none
+}
+
+test "a pick falls back where the statement would still offer a choice" {
+  list = each(
+    "tea or coffee or both",
+    "tea or coffee, or both",
+    "juice or tea or coffee",
+    "either tea or coffee",
+  )
+  expect chose("Would you like {list}?", "tea|coffee", "tea") is none
+  expect chose("Do you want tea or coffee with milk or cream?", "tea|coffee", "tea")
+    == "You want tea with milk or cream."
 }
