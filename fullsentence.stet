@@ -88,34 +88,42 @@ pub fn restate_choice(
 }
 
 fn from_choice(question: Str, options: [Text], answer: Str, person: Person) -> Sentence? {
-  menu = try picks.menu_of(options)
-  pick = try menu.pick(unicode.trim(answer))
+  pick = (try picks.menu_of(options)).pick(unicode.trim(answer))
   match lists.search(question, options) {
-    :absent => match answers.reply_of(answer) {
-      :yes => from_yes_or_no(question, true, person)
-      :no => from_yes_or_no(question, false, person)
-      :other | :skipped => from_wording(question, pick.wording, person)
-    }
-    :once(listing) => from_pick(question, listing, pick, answer, person)
     :twice => none
+    :absent => from_unlisted(question, answer, try pick, person)
+    :once(listing) if not choices.is_yes_or_no_question(listing) => {
+      // Without options too, a yes or a no doesn't answer "which".
+      if answers.reply_of(answer) != :other { return none }
+      from_wording(try listing.question_without_list(), (try pick).wording, person)
+    }
+    :once(listing) => {
+      picked = pick else return from_sweep(question, listing, try answers.sweep_of(answer), person)
+      (before, after) = try choices.frame(listing, picked, person)
+      statement_of(question, before, picked.wording, after)
+    }
   }
 }
 
-fn from_pick(
-  question: Str,
-  listing: Listing,
-  pick: Pick,
-  answer: Str,
-  person: Person,
-) -> Sentence? {
-  if choices.is_yes_or_no_question(listing) {
-    (before, after) = try choices.frame(listing, pick, person)
-    return statement_of(question, before, pick.wording, after)
+fn from_unlisted(question: Str, answer: Str, pick: Pick, person: Person) -> Sentence? {
+  match answers.reply_of(answer) {
+    :yes => from_yes_or_no(question, true, person)
+    :no => from_yes_or_no(question, false, person)
+    :other | :skipped => from_wording(question, pick.wording, person)
   }
+}
 
-  // Without options too, a yes or a no doesn't answer "which".
-  if answers.reply_of(answer) != :other { return none }
-  from_wording(try listing.question_without_list(), pick.wording, person)
+fn from_sweep(question: Str, listing: Listing, sweep: answers.Sweep, person: Person) -> Sentence? {
+  match sweep {
+    :no_option if choices.is_in_subject(listing, listing.text()) => none
+    :no_option => from_yes_or_no(question, false, person)
+    :both if listing.items.size != 2 => none
+    :both | :all => {
+      // The new "and" is in lower case, and would hide that the question was all in capitals.
+      _ = try viewpoint.words_to_retell(question, person)
+      from_yes_or_no(try choices.question_of_all(listing), true, person)
+    }
+  }
 }
 
 fn from_yes_or_no(question: Str, is_yes: Bool, person: Person) -> Sentence? {

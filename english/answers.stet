@@ -17,12 +17,28 @@ pub fn reply_of(answer: Str) -> Reply {
   claim (result == :yes) == terms.is_yes(answer)
   claim (result == :no) == terms.is_no(answer)
 
-  trimmed = unicode.trim(answer)
-  if trimmed.is_empty() { return :skipped }
-  plain = trimmed.trim_end_chars(final_marks).lower_ascii()
+  if unicode.trim(answer).is_empty() { return :skipped }
+  if lone_word(answer) is some(word) { reply_of_word(word) } else { :other }
+}
+
+// What an answer may say of a whole list of options.
+pub type Sweep = both | all | no_option
+
+pub fn sweep_of(answer: Str) -> Sweep? {
+  word = try lone_word(answer)
+  match word {
+    "both" => :both
+    "all" => :all
+    "neither" | "none" => :no_option
+    else => if reply_of_word(word) == :no { :no_option } else { none }
+  }
+}
+
+// Returns an answer's first word in lower case, if no more than a courtesy follows it.
+fn lone_word(answer: Str) -> Text? {
+  plain = unicode.trim(answer).trim_end_chars(final_marks).lower_ascii()
   (first, rest) = plain.cut_in(separators)
-  if rest is some(courtesy) and not is_courtesy(courtesy.trim()) { return :other }
-  reply_of_word(first)
+  if rest is some(courtesy) and not is_courtesy(courtesy.trim()) { none } else { first }
 }
 
 const final_marks = ascii_set(".!")

@@ -23,9 +23,19 @@ pub fn frame(listing: Listing, pick: Pick, person: Person) -> (Text, Text)? {
 
   asked = try shorter_question(listing, article, pick.wording)
   if listing.leaves_choice_open() or mentions_a_party(listing, pick, asked) { return none }
-  if pick.positions.size > 1 and is_in_subject(listing, asked) { return none }
+  if pick.positions.size > 1 and is_in_subject(listing, pick.wording) { return none }
   if viewpoint.is_unclear(asked, listing.before + listing.after, person) { return none }
   around_answer(try yes_no.statement(asked, true, person), words.split(pick.wording).size)
+}
+
+// Returns the question that "both" or "all" says yes to.
+pub fn question_of_all(listing: Listing) -> Text? {
+  list = listing.text_with_and()
+  if listing.leaves_choice_open() or is_in_subject(listing, list) { return none }
+  listing.before
+    + (if listing.article is some(article) { article + " " } else { "" })
+    + list
+    + listing.after
 }
 
 fn shorter_question(listing: Listing, article: Text?, answer: Str) -> List<Word>? {
@@ -44,16 +54,16 @@ fn mentions_a_party(listing: Listing, pick: Pick, asked: [Word]) -> Bool {
   hides_us or viewpoint.answer_mentions_a_party(asked)
 }
 
-// An "and" or an "or" can mislead the search for a subject, so the first option is tried alone too.
-fn is_in_subject(listing: Listing, asked: [Word]) -> Bool {
-  first = listing.items.first() else return false
-  has_answer_in_subject(asked)
-    or (shorter_question(listing, listing.article, first.text) is some(alone)
-      and has_answer_in_subject(alone))
+// Whether several options would be in the subject, if they stood in the list's place. An "and" or
+// an "or" can mislead the search for a subject, so the first option is tried alone too.
+pub fn is_in_subject(listing: Listing, several: Str) -> Bool {
+  lands_in_subject(listing, several)
+    or (listing.items.first() is some(first) and lands_in_subject(listing, first.text))
 }
 
-fn has_answer_in_subject(question: [Word]) -> Bool {
-  clauses.of_inverted(question) is some(clause) and clause.subject.any(word => word.is_answer)
+fn lands_in_subject(listing: Listing, answer: Str) -> Bool {
+  asked = shorter_question(listing, listing.article, answer) else return false
+  clauses.of_inverted(asked) is some(clause) and clause.subject.any(word => word.is_answer)
 }
 
 // Returns none unless the answer's words are all still there, in a row.

@@ -7,8 +7,9 @@ import ./tokens { Token, key_at }
 // A question, cut around its list. The article is one that stands before the first option.
 pub data Listing { before: Text, article: Text?, items: List<Item>, after: Text }
 
-// An option as the question spells it. Its article stands before it, or else is its first word.
-pub data Item { text: Text, article: Text? }
+// An option as the question spells it. Its article stands before it, or else is its first word. The
+// link is all that stands between it and the option before, such as ", or a ".
+pub data Item { link: Text, text: Text, article: Text? }
 
 pub type Search = absent | once(Listing) | twice
 
@@ -60,13 +61,16 @@ fn has_at(question: [Token], start: Size, option: [Token]) -> Bool {
 fn may_be_between(key: Str) -> Bool { key is "," | "or" or lexicon.articles.has(key) }
 
 fn listing_of(question: Str, asked: [Token], spans: [Span]) -> Listing? {
-  var items = List<Item>(), end: Size = 0
+  var items = List<Item>(), end: Size = 0, end_byte: Size = 0
   for span in spans {
     option = try asked.slice(span.start, span.end)
-    text = tokens.between(question, (try option.first()).start, (try option.last()).end)
+    start_byte = (try option.first()).start
+    link = if items.is_empty() { "" } else { tokens.between(question, end_byte, start_byte) }
+    end_byte = (try option.last()).end
+    text = tokens.between(question, start_byte, end_byte)
     outer: Token? = if span.start > end { article_before(asked, span.start) } else { none }
     own: Token? = if tokens.has_article(option) { option.first() } else { none }
-    items.push(Item { text, article: outer?.text else own?.text })
+    items.push(Item { link, text, article: outer?.text else own?.text })
     end = span.end
   }
 
@@ -76,7 +80,7 @@ fn listing_of(question: Str, asked: [Token], spans: [Span]) -> Listing? {
     before: question.first_bytes((shared else try asked.get(start)).start),
     article: shared?.text,
     items,
-    after: question.last_bytes(question.size - (try asked.get(end - 1)).end),
+    after: question.last_bytes(question.size - end_byte),
   }
 }
 
@@ -98,6 +102,25 @@ pub fn Listing.article_of(self, position: Size) -> Text? {
   // An accent comes after its letter in this form.
   first = unicode.nfd(item.text).first_bytes(1).lower_ascii()
   if first is "a" | "e" | "i" | "o" | "u" { "an" } else { "a" }
+}
+
+// The list as it was asked, less any article before it.
+pub fn Listing.text(self) -> Text { @items.map(item => item.link + item.text).join("") }
+
+// The same with "and" for its "or". An "or" inside an option stays.
+pub fn Listing.text_with_and(self) -> Text {
+  @items.map(item => with_and(item.link) + item.text).join("")
+}
+
+fn with_and(link: Str) -> Text {
+  var text = "", done: Size = 0
+  for token in tokens.of(link) {
+    if token.key != "or" { continue }
+    text.add(tokens.between(link, done, token.start) + "and")
+    done = token.end
+  }
+
+  text + tokens.between(link, done, link.size)
 }
 
 // Whether the question's choice is wider than its list, or begins with "either". A pick in the
