@@ -75,6 +75,33 @@ pub fn restate_choice(
   answer: Str?,
   person: Person = :second,
 ) -> Sentence {
+  claim terminates
+
+  spec said = answer else ""
+  spec question_text = unicode.trim(question)
+  spec answer_text = unicode.trim(said)
+
+  claim (result.kind == :skipped) == answer_text.is_empty()
+  claim match result.kind {
+    :confirmation =>
+      (terms.is_yes(said) or terms.is_both_or_all(said)) and terms.negations_in(result.text) == 0
+    :denial => terms.negations_in(result.text) == 1
+      and (terms.is_no(said)
+        or (terms.is_neither_or_none(said) and lists.search(question_text, options) is :once(_)))
+    :statement => picks.menu_of(options) is some(menu)
+      and menu.pick(answer_text) is some(pick)
+      and answer_text.starts_with(pick.wording)
+      and result.text.contains(pick.wording)
+    :fallback => result.text
+      == if question_text.is_empty() { answer_text } else { question_text + " " + answer_text }
+    :skipped => result.text == question_text
+  }
+
+  claim if terms.negations_in(question_text) > 0 { result.kind is :fallback | :skipped }
+  claim if options.size < 2 or options.any(option => unicode.trim(option).is_empty()) {
+    result.kind is :fallback | :skipped
+  }
+
   asked = unicode.trim(question)
   given = answer else ""
   if answers.reply_of(given) == :skipped { return Sentence { text: asked, kind: :skipped } }
@@ -88,6 +115,19 @@ pub fn restate_choice(
 }
 
 fn from_choice(question: Str, options: [Text], answer: Str, person: Person) -> Sentence? {
+  claim if result is some(sentence) {
+    picks.menu_of(options) is some(menu) and match sentence.kind {
+      :confirmation => (terms.is_yes(answer) or terms.is_both_or_all(answer))
+        and terms.negations_in(sentence.text) == 0
+      :denial => terms.negations_in(sentence.text) == 1
+        and (terms.is_no(answer)
+          or (terms.is_neither_or_none(answer) and lists.search(question, options) is :once(_)))
+      :statement =>
+        menu.pick(unicode.trim(answer)) is some(pick) and sentence.text.contains(pick.wording)
+      :fallback | :skipped => false
+    }
+  }
+
   pick = (try picks.menu_of(options)).pick(unicode.trim(answer))
   match lists.search(question, options) {
     :twice => none
@@ -114,6 +154,11 @@ fn from_unlisted(question: Str, answer: Str, pick: Pick, person: Person) -> Sent
 }
 
 fn from_sweep(question: Str, listing: Listing, sweep: answers.Sweep, person: Person) -> Sentence? {
+  claim if result is some(sentence) {
+    sentence.kind == (if sweep == :no_option { :denial } else { :confirmation })
+      and terms.negations_in(sentence.text) == if sweep == :no_option { 1 } else { 0 }
+  }
+
   match sweep {
     :no_option if choices.is_in_subject(listing, listing.text()) => none
     :no_option => from_yes_or_no(question, false, person)
@@ -144,6 +189,8 @@ fn from_wording(question: Str, wording: Str, person: Person) -> Sentence? {
 }
 
 fn statement_of(question: Str, before: Str, wording: Str, after: Str) -> Sentence {
+  claim result.kind == :statement and result.text.contains(wording)
+
   statement = capitalized_like(question, before) + wording + after
   Sentence { text: statement + full_stop(question, statement), kind: :statement }
 }

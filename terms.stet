@@ -15,6 +15,14 @@ pub spec fn is_no(answer: Str) -> Bool {
   is_just(answer, "no") or is_just(answer, "nope") or is_just(answer, "nah") or is_just(answer, "n")
 }
 
+pub spec fn is_both_or_all(answer: Str) -> Bool {
+  is_just(answer, "both") or is_just(answer, "all")
+}
+
+pub spec fn is_neither_or_none(answer: Str) -> Bool {
+  is_just(answer, "neither") or is_just(answer, "none")
+}
+
 // Whether an answer is this word in any case, with at most a courtesy and closing marks after it.
 spec fn is_just(answer: Str, word: Str) -> Bool {
   said = unicode.trim(answer).trim_end_chars(ascii_set(".!")).lower_ascii()

@@ -25,6 +25,9 @@ pub fn reply_of(answer: Str) -> Reply {
 pub type Sweep = both | all | no_option
 
 pub fn sweep_of(answer: Str) -> Sweep? {
+  claim (result is some(:both | :all)) == terms.is_both_or_all(answer)
+  claim (result is some(:no_option)) == (terms.is_no(answer) or terms.is_neither_or_none(answer))
+
   word = try lone_word(answer)
   match word {
     "both" => :both

@@ -19,16 +19,16 @@ data Span { start: Size, end: Size }
 pub fn search(question: Str, options: [Text]) -> Search {
   asked = tokens.of(question)
   wanted = options.map(option => tokens.of(option))
-  spans = first_list(asked, wanted) else return :absent
+  spans = first_list(asked, 0, wanted) else return :absent
   last = spans.last() else return :absent
 
   // The search goes on after the list, or "an A or a B" would have a second list in "a B".
-  if first_list(asked.last_items(asked.size - last.end), wanted) is not none { return :twice }
+  if first_list(asked, last.end, wanted) is not none { return :twice }
   if listing_of(question, asked, spans) is some(listing) { :once(listing) } else { :absent }
 }
 
-fn first_list(question: [Token], options: [List<Token>]) -> List<Span>? {
-  for start in 0..question.size {
+fn first_list(question: [Token], from: Size, options: [List<Token>]) -> List<Span>? {
+  for start in from..question.size {
     if list_at(question, start, options) is some(spans) { return spans }
   }
 
@@ -39,6 +39,8 @@ fn list_at(question: [Token], start: Size, options: [List<Token>]) -> List<Span>
   var spans = List<Span>(), at = start
   for option in options {
     while not has_at(question, at, option) {
+      decreases question.size - at
+
       if spans.is_empty() or not may_be_between(key_at(question, at)) { return none }
       at += 1
     }
@@ -51,8 +53,11 @@ fn list_at(question: [Token], start: Size, options: [List<Token>]) -> List<Span>
 }
 
 fn has_at(question: [Token], start: Size, option: [Token]) -> Bool {
+  claim if result { start + option.size <= question.size }
+
+  if option.size > question.size - start { return false }
   for at, token in option {
-    if key_at(question, start + at) != token.key { return false }
+    if question[start + at].key != token.key { return false }
   }
 
   true

@@ -14,6 +14,10 @@ pub data Pick { positions: List<Size>, wording: Text, has_article: Bool }
 
 // Returns none if there's no choice to make, or if an answer couldn't tell two options apart.
 pub fn menu_of(options: [Text]) -> Menu? {
+  claim if options.size < 2 or options.any(option => unicode.trim(option).is_empty()) {
+    result is none
+  }
+
   if options.size < 2 or options.any(option => unicode.trim(option).is_empty()) { return none }
   var positions = Map<Text, Size>(), sizes = Set<Size>()
   for position, option in options {
@@ -70,6 +74,8 @@ fn without_courtesy(phrase: [Token]) -> [Token] {
 }
 
 pub fn Menu.pick(self, answer: Str) -> Pick? {
+  claim if result is some(pick) { answer.starts_with(pick.wording) }
+
   whole = tokens.of(answer)
   readings =
     sizes_without_ending(whole).filter_map(size => @reading(answer, whole.first_items(size)))
@@ -77,6 +83,8 @@ pub fn Menu.pick(self, answer: Str) -> Pick? {
 }
 
 fn Menu.reading(self, answer: Str, said: [Token]) -> Pick? {
+  claim if result is some(pick) { answer.starts_with(pick.wording) }
+
   mentions = try @mentions_in(said)
   positions = mentions.map(mention => mention.position)
   if Set.of(positions).size < positions.size { return none }
@@ -96,8 +104,12 @@ data Mention { position: Size, start: Size, size: Size }
 fn Menu.mentions_in(self, phrase: [Token]) -> List<Mention>? {
   var mention_before = Map<Int, Mention>()
   for start in 0..phrase.size {
+    invariant every place, mention in mention_before { mention.start < place }
+
     if start > 0 and not mention_before.has(start) { continue }
     for size in @sizes {
+      invariant every place, mention in mention_before { mention.start < place }
+
       next = after_joiner(phrase, start + size) else continue
       position = @position_of(phrase[start..start + size]) else continue
       _ = mention_before.get_or_insert(next, Mention { position, start, size })
@@ -106,6 +118,8 @@ fn Menu.mentions_in(self, phrase: [Token]) -> List<Mention>? {
 
   var mentions = List<Mention>(), at = phrase.size
   while at > 0 {
+    decreases at
+
     mention = try mention_before.get(at)
     mentions.push(mention)
     at = mention.start
