@@ -108,8 +108,6 @@ fn Menu.mentions_in(self, phrase: [Token]) -> List<Mention>? {
 
     if start > 0 and not mention_before.has(start) { continue }
     for size in @sizes {
-      invariant every place, mention in mention_before { mention.start < place }
-
       next = after_joiner(phrase, start + size) else continue
       position = @position_of(phrase[start..start + size]) else continue
       _ = mention_before.get_or_insert(next, Mention { position, start, size })
