@@ -61,7 +61,7 @@ There are none.
   - An answer falls back if it has a pronoun or possessive for me or the asker. The "I" of "type I" isn't one, and nor is "US", unless the question spells it "us".
   - A pick, "both" or "all" falls back if an "or" stands next to the list, or "either" before it. By rule 9, "You would like tea or both." doesn't say what I chose.
   - "Both", to exactly two options, or "all", is a confirmation, with "and" for the list's "or". A no, "neither" or "none" gives what a no gives without options. These words allow what a yes or a no does: any case, a courtesy and closing marks. A yes falls back.
-  - An option comes before any of those words, so "both" picks the last of "tea, coffee or both", and "N" the last of "row M or N".
+  - An option comes before "both" or "all", so "both" picks the last of "tea, coffee or both". A yes or a no picks nothing, but the letter "Y" or "N" does, as in "row M or N", unless the options have both a yes and a no.
   - Where the list is in the subject, only a single pick gives a sentence.
 - Where the list closes a question that begins with a question word, or with a preposition and one, after a comma, a colon or a question mark, it's left out. A picking answer is restated as it is without options for what remains, with a full stop if the whole question had a question mark. A list elsewhere in such a question falls back.
 - Where the question doesn't list them, a picking answer is restated as it is without options.

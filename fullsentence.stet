@@ -137,11 +137,11 @@ fn from_choice(question: Str, options: [Text], answer: Str, person: Person) -> S
       if answers.reply_of(answer) != :other { return none }
       from_wording(try listing.question_without_list(), (try pick).wording, person)
     }
-    :once(listing) => {
-      picked = pick else return from_sweep(question, listing, try answers.sweep_of(answer), person)
+    :once(listing) if pick is some(picked) and not choices.is_yes_or_no(picked, options) => {
       (before, after) = try choices.frame(listing, picked, person)
       statement_of(question, before, picked.wording, after)
     }
+    :once(listing) => from_sweep(question, listing, try answers.sweep_of(answer), person)
   }
 }
 

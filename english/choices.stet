@@ -1,6 +1,7 @@
 // Yes-or-no questions that list their options. An answer takes the list's place, and the shorter
 // question is worded as if it had been answered by yes.
 
+import ./answers
 import ./clauses
 import ./gaps
 import ./lists { Listing }
@@ -11,6 +12,13 @@ import ./yes_no
 
 pub fn is_yes_or_no_question(listing: Listing) -> Bool {
   clauses.auxiliary_of(key_at(words.split(listing.before), 0)) is not none
+}
+
+// Whether a pick is meant as a yes or a no. A letter isn't in "row M or N", but is in "Y or N".
+pub fn is_yes_or_no(pick: Pick, options: [Text]) -> Bool {
+  if answers.reply_of(pick.wording) is not :yes | :no { return false }
+  replies = options.map(option => answers.reply_of(option))
+  pick.wording.size > 1 or (replies.has(:yes) and replies.has(:no))
 }
 
 // Returns the statement's text before the answer and after it.

@@ -91,11 +91,18 @@ test "or where the options aren't listed just once, or can't be told apart" {
   expect chose("Do you want tea or coffee after tea or coffee?", "tea|coffee", answer) is none
 }
 
-test "an option comes before one of these words" {
+test "an option comes before \"both\", and a letter before a yes or a no" {
   expect chose("Would you like tea, coffee or both?", "tea|coffee|both", "Both")
     == "You would like Both."
   expect chose("Do you want row M or N?", "M|N", "N") == "You want row N."
   expect chose("Do you want row X or Y?", "X|Y", "Y") == "You want row Y."
   expect chose("Do you want row M or N?", "M|N", "no", kind: :denial)
     == "You do not want row M or N."
+}
+
+test "a yes or a no picks nothing, even if it's listed" {
+  question = "Do you smoke, Y or N?"
+  expect chose(question, "Y|N", "N", kind: :denial) == said(question, "no")
+  expect chose(question, "Y|N", "Y") is none
+  expect chose("Do you agree, yes or maybe?", "yes|maybe", "yes") is none
 }
