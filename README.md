@@ -3,12 +3,15 @@ Combines a simple English question and its short answer into a statement, so tha
 
 Add it with `stet add PATH/TO/THIS/FOLDER local/fullsentence`, and then:
 
-    import local/fullsentence { restate }
+    import local/fullsentence { restate, restate_choice }
 
     fn main() {
       Console.print(restate("how many rooms do you need", "three").text)
       Console.print(restate("Did you bring your passport?", "no", :first).text)
       Console.print(restate("Where do you live?", "Lima", :third(:she)).text)
+
+      question = "Would you like green tea or coffee?"
+      Console.print(restate_choice(question, ["green tea", "coffee"], "coffee, please").text)
     }
 
 That prints:
@@ -16,6 +19,7 @@ That prints:
     you need three rooms
     I did not bring my passport.
     She lives in Lima.
+    You would like coffee.
 
 demo/main.stet reads back a whole booking form.
 
@@ -36,7 +40,7 @@ It works from some 200 verbs and a few short word lists, and has no dictionary. 
 
 In particular, where a subject ends is a guess, and a wrong guess is still marked as a good sentence. "Is your central heating on?" with "no" gives "Your central is not heating on." "Is this meeting your needs?", "Is the person driving the car insured by us?" and "What is the owner of the car reading?" go wrong too, since each has the shape of a question that's read rightly, such as "Is this building your home?". Other questions fall back although you can see what they mean, such as "What is your meter reading?", which has the same shape as "What is your child reading?".
 
-A question with "or" isn't taken as a choice, so "Are you married or single?" with "yes" gives "You are married or single." Only seven verbs are known to keep their "in" or "on" in a "where" question, and "Where did you log in your hours?" comes out garbled.
+Without options, a question with "or" isn't taken as a choice, so "Are you married or single?" with "yes" gives "You are married or single." Only seven verbs are known to keep their "in" or "on" in a "where" question, and "Where did you log in your hours?" comes out garbled.
 
 A question also falls back where the chosen person would hide who's who, as "Do you know his name?" would as "he", and "DO YOU WANT US TO CALL?" would in the first person. "Him" and "them" don't count, so "Do you know him?" as "he" gives "He knows him."
 
@@ -48,8 +52,29 @@ There a no falls back, and so does a yes that would change the word. Elsewhere "
 
 An answer is read by short word lists too, and you can't try those beforehand. "Tea sounds good" isn't known to be a sentence, an evasion that isn't listed is taken as an answer, and "james" without its capital is taken for a plural. Nor is a second question noticed if nothing sets it apart, as in "do you smoke how many a day".
 
+## A choice
+`restate_choice(question, options, answer, person)` also takes the question's options, in order. An answer picks one by its words, whatever its case, spacing, leading article or closing "please". It may pick several, joined by commas or "and". An answer that wasn't offered falls back.
+
+| Question | Options | Answer | Kind | Text |
+|-|-|-|-|-|
+| Do you want a window or aisle seat? | window, aisle | aisle | `:statement` | You want an aisle seat. |
+| Did you drive or fly? | drive, fly | fly | `:statement` | You did fly. |
+| Would you like tea or coffee? | tea, coffee | both | `:confirmation` | You would like tea and coffee. |
+| Would you like tea or coffee? | tea, coffee | neither | `:denial` | You would not like tea or coffee. |
+| Would you like tea or coffee? | tea, coffee | yes | `:fallback` | Would you like tea or coffee? yes |
+| When will you arrive, Friday or Saturday? | Friday, Saturday | Friday | `:statement` | You will arrive on Friday. |
+| When will you arrive? | Friday, Saturday | Sunday | `:fallback` | When will you arrive? Sunday |
+
+Give the options as the question spells them, with only commas, "or" and articles left between them. "Will you pay by cash or by card?" lists "by cash" and "by card", but not "cash" and "card". An article before the list is shared, unless it's a part of the first option, so give "a coffee" and "water" for "a coffee or water". NOTES.md has the rules in full.
+
+The limits above hold here too, and there are some more:
+- "A" or "an" goes by spelling, so "a day or hour" with "hour" gives "a hour".
+- A verb isn't made to agree with a pick, so "Is there a lift or stairs?" with "stairs" gives "There is stairs."
+- "The first one" isn't understood, and nor is any other word for an option. They fall back.
+- An answer's article only replaces one that's next to the list, so "Do you want a large tea or coffee?" with "a coffee" gives "You want a large a coffee."
+
 ## What's proved
-For every question, answer and person:
+Of `restate`, for every question, answer and person:
 - The call ends, and doesn't panic. That doesn't cover running out of memory, or say how long it takes.
 - A result is `:skipped` exactly when the answer is missing or blank, and its text is then just the question. So a skip is never a denial.
 - A `:denial` comes only from "no", "nope", "nah" or "n", and a `:confirmation` only from "yes", "yeah", "yep", "yup" or "y". The word may be in any case, and be followed by "please", "thanks" or "thank you" and by full stops or exclamation marks. Such an answer is never put into a `:statement`.
@@ -57,6 +82,13 @@ For every question, answer and person:
 - A question that has a negation never becomes a statement, a confirmation or a denial.
 - A `:statement` contains the answer byte for byte, less the space around it and at most one closing full stop.
 - A `:fallback` is the question, a space and the answer, each without the space around it. If the question is blank, it's just the answer.
+
+Of `restate_choice`, for any options too:
+- The rules above on ending, skips, the number of negations, negative questions and a fallback's text all hold.
+- A `:denial` comes only from a no, or from "neither" or "none" where the options were found listed once in the question. Finding the list is only tested.
+- A `:confirmation` comes only from a yes, "both" or "all". These four new words may be written in the same ways as a yes or a no.
+- A `:statement` comes only from an answer that was matched to the options, and contains the part of it that was matched, byte for byte. The matching is only tested, and so is that it leaves off no more than a courtesy and a stop.
+- With fewer than two options, or a blank one, every answer falls back or is skipped.
 
 terms.stet defines a yes, a no and a negation for these claims, apart from the code. A negation is a word with "n't" in it, or one of 36 listed words, such as "never", "hardly" and "didnt". No other word counts, so "Do you rarely smoke?" with "no" gives "You do not rarely smoke."
 
@@ -71,5 +103,7 @@ The proofs stop short of the grammar. They don't say that the negation or the an
 - That an answer such as "skip", "skip this question", "not sure" or "nope, coffee" isn't put into a `:statement`, and that a `:statement` has no negation but its answer's.
 - That "any" and "some" aren't swapped in a promise, such as "Do you agree to pay for any damage?", for a list of ways to ask for one.
 - That a yes or a no says no more and no less where "any" is taken as "whichever", for each of the words above and on random questions.
+- That only an answer that was offered picks an option, against a slow model, for every answer of up to five words from a small vocabulary.
+- That the statement of a listed choice has just the options that were named, and is worded as a yes would be, on random lists and answers. Articles, verbs, pronouns, lists in a subject, closing lists and options that can't be told apart are tried on chosen sentences.
 - That very long questions of several shapes are answered in good time.
-- That a separate program can add the package as shown above, build the example and print those three lines, and that the tests of `restate` pass in that program too. `stet test --scripts` runs that, and plain `stet test` doesn't.
+- That a separate program can add the package as shown above, build the example and print those four lines, and that the tests of both calls pass in that program too. `stet test --scripts` runs that, and plain `stet test` doesn't.
