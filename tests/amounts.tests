@@ -1,4 +1,4 @@
-import ./helpers { choices, said }
+import ./helpers { choices, counted_nouns, said }
 
 test "the spec's example" {
   expect said("how many rooms do you need", "three") == "you need three rooms"
@@ -96,20 +96,6 @@ test "a count of one gets a real singular" {
   expect said("How many rooms do you need?", "one more") == "You need one more room."
   expect said("How many more rooms do you need?", "one more") == "You need one more room."
 }
-
-// Each is a singular and its plural, spelled out apart from the code's rules.
-const counted_nouns = choices("""
-  adult adults|child children|grandchild grandchildren|stepchild stepchildren|person people
-  |salesperson salespeople|man men|woman women|policeman policemen|specimen specimens|mouse mice
-  |goose geese|tooth teeth|foot feet|wife wives|midwife midwives|knife knives|leaf leaves
-  |loaf loaves|scarf scarves|calf calves|wolf wolves|thief thieves|bookshelf bookshelves|glove gloves
-  |sleeve sleeves|valve valves|drive drives|olive olives|baby babies|fly flies|pie pies|lie lies
-  |selfie selfies|hoodie hoodies|zombie zombies|calorie calories|quiz quizzes|prize prizes
-  |diagnosis diagnoses|analysis analyses|crisis crises|dose doses|glass glasses|class classes
-  |nurse nurses|bus buses|minibus minibuses|status statuses|house houses|excuse excuses|taxi taxis
-  |menu menus|ski skis|toothache toothaches|quiche quiches|coach coaches|beach beaches|dish dishes
-  |box boxes|mango mangoes|shoe shoes|potato potatoes|series series|sheep sheep|ROOM ROOMS|TV TVs
-  """)
 
 test "a counted noun agrees with each way of saying a number" {
   (singular, plural) = counted_nouns[each(0..counted_nouns.size)].cut(' ')
