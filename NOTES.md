@@ -14,6 +14,7 @@ There are none.
 8. Where "any" may mean "whichever", by the rule below, my yes or no is never read back as saying more or less than I said.
 9. A statement of a choice says that I chose every option that I named, in my own words, and no other.
 10. An answer that wasn't offered is never read back as a choice.
+11. When my "one" or "1" takes a list's place, the statement never has a plural noun straight after it.
 
 ## Other rules
 - An answer's "my sister" keeps its wording. Outside the first person, an answer that speaks of "me" or "my" is put in quotation marks, so that it isn't taken for the asker's: `Your contact is "my sister".`
@@ -58,6 +59,12 @@ There are none.
 - Where a yes-or-no question lists them, the answer takes the list's place. It's worded as a yes to that shorter question would be, and falls back if that would.
   - The answer's own article replaces the question's. Without one, it takes that of the first option it names, or else shares one that stands before the list. For a later option, a shared "a" or "an" is "an" before a vowel letter, and "a" otherwise.
   - The answer's words never change, so "does" or "did" stays where its verb would have to, and its "any" stays too. It falls back if they'd change in another way, or be parted.
+  - A single pick of "one", in any case, or "1" depends on the question's words after the list, up to the first small word. As in any pick, a leading article is ignored.
+    - If none of them looks plural, nothing changes. Otherwise the first becomes singular, as it would after "how many", if it's the only one that looks plural, the list comes straight after a known verb, a preposition or a personal pronoun, the list isn't in the subject, and the subject isn't "there". Failing that, the answer falls back.
+    - A small word is a preposition, a determiner, a conjunction, a pronoun, a question word, a comma, or an adverb such as "usually" that doesn't begin a phrase like "fully furnished". "Have" and "is" aren't small words.
+    - A word looks plural by its spelling, but "was", "upstairs", "perhaps" and the like don't. A plural that "how many" would leave as one falls back: "years'", "sons-in-law" or "beds/cots".
+    - Before the list, a form of "be" is a known verb, and "up", "down", "off" and "out" are prepositions. "US" and "IT" in capitals aren't pronouns.
+    - An inner clause's "there" counts as the subject too, so "Do you think there are one or two drivers?" falls back. Its other subjects don't count.
   - An answer falls back if it has a pronoun or possessive for me or the asker. The "I" of "type I" isn't one, and nor is "US", unless the question spells it "us".
   - A pick, "both" or "all" falls back if an "or" stands next to the list, or "either" before it. By rule 9, "You would like tea or both." doesn't say what I chose.
   - "Both", to exactly two options, or "all", is a confirmation, with "and" for the list's "or". A no, "neither" or "none" gives what a no gives without options. These words allow what a yes or a no does: any case, a courtesy and closing marks. A yes falls back.

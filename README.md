@@ -58,6 +58,7 @@ An answer is read by short word lists too, and you can't try those beforehand. "
 | Question | Options | Answer | Kind | Text |
 |-|-|-|-|-|
 | Do you want a window or aisle seat? | window, aisle | aisle | `:statement` | You want an aisle seat. |
+| Do you need one or two beds? | one, two | one | `:statement` | You need one bed. |
 | Did you drive or fly? | drive, fly | fly | `:statement` | You did fly. |
 | Would you like tea or coffee? | tea, coffee | both | `:confirmation` | You would like tea and coffee. |
 | Would you like tea or coffee? | tea, coffee | neither | `:denial` | You would not like tea or coffee. |
@@ -70,6 +71,9 @@ Give the options as the question spells them, with only commas, "or" and article
 The limits above hold here too, and there are some more:
 - "A" or "an" goes by spelling, so "a day or hour" with "hour" gives "a hour".
 - A verb isn't made to agree with a pick, so "Is there a lift or stairs?" with "stairs" gives "There is stairs."
+- A pick of "one" or "1" makes a noun singular only in the plainest case. The noun has to come straight after the list, and be the only plural before the next small word, such as "of" or "the". The list has to come straight after a known verb, a preposition or a personal pronoun, and not be in the subject, and the subject can't be "there". Otherwise a plural among those words makes the answer fall back, as in "one or two double rooms", "type 1 or 2 diabetes" and "Are there one or two drivers?".
+- A later verb still isn't made to agree with that noun, so "one or two bags that need checking" gives "one bag that need checking".
+- A plural is known by its spelling. So "one or two kiwis" gives "one kiwis", "1 or 2 Mbps" gives "1 Mbp", and "Do you think 1 or 2 works best?" gives "You think 1 work best."
 - "The first one" isn't understood, and nor is any other word for an option. They fall back.
 - An answer's article only replaces one that's next to the list, so "Do you want a large tea or coffee?" with "a coffee" gives "You want a large a coffee."
 
@@ -105,5 +109,6 @@ The proofs stop short of the grammar. They don't say that the negation or the an
 - That a yes or a no says no more and no less where "any" is taken as "whichever", for each of the words above and on random questions.
 - That only an answer that was offered picks an option, against a slow model, for every answer of up to five words from a small vocabulary.
 - That the statement of a listed choice has just the options that were named, and is worded as a yes would be, on random lists and answers. Articles, verbs, pronouns, lists in a subject, closing lists and options that can't be told apart are tried on chosen sentences.
+- That a pick of one gets a singular noun or falls back, and has no plural straight after it, on made and random questions with a list of nouns that's spelled out by hand.
 - That very long questions of several shapes are answered in good time.
 - That a separate program can add the package as shown above, build the example and print those four lines, and that the tests of both calls pass in that program too. `stet test --scripts` runs that, and plain `stet test` doesn't.

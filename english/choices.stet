@@ -3,6 +3,7 @@
 
 import ./answers
 import ./clauses
+import ./counts
 import ./gaps
 import ./lists { Listing }
 import ./picks { Pick }
@@ -33,7 +34,11 @@ pub fn frame(listing: Listing, pick: Pick, person: Person) -> (Text, Text)? {
   if listing.leaves_choice_open() or mentions_a_party(listing, pick, asked) { return none }
   if pick.positions.size > 1 and is_in_subject(listing, pick.wording) { return none }
   if viewpoint.is_unclear(asked, listing.before + listing.after, person) { return none }
-  around_answer(try yes_no.statement(asked, true, person), words.split(pick.wording).size)
+  statement = try yes_no.statement(asked, true, person)
+  var (before, after) = try around_answer(statement, words.split(pick.wording).size)
+  if counts.is_one(pick) { after = try counts.agreeing(listing, asked, after) }
+  (start, end) = words.join(before + [gaps.marker()] + after).cut('?')
+  (start, end else never)
 }
 
 // Returns the question that "both" or "all" says yes to.
@@ -75,10 +80,8 @@ fn lands_in_subject(listing: Listing, answer: Str) -> Bool {
 }
 
 // Returns none unless the answer's words are all still there, in a row.
-fn around_answer(statement: [Word], size: Size) -> (Text, Text)? {
+fn around_answer(statement: [Word], size: Size) -> (List<Word>, List<Word>)? {
   start = try statement.find_where(word => word.is_answer)
   if not (try statement.slice(start, start + size)).all(word => word.is_answer) { return none }
-  text = words.join(statement[..start] + [gaps.marker()] + statement[start + size..])
-  (before, after) = text.cut('?')
-  (before, after else never)
+  (statement[..start], statement[start + size..])
 }

@@ -57,3 +57,52 @@ test "other answers leave the noun as it was asked" {
   expect chose("Do you need twenty one or thirty beds?", "twenty one|thirty", "twenty one")
     == "You need twenty one beds."
 }
+
+fn one(question: Str) -> Text? { chose(question.replace("_", "1 or 2"), "1|2", "1", :first) }
+
+test one {
+  // These only end like plurals.
+  "Do you want _ upstairs?"                => "I want 1 upstairs."
+  "Do you want _ upstairs rooms?"          => none
+  "Do you need _ besides this?"            => "I need 1 besides this."
+  "Do you think _ was better?"             => "I think 1 was better."
+  "Do you want _ yourselves?"              => "I want 1 myself."
+  "Do you want _ Gb/s?"                    => "I want 1 Gb/s."
+  "Do you want a _ hour's drive?"          => "I want a 1 hour's drive."
+  // These are plurals with marks in them.
+  "Do you need _ T-shirts?"                => "I need 1 T-shirt."
+  "Do you have _ years' experience?"       => none
+  "Do you need _ beds/cots?"               => none
+  // These singulars are spelled like small words.
+  "Do you own _ mines?"                    => "I own 1 mine."
+  "Do you want _ cans with any meal?"      => "I want 1 can with some meal."
+  // An adverb is a small word, but a verb isn't.
+  "Does flight _ usually have delays?"     => "Flight 1 usually has delays."
+  "Does flight _ have delays?"             => none
+  // The list is in the subject, though it follows a preposition.
+  "Is the room for _ guests available?"    => none
+  // A later verb isn't made to agree.
+  "Do you have _ bags that need checking?" => "I have 1 bag that need checking."
+}
+
+test "an article doesn't hide a pick of one" {
+  expect chose("Do you need one or two beds?", one_two, "the one") == "You need the one bed."
+  expect chose("Do you need the one or two beds?", "the one|two", each("one", "the one"))
+    == "You need the one bed."
+}
+
+test "a question that would fall back anyway still does" {
+  question = each(
+    "Don't you need one or two beds?",
+    "Do you need one or two or more beds?",
+    "Do you need one or two beds, and do you need a cot?",
+    "Can you take one or two bags on any flight?",
+  )
+  expect chose(question, one_two, each("one", "two")) is none
+}
+
+test "a long question doesn't take time for each pair of its words" {
+  long = "there ".repeat(10_000)
+  expect chose("Do you stay {long}for one or two nights {long}too?", one_two, "one")
+    == "You stay {long}for one night {long}too."
+}
