@@ -1,7 +1,7 @@
 # Notes
 
 ## Open questions
-There are none.
+1. **Should a finished sentence give a capital to an answer that begins it?** A finished sentence should begin with a capital, but by rule 1 my answer is repeated in my own words, which has always meant letter for letter. A capital could turn "ann@example.com", "de Souza" or the code "x7kq" into something that I didn't say, and nothing tells those from "two". Rule 1 wins, so "how many people are staying" with "two" gives "two people are staying." If it should be "Two people are staying.", rule 1 and its claims need an exception for that letter.
 
 ## Rules that must always hold
 1. My answer is repeated in my own words. Only a yes or a no is turned into something else, or "both", "all", "neither" or "none" to a listed choice.
@@ -15,11 +15,14 @@ There are none.
 9. A statement of a choice says that I chose every option that I named, in my own words, and no other.
 10. An answer that wasn't offered is never read back as a choice.
 11. When my "one" or "1" takes a list's place, the statement never has a plural noun straight after it.
+12. A finished sentence says what the plain one says, with the same words in the same order.
 
 ## Other rules
 - An answer's "my sister" keeps its wording. Outside the first person, an answer that speaks of "me" or "my" is put in quotation marks, so that it isn't taken for the asker's: `Your contact is "my sister".`
 - A skipped question gives the question alone, marked as skipped.
-- A statement's capital and full stop follow its question's.
+- A plain statement's capital and full stop follow its question's. A finished statement, confirmation or denial gets both, whatever its question had. A fallback and a skipped question get neither.
+  - Only the letters a to z become capitals. A first word that has one of A to Z inside it, such as "eBay", is left alone, and so is an answer that begins the sentence.
+  - The stop comes after a closing quotation mark. It isn't added after a full stop or an exclamation mark, even one just inside that quotation mark.
 - Yes is "yes", "yeah", "yep", "yup" or "y", and no is "no", "nope", "nah" or "n", in any case, and perhaps followed by "please", "thanks" or "thank you". Anything longer, such as "no idea" or "yes, on Sundays", falls back.
 - A yes or a no to a question such as "how many" falls back. Without options, so does any other answer to a yes-or-no question, even "tea" to "tea or coffee".
 - Without options, a yes or a no to a question with "or" gives a statement, since the words don't tell "Are you married or single?" from "Do you smoke or drink?".
