@@ -34,8 +34,14 @@ Sentence is Shown {
   fn text(self) -> Text { @text }
 }
 
-// Says a question and its answer as one sentence. An answer that's none or blank was skipped.
-pub fn restate(question: Str, answer: Str?, person: Person = :second) -> Sentence {
+// Says a question and its answer as one sentence. An answer that's none or blank was skipped. A
+// finished sentence gets a capital and a full stop even if its question had neither.
+pub fn restate(
+  question: Str,
+  answer: Str?,
+  person: Person = :second,
+  is_finished: Bool = false,
+) -> Sentence {
   claim terminates
 
   spec is_yes = terms.is_yes(answer else "")
@@ -60,9 +66,9 @@ pub fn restate(question: Str, answer: Str?, person: Person = :second) -> Sentenc
   statement: Sentence? = match answers.reply_of(given) {
     :skipped => return Sentence { text: asked, kind: :skipped }
     _ if negation_count(asked) > 0 => none
-    :yes => from_yes_or_no(asked, true, person)
-    :no => from_yes_or_no(asked, false, person)
-    :other => from_wording(asked, answers.wording(given), person)
+    :yes => from_yes_or_no(asked, true, person, is_finished)
+    :no => from_yes_or_no(asked, false, person, is_finished)
+    :other => from_wording(asked, answers.wording(given), person, is_finished)
   }
 
   statement else Sentence { text: echo(asked, unicode.trim(given)), kind: :fallback }
@@ -74,6 +80,7 @@ pub fn restate_choice(
   options: [Text],
   answer: Str?,
   person: Person = :second,
+  is_finished: Bool = false,
 ) -> Sentence {
   claim terminates
 
@@ -108,13 +115,19 @@ pub fn restate_choice(
   statement = if negation_count(asked) > 0 {
     none
   } else {
-    from_choice(asked, options, given, person)
+    from_choice(asked, options, given, person, is_finished)
   }
 
   statement else Sentence { text: echo(asked, unicode.trim(given)), kind: :fallback }
 }
 
-fn from_choice(question: Str, options: [Text], answer: Str, person: Person) -> Sentence? {
+fn from_choice(
+  question: Str,
+  options: [Text],
+  answer: Str,
+  person: Person,
+  is_finished: Bool,
+) -> Sentence? {
   claim if result is some(sentence) {
     picks.menu_of(options) is some(menu) and match sentence.kind {
       :confirmation => (terms.is_yes(answer) or terms.is_both_or_all(answer))
@@ -131,29 +144,42 @@ fn from_choice(question: Str, options: [Text], answer: Str, person: Person) -> S
   pick = (try picks.menu_of(options)).pick(unicode.trim(answer))
   match lists.search(question, options) {
     :twice => none
-    :absent => from_unlisted(question, answer, try pick, person)
+    :absent => from_unlisted(question, answer, try pick, person, is_finished)
     :once(listing) if not choices.is_yes_or_no_question(listing) => {
       // Without options too, a yes or a no doesn't answer "which".
       if answers.reply_of(answer) != :other { return none }
-      from_wording(try listing.question_without_list(), (try pick).wording, person)
+      from_wording(try listing.question_without_list(), (try pick).wording, person, is_finished)
     }
     :once(listing) if pick is some(picked) and not choices.is_yes_or_no(picked, options) => {
       (before, after) = try choices.frame(listing, picked, person)
-      statement_of(question, before, picked.wording, after)
+      statement_of(question, before, picked.wording, after, is_finished)
     }
-    :once(listing) => from_sweep(question, listing, try answers.sweep_of(answer), person)
+    :once(listing) =>
+      from_sweep(question, listing, try answers.sweep_of(answer), person, is_finished)
   }
 }
 
-fn from_unlisted(question: Str, answer: Str, pick: Pick, person: Person) -> Sentence? {
+fn from_unlisted(
+  question: Str,
+  answer: Str,
+  pick: Pick,
+  person: Person,
+  is_finished: Bool,
+) -> Sentence? {
   match answers.reply_of(answer) {
-    :yes => from_yes_or_no(question, true, person)
-    :no => from_yes_or_no(question, false, person)
-    :other | :skipped => from_wording(question, pick.wording, person)
+    :yes => from_yes_or_no(question, true, person, is_finished)
+    :no => from_yes_or_no(question, false, person, is_finished)
+    :other | :skipped => from_wording(question, pick.wording, person, is_finished)
   }
 }
 
-fn from_sweep(question: Str, listing: Listing, sweep: answers.Sweep, person: Person) -> Sentence? {
+fn from_sweep(
+  question: Str,
+  listing: Listing,
+  sweep: answers.Sweep,
+  person: Person,
+  is_finished: Bool,
+) -> Sentence? {
   claim if result is some(sentence) {
     sentence.kind == (if sweep == :no_option { :denial } else { :confirmation })
       and terms.negations_in(sentence.text) == if sweep == :no_option { 1 } else { 0 }
@@ -161,55 +187,64 @@ fn from_sweep(question: Str, listing: Listing, sweep: answers.Sweep, person: Per
 
   match sweep {
     :no_option if choices.is_in_subject(listing, listing.text()) => none
-    :no_option => from_yes_or_no(question, false, person)
+    :no_option => from_yes_or_no(question, false, person, is_finished)
     :both if listing.items.size != 2 => none
     :both | :all => {
       // The new "and" is in lower case, and would hide that the question was all in capitals.
       _ = try viewpoint.words_to_retell(question, person)
-      from_yes_or_no(try choices.question_of_all(listing), true, person)
+      from_yes_or_no(try choices.question_of_all(listing), true, person, is_finished)
     }
   }
 }
 
-fn from_yes_or_no(question: Str, is_yes: Bool, person: Person) -> Sentence? {
+fn from_yes_or_no(question: Str, is_yes: Bool, person: Person, is_finished: Bool) -> Sentence? {
   claim if result is some(sentence) {
     terms.negations_in(sentence.text) == if is_yes { 0 } else { 1 }
   }
 
   asked = try viewpoint.words_to_retell(question, person)
   statement = words.join(try yes_no.statement(asked, is_yes, person))
-  text = capitalized_like(question, statement) + full_stop(question, statement)
-  proof terms.negations_add_up(capitalized_like(question, statement), '.', "")
+  text = capitalized(question, statement, is_finished) + full_stop(question, statement, is_finished)
+  proof terms.negations_add_up(capitalized(question, statement, is_finished), '.', "")
   Sentence { text, kind: if is_yes { :confirmation } else { :denial } }
 }
 
-fn from_wording(question: Str, wording: Str, person: Person) -> Sentence? {
+fn from_wording(question: Str, wording: Str, person: Person, is_finished: Bool) -> Sentence? {
   (before, after) = try open.frame(try viewpoint.words_to_retell(question, person), wording, person)
-  statement_of(question, before, wording, after)
+  statement_of(question, before, wording, after, is_finished)
 }
 
-fn statement_of(question: Str, before: Str, wording: Str, after: Str) -> Sentence {
+fn statement_of(
+  question: Str,
+  before: Str,
+  wording: Str,
+  after: Str,
+  is_finished: Bool,
+) -> Sentence {
   claim result.kind == :statement and result.text.contains(wording)
 
-  statement = capitalized_like(question, before) + wording + after
-  Sentence { text: statement + full_stop(question, statement), kind: :statement }
+  // Even a finished sentence gives its answer no capital, which could spoil an address or a code.
+  statement = capitalized(question, before, is_finished) + wording + after
+  Sentence { text: statement + full_stop(question, statement, is_finished), kind: :statement }
 }
 
-fn capitalized_like(question: Str, text: Str) -> Text {
+// A statement gets a capital if it's finished, or its question had one.
+fn capitalized(question: Str, text: Str, is_finished: Bool) -> Text {
   claim terms.negations_in(result) == terms.negations_in(text)
+
+  if not (is_finished or question.get(0) is some('A'..='Z')) { return text }
 
   // A word with a capital inside it, such as "iPhone", is left alone.
   (word, _) = text.cut(' ')
-  if question.get(0) is not some('A'..='Z') or word != word.lower_ascii() { return text }
-  if text.get(0) is not some('a'..='z') { return text }
+  if word != word.lower_ascii() or text.get(0) is not some('a'..='z') { return text }
   proof terms.capital_keeps_negations(text[0], text[1..])
   text[..1].upper_ascii() + text[1..]
 }
 
-// A statement gets a full stop if its question had a question mark.
-fn full_stop(question: Str, statement: Str) -> Str {
+// A statement gets a full stop if it's finished, or its question had a question mark.
+fn full_stop(question: Str, statement: Str, is_finished: Bool) -> Str {
   has_stop = statement.trim_suffix("\"").last_bytes(1) is "." | "!"
-  if question.ends_with("?") and not has_stop { "." } else { "" }
+  if (is_finished or question.ends_with("?")) and not has_stop { "." } else { "" }
 }
 
 fn echo(question: Str, answer: Str) -> Text {
