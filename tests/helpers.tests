@@ -1,4 +1,4 @@
-import fullsentence { Kind, Person, restate, restate_choice }
+import fullsentence { Kind, Person, Sentence, restate, restate_choice }
 
 pub const persons: List<Person> = [:first, :second, :third(:they), :third(:he), :third(:she)]
 
@@ -24,6 +24,28 @@ pub fn chose(
   if sentence.kind == kind { return sentence.text }
   expect sentence.kind == :fallback and sentence.text == "{question} {answer}"
   none
+}
+
+// A slow model of a finished sentence, given the plain one and the answer's wording. It takes a
+// statement that starts with the wording's whole words to begin with its answer.
+pub fn finished_form(plain: Sentence, wording: Str) -> Sentence {
+  if plain.kind is :fallback | :skipped { return plain }
+  begins_with_answer = plain.kind == :statement and plain.text.starts_with(wording + " ")
+  first_word = plain.text.words().first() else ""
+  has_capital = first_word.chars.any(c => c is 'A'..='Z')
+  var text = ""
+  for c in plain.text.chars {
+    text.add(
+      if text.is_empty() and not (begins_with_answer or has_capital) {
+        "{c}".upper_ascii()
+      } else {
+        "{c}"
+      }
+    )
+  }
+
+  if not choices(`.|!|."|!"`).any(ending => text.ends_with(ending)) { text.add(".") }
+  Sentence { text, kind: plain.kind }
 }
 
 // Each is a singular and its plural, spelled out apart from the code's rules.

@@ -2,7 +2,7 @@
 
 import fullsentence { Person, restate, restate_choice }
 import random
-import ./helpers { choices, chose, persons, said }
+import ./helpers { choices, chose, finished_form, persons, said }
 
 // The model's words are in lower case, and a comma or a stop is a word.
 fn without_article(words: [Text]) -> [Text] {
@@ -128,6 +128,21 @@ test "\"all\" is a yes to every option, and \"none\" is a no" (seed: u32) {
       == said(pattern.replace("_", list.replace(" or ", " and ")), "yes", person)
     expect chose(question, options.join("|"), "none", person, :denial)
       == said(question, "no", person)
+  }
+}
+
+test "a finished choice is the plain one, with a capital and a stop" (seed: u32) {
+  var rng = random.new(seed)
+  for pattern in questions + choices("Is _ better?|What do you want, _?|What is best?") {
+    options = some_of(edit rng, menu, 2)
+    lower = pattern.lower_ascii().replace("_", listed(edit rng, options, "or"))
+    question = lower.trim_suffix("?")
+    person = persons[rng.below(persons.size)]
+    several = listed(edit rng, some_of(edit rng, options, 1), "and")
+    for answer in choices("{options[0]}|{several}|both|all|none|no|yes|water|") {
+      expect restate_choice(question, options, answer, person, is_finished: true)
+        == finished_form(restate_choice(question, options, answer, person), answer)
+    }
   }
 }
 

@@ -2,7 +2,7 @@
 
 import fullsentence { Person, restate }
 import random
-import ./helpers { choices, persons }
+import ./helpers { choices, finished_form, persons }
 
 // Each row has a question's auxiliary and verb, and then what a yes and a no give for each person.
 const conjugations: List<(Text, Text, Text)> = [
@@ -116,6 +116,23 @@ test "any other answer is kept, and no negation is added to it" (seed: u32) {
       expect sentence.kind == :statement and not sentence.text.has('?')
       expect sentence.text.contains(answer)
       expect negations_in(sentence.text) == negations_in(answer)
+    }
+  }
+}
+
+// None of these is a word that a question could put at the start of its statement.
+const replies = "yes|no||two|2|jam|eBay|éclairs|Bo|my sister|my sister!|5 p.m.|great!|never|noon"
+
+test "a finished sentence is the plain one, with a capital and a stop" (seed: u32) {
+  var rng = random.new(seed)
+  for _ in 0..80 {
+    bare = question_from(edit rng).trim_suffix("?")
+    answer = pick(edit rng, replies)
+    person = persons[rng.below(persons.size)]
+    with_capital = bare.first_bytes(1).upper_ascii() + bare.trim_prefix(bare.first_bytes(1))
+    for question in [Text(bare), "{bare}?", with_capital, "{with_capital}?"] {
+      expect restate(question, answer, person, is_finished: true)
+        == finished_form(restate(question, answer, person), answer)
     }
   }
 }
