@@ -63,15 +63,16 @@ pub fn restate(
 
   asked = unicode.trim(question)
   given = answer else ""
-  statement: Sentence? = match answers.reply_of(given) {
+  statement: Draft? = match answers.reply_of(given) {
     :skipped => return Sentence { text: asked, kind: :skipped }
     _ if negation_count(asked) > 0 => none
-    :yes => from_yes_or_no(asked, true, person, is_finished)
-    :no => from_yes_or_no(asked, false, person, is_finished)
-    :other => from_wording(asked, answers.wording(given), person, is_finished)
+    :yes => from_yes_or_no(asked, true, person)
+    :no => from_yes_or_no(asked, false, person)
+    :other => from_wording(asked, answers.wording(given), person)
   }
 
-  statement else Sentence { text: echo(asked, unicode.trim(given)), kind: :fallback }
+  draft = statement else return Sentence { text: echo(asked, unicode.trim(given)), kind: :fallback }
+  draft.sentence(is_finished)
 }
 
 // The same for a question that offers a choice, whose options are given in order.
@@ -115,28 +116,48 @@ pub fn restate_choice(
   statement = if negation_count(asked) > 0 {
     none
   } else {
-    from_choice(asked, options, given, person, is_finished)
+    from_choice(asked, options, given, person)
   }
 
-  statement else Sentence { text: echo(asked, unicode.trim(given)), kind: :fallback }
+  draft = statement else return Sentence { text: echo(asked, unicode.trim(given)), kind: :fallback }
+  draft.sentence(is_finished)
 }
 
-fn from_choice(
-  question: Str,
-  options: [Text],
-  answer: Str,
-  person: Person,
-  is_finished: Bool,
-) -> Sentence? {
-  claim if result is some(sentence) {
-    picks.menu_of(options) is some(menu) and match sentence.kind {
+// A plain statement, confirmation or denial.
+data Draft { text: Text, kind: Kind, begins_with_answer: Bool = false }
+
+// Whether the text has this wording, in a place where finishing can't give it a capital.
+spec fn Draft.keeps(self, wording: Str) -> Bool {
+  if @begins_with_answer {
+    @text.contains(wording)
+  } else {
+    @text.size > 0 and @text.bytes[1..].contains(wording)
+  }
+}
+
+fn Draft.sentence(self, is_finished: Bool) -> Sentence {
+  claim result.kind == @kind and terms.negations_in(result.text) == terms.negations_in(@text)
+  claim every wording: Text {
+    if @keeps(wording) { result.text.contains(wording) }
+  }
+
+  if not is_finished { return Sentence { text: @text, kind: @kind } }
+
+  // An answer's letters never change, since a capital could spoil an address, a name or a code.
+  text = if @begins_with_answer { @text } else { capitalized(@text) }
+  proof terms.negations_add_up(text, '.', "")
+  Sentence { text: text + missing_stop(text), kind: @kind }
+}
+
+fn from_choice(question: Str, options: [Text], answer: Str, person: Person) -> Draft? {
+  claim if result is some(draft) {
+    picks.menu_of(options) is some(menu) and match draft.kind {
       :confirmation => (terms.is_yes(answer) or terms.is_both_or_all(answer))
-        and terms.negations_in(sentence.text) == 0
-      :denial => terms.negations_in(sentence.text) == 1
+        and terms.negations_in(draft.text) == 0
+      :denial => terms.negations_in(draft.text) == 1
         and (terms.is_no(answer)
           or (terms.is_neither_or_none(answer) and lists.search(question, options) is :once(_)))
-      :statement =>
-        menu.pick(unicode.trim(answer)) is some(pick) and sentence.text.contains(pick.wording)
+      :statement => menu.pick(unicode.trim(answer)) is some(pick) and draft.keeps(pick.wording)
       :fallback | :skipped => false
     }
   }
@@ -144,95 +165,81 @@ fn from_choice(
   pick = (try picks.menu_of(options)).pick(unicode.trim(answer))
   match lists.search(question, options) {
     :twice => none
-    :absent => from_unlisted(question, answer, try pick, person, is_finished)
+    :absent => from_unlisted(question, answer, try pick, person)
     :once(listing) if not choices.is_yes_or_no_question(listing) => {
       // Without options too, a yes or a no doesn't answer "which".
       if answers.reply_of(answer) != :other { return none }
-      from_wording(try listing.question_without_list(), (try pick).wording, person, is_finished)
+      from_wording(try listing.question_without_list(), (try pick).wording, person)
     }
     :once(listing) if pick is some(picked) and not choices.is_yes_or_no(picked, options) => {
       (before, after) = try choices.frame(listing, picked, person)
-      statement_of(question, before, picked.wording, after, is_finished)
+      statement_of(question, before, picked.wording, after)
     }
-    :once(listing) =>
-      from_sweep(question, listing, try answers.sweep_of(answer), person, is_finished)
+    :once(listing) => from_sweep(question, listing, try answers.sweep_of(answer), person)
   }
 }
 
-fn from_unlisted(
-  question: Str,
-  answer: Str,
-  pick: Pick,
-  person: Person,
-  is_finished: Bool,
-) -> Sentence? {
+fn from_unlisted(question: Str, answer: Str, pick: Pick, person: Person) -> Draft? {
   match answers.reply_of(answer) {
-    :yes => from_yes_or_no(question, true, person, is_finished)
-    :no => from_yes_or_no(question, false, person, is_finished)
-    :other | :skipped => from_wording(question, pick.wording, person, is_finished)
+    :yes => from_yes_or_no(question, true, person)
+    :no => from_yes_or_no(question, false, person)
+    :other | :skipped => from_wording(question, pick.wording, person)
   }
 }
 
-fn from_sweep(
-  question: Str,
-  listing: Listing,
-  sweep: answers.Sweep,
-  person: Person,
-  is_finished: Bool,
-) -> Sentence? {
-  claim if result is some(sentence) {
-    sentence.kind == (if sweep == :no_option { :denial } else { :confirmation })
-      and terms.negations_in(sentence.text) == if sweep == :no_option { 1 } else { 0 }
+fn from_sweep(question: Str, listing: Listing, sweep: answers.Sweep, person: Person) -> Draft? {
+  claim if result is some(draft) {
+    draft.kind == (if sweep == :no_option { :denial } else { :confirmation })
+      and terms.negations_in(draft.text) == if sweep == :no_option { 1 } else { 0 }
   }
 
   match sweep {
     :no_option if choices.is_in_subject(listing, listing.text()) => none
-    :no_option => from_yes_or_no(question, false, person, is_finished)
+    :no_option => from_yes_or_no(question, false, person)
     :both if listing.items.size != 2 => none
     :both | :all => {
       // The new "and" is in lower case, and would hide that the question was all in capitals.
       _ = try viewpoint.words_to_retell(question, person)
-      from_yes_or_no(try choices.question_of_all(listing), true, person, is_finished)
+      from_yes_or_no(try choices.question_of_all(listing), true, person)
     }
   }
 }
 
-fn from_yes_or_no(question: Str, is_yes: Bool, person: Person, is_finished: Bool) -> Sentence? {
-  claim if result is some(sentence) {
-    terms.negations_in(sentence.text) == if is_yes { 0 } else { 1 }
+fn from_yes_or_no(question: Str, is_yes: Bool, person: Person) -> Draft? {
+  claim if result is some(draft) {
+    terms.negations_in(draft.text) == if is_yes { 0 } else { 1 }
   }
 
   asked = try viewpoint.words_to_retell(question, person)
   statement = words.join(try yes_no.statement(asked, is_yes, person))
-  text = capitalized(question, statement, is_finished) + full_stop(question, statement, is_finished)
-  proof terms.negations_add_up(capitalized(question, statement, is_finished), '.', "")
-  Sentence { text, kind: if is_yes { :confirmation } else { :denial } }
+  text = capitalized_like(question, statement) + full_stop(question, statement)
+  proof terms.negations_add_up(capitalized_like(question, statement), '.', "")
+  Draft { text, kind: if is_yes { :confirmation } else { :denial } }
 }
 
-fn from_wording(question: Str, wording: Str, person: Person, is_finished: Bool) -> Sentence? {
+fn from_wording(question: Str, wording: Str, person: Person) -> Draft? {
   (before, after) = try open.frame(try viewpoint.words_to_retell(question, person), wording, person)
-  statement_of(question, before, wording, after, is_finished)
+  statement_of(question, before, wording, after)
 }
 
-fn statement_of(
-  question: Str,
-  before: Str,
-  wording: Str,
-  after: Str,
-  is_finished: Bool,
-) -> Sentence {
-  claim result.kind == :statement and result.text.contains(wording)
+fn statement_of(question: Str, before: Str, wording: Str, after: Str) -> Draft {
+  claim result.kind == :statement and result.keeps(wording)
 
-  // Even a finished sentence gives its answer no capital, which could spoil an address or a code.
-  statement = capitalized(question, before, is_finished) + wording + after
-  Sentence { text: statement + full_stop(question, statement, is_finished), kind: :statement }
+  statement = capitalized_like(question, before) + wording + after
+  text = statement + full_stop(question, statement)
+  prove appears_at(text, wording, before.size)
+  prove before.is_empty() or appears_at(text.bytes[1..], wording, before.size - 1)
+  Draft { text, kind: :statement, begins_with_answer: before.is_empty() }
 }
 
-// A statement gets a capital if it's finished, or its question had one.
-fn capitalized(question: Str, text: Str, is_finished: Bool) -> Text {
+fn capitalized_like(question: Str, text: Str) -> Text {
   claim terms.negations_in(result) == terms.negations_in(text)
 
-  if not (is_finished or question.get(0) is some('A'..='Z')) { return text }
+  if question.get(0) is some('A'..='Z') { capitalized(text) } else { text }
+}
+
+fn capitalized(text: Str) -> Text {
+  claim terms.negations_in(result) == terms.negations_in(text)
 
   // A word with a capital inside it, such as "iPhone", is left alone.
   (word, _) = text.cut(' ')
@@ -241,10 +248,13 @@ fn capitalized(question: Str, text: Str, is_finished: Bool) -> Text {
   text[..1].upper_ascii() + text[1..]
 }
 
-// A statement gets a full stop if it's finished, or its question had a question mark.
-fn full_stop(question: Str, statement: Str, is_finished: Bool) -> Str {
-  has_stop = statement.trim_suffix("\"").last_bytes(1) is "." | "!"
-  if (is_finished or question.ends_with("?")) and not has_stop { "." } else { "" }
+// A plain statement gets a full stop if its question had a question mark.
+fn full_stop(question: Str, statement: Str) -> Str {
+  if question.ends_with("?") { missing_stop(statement) } else { "" }
+}
+
+fn missing_stop(statement: Str) -> Str {
+  if statement.trim_suffix("\"").last_bytes(1) is "." | "!" { "" } else { "." }
 }
 
 fn echo(question: Str, answer: Str) -> Text {
