@@ -60,6 +60,9 @@ pub fn restate(
   }
 
   claim if terms.negations_in(question_text) > 0 { result.kind is :fallback | :skipped }
+  claim if is_finished and result.kind is :statement | :confirmation | :denial {
+    terms.has_stop(result.text)
+  }
 
   asked = unicode.trim(question)
   given = answer else ""
@@ -110,6 +113,10 @@ pub fn restate_choice(
     result.kind is :fallback | :skipped
   }
 
+  claim if is_finished and result.kind is :statement | :confirmation | :denial {
+    terms.has_stop(result.text)
+  }
+
   asked = unicode.trim(question)
   given = answer else ""
   if answers.reply_of(given) == :skipped { return Sentence { text: asked, kind: :skipped } }
@@ -121,6 +128,30 @@ pub fn restate_choice(
 
   draft = statement else return Sentence { text: echo(asked, unicode.trim(given)), kind: :fallback }
   draft.sentence(is_finished)
+}
+
+// A finished sentence says what the plain one says.
+pub proof fn finishing_keeps_the_words(question: Str, answer: Str?, person: Person) {
+  claim says_the_same(
+    restate(question, answer, person, is_finished: true),
+    restate(question, answer, person),
+  )
+}
+
+pub proof fn finishing_keeps_a_choice(
+  question: Str,
+  options: [Text],
+  answer: Str?,
+  person: Person,
+) {
+  claim says_the_same(
+    restate_choice(question, options, answer, person, is_finished: true),
+    restate_choice(question, options, answer, person),
+  )
+}
+
+spec fn says_the_same(finished: Sentence, plain: Sentence) -> Bool {
+  finished.kind == plain.kind and terms.is_same_wording(finished.text, plain.text)
 }
 
 // A plain statement, confirmation or denial.
@@ -140,6 +171,9 @@ fn Draft.sentence(self, is_finished: Bool) -> Sentence {
   claim every wording: Text {
     if @keeps(wording) { result.text.contains(wording) }
   }
+
+  claim terms.is_same_wording(result.text, @text)
+  claim if is_finished { terms.has_stop(result.text) } else { result.text == @text }
 
   if not is_finished { return Sentence { text: @text, kind: @kind } }
 
@@ -240,6 +274,7 @@ fn capitalized_like(question: Str, text: Str) -> Text {
 
 fn capitalized(text: Str) -> Text {
   claim terms.negations_in(result) == terms.negations_in(text)
+  claim result == text or result == terms.with_capital(text)
 
   // A word with a capital inside it, such as "iPhone", is left alone.
   (word, _) = text.cut(' ')
@@ -254,6 +289,8 @@ fn full_stop(question: Str, statement: Str) -> Str {
 }
 
 fn missing_stop(statement: Str) -> Str {
+  claim result == if terms.has_stop(statement) { "" } else { "." }
+
   if statement.trim_suffix("\"").last_bytes(1) is "." | "!" { "" } else { "." }
 }
 

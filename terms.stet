@@ -67,6 +67,22 @@ pub spec fn is_negative_word(word: [u8]) -> Bool {
     or word is "darent" | "mightnt" | "mustnt" | "neednt" | "oughtnt"
 }
 
+// Whether a text is the plain one, apart from at most a capital at its start and a stop at its end.
+pub spec fn is_same_wording(text: [u8], plain: [u8]) -> Bool {
+  text == plain
+    or text == plain + ['.']
+    or text == with_capital(plain)
+    or text == with_capital(plain) + ['.']
+}
+
+pub spec fn with_capital(text: [u8]) -> [u8] {
+  if text.get(0) is some('a'..='z') { [text[0].upper_ascii()] + text[1..] } else { text }
+}
+
+pub spec fn has_stop(text: [u8]) -> Bool {
+  text.ends_with(".") or text.ends_with("!") or text.ends_with(".\"") or text.ends_with("!\"")
+}
+
 // No word runs across a space, a comma or a full stop.
 pub proof fn negations_add_up(before: [u8], mark: u8, after: [u8]) {
   require is_utf8(before), mark is ' ' | ',' | '.'
