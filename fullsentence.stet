@@ -247,7 +247,10 @@ fn from_yes_or_no(question: Str, is_yes: Bool, person: Person) -> Draft? {
   asked = try viewpoint.words_to_retell(question, person)
   statement = words.join(try yes_no.statement(asked, is_yes, person))
   text = capitalized_like(question, statement) + full_stop(question, statement)
-  proof terms.negations_add_up(capitalized_like(question, statement), '.', "")
+  prove terms.negations_in(text) == terms.negations_in(statement) by {
+    terms.negations_add_up(capitalized_like(question, statement), '.', "")
+  }
+
   Draft { text, kind: if is_yes { :confirmation } else { :denial } }
 }
 
