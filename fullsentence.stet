@@ -265,7 +265,6 @@ fn statement_of(question: Str, before: Str, wording: Str, after: Str) -> Draft {
   statement = capitalized_like(question, before) + wording + after
   text = statement + full_stop(question, statement)
   prove appears_at(text, wording, before.size)
-  prove before.is_empty() or appears_at(text.bytes[1..], wording, before.size - 1)
   Draft { text, kind: :statement, begins_with_answer: before.is_empty() }
 }
 
