@@ -7,6 +7,7 @@ Add it with `stet add PATH/TO/THIS/FOLDER local/fullsentence`, and then:
 
     fn main() {
       Console.print(restate("how many rooms do you need", "three").text)
+      Console.print(restate("how many rooms do you need", "three", is_finished: true).text)
       Console.print(restate("Did you bring your passport?", "no", :first).text)
       Console.print(restate("Where do you live?", "Lima", :third(:she)).text)
 
@@ -17,6 +18,7 @@ Add it with `stet add PATH/TO/THIS/FOLDER local/fullsentence`, and then:
 That prints:
 
     you need three rooms
+    You need three rooms.
     I did not bring my passport.
     She lives in Lima.
     You would like coffee.
@@ -24,7 +26,7 @@ That prints:
 demo/main.stet reads back a whole booking form.
 
 ## The call
-`restate(question, answer, person)` returns a `Sentence`, which has a `text` and a `kind`. The person is `:first`, `:second` (the default), or `:third` with `:they`, `:he` or `:she`.
+`restate(question, answer, person, is_finished)` returns a `Sentence`, which has a `text` and a `kind`. The person is `:first`, `:second` (the default), or `:third` with `:they`, `:he` or `:she`. `is_finished` is false unless you ask for [a finished sentence](#a-finished-sentence).
 
 | Kind | When | Question | Answer | Text |
 |-|-|-|-|-|
@@ -34,7 +36,7 @@ demo/main.stet reads back a whole booking form.
 | `:fallback` | The question is negative, or the pair isn't recognized or would be unclear | Don't you smoke? | no | Don't you smoke? no |
 | `:skipped` | The answer is `none` or blank | Do you smoke? | | Do you smoke? |
 
-It reads yes-or-no questions, and those that begin with what, which, who, where, when, why, how, how many, how much, how long, how often, or how with an adjective. A statement gets a capital if its question had one, and a full stop if its question had a question mark. An answer's letters are never changed, even at the start of a sentence.
+It reads yes-or-no questions, and those that begin with what, which, who, where, when, why, how, how many, how much, how long, how often, or how with an adjective. A plain statement gets a capital if its question had one, and a full stop if its question had a question mark. An answer's letters are never changed, even at the start of a sentence.
 
 It works from some 200 verbs and a few short word lists, and has no dictionary. Where it sees two readings it falls back, but an unusual question can still come out garbled, or with an odd preposition. So try your form's questions once.
 
@@ -53,7 +55,7 @@ There a no falls back, and so does a yes that would change the word. Elsewhere "
 An answer is read by short word lists too, and you can't try those beforehand. "Tea sounds good" isn't known to be a sentence, an evasion that isn't listed is taken as an answer, and "james" without its capital is taken for a plural. Nor is a second question noticed if nothing sets it apart, as in "do you smoke how many a day".
 
 ## A choice
-`restate_choice(question, options, answer, person)` also takes the question's options, in order. An answer picks one by its words, whatever its case, spacing, leading article or closing "please". It may pick several, joined by commas or "and". An answer that wasn't offered falls back.
+`restate_choice(question, options, answer, person, is_finished)` also takes the question's options, in order. An answer picks one by its words, whatever its case, spacing, leading article or closing "please". It may pick several, joined by commas or "and". An answer that wasn't offered falls back.
 
 | Question | Options | Answer | Kind | Text |
 |-|-|-|-|-|
@@ -77,8 +79,21 @@ The limits above hold here too, and there are some more:
 - "The first one" isn't understood, and nor is any other word for an option. They fall back.
 - An answer's article only replaces one that's next to the list, so "Do you want a large tea or coffee?" with "a coffee" gives "You want a large a coffee."
 
+## A finished sentence
+For a screen or an email, pass `is_finished: true` to either call, in any person. A statement, a confirmation or a denial then gets a capital and a full stop, even if its question had neither. Nothing is added to a fallback or a skipped question.
+
+| Question | Answer | Plain | Finished |
+|-|-|-|-|
+| do you smoke | no | you do not smoke | You do not smoke. |
+| how was your stay | great! | your stay was great! | Your stay was great! |
+| who is your contact | my sister | your contact is "my sister" | Your contact is "my sister". |
+| is eBay your employer | yes | eBay is your employer | eBay is your employer. |
+| how many people are staying | two | two people are staying | two people are staying. |
+
+Only the letters a to z become capitals, and a first word with a capital inside it is left alone. **An answer that begins the sentence gets no capital,** as in the last row, since it may be an address, a name or a code whose case matters.
+
 ## What's proved
-Of `restate`, for every question, answer and person:
+Of `restate`, for every question, answer and person, finished or not:
 - The call ends, and doesn't panic. That doesn't cover running out of memory, or say how long it takes.
 - A result is `:skipped` exactly when the answer is missing or blank, and its text is then just the question. So a skip is never a denial.
 - A `:denial` comes only from "no", "nope", "nah" or "n", and a `:confirmation` only from "yes", "yeah", "yep", "yup" or "y". The word may be in any case, and be followed by "please", "thanks" or "thank you" and by full stops or exclamation marks. Such an answer is never put into a `:statement`.
@@ -93,6 +108,10 @@ Of `restate_choice`, for any options too:
 - A `:confirmation` comes only from a yes, "both" or "all". These four new words may be written in the same ways as a yes or a no.
 - A `:statement` comes only from an answer that was matched to the options, and contains the part of it that was matched, byte for byte. The matching is only tested, and so is that it leaves off no more than a courtesy and a stop.
 - With fewer than two options, or a blank one, every answer falls back or is skipped.
+
+Of a finished sentence, from either call:
+- It has the plain one's kind and text, apart from at most a capital for its first letter and one more full stop at its end.
+- A statement, a confirmation or a denial ends in a full stop or an exclamation mark, which may be just inside a closing quotation mark.
 
 terms.stet defines a yes, a no and a negation for these claims, apart from the code. A negation is a word with "n't" in it, or one of 36 listed words, such as "never", "hardly" and "didnt". No other word counts, so "Do you rarely smoke?" with "no" gives "You do not rarely smoke."
 
@@ -110,5 +129,6 @@ The proofs stop short of the grammar. They don't say that the negation or the an
 - That only an answer that was offered picks an option, against a slow model, for every answer of up to five words from a small vocabulary.
 - That the statement of a listed choice has just the options that were named, and is worded as a yes would be, on random lists and answers. Articles, verbs, pronouns, lists in a subject, closing lists and options that can't be told apart are tried on chosen sentences.
 - That a pick of one gets a singular noun or falls back, and has no plural straight after it, on made and random questions with a list of nouns that's spelled out by hand.
+- That a finished sentence gets its capital where it should and no second stop, and that a plain one follows its question, on chosen sentences. Finished ones are also tried against a slow model, on random questions and choices.
 - That very long questions of several shapes are answered in good time.
-- That a separate program can add the package as shown above, build the example and print those four lines, and that the tests of both calls pass in that program too. `stet test --scripts` runs that, and plain `stet test` doesn't.
+- That a separate program can add the package as shown above, build the example and print those five lines, and that the tests of both calls pass in that program too. `stet test --scripts` runs that, and plain `stet test` doesn't.

@@ -32,7 +32,7 @@ stet build -o "$work/example"
 "$work/example" > "$work/printed"
 diff -u "$work/shown" "$work/printed"
 
-# The example makes only four calls. So the program also takes the demo and every test of the
+# The example makes only five calls. So the program also takes the demo and every test of the
 # public interface as its own, and runs them against the copy that it added.
 cp -R "$package/tests" "$package/demo" .
 {
