@@ -103,10 +103,10 @@ Of `restate`, for every question, answer and person, finished or not:
 - A `:fallback` is the question, a space and the answer, each without the space around it. If the question is blank, it's just the answer.
 
 Of `restate_choice`, for any options too:
-- The rules above on ending, skips, the number of negations, negative questions and a fallback's text all hold.
+- The call ends and doesn't panic. The rules above on skips, the number of negations, negative questions and a fallback's text hold too.
 - A `:denial` comes only from a no, or from "neither" or "none" where the options were found listed once in the question. Finding the list is only tested.
-- A `:confirmation` comes only from a yes, "both" or "all". These four new words may be written in the same ways as a yes or a no.
-- A `:statement` comes only from an answer that was matched to the options, and contains the part of it that was matched, byte for byte. The matching is only tested, and so is that it leaves off no more than a courtesy and a stop.
+- A `:confirmation` comes only from a yes, "both" or "all". Like a yes or a no, "both", "all", "neither" and "none" may be in any case, and have a "please" or the like after them.
+- A `:statement` comes only from an answer that was matched to the options, and contains the part of it that was matched, byte for byte. The matching is only tested, and so is that it leaves off no more than a closing "please", "thanks" or "thank you" and a full stop. It isn't proved that the statement names no other option.
 - With fewer than two options, or a blank one, every answer falls back or is skipped.
 
 Of a finished sentence, from either call:
@@ -115,7 +115,7 @@ Of a finished sentence, from either call:
 
 terms.stet defines a yes, a no and a negation for these claims, apart from the code. A negation is a word with "n't" in it, or one of 36 listed words, such as "never", "hardly" and "didnt". No other word counts, so "Do you rarely smoke?" with "no" gives "You do not rarely smoke."
 
-The proofs stop short of the grammar. They don't say that the negation or the answer is in the right place, or that any pair becomes a statement at all. They don't count the negations of a `:statement`, or say that the question's other words are kept.
+The proofs stop short of the grammar, so **a sentence can keep every rule above and still not mean what was answered.** "Are you free of any symptoms?" with "yes" gives "You are free of some symptoms." REVIEWS.md lists more such cases. The proofs don't say that the negation or the answer is in the right place, or that any pair becomes a statement at all. They don't count the negations of a `:statement`, or say that the question's other words are kept.
 
 **Checked when it's built:** no past or third-person form in the verb list is a negation. No rule is left to a check on the result at run time.
 
