@@ -38,3 +38,52 @@ README.md or NOTES.md allows each of these, but it could hurt a user.
 - **Should a unit or a general "any" be changed?** README.md's own examples still stand: "1 or 2 Mbps" gives "1 Mbp", and a yes to "Do you take any card?" gives "You take some card."
 - **Should a later option always share the first one's article?** "Are you a student or retired?" [student; retired] gives "I am a retired." in the first person, and "Do you live in the UK or France?" [UK; France] gives "You live in the France." The caller has to know to put the article in the first option.
 - **Should a question's own address or code get a capital?** Finished, "is x7kq your code" with "yes" gives "X7kq is your code.", and "ann@example.com" becomes "Ann@example.com". That's the harm for which an answer is spared its capital.
+
+## 2027-01-09, of commit 2907f56
+The code hasn't changed since the review above, so its findings stand and aren't repeated. I tried about 750 more pairs from a separate program, where it hadn't looked: options that have a pronoun, a preposition with no object, people's names, titles, rates, percentages and 24-hour times. I ran most of them again with the question in upper, lower and title case, and with odd spaces and closing marks. I also tried lists of 3,000 options and new shapes of very long question. Nothing panicked, the slowest run took 0.1 s, and I saw no proved rule broken.
+
+### Bugs, worst first
+Each came back as a statement, a confirmation or a denial, and a fallback would be right for any of them. **The person is the first unless another is given.** Options are in square brackets.
+
+1. **A pick that has "your" or "our" is read back as the other party's** (rules 5 and 9).
+   - "Where should we send it, your office or our office?" [your office; our office] with "your office" gives "You should send it to your office." I picked my own office, and this names the asker's, which was the other option.
+   - "Who was at fault, your driver or our driver?" [your driver; our driver] with "our driver" gives "our driver was at fault." I blamed the asker's driver, and this admits that it was mine.
+   - "Which card should we charge, your Visa or your Amex?" [your Visa; your Amex] with "your Visa" gives "You should charge your Visa." It should fall back, as "Should we charge your Visa or your Amex?" does. Answering "my Visa" is no way round it, since that picks nothing.
+2. **A question's "from", "for" or "with" is parted from the answer, so where I came from becomes where I went.** It happens when a time follows that word.
+   - "Where did you travel from this morning?" with "Boston" gives "I traveled to Boston from this morning.", for "I traveled from Boston this morning." "Where are you moving from next month?" gives "I am moving from next month to Boston.", and "Where did you fly from yesterday?" goes the same way.
+   - "Who did you pay for this morning?" with "Bob" gives "I paid Bob for this morning.", though Bob got no money. "Who did you eat with this morning?" gives "I ate Bob with this morning.", and "Who did you borrow from this year?" gives "I borrowed Bob from this year."
+   - With no time too, "Where did you drive through?" with "Boston" gives "I drove through to Boston.", for "I drove through Boston."
+3. **A no is read back as half a yes.**
+   - "Do you skip your pills sometimes?" gives "I do not skip my pills sometimes.", which suggests that I usually skip them. I said that I never do. "Do you drink occasionally?" goes the same way, though "Do you sometimes smoke?" falls back.
+   - "May it be cancer?" gives "It may not be cancer.", which leaves open what I ruled out. "Might it be cancer?" falls back.
+   - "Did you still drive after drinking?" gives "I no longer drove after drinking.", which says that I used to. It should be "I did not drive after drinking."
+4. **A time or an amount is read back as a different one.**
+   - "When did you take your last dose?" with "1930" gives "I took my last dose in 1930.", and "When does your shift start?" with "0800" gives "My shift starts in 0800." Both are clock times, and need "at".
+   - "How much tax do you pay?" with "20%" gives "I pay 20% of tax.", which makes a rate into a share of the bill. It should be "I pay 20% tax." Interest and a deposit go the same way.
+   - "How much do you earn per month?" with "$50,000 a year" gives "I earn $50,000 a year per month." It should have only my rate, or fall back, as "20 a week" does to "How many cigarettes do you smoke a day?". Even "$2000 a month" to "How much do you earn a month?" gives "I earn $2000 a month a month."
+   - "How long did you live there before you moved to Lima?" with "5 years" gives "I lived there before I moved to Lima for 5 years.", for "I lived there for 5 years before I moved to Lima." "How long did you wait before you called?" goes the same way. This is like bug 5 above, but for "how long" and "before".
+5. **A person's name is taken for a verb or an adjective, even with its capital.** In the second person:
+   - "Who has Ahmed paid?" with "Bob" gives "Bob has Ahmed paid.", which puts Bob in the payer's place. It should be "Ahmed has paid Bob.", as it is if he's spelled "Ahmad".
+   - "How many pills has Jared taken?" with "two" gives "two pills have Jared taken.", and "Who is Ahmed married to?" with "Ann" gives "Ahmed married is to Ann." Mohammed, Fred, Mildred and Irving go wrong too.
+   - "Is your name Ann White?" with "yes" gives "Your name Ann is White.", for "Your name is Ann White." Ann Green, Bob Reed and Ian Fleming go the same way.
+6. **A change of person gives the wrong pronoun, or changes a name** (rule 5). With "yes":
+   - "Did we treat you last year?" gives "You did treat I last year.", and "Has anyone denied you help?" gives "Someone has denied I help." Both need "me".
+   - "Do you attend Our Lady of Lourdes?" gives "I attend your Lady of Lourdes.", and "Did you use the Contact Us form?" gives "I used the Contact you form." The names should stay.
+7. **More everyday questions come out garbled.** In the first five, the second half of a noun is taken for the verb.
+
+| Question | Answer | Gives | Should give |
+|-|-|-|-|
+| Who did your background check? | Acme | My background checked Acme. | Acme did my background check. |
+| Who did your tax return? | Ann | My tax returned Ann. | Ann did my tax return. |
+| Does your alcohol use worry you? | yes | My alcohol uses worry me. | My alcohol use does worry me. |
+| Did the water damage affect the kitchen? | no | The water did not damage affect the kitchen. | The water damage did not affect the kitchen. |
+| Did your hospital stay exceed 3 days? | yes | My hospital stayed exceed 3 days. | My hospital stay did exceed 3 days. |
+| Is your member ID 12345? | no | My member is not ID 12345. | My member ID is not 12345. |
+| How long has it been since you ate? | 5 hours | It has been since I ate for 5 hours. | It has been 5 hours since I ate. |
+| Is this the worst pain yet? | yes | This is the worst pain already. | This is the worst pain yet. |
+
+### For the owner to decide
+README.md or NOTES.md allows each of these, but it could hurt a user.
+- **Should "we" always be the asker alone?** A yes to "Can we meet on Friday?" gives "You can meet on Friday.", and one to "Do we have a deal?" gives "You have a deal." That "we" included me, and the sentence leaves me out.
+- **Should a pick always take the words around its list?** "Do you want to hold or leave a message?" [hold; leave] with "hold" gives "I want to hold a message.", and "Do you want green tea or coffee?" [tea; coffee] with "coffee" gives "I want green coffee." The other way round, "Do you want to borrow 5 or 10 thousand?" [5; 10 thousand] with "5" gives "I want to borrow 5." The caller has to cut each option in just the right place, and nothing warns of a wrong cut.
+- **Should a no to "do you know that…" repeat the fact?** "Did you know you were speeding?" gives "I did not know I was speeding.", and "Do you know that you owe us $500?" gives "I do not know that I owe you $500." The first reads as an admission, from someone who only said no.
