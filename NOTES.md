@@ -1,7 +1,7 @@
 # Notes
 
 ## Open questions
-1. **Should a finished sentence give a capital to an answer that begins it?** A finished sentence should begin with a capital, but by rule 1 my answer is repeated in my own words, which has always meant letter for letter. A capital could turn "ann@example.com", "de Souza" or the code "x7kq" into something that I didn't say, and nothing tells those from "two". Rule 1 wins, so "how many people are staying" with "two" gives "two people are staying." If it should be "Two people are staying.", rule 1 and its claims need an exception for that letter.
+There are none.
 
 ## Rules that must always hold
 1. My answer is repeated in my own words. Only a yes or a no is turned into something else, or "both", "all", "neither" or "none" to a listed choice.
