@@ -1,6 +1,8 @@
 // Questions that ask for a declaration or a promise, whose "any" means "every".
 
-import ./helpers { choices, chose, said }
+import fullsentence { Person }
+import random
+import ./helpers { choices, chose, persons, said }
 
 test "a yes to a declaration isn't read back as a yes to some of it" {
   for question in choices("""
@@ -30,4 +32,118 @@ test "a choice in a declaration falls back where its yes or its no would" {
     is none
   expect chose("Do you deny theft or any wrongdoing?", "theft|any wrongdoing", "any wrongdoing")
     is none
+}
+
+// Each has a _ where an "any" or a "some" can go.
+const freedoms = choices("""
+  are you free from _|is the food free of _|ARE YOU FREE OF _|are you drug-free of _
+  |have you been free from pain and from _ since then|is the free of charge bus taking _
+  |do you confirm that you are free of _
+  """)
+
+const declarations = choices("""
+  do you deny _|do you admit/deny _|do you release us from _|do you guarantee to pay for _
+  |do you pledge to report _|do you swear to report _|do you commit to paying for _
+  |does the guarantee cover _|is the release of _ allowed|do you DENY that you took _
+  """)
+
+const any_phrases = choices("any fault|anyone|anybody|anything|anywhere|ANY fault")
+
+// What a question gives with a plain noun for its _, but with this phrase in the noun's place.
+fn told_with(pattern: Str, phrase: Str, answer: Str, person: Person) -> Text {
+  plain = said(pattern.replace("_", "tea"), answer, person) else panic("{pattern} is read")
+  plain.replace("tea", phrase)
+}
+
+test "a yes to a declaration keeps its terms, or falls back" {
+  person = persons[each(0..persons.size)]
+  for pattern in freedoms + declarations {
+    for phrase in any_phrases {
+      expect said(pattern.replace("_", phrase), "yes", person) is none
+    }
+
+    for phrase in choices("some fault|something|anytime|anyone's fault") {
+      expect said(pattern.replace("_", phrase), "yes", person)
+        == told_with(pattern, phrase, "yes", person)
+    }
+  }
+
+  pattern = "do you guarantee to leave without _"
+  expect said(pattern.replace("_", "any fault"), "yes", person)
+    == told_with(pattern, "any fault", "yes", person)
+}
+
+test "a no has no \"any\" after \"free from\" or \"free of\", but may in another declaration" {
+  person = persons[each(0..persons.size)]
+  for phrase in any_phrases + choices("anytime|anyone's fault") {
+    for pattern in freedoms + choices("are you free from pain without _") {
+      expect said(pattern.replace("_", phrase), "no", person) is none
+    }
+
+    for pattern in declarations {
+      kept = said(pattern.replace("_", phrase), "no", person) else panic("{pattern} is read")
+      expect kept.lower_ascii() == told_with(pattern, phrase, "no", person).lower_ascii()
+    }
+  }
+
+  // A no leaves the "some" of a fact as it is.
+  for pattern in freedoms {
+    kept: Text? = told_with(pattern, "something", "no", person)
+    expect said(pattern.replace("_", "something"), "no", person)
+      == if pattern.contains("confirm") { kept } else { none }
+  }
+}
+
+test "only those spellings count, and only before the \"any\"" {
+  for pattern in choices("""
+    have you denied _|have you released _|have you committed to _|did you commit _
+    |are you free for _|are you free, of course, for _|are you carefree of _
+    |do you buy eggs free-range from _|do you have _ free of charge|do you have _ to deny
+    """) {
+    expect said(pattern.replace("_", "anything"), "yes")
+      == told_with(pattern, "something", "yes", :second)
+    expect said(pattern.replace("_", "something"), "no")
+      == told_with(pattern, "anything", "no", :second)
+  }
+}
+
+const openings = choices("will|would|must|do|does|did|is|are|have")
+const subjects = choices("you|you|you|there|this|the food|the guarantee|the release|anyone")
+const vocabulary = choices("""
+  free from|free of|free|deny|release|guarantee|pledge|swear|commit to|commit|any|any|anyone|anything
+  |some|some|something|be|to|of|pay|fault|harmful|agree|at all|ever|if|without|that|,
+  """)
+
+// What follows the first of these openers in a question.
+fn after(question: Str, openers: Str) -> Str {
+  at = choices(openers).filter_map(opener => question.find_bytes(" {opener} ")).min() else return ""
+  question[at..]
+}
+
+fn any_and_some(text: Str) -> List<Text> {
+  text.split_in(ascii_set(" ,"))
+    .filter(word => word.starts_with("any") or word.starts_with("some"))
+    .map(word => Text(word))
+}
+
+test "a declaration is never read back as more or less, whatever its shape" (seed: u32) {
+  var rng = random.new(seed)
+  for _ in 0..100 {
+    var question = openings[rng.below(openings.size)] + " " + subjects[rng.below(subjects.size)]
+    for _ in 0..=rng.below(5) { question += " " + vocabulary[rng.below(vocabulary.size)] }
+    person = persons[rng.below(persons.size)]
+
+    declared = any_and_some(
+      after(question, "free from|free of|deny|release|guarantee|pledge|swear|commit to")
+    )
+    if said(question, "yes", person) is some(text) {
+      expect any_and_some(text).last_items(declared.size) == declared
+    }
+
+    if said(question, "no", person) is some(text) {
+      freed_from = any_and_some(after(question, "free from|free of"))
+      expect freed_from.all(word => word.starts_with("some"))
+      expect any_and_some(text).last_items(freed_from.size) == freed_from
+    }
+  }
 }
