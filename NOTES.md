@@ -16,6 +16,7 @@ There are none.
 10. An answer that wasn't offered is never read back as a choice.
 11. When my "one" or "1" takes a list's place, the statement never has a plural noun straight after it.
 12. A finished sentence says what the plain one says, with the same words in the same order.
+13. In a declaration, by the rule below, my yes or no is never read back as saying more or less than I said.
 
 ## Other rules
 - An answer's "my sister" keeps its wording. Outside the first person, an answer that speaks of "me" or "my" is put in quotation marks, so that it isn't taken for the asker's: `Your contact is "my sister".`
@@ -49,6 +50,7 @@ There are none.
 - A no doesn't say more than it meant. "Must you leave?" gives "You need not leave", and a no to "might you" or "is everyone" falls back. So does "nobody", "nothing" or "never" after "must" or "might".
 - A yes turns "any" into "some", and a no turns "some" into "any". The terms of a promise or an acknowledgement aren't reworded, so a yes to "Do you agree to pay for any damage?" falls back.
 - "Any", "anyone", "anybody", "anything", "anywhere" or "anytime" may mean "whichever" where it comes anywhere after "can", "could", "may", "able", "willing", "happy", "available" or a form of "accept", or begins the subject of a question that ends in "OK", "okay", "fine" or "acceptable". There a no falls back, and so does a yes that would change that word, or another "any" in such a subject. Only spelling counts, so the month of May does too, and so do "O.K.", "anyone's" and "able/willing".
+- A declaration is whatever follows "free from", "free of", "deny", "release", "guarantee", "pledge", "swear" or "commit to". A yes falls back if it would change an "any", "anything" or the like there. After "free from" or "free of", a no falls back too if such a word follows, or if the no would bring one in. Only spelling counts, so "the guarantee", "admit/deny" and "nut-free of" do, and "denied" and "committed to" don't.
 - In a "where" question, an "in" or "on" straight after a form of "check", "sign", "send", "turn", "pay", "bring" or "try" stays beside its verb, and the place comes after the words that follow: "You checked in your bags at the airport." Like any place, it still comes before a closing "yesterday" or an inner clause. Where the question asks about an earlier verb, the place stays with that one: "You went to the airport to check in your bags."
 - Where a form of "be" is the main verb, a closing "on" isn't said twice, whatever the question word, and even if the answer brings its own: "Your appointment is on Friday." It stays before any other answer ("The show is on at 5pm."), and where it's another verb's ("It is switched on on Friday.").
 - A counted noun agrees with its number ("one room"), and isn't repeated if the answer has it. An answer that counts something else falls back.

@@ -52,6 +52,8 @@ A question also falls back where the chosen person would hide who's who, as "Do 
 
 There a no falls back, and so does a yes that would change the word. Elsewhere "any" may still be misread: "Do you take any card?" with "yes" gives "You take some card."
 
+"Any" means "every" in a declaration, such as "Are you free from any infectious disease?". So a yes falls back if it would change such a word anywhere after "free from", "free of", "deny", "release", "guarantee", "pledge", "swear" or "commit to". After "free from" or "free of", a no falls back too if such a word follows, or if the no would bring one in. Only those spellings count, so a yes to "Have you denied any wrongdoing?" gives "You have denied some wrongdoing.", and "free and clear of any debts" goes wrong too. They also count as nouns, so a yes to "Does the guarantee cover any repairs?" falls back.
+
 An answer is read by short word lists too, and you can't try those beforehand. "Tea sounds good" isn't known to be a sentence, an evasion that isn't listed is taken as an answer, and "james" without its capital is taken for a plural. Nor is a second question noticed if nothing sets it apart, as in "do you smoke how many a day".
 
 ## A choice
@@ -115,7 +117,7 @@ Of a finished sentence, from either call:
 
 terms.stet defines a yes, a no and a negation for these claims, apart from the code. A negation is a word with "n't" in it, or one of 36 listed words, such as "never", "hardly" and "didnt". No other word counts, so "Do you rarely smoke?" with "no" gives "You do not rarely smoke."
 
-The proofs stop short of the grammar, so **a sentence can keep every rule above and still not mean what was answered.** "Are you free of any symptoms?" with "yes" gives "You are free of some symptoms." REVIEWS.md lists more such cases. The proofs don't say that the negation or the answer is in the right place, or that any pair becomes a statement at all. They don't count the negations of a `:statement`, or say that the question's other words are kept.
+The proofs stop short of the grammar, so **a sentence can keep every rule above and still not mean what was answered.** "Are you clear of any infection?" with "yes" gives "You are clear of some infection." REVIEWS.md lists more such cases. The proofs don't say that the negation or the answer is in the right place, or that any pair becomes a statement at all. They don't count the negations of a `:statement`, or say that the question's other words are kept.
 
 **Checked when it's built:** no past or third-person form in the verb list is a negation. No rule is left to a check on the result at run time.
 
@@ -126,6 +128,7 @@ The proofs stop short of the grammar, so **a sentence can keep every rule above 
 - That an answer such as "skip", "skip this question", "not sure" or "nope, coffee" isn't put into a `:statement`, and that a `:statement` has no negation but its answer's.
 - That "any" and "some" aren't swapped in a promise, such as "Do you agree to pay for any damage?", for a list of ways to ask for one.
 - That a yes or a no says no more and no less where "any" is taken as "whichever", for each of the words above and on random questions.
+- That a yes or a no keeps the terms of a declaration or falls back, for each of the spellings above and on random questions.
 - That only an answer that was offered picks an option, against a slow model, for every answer of up to five words from a small vocabulary.
 - That the statement of a listed choice has just the options that were named, and is worded as a yes would be, on random lists and answers. Articles, verbs, pronouns, lists in a subject, closing lists and options that can't be told apart are tried on chosen sentences.
 - That a pick of one gets a singular noun or falls back, and has no plural straight after it, on made and random questions with a list of nouns that's spelled out by hand.

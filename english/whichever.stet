@@ -24,4 +24,4 @@ pub fn is_in(question: [Word]) -> Bool {
     or (question.find_where(is_offer) is some(at) and question[at..].any(is_any))
 }
 
-fn is_any(word: Word) -> Bool { word.has_part(part => any_words.has(part)) }
+pub fn is_any(word: Word) -> Bool { word.has_part(part => any_words.has(part)) }

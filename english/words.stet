@@ -43,6 +43,12 @@ pub fn Word.has_part(self, matches: fn(Str) -> Bool) -> Bool {
     .any(part => matches(part))
 }
 
+// Whether a word is this one, or ends in it after a mark, as "nut-free" ends in "free".
+pub fn Word.ends_in(self, part: Str) -> Bool {
+  @key.strip_suffix(part) is some(start)
+    and not (start.chars.last() is some(c) and unicode.is_letter(c))
+}
+
 // Each step from a question to its statement claims to keep its words positive, apart from the one
 // negation that a denial adds.
 pub spec fn Word.is_positive(self) -> Bool { terms.negations_in(@text) == 0 }

@@ -2,6 +2,7 @@
 
 import ../terms
 import ./clauses { Clause }
+import ./declarations
 import ./lexicon
 import ./verbs
 import ./viewpoint { Person }
@@ -42,6 +43,8 @@ fn indefinite_of(key: Str) -> Indefinite? {
 
   Indefinite.all.first_where(row => key == row.any_form or key == row.some_form)
 }
+
+fn is_any_form(word: Word) -> Bool { Indefinite.all.any(row => word.key == row.any_form) }
 
 // After one of these, "any" no longer depends on the answer, as in "did you leave without any
 // bags".
@@ -114,6 +117,7 @@ fn confirmation(take clause: Clause, is_subject_free_choice: Bool) -> List<Word>
   if key_at(clause.rest, size - 1) == "yet" { clause.rest[size - 1] = Word("already") }
   if clause.rest[..size].any(word => word.key == "anymore") { return none }
   if key_at(clause.subject, 0) == "either" or has_any_of_degree(clause, size) { return none }
+  if declarations.terms_in(clause.subject + clause.rest[..size]).any(is_any_form) { return none }
 
   // "Can anyone come?" may ask about someone or about everyone.
   is_free_choice = clause.auxiliary is :modal(_)
@@ -162,6 +166,9 @@ fn denial(take clause: Clause) -> List<Word>? {
 
   size = terms_start(clause.rest[..main_part_size(clause.rest)])
   use_any(edit clause.rest[..size])
+
+  // "I am not free from any disease" would be taken to mean that I have them all.
+  if declarations.freedom_in(clause.subject + clause.rest).any(whichever.is_any) { return none }
   prove if (old clause).is_positive() { clause.is_positive() }
   prove terms.negations_in("none") == 1
   prove terms.negations_in("never") == 1
