@@ -76,5 +76,7 @@ There are none.
   - An option comes before "both" or "all", so "both" picks the last of "tea, coffee or both". A yes or a no picks nothing, but the letter "Y" or "N" does, as in "row M or N", unless the options have both a yes and a no.
   - Where the list is in the subject, only a single pick gives a sentence.
 - Where the list closes a question that begins with a question word, or with a preposition and one, after a comma, a colon or a question mark, it's left out. A picking answer is restated as it is without options for what remains, with a full stop if the whole question had a question mark. A list elsewhere in such a question falls back.
+  - In the first person, it falls back if it has a pronoun or possessive for me or the asker, as it would in a yes-or-no question's list. The other persons quote it.
 - Where the question doesn't list them, a picking answer is restated as it is without options.
+  - In the first person, it falls back if it has such a word, unless its only ones are "I", "me", "my", "mine" or "myself". "US" is one only if its option is spelled "us".
 - With fewer than two options, a blank one, or two that one answer would match, every answer falls back. A skip is still a skip, and a question is negative even if its negation is in an option.

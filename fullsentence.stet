@@ -10,6 +10,7 @@ import ./english/answers
 import ./english/choices
 import ./english/lists { Listing }
 import ./english/open
+import ./english/parties
 import ./english/picks { Pick }
 import ./english/viewpoint
 import ./english/words { negation_count }
@@ -199,10 +200,11 @@ fn from_choice(question: Str, options: [Text], answer: Str, person: Person) -> D
   pick = (try picks.menu_of(options)).pick(unicode.trim(answer))
   match lists.search(question, options) {
     :twice => none
-    :absent => from_unlisted(question, answer, try pick, person)
+    :absent => from_unlisted(question, options, answer, try pick, person)
     :once(listing) if not choices.is_yes_or_no_question(listing) => {
       // Without options too, a yes or a no doesn't answer "which".
       if answers.reply_of(answer) != :other { return none }
+      if parties.is_unclear_in_closing_list(listing, try pick, person) { return none }
       from_wording(try listing.question_without_list(), (try pick).wording, person)
     }
     :once(listing) if pick is some(picked) and not choices.is_yes_or_no(picked, options) => {
@@ -213,10 +215,17 @@ fn from_choice(question: Str, options: [Text], answer: Str, person: Person) -> D
   }
 }
 
-fn from_unlisted(question: Str, answer: Str, pick: Pick, person: Person) -> Draft? {
+fn from_unlisted(
+  question: Str,
+  options: [Text],
+  answer: Str,
+  pick: Pick,
+  person: Person,
+) -> Draft? {
   match answers.reply_of(answer) {
     :yes => from_yes_or_no(question, true, person)
     :no => from_yes_or_no(question, false, person)
+    _ if parties.is_unclear_unlisted(options, pick, person) => none
     :other | :skipped => from_wording(question, pick.wording, person)
   }
 }

@@ -6,6 +6,7 @@ import ./clauses
 import ./counts
 import ./gaps
 import ./lists { Listing }
+import ./parties
 import ./picks { Pick }
 import ./viewpoint { Person }
 import ./words { Word, key_at }
@@ -24,16 +25,10 @@ pub fn is_yes_or_no(pick: Pick, options: [Text]) -> Bool {
 
 // Returns the statement's text before the answer and after it.
 pub fn frame(listing: Listing, pick: Pick, person: Person) -> (Text, Text)? {
-  article: Text? = if pick.has_article {
-    none
-  } else {
-    listing.article_of(try pick.positions.first())
-  }
-
-  asked = try shorter_question(listing, article, pick.wording)
-  if listing.leaves_choice_open() or mentions_a_party(listing, pick, asked) { return none }
+  asked = try shorter_question(listing, pick.article_in(listing), pick.wording)
+  if listing.leaves_choice_open() { return none }
   if pick.positions.size > 1 and is_in_subject(listing, pick.wording) { return none }
-  if viewpoint.is_unclear(asked, listing.before + listing.after, person) { return none }
+  if parties.is_unclear_in_list(listing, pick, asked, person) { return none }
   statement = try yes_no.statement(asked, true, person)
   var (before, after) = try around_answer(statement, words.split(pick.wording).size)
   if counts.is_one(pick) { after = try counts.agreeing(listing, asked, after) }
@@ -53,18 +48,6 @@ pub fn question_of_all(listing: Listing) -> Text? {
 
 fn shorter_question(listing: Listing, article: Text?, answer: Str) -> List<Word>? {
   words.of_answered(listing.before + " " + (article else ""), answer, listing.after)
-}
-
-// An answer's "you" may repeat the question's, or may mean the asker.
-fn mentions_a_party(listing: Listing, pick: Pick, asked: [Word]) -> Bool {
-  // "US" is taken for the country, but not where the question spells it "us".
-  hides_us = asked.any(word => word.is_answer and word.key == "US")
-    and pick.positions.any(position => {
-      listing.items.get(position) is some(item)
-        and words.split(item.text).any(word => word.key == "us")
-    })
-
-  hides_us or viewpoint.answer_mentions_a_party(asked)
 }
 
 // Whether several options would be in the subject, if they stood in the list's place. An "and" or

@@ -2,6 +2,7 @@
 
 import unicode
 import ./answers
+import ./lists { Listing }
 import ./tokens { Token, key_at }
 
 // Has each option's position under every key that names it, such as "a coffee" and "coffee". The
@@ -11,6 +12,11 @@ pub type Menu { positions: Map<Text, Size>, sizes: Set<Size> }
 // The positions are those of the options that an answer names, in its order. The wording is the
 // answer without its courtesy and its stop, and may begin with an article.
 pub data Pick { positions: List<Size>, wording: Text, has_article: Bool }
+
+// The article that a pick takes from the question's list, if it brings none of its own.
+pub fn Pick.article_in(self, listing: Listing) -> Text? {
+  if @has_article { none } else { listing.article_of(try @positions.first()) }
+}
 
 // Returns none if there's no choice to make, or if an answer couldn't tell two options apart.
 pub fn menu_of(options: [Text]) -> Menu? {

@@ -14,13 +14,13 @@ pub type Person = first | second | third(Pronoun)
 
 type Role = subject | object | possessive | standalone | reflexive
 
-table Party | subject: Str | object: Str | possessive: Str | standalone: Str | reflexive: Str {
-  i         | "I"          | "me"        | "my"            | "mine"          | "myself"
-  we        | "we"         | "us"        | "our"           | "ours"          | "ourselves"
-  you       | "you"        | "you"       | "your"          | "yours"         | "yourself"
-  they      | "they"       | "them"      | "their"         | "theirs"        | "themselves"
-  he        | "he"         | "him"       | "his"           | "his"           | "himself"
-  she       | "she"        | "her"       | "her"           | "hers"          | "herself"
+pub table Party | subject: Str | object: Str | possessive: Str | standalone: Str | reflexive: Str {
+  i             | "I"          | "me"        | "my"            | "mine"          | "myself"
+  we            | "we"         | "us"        | "our"           | "ours"          | "ourselves"
+  you           | "you"        | "you"       | "your"          | "yours"         | "yourself"
+  they          | "they"       | "them"      | "their"         | "theirs"        | "themselves"
+  he            | "he"         | "him"       | "his"           | "his"           | "himself"
+  she           | "she"        | "her"       | "her"           | "hers"          | "herself"
 }
 
 table agreement_with(party: Party) -> Agreement {
@@ -362,13 +362,12 @@ pub fn mentions_a_party(phrase: [Word]) -> Bool {
   phrase.any(word => not parties_in(word).is_empty())
 }
 
-// The same for an answer that stands in its question, where "type I" shows itself to be no one.
-pub fn answer_mentions_a_party(question: [Word]) -> Bool {
+// Whom an answer speaks of where it stands in its question. "Type I" shows itself to be no one.
+pub fn parties_in_answer(question: [Word]) -> List<Party> {
+  var parties = List<Party>()
   for at, word in question {
-    if word.is_answer and not (parties_in(word).is_empty() or is_part_of_noun(question, at)) {
-      return true
-    }
+    if word.is_answer and not is_part_of_noun(question, at) { parties += parties_in(word) }
   }
 
-  false
+  parties
 }

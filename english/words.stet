@@ -121,8 +121,11 @@ pub fn of_question(question: Str) -> List<Word>? { of_written(split(question.tri
 
 // The same for a question that has an answer between its two parts.
 pub fn of_answered(before: Str, answer: Str, after: Str) -> List<Word>? {
-  marked = split(answer).map(word => Word { ..word, is_answer: true })
-  of_written(split(before) + marked + split(after.trim_suffix("?")))
+  of_written(split(before) + of_answer(answer) + split(after.trim_suffix("?")))
+}
+
+pub fn of_answer(answer: Str) -> List<Word> {
+  split(answer).map(word => Word { ..word, is_answer: true })
 }
 
 fn of_written(written: [Word]) -> List<Word>? {

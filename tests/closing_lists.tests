@@ -37,6 +37,12 @@ test "what remains is restated as it is without options" {
     ("Who will pay", "Ann or my sister", "Ann|my sister", "my sister"),
   )
   for person in persons {
+    // The list is the asker's, so that sister isn't mine.
+    if person == :first and answer == "my sister" {
+      expect chose("{question}, {list}?", options, answer, person) is none
+      continue
+    }
+
     expect chose("{question}, {list}?", options, answer, person)
       == restate("{question}?", answer, person).text
   }
