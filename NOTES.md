@@ -16,7 +16,7 @@ There are none.
 10. An answer that wasn't offered is never read back as a choice.
 11. When my "one" or "1" takes a list's place, the statement never has a plural noun straight after it.
 12. A finished sentence says what the plain one says, with the same words in the same order.
-13. In a declaration, by the rule below, my yes or no is never read back as saying more or less than I said.
+13. In a declaration, or where the subject begins with "a", "an" or a number, by the rules below, my yes or no is never read back as saying more or less than I said.
 
 ## Other rules
 - An answer's "my sister" keeps its wording. Outside the first person, an answer that speaks of "me" or "my" is put in quotation marks, so that it isn't taken for the asker's: `Your contact is "my sister".`
@@ -48,6 +48,7 @@ There are none.
 - A fallback and a skipped question aren't put into the chosen person.
 - "Do", "does" or "did" stays where a verb that isn't listed would have to change, or where a word such as "and", "&" or "then" may join a second verb: "You did juggle."
 - A no doesn't say more than it meant. "Must you leave?" gives "You need not leave", and a no to "might you" or "is everyone" falls back. So does "nobody", "nothing" or "never" after "must" or "might".
+- A no falls back where the subject begins with "a", "an" or a number, in words or digits, unless it's "a" or "an" and the question ends in "needed" or "required". So do "neither" and "none" to a listed choice. "50%" and "two-thirds of" count as numbers, and "one-way", "2nd" and "24-hour" don't.
 - A yes turns "any" into "some", and a no turns "some" into "any". The terms of a promise or an acknowledgement aren't reworded, so a yes to "Do you agree to pay for any damage?" falls back.
 - "Any", "anyone", "anybody", "anything", "anywhere" or "anytime" may mean "whichever" where it comes anywhere after "can", "could", "may", "able", "willing", "happy", "available" or a form of "accept", or begins the subject of a question that ends in "OK", "okay", "fine" or "acceptable". There a no falls back, and so does a yes that would change that word, or another "any" in such a subject. Only spelling counts, so the month of May does too, and so do "O.K.", "anyone's" and "able/willing".
 - A declaration is whatever follows "free from", "free of", "deny", "release", "guarantee", "pledge", "swear" or "commit to". A yes falls back if it would change an "any", "anything" or the like there. After "free from" or "free of", a no falls back too if such a word follows, or if the no would bring one in. Only spelling counts, so "the guarantee", "admit/deny" and "nut-free of" do, and "denied" and "committed to" don't.

@@ -54,6 +54,8 @@ There a no falls back, and so does a yes that would change the word. Elsewhere "
 
 "Any" means "every" in a declaration, such as "Are you free from any infectious disease?". So a yes falls back if it would change such a word anywhere after "free from", "free of", "deny", "release", "guarantee", "pledge", "swear" or "commit to". After "free from" or "free of", a no falls back too if such a word follows, or if the no would bring one in. Only those spellings count, so a yes to "Have you denied any wrongdoing?" gives "You have denied some wrongdoing.", and "free and clear of any debts" goes wrong too. They also count as nouns, so a yes to "Does the guarantee cover any repairs?" falls back.
 
+A no to "Has one of your parents had cancer?" is about them both. So a no falls back where the subject begins with "a", "an" or a number, in words or digits, and so do "neither" and "none" to a listed choice. The exception is "a" or "an" in a question that ends in "needed" or "required": "An interpreter is not needed." That gives up some right sentences, as for "Is a deposit required today?", and misses other subjects: "Has more than one driver had an accident?" with "no" gives "More than one driver has not had an accident.", and "half of your staff" goes wrong too.
+
 An answer is read by short word lists too, and you can't try those beforehand. "Tea sounds good" isn't known to be a sentence, an evasion that isn't listed is taken as an answer, and "james" without its capital is taken for a plural. Nor is a second question noticed if nothing sets it apart, as in "do you smoke how many a day".
 
 ## A choice
@@ -130,6 +132,7 @@ The proofs stop short of the grammar, so **a sentence can keep every rule above 
 - That "any" and "some" aren't swapped in a promise, such as "Do you agree to pay for any damage?", for a list of ways to ask for one.
 - That a yes or a no says no more and no less where "any" is taken as "whichever", for each of the words above and on random questions.
 - That a yes or a no keeps the terms of a declaration or falls back, for each of the spellings above and on random questions.
+- That a no falls back where the subject begins with "a", "an" or a number, on made and random questions.
 - That only an answer that was offered picks an option, against a slow model, for every answer of up to five words from a small vocabulary.
 - That the statement of a listed choice has just the options that were named, and is worded as a yes would be, on random lists and answers. Articles, verbs, pronouns, lists in a subject, closing lists and options that can't be told apart are tried on chosen sentences.
 - That in the first person a pick from a closing list, or from options that aren't listed, falls back where it could be taken for the other party's, on random options.

@@ -1,6 +1,7 @@
 // Questions that are answered by yes or no.
 
 import ../terms
+import ./amounts
 import ./clauses { Clause }
 import ./declarations
 import ./lexicon
@@ -22,7 +23,20 @@ pub fn statement(question: [Word], is_yes: Bool, person: Person) -> List<Word>? 
     return confirmation(clause, whichever.begins_subject(question))
   }
 
-  if whichever.is_in(question) { none } else { denial(clause) }
+  if whichever.is_in(question) or asks_about_some(question) { none } else { denial(clause) }
+}
+
+// A no to "has a parent had cancer" is about every parent, but "a parent has not had cancer" is
+// about one. "A visa is not needed" is safe. A question's subject follows its first word.
+fn asks_about_some(question: [Word]) -> Bool {
+  [_, first, .., last] = question else return false
+  if first.key is "a" | "an" {
+    return not (last.ends_in("needed") or last.ends_in("required"))
+  }
+
+  // A number may be a share, as in "50%" or "two-thirds of".
+  amounts.is_number(first.key.trim_suffix("%"))
+    or (key_at(question, 2) == "of" and first.has_part(amounts.is_number))
 }
 
 // Each of these words has a form for each polarity.

@@ -44,7 +44,9 @@ test "a measure goes with its adjective, and not with the subject" {
 }
 
 test "a number that's a part of the subject stays there" {
-  subject = each("a stay of two weeks", "room 12", "flight 123", "the number 12 bus")
+  subject = each("the stay of two weeks", "room 12", "flight 123", "the number 12 bus")
   adjective = each("free", "long", "late")
   expect said("was {subject} {adjective}", "no") == "{subject} was not {adjective}"
+  expect said("was a stay of two weeks {adjective}", "yes") == "a stay of two weeks was {adjective}"
+  expect said("was a stay of two weeks {adjective}", "no") is none
 }
