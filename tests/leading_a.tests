@@ -1,6 +1,7 @@
 // Options whose leading "a" may be a letter, and not an article that an answer can leave out.
 
-import ./helpers { chose }
+import random
+import ./helpers { choices, chose, persons }
 
 const group = "Is your blood group A negative or O negative?"
 
@@ -18,4 +19,55 @@ test "an answer still picks with its letter, or without an article" {
     "coffee",
     :first,
   ) == "I would like a coffee."
+}
+
+// Each option is a first word and an ending.
+const first_words = choices("A|a|A|an|the|O|AB")
+const endings = choices("negative|positive|rhesus null")
+
+// Each has a _ where it lists its options, if it does.
+const questions = choices("Do you have _?|Which do you have, _?|Which do you have?")
+
+fn is_article(word: Str) -> Bool { word is "A" | "a" | "an" | "the" }
+
+test "an answer that lacks its option's \"a\" is read back only if it fits no other" (seed: u32) {
+  var rng = random.new(seed)
+  for _ in 0..20 {
+    // Two options can be told apart unless they have the same ending, and the same letter or none.
+    var options = List<(Text, Text)>()
+    while options.size < 3 {
+      (first, ending) = (first_words[rng.below(first_words.size)], endings[rng.below(endings.size)])
+      has_twin = options.any(((word, other)) => {
+        other == ending and (word == first or (is_article(word) and is_article(first)))
+      })
+
+      if not has_twin { options.push((first, ending)) }
+    }
+
+    var named = List<Text>(), fits_another = false
+    for (first, ending) in options[..1 + rng.below(3)] {
+      if not is_article(first) or rng.below(3) == 0 {
+        named.push("{first} {ending}")
+        continue
+      }
+
+      named.push(choices("{ending}|{ending.upper_ascii()}|the {ending}")[rng.below(3)])
+      has_rival = options.count(((_, other)) => other == ending) > 1
+      if first is "A" | "a" and has_rival { fits_another = true }
+    }
+
+    var offered = options.map(((first, ending)) => "{first} {ending}")
+    rng.shuffle(edit offered)
+    answer = named.join(" and ") + ["", " please"][rng.below(2)]
+    for question in questions {
+      asked = question.replace("_", offered.join(" or "))
+      told = chose(asked, offered.join("|"), answer, persons[rng.below(persons.size)])
+      expect (told is none) == fits_another
+    }
+  }
+}
+
+test "an option's case, spacing and closing words don't hide its rival" {
+  rival = each("O NEGATIVE", "o  negative", "O negative.", "O negative, please")
+  expect chose("What is your group?", "A negative|{rival}", "negative") is none
 }
