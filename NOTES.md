@@ -60,6 +60,7 @@ There are none.
 
 ### Where the caller gives options
 - An answer picks an option if it has the same words, ignoring case, spacing, a leading "a", "an" or "the", and a closing full stop, "please", "thanks" or "thank you". Failing that, it picks several if it is different options joined by commas or "and". Any other answer falls back, except as below.
+- An answer that lacks its option's leading "a", in either case, falls back if another option differs from that one only in its first word. That holds whether or not the question lists them, and for each of several picks.
 - A sentence drops the courtesy and the stop, unless they're the option's own, as in "a note of thanks" or "5 p.m.".
 - A question lists its options if they stand in it in a row, in order, as whole words in any case, with only commas, "or" and articles between them. If they do so twice, it falls back. "Tea-cake", "1,500" and "9:30" are one word each.
 - Where a yes-or-no question lists them, the answer takes the list's place. It's worded as a yes to that shorter question would be, and falls back if that would.

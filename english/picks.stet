@@ -6,8 +6,9 @@ import ./lists { Listing }
 import ./tokens { Token, key_at }
 
 // Has each option's position under every key that names it, such as "a coffee" and "coffee". The
-// sizes say how many tokens an answer may spend on one option.
-pub type Menu { positions: Map<Text, Size>, sizes: Set<Size> }
+// sizes say how many tokens an answer may spend on one option. An unclear key lacks its option's
+// "a" and fits another option too, as "negative" fits "A negative" and "O negative".
+pub type Menu { positions: Map<Text, Size>, sizes: Set<Size>, unclear_keys: Set<Text> }
 
 // The positions are those of the options that an answer names, in its order. The wording is the
 // answer without its courtesy and its stop, and may begin with an article.
@@ -26,6 +27,7 @@ pub fn menu_of(options: [Text]) -> Menu? {
 
   if options.size < 2 or options.any(option => unicode.trim(option).is_empty()) { return none }
   var positions = Map<Text, Size>(), sizes = Set<Size>()
+  var after_a = Set<Text>(), after_other = Set<Text>()
   for position, option in options {
     for name in names_of(option) {
       // An answer may leave out an article, or add one.
@@ -33,10 +35,15 @@ pub fn menu_of(options: [Text]) -> Menu? {
       for key in keys_of(name) {
         if positions.get_or_insert(key, position) != position { return none }
       }
+
+      if name is [first, _, ..] {
+        edit endings = if first.key == "a" { after_a } else { after_other }
+        endings.add(tokens.key_of(name[1..]))
+      }
     }
   }
 
-  Menu { positions, sizes }
+  Menu { positions, sizes, unclear_keys: after_a.intersection(after_other) }
 }
 
 // An option goes by all of its words, as "5 p.m." and "a note of thanks" need to, and by those
@@ -92,6 +99,7 @@ fn Menu.reading(self, answer: Str, said: [Token]) -> Pick? {
   claim if result is some(pick) { answer.starts_with(pick.wording) }
 
   mentions = try @mentions_in(said)
+  if mentions.any(mention => @unclear_keys.has(mention.key)) { return none }
   positions = mentions.map(mention => mention.position)
   if Set.of(positions).size < positions.size { return none }
   Pick {
@@ -101,8 +109,8 @@ fn Menu.reading(self, answer: Str, said: [Token]) -> Pick? {
   }
 }
 
-// An option that an answer names, and the tokens that name it.
-data Mention { position: Size, start: Size, size: Size }
+// An option that an answer names, the key that it's found by, and the tokens that name it.
+data Mention { position: Size, key: Text, start: Size, size: Size }
 
 // Reads a phrase as options joined by commas or "and". An option may have those in it too, so this
 // finds every place where one can begin. The first way to reach a place has the longest option
@@ -115,8 +123,8 @@ fn Menu.mentions_in(self, phrase: [Token]) -> List<Mention>? {
     if start > 0 and not mention_before.has(start) { continue }
     for size in @sizes {
       next = after_joiner(phrase, start + size) else continue
-      position = @position_of(phrase[start..start + size]) else continue
-      _ = mention_before.get_or_insert(next, Mention { position, start, size })
+      (key, position) = @entry_for(phrase[start..start + size]) else continue
+      _ = mention_before.get_or_insert(next, Mention { position, key, start, size })
     }
   }
 
@@ -141,6 +149,10 @@ fn after_joiner(phrase: [Token], end: Int) -> Int? {
   if end < next < phrase.size { next } else { none }
 }
 
-fn Menu.position_of(self, phrase: [Token]) -> Size? {
-  keys_of(phrase).filter_map(key => @positions.get(key)).first()
+fn Menu.entry_for(self, phrase: [Token]) -> (Text, Size)? {
+  for key in keys_of(phrase) {
+    if @positions.get(key) is some(position) { return (key, position) }
+  }
+
+  none
 }
