@@ -12,7 +12,7 @@ There are none.
 6. Nothing that I type or say crashes the form.
 7. A program that adds the package as README.md says can build and call it, and gets the text and kind that the package's own tests expect.
 8. Where "any" may mean "whichever", by the rule below, my yes or no is never read back as saying more or less than I said.
-9. A statement of a choice says that I chose every option that I named, in my own words, and no other.
+9. A statement of a choice says that I chose every option that I named, in my own words, and nothing that I didn't pick.
 10. An answer that wasn't offered is never read back as a choice.
 11. When my "one" or "1" takes a list's place, the statement never has a plural noun straight after it.
 12. A finished sentence says what the plain one says, with the same words in the same order.
@@ -74,6 +74,7 @@ There are none.
     - An inner clause's "there" counts as the subject too, so "Do you think there are one or two drivers?" falls back. Its other subjects don't count.
   - An answer falls back if it has a pronoun or possessive for me or the asker. The "I" of "type I" isn't one, and nor is "US", unless the question spells it "us".
   - A pick, "both" or "all" falls back if an "or" stands next to the list, or "either" before it. By rule 9, "You would like tea or both." doesn't say what I chose.
+  - They also fall back if a comma stands straight before or after the list, articles aside, since the question may list more than its options. The comma of a closing "please" doesn't count.
   - "Both", to exactly two options, or "all", is a confirmation, with "and" for the list's "or". A no, "neither" or "none" gives what a no gives without options. These words allow what a yes or a no does: any case, a courtesy and closing marks. A yes falls back.
   - An option comes before "both" or "all", so "both" picks the last of "tea, coffee or both". A yes or a no picks nothing, but the letter "Y" or "N" does, as in "row M or N", unless the options have both a yes and a no.
   - Where the list is in the subject, only a single pick gives a sentence.

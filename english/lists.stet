@@ -128,12 +128,16 @@ fn with_and(link: Str) -> Text {
   text + tokens.between(link, done, link.size)
 }
 
-// Whether the question's choice is wider than its list, or begins with "either". A pick in the
-// list's place would give "you would like tea or both", which doesn't say what was chosen.
+// Whether the question's choice may be wider than its list, or begins with "either". A pick in the
+// list's place would give "you would like tea or both" or "you want beef, fish", which don't say
+// what was chosen.
 pub fn Listing.leaves_choice_open(self) -> Bool {
-  before = tokens.of(@before).last_where(token => token.key != ",")?.key else ""
-  after = tokens.of(@after).first_where(token => token.key != ",")?.key else ""
-  before is "either" | "or" or after == "or"
+  before = tokens.of(@before)
+  after = tokens.of(@after)
+  if key_at(before, before.size - 1) is "either" | "or" or key_at(after, 0) == "or" { return true }
+  if before.last_where(token => not lexicon.articles.has(token.key))?.key == "," { return true }
+  next = after.find_where(token => not lexicon.articles.has(token.key)) else return false
+  after[next].key == "," and not is_closing(after[next..])
 }
 
 // Returns "When will you arrive?" for "When will you arrive, Friday or Saturday?", or none unless
