@@ -27,7 +27,7 @@ pub fn menu_of(options: [Text]) -> Menu? {
 
   if options.size < 2 or options.any(option => unicode.trim(option).is_empty()) { return none }
   var positions = Map<Text, Size>(), sizes = Set<Size>()
-  var after_a = Set<Text>(), after_other = Set<Text>()
+  var after_a = List<Text>(), after_other = Set<Text>()
   for position, option in options {
     for name in names_of(option) {
       // An answer may leave out an article, or add one.
@@ -37,13 +37,13 @@ pub fn menu_of(options: [Text]) -> Menu? {
       }
 
       if name is [first, _, ..] {
-        edit endings = if first.key == "a" { after_a } else { after_other }
-        endings.add(tokens.key_of(name[1..]))
+        ending = tokens.key_of(name[1..])
+        if first.key == "a" { after_a.push(ending) } else { after_other.add(ending) }
       }
     }
   }
 
-  Menu { positions, sizes, unclear_keys: after_a.intersection(after_other) }
+  Menu { positions, sizes, unclear_keys: Set.of(after_a.filter(key => after_other.has(key))) }
 }
 
 // An option goes by all of its words, as "5 p.m." and "a note of thanks" need to, and by those
