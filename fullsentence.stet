@@ -198,6 +198,7 @@ fn from_choice(question: Str, options: [Text], answer: Str, person: Person) -> D
   }
 
   pick = (try picks.menu_of(options)).pick(unicode.trim(answer))
+  if pick?.is_unclear == true { return none }
   match lists.search(question, options) {
     :twice => none
     :absent => from_unlisted(question, options, answer, try pick, person)

@@ -11,8 +11,9 @@ import ./tokens { Token, key_at }
 pub type Menu { positions: Map<Text, Size>, sizes: Set<Size>, unclear_keys: Set<Text> }
 
 // The positions are those of the options that an answer names, in its order. The wording is the
-// answer without its courtesy and its stop, and may begin with an article.
-pub data Pick { positions: List<Size>, wording: Text, has_article: Bool }
+// answer without its courtesy and its stop, and may begin with an article. An unclear pick names
+// an option by an unclear key.
+pub data Pick { positions: List<Size>, wording: Text, has_article: Bool, is_unclear: Bool }
 
 // The article that a pick takes from the question's list, if it brings none of its own.
 pub fn Pick.article_in(self, listing: Listing) -> Text? {
@@ -99,13 +100,13 @@ fn Menu.reading(self, answer: Str, said: [Token]) -> Pick? {
   claim if result is some(pick) { answer.starts_with(pick.wording) }
 
   mentions = try @mentions_in(said)
-  if mentions.any(mention => @unclear_keys.has(mention.key)) { return none }
   positions = mentions.map(mention => mention.position)
   if Set.of(positions).size < positions.size { return none }
   Pick {
     positions,
     wording: answer.first_bytes((try said.last()).end),
     has_article: tokens.has_article(said.first_items((try mentions.first()).size)),
+    is_unclear: mentions.any(mention => @unclear_keys.has(mention.key)),
   }
 }
 

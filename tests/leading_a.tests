@@ -71,3 +71,8 @@ test "an option's case, spacing and closing words don't hide its rival" {
   rival = each("O NEGATIVE", "o  negative", "O negative.", "O negative, please")
   expect chose("What is your group?", "A negative|{rival}", "negative") is none
 }
+
+test "an answer that fits two options isn't taken for a no or for \"all\" instead" {
+  ending = each("N", "all")
+  expect chose("Do you want A {ending} or B {ending}?", "A {ending}|B {ending}", ending) is none
+}
