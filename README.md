@@ -80,7 +80,7 @@ The limits above hold here too, and there are some more:
 - A pick of "one" or "1" makes a noun singular only in the plainest case. The noun has to come straight after the list, and be the only plural before the next small word, such as "of" or "the". The list has to come straight after a known verb, a preposition or a personal pronoun, and not be in the subject, and the subject can't be "there". Otherwise a plural among those words makes the answer fall back, as in "one or two double rooms", "type 1 or 2 diabetes" and "Are there one or two drivers?".
 - A later verb still isn't made to agree with that noun, so "one or two bags that need checking" gives "one bag that need checking".
 - A plural is known by its spelling. So "one or two kiwis" gives "one kiwis", "1 or 2 Mbps" gives "1 Mbp", and "Do you think 1 or 2 works best?" gives "You think 1 work best."
-- A pick keeps its words, so in the first person the asker's "our driver" would become yours. There a pick falls back if it has a pronoun or possessive for either party. But where the question doesn't list its options, "I", "me", "my", "mine" and "myself" are taken for the answerer's, so write those options in the answerer's words. Otherwise "Where should I send it?" with the asker's "my office" gives "You should send it to my office." An option "US" is taken for the country there. The other persons quote such a pick, or fall back in a yes-or-no question.
+- A pick keeps its words, so in the first person the asker's "our driver" would become the answerer's. There a pick falls back if it has a pronoun or possessive for either party. But where the question doesn't list its options, "I", "me", "my", "mine" and "myself" are taken for the answerer's, so write those options in the answerer's words. Otherwise "Where should I send it?" with the asker's "my office" gives "You should send it to my office." An option that's spelled "US" is taken for the country. The other persons quote such a pick, or fall back in a yes-or-no question.
 - An option's leading "a" may be a letter, so an answer that lacks it falls back if another option differs only in its first word, as "negative" does for "A negative" and "O negative". So does "coffee" for "a coffee" and "iced coffee". Where they differ in more, it's still taken for an article: "negative" for "A negative or O rhesus negative" gives "A negative".
 - A yes-or-no question may list more than its options, as when a dish has run out. So a pick, "both" or "all" falls back if a comma stands straight before or after the list, articles aside, unless it's the comma of a closing "please". That gives up "Do you want tea or coffee, sir?". It misses a dish that no comma or "or" next to the list sets apart: with the options "chicken" and "fish", "beef, grilled chicken or fish" gives "You want beef, grilled fish." A no, "neither" or "none" is still said of all that the question lists.
 - "The first one" isn't understood, and nor is any other word for an option. They fall back.
@@ -136,7 +136,7 @@ The proofs stop short of the grammar, so **a sentence can keep every rule above 
 - That a yes or a no keeps the terms of a declaration or falls back, for each of the spellings above and on random questions.
 - That a no falls back where the subject begins with "a", "an" or a number, on made and random questions.
 - That only an answer that was offered picks an option, against a slow model, for every answer of up to five words from a small vocabulary.
-- That an answer which lacks its option's "a" picks nothing where it fits another option too, on random options.
+- That an answer which lacks its option's "a" falls back where it fits another option too, on random options.
 - That the statement of a listed choice has just the options that were named, and is worded as a yes would be, on random lists and answers. Articles, verbs, pronouns, lists in a subject, closing lists and options that can't be told apart are tried on chosen sentences.
 - That a pick, "both" or "all" falls back where a comma or an "or" joins more to the list, on random lists.
 - That in the first person a pick from a closing list, or from options that aren't listed, falls back where it could be taken for the other party's, on random options.

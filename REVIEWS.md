@@ -1,4 +1,5 @@
 # Reviews
+Each review is of the commit that it names. Bugs 1 to 4 of the first and bug 1 of the second now fall back, within the limits that README.md gives. The owner has chosen to leave the rest as built.
 
 ## 2027-01-09, of commit 780a124
 I added the package to a separate program, and tried about 950 pairs from medical, insurance and booking forms: yes and no, each question word, choices, every person and finished sentences, with odd case and punctuation. I also tried the gaps that README.md and NOTES.md name, and questions, answers and option lists of 20,000 words. Nothing panicked, the slowest call took under 3 s, and no proved rule was broken. Finishing a sentence did as its ticket says, apart from open question 1 in NOTES.md.
