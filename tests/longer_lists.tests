@@ -51,7 +51,9 @@ test "a sentence names no dish that I didn't pick, wherever the options stand in
     expect (told is not none) == (options.size == listed.size)
     if told is some(text) { expect menu.filter(dish => text.contains(dish)) == [pick] }
     if options.size < listed.size {
-      expect chose(question, offered, each("both", "all", options.join(" and ")), person) is none
+      for answer in choices("both|all|{options.join(" and ")}") {
+        expect chose(question, offered, answer, person) is none
+      }
     }
 
     expect chose(question, offered, "none", person, :denial) == said(question, "no", person)
