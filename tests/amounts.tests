@@ -68,6 +68,9 @@ test second {
   "How many times do you visit us per year?", "two"   => "You visit us two times per year."
   "How many miles do you travel?", "5"                => "You travel 5 miles."
   "How much did it cost?", "$1,200"                   => "It cost $1,200."
+  "How much do you earn?", "£30,000"                  => "You earn £30,000."
+  "How much do you earn?", "€500"                     => "You earn €500."
+  "How much do you earn?", "¥500"                     => "You earn ¥500."
   "How much is the room?", "50 euros"                 => "The room is 50 euros."
   "How much do you owe us?", "nothing"                => "You owe us nothing."
   "How much sugar do you take?", "two spoons"         => "You take two spoons of sugar."

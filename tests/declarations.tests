@@ -1,6 +1,6 @@
 // Questions that ask for a declaration or a promise, whose "any" means "every".
 
-import fullsentence { Person }
+import fullsentence { Person, Sentence, restate }
 import random
 import ./helpers { choices, chose, persons, said }
 
@@ -25,6 +25,13 @@ test "other questions with such words are still read back" {
   expect said("Are you free from infection?", "yes", :first) == "I am free from infection."
   expect said("Do you guarantee to pay for any damage?", "no", :first)
     == "I do not guarantee to pay for any damage."
+}
+
+test "a no keeps the \"some\" of a promise, but not that of a declaration" {
+  expect restate("Do you promise to pay for some damage?", "no")
+    == Sentence { text: "You do not promise to pay for some damage.", kind: :denial }
+  expect restate("Do you guarantee to pay for some damage?", "no")
+    == Sentence { text: "You do not guarantee to pay for any damage.", kind: :denial }
 }
 
 test "a choice in a declaration falls back where its yes or its no would" {

@@ -35,6 +35,17 @@ test he {
   "How satisfied are you?", "not very"                 => none
 }
 
+test "a figure may have a comma in it, or a mark for its unit" {
+  expect said("How high is the hill?", "1,500m") == "The hill is 1,500m high."
+  expect said("How tall is your son?", `40"`) == `Your son is 40" tall.`
+}
+
+test "a frequency goes before its verb or after it" {
+  question = "How often do you swim?"
+  expect said(question, "seldom", :third(:she)) == "She seldom swims."
+  expect said(question, "about twice a week", :third(:she)) == "She swims about twice a week."
+}
+
 test "never only answers how often" {
   question =
     each("What do you want?", "Where do you live?", "When do you smoke?", "How old are you?")

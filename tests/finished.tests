@@ -106,3 +106,28 @@ test "nothing is added to a fallback or a skipped question" {
   expect finished_choice(question, "tea|coffee", "water") == (:fallback, "{question} water")
   expect finished_choice(question, "tea|coffee", " ") == (:skipped, question)
 }
+
+test "nor to an answer that falls back because its sentence would mislead" {
+  for (question, answer) in [
+    ("are you free from any disease", "yes"),
+    ("has a parent had cancer", "no"),
+  ] {
+    expect finished(question, answer, :first) == (:fallback, "{question} {answer}")
+  }
+
+  for (question, options, answer) in [
+    ("what is your blood group", "A negative|O negative", "negative"),
+    ("do you want beef, chicken or fish", "chicken|fish", "fish"),
+  ] {
+    expect finished_choice(question, options, answer, :first) == (:fallback, "{question} {answer}")
+  }
+}
+
+test "a pick of the asker's \"our\" falls back in the first person, and is quoted in the second" {
+  question = "who was at fault, your driver or our driver"
+  options = "your driver|our driver"
+  expect finished_choice(question, options, "our driver", :first)
+    == (:fallback, "{question} our driver")
+  expect finished_choice(question, options, "our driver")
+    == (:statement, `"our driver" was at fault.`)
+}

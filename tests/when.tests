@@ -38,6 +38,10 @@ fn second(question: Str, answer: Str) -> Text? { said(question, answer) }
 
 test second {
   "When did you arrive in Lima?", "a week ago" => "You arrived in Lima a week ago."
+  "When do you arrive?", "quarter to five"     => "You arrive at quarter to five."
+  "When do you arrive?", "5.30pm"              => "You arrive at 5.30pm."
+  "When do you arrive?", "the weekend"         => "You arrive on the weekend."
+  "When do you swim?", "mornings"              => "You swim in the mornings."
   "When were you born?", "1990"                => "You were born in 1990."
   "When is your flight to Lima?", "Monday"     => "Your flight to Lima is on Monday."
   "When is the pool open?", "Sundays"          => "The pool is open on Sundays."

@@ -10,6 +10,12 @@ test "\"both\" or \"all\" is a confirmation, with \"and\" for \"or\"" {
     == "You would like green tea and coffee."
 }
 
+test "an exclamation mark may follow \"both\", but not a pick" {
+  question = "Do you want tea or coffee?"
+  expect chose(question, "tea|coffee", "both!", kind: :confirmation) == "You want tea and coffee."
+  expect chose(question, "tea|coffee", "tea!") is none
+}
+
 test "\"both\" needs exactly two options" {
   question = "Would you like soup, salad or fish and chips?"
   options = "soup|salad|fish and chips"
