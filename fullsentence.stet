@@ -12,6 +12,7 @@ import ./english/lists { Listing }
 import ./english/open
 import ./english/parties
 import ./english/picks { Pick }
+import ./english/slots { Frame }
 import ./english/viewpoint
 import ./english/words { negation_count }
 import ./english/yes_no
@@ -209,8 +210,7 @@ fn from_choice(question: Str, options: [Text], answer: Str, person: Person) -> D
       from_wording(try listing.question_without_list(), (try pick).wording, person)
     }
     :once(listing) if pick is some(picked) and not choices.is_yes_or_no(picked, options) => {
-      (before, after) = try choices.frame(listing, picked, person)
-      statement_of(question, before, picked.wording, after)
+      statement_of(question, try choices.frame(listing, picked, person), picked.wording)
     }
     :once(listing) => from_sweep(question, listing, try answers.sweep_of(answer), person)
   }
@@ -265,17 +265,17 @@ fn from_yes_or_no(question: Str, is_yes: Bool, person: Person) -> Draft? {
 }
 
 fn from_wording(question: Str, wording: Str, person: Person) -> Draft? {
-  (before, after) = try open.frame(try viewpoint.words_to_retell(question, person), wording, person)
-  statement_of(question, before, wording, after)
+  frame = try open.frame(try viewpoint.words_to_retell(question, person), wording, person)
+  statement_of(question, frame, wording)
 }
 
-fn statement_of(question: Str, before: Str, wording: Str, after: Str) -> Draft {
+fn statement_of(question: Str, frame: Frame, wording: Str) -> Draft {
   claim result.kind == :statement and result.keeps(wording)
 
-  statement = capitalized_like(question, before) + wording + after
+  statement = capitalized_like(question, frame.before) + wording + frame.after
   text = statement + full_stop(question, statement)
-  prove appears_at(text, wording, before.size)
-  Draft { text, kind: :statement, begins_with_answer: before.is_empty() }
+  prove appears_at(text, wording, frame.before.size)
+  Draft { text, kind: :statement, begins_with_answer: frame.before.is_empty() }
 }
 
 fn capitalized_like(question: Str, text: Str) -> Text {

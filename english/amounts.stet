@@ -8,6 +8,7 @@ import ./lexicon
 import ./nouns
 import ./subjects
 import ./words { Word, key_at, set_of }
+import ./slots
 
 const number_words = set_of("""
   zero one two three four five six seven eight nine ten eleven twelve thirteen fourteen fifteen
@@ -73,10 +74,10 @@ pub fn head_of(noun: [Word]) -> Size? {
 // Returns the words that take the place of "how many" and its noun, and how a verb agrees with
 // them.
 pub fn count(noun: [Word], answer: [Word]) -> (List<Word>, Agreement)? {
-  claim if result is some((phrase, _)) { gaps.has_marker(phrase) }
+  claim if result is some((phrase, _)) { slots.has_marker(phrase) }
 
   if key_at(noun, 0) == "times" and answer is [only] and only.key is "once" | "twice" {
-    return ([gaps.marker()] + noun[1..], :plural)
+    return ([slots.marker()] + noun[1..], :plural)
   }
 
   size = quantity_size(answer)
@@ -97,15 +98,15 @@ pub fn count(noun: [Word], answer: [Word]) -> (List<Word>, Agreement)? {
     if size < answer.size or (hedges.has(last) and last != "more") { return none }
     if last == "more" and key_at(counted, 0) == "more" { _ = counted.remove(0) }
     needs_of = vague_with_of.has(last) and key_at(noun, 0) is not "" | "of"
-    return ([gaps.marker()] + words.split(if needs_of { "of" } else { "" }) + counted, agreement)
+    return ([slots.marker()] + words.split(if needs_of { "of" } else { "" }) + counted, agreement)
   }
 
-  if noun.is_empty() { return ([gaps.marker()], agreement) }
+  if noun.is_empty() { return ([slots.marker()], agreement) }
   if repeated.size <= (head else noun.size - 1) or not begins_with(counted, repeated) {
     return none
   }
 
-  ([gaps.marker()] + counted[repeated.size..], agreement)
+  ([slots.marker()] + counted[repeated.size..], agreement)
 }
 
 fn begins_with(phrase: [Word], start: [Word]) -> Bool {
@@ -115,9 +116,9 @@ fn begins_with(phrase: [Word], start: [Word]) -> Bool {
 
 // Returns the words that take the place of "how much" and its noun.
 pub fn amount(noun: [Word], answer: [Word]) -> List<Word>? {
-  claim if result is some(phrase) { gaps.has_marker(phrase) }
+  claim if result is some(phrase) { slots.has_marker(phrase) }
 
-  marker: List<Word> = [gaps.marker()]
+  marker: List<Word> = [slots.marker()]
   size = quantity_size(answer)
   if size == 0 {
     return if noun.is_empty() and key_at(answer, 0) == "nothing" { marker } else { none }
@@ -154,7 +155,7 @@ fn says_what_they_are(remainder: [Word]) -> Bool {
 }
 
 pub fn filled_with_count(ask: Ask, noun: [Word], answer: [Word]) -> Clause? {
-  claim if result is some(done) { gaps.is_filled(done) }
+  claim if result is some(done) { slots.is_filled(done) }
 
   (phrase, agreement) = try count(noun, answer)
   if ask.preposition is not none { return nouns.filled(ask, phrase, agreement, answer) }

@@ -11,6 +11,7 @@ import ./picks { Pick }
 import ./viewpoint { Person }
 import ./words { Word, key_at }
 import ./yes_no
+import ./slots { Frame }
 
 pub fn is_yes_or_no_question(listing: Listing) -> Bool {
   clauses.auxiliary_of(key_at(words.split(listing.before), 0)) is not none
@@ -23,17 +24,16 @@ pub fn is_yes_or_no(pick: Pick, options: [Text]) -> Bool {
   pick.wording.size > 1 or (replies.has(:yes) and replies.has(:no))
 }
 
-// Returns the statement's text before the answer and after it.
-pub fn frame(listing: Listing, pick: Pick, person: Person) -> (Text, Text)? {
+// Returns the statement's text around the answer.
+pub fn frame(listing: Listing, pick: Pick, person: Person) -> Frame? {
   asked = try shorter_question(listing, pick.article_in(listing), pick.wording)
   if listing.leaves_choice_open() { return none }
   if pick.positions.size > 1 and is_in_subject(listing, pick.wording) { return none }
   if parties.is_unclear_in_list(listing, pick, asked, person) { return none }
-  statement = try yes_no.statement(asked, true, person)
-  var (before, after) = try around_answer(statement, words.split(pick.wording).size)
-  if counts.is_one(pick) { after = try counts.agreeing(listing, asked, after) }
-  (start, end) = words.join(before + [gaps.marker()] + after).cut('?')
-  (start, end else never)
+  var statement = try yes_no.statement(asked, true, person)
+  if not slots.has_whole(statement, pick.wording) { return none }
+  if counts.is_one(pick) { statement = try counts.agreeing(listing, asked, statement) }
+  slots.frame_of(statement)
 }
 
 // Returns the question that "both" or "all" says yes to.
@@ -60,11 +60,4 @@ pub fn is_in_subject(listing: Listing, several: Str) -> Bool {
 fn lands_in_subject(listing: Listing, answer: Str) -> Bool {
   asked = shorter_question(listing, listing.article, answer) else return false
   clauses.of_inverted(asked) is some(clause) and clause.subject.any(word => word.is_answer)
-}
-
-// Returns none unless the answer's words are all still there, in a row.
-fn around_answer(statement: [Word], size: Size) -> (List<Word>, List<Word>)? {
-  start = try statement.find_where(word => word.is_answer)
-  if not (try statement.slice(start, start + size)).all(word => word.is_answer) { return none }
-  (statement[..start], statement[start + size..])
 }

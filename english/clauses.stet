@@ -8,6 +8,7 @@ import ./participles
 import ./subjects
 import ./verbs
 import ./words { Word, key_at, set_of }
+import ./slots
 
 pub type Tense = present | past
 
@@ -197,7 +198,7 @@ pub fn Clause.main_size(self) -> Size {
 }
 
 pub fn Clause.affirmed(self) -> List<Word> {
-  claim if gaps.is_filled(self) { gaps.has_marker(result) }
+  claim if slots.is_filled(self) { slots.has_marker(result) }
   claim if @auxiliary.is_positive() and @has_positive_verbs() {
     words.negations_among(result) == words.negations_among(@subject) + words.negations_among(@rest)
   }
@@ -223,7 +224,7 @@ fn Clause.do_position(self) -> Size {
 // did juggle" is better than a guess at an unknown verb, and "you did eat and drink" than "you ate
 // and drink". An answer's verb never changes.
 fn Clause.without_do(self, tense: Tense) -> List<Word>? {
-  claim if result is some(new) and gaps.has_marker(@rest) { gaps.has_marker(new) }
+  claim if result is some(new) and slots.has_marker(@rest) { slots.has_marker(new) }
   claim if result is some(new) and @has_positive_verbs() {
     words.negations_among(new) == words.negations_among(@rest)
   }
@@ -266,7 +267,7 @@ pub fn Clause.denied(self) -> List<Word>? {
 // Returns the clause with a phrase at a position in its rest.
 pub fn Clause.inserting(self, at: Size, phrase: [Word]) -> Clause {
   require at <= @rest.size
-  claim if gaps.has_marker(phrase) { gaps.is_filled(result) }
+  claim if slots.has_marker(phrase) { slots.is_filled(result) }
 
   Clause { ..self, rest: @rest[..at] + phrase + @rest[at..] }
 }

@@ -7,6 +7,7 @@ import ./lexicon
 import ./lists { Listing }
 import ./nouns
 import ./picks { Pick }
+import ./slots
 import ./verbs
 import ./words { Word, key_at, set_of }
 
@@ -15,19 +16,21 @@ pub fn is_one(pick: Pick) -> Bool {
   said.size == (if pick.has_article { 2 } else { 1 }) and key_at(said, said.size - 1) is "one" | "1"
 }
 
-// Takes a question with that pick in its list's place, and the statement's words after the pick.
-// The noun changes last, or the grammar would take the singular of "cans" or "mines" for no noun.
-pub fn agreeing(listing: Listing, asked: [Word], after: [Word]) -> List<Word>? {
+// Takes a question with that pick in its list's place, and the statement that was made from it. The
+// noun changes last, or the grammar would take the singular of "cans" or "mines" for no noun.
+pub fn agreeing(listing: Listing, asked: [Word], take statement: List<Word>) -> List<Word>? {
   // The question's words decide, since "does flight 1 arrive" has become "flight 1 arrives".
-  following = before_small_word(asked[(try asked.find_last_where(word => word.is_answer)) + 1..])
+  following = before_small_word(asked[(try slots.end_in(asked))..])
   plurals = following.count(looks_plural)
-  if plurals == 0 { return after }
+  if plurals == 0 { return statement }
   if plurals > 1 or not is_plain_plural(try following.first()) { return none }
   if not follows_verb_or_link(listing) or may_govern_verb(try clauses.of_inverted(asked)) {
     return none
   }
 
-  [Word(nouns.singular((try after.first()).text))] + after[1..]
+  edit noun = try statement.get(try slots.end_in(statement))
+  noun = Word(nouns.singular(noun.text))
+  statement
 }
 
 fn before_small_word(phrase: [Word]) -> [Word] {

@@ -9,9 +9,10 @@ import ./nouns
 import ./subjects
 import ./verbs
 import ./words { Word, key_at, set_of }
+import ./slots
 
 pub fn filled_with_duration(ask: Ask, answer: [Word]) -> Clause? {
-  claim if result is some(done) { gaps.is_filled(done) }
+  claim if result is some(done) { slots.is_filled(done) }
 
   clause = try ask.clause_before_adverbial()
   first = key_at(answer, 0)
@@ -27,21 +28,21 @@ pub fn filled_with_duration(ask: Ask, answer: [Word]) -> Clause? {
 
   if first is "for" | "since" | "until" | "till" | "forever" | "overnight" | "all" {
     if (has_particle or gaps.after_stranded(clause) is none) and ask.preposition is none {
-      return clause.inserting(gaps.adverbial(clause), [gaps.marker()])
+      return clause.inserting(gaps.adverbial(clause), [slots.marker()])
     }
 
-    return if first == "for" { nouns.filled(ask, [gaps.marker()], none, answer) } else { none }
+    return if first == "for" { nouns.filled(ask, [slots.marker()], none, answer) } else { none }
   }
 
   // A bare "three" could be days or years.
   size = amounts.quantity_size(answer)
   if size == 0 or size == answer.size { return none }
   if ask.preposition is not none or (gaps.lacks_noun(clause) and not has_particle) {
-    return nouns.filled(ask, [gaps.marker()], none, answer)
+    return nouns.filled(ask, [slots.marker()], none, answer)
   }
 
   if not amounts.is_time_unit(answer[answer.size - 1].key) { return none }
-  clause.inserting(gaps.adverbial(clause), [Word("for"), gaps.marker()])
+  clause.inserting(gaps.adverbial(clause), [Word("for"), slots.marker()])
 }
 
 // The first set goes before a verb, and the second begins a phrase that goes after it.
@@ -51,11 +52,11 @@ const early_frequencies =
 const late_frequencies = set_of("annually daily every monthly most on once twice weekly yearly")
 
 pub fn filled_with_frequency(ask: Ask, answer: [Word]) -> Clause? {
-  claim if result is some(done) { gaps.is_filled(done) }
+  claim if result is some(done) { slots.is_filled(done) }
 
   clause = try ask.clause_before_adverbial()
   if answer is [only] and early_frequencies.has(only.key) {
-    return clause.inserting(clause.verb_position(), [gaps.adverb_marker()])
+    return clause.inserting(clause.verb_position(), [slots.adverb_marker()])
   }
 
   size = amounts.quantity_size(answer)
@@ -63,7 +64,7 @@ pub fn filled_with_frequency(ask: Ask, answer: [Word]) -> Clause? {
   is_rate = size > 0 and (unit is "times" | "once" | "twice" or amounts.is_time_unit(unit))
   start = if key_at(answer, 0) is "about" | "almost" | "only" { 1 } else { 0 }
   if not is_rate and not late_frequencies.has(key_at(answer, start)) { return none }
-  clause.inserting(gaps.adverbial(clause), [gaps.marker()])
+  clause.inserting(gaps.adverbial(clause), [slots.marker()])
 }
 
 // These follow their measure, as in "six feet tall". Others, such as "heavy", don't.
@@ -102,7 +103,7 @@ fn is_measure_of(adjective: Str, answer: [Word]) -> Bool {
 }
 
 pub fn filled_with_degree(ask: Ask, adjective: Word, answer: [Word]) -> Clause? {
-  claim if result is some(done) { gaps.is_filled(done) }
+  claim if result is some(done) { slots.is_filled(done) }
 
   if ask.preposition is not none { return none }
   phrase = try degree(adjective, answer)
@@ -136,22 +137,22 @@ fn ends_in_verb(phrase: [Word], run: subjects.Run) -> Bool {
 
 // Returns the words that take the place of "how" and its adjective.
 fn degree(adjective: Word, answer: [Word]) -> List<Word>? {
-  claim if result is some(phrase) { gaps.has_marker(phrase) }
+  claim if result is some(phrase) { slots.has_marker(phrase) }
 
   last = key_at(answer, answer.size - 1)
-  if last == adjective.key { return [gaps.marker()] }
-  if answer.all(word => lexicon.degrees.has(word.key)) { return [gaps.marker(), adjective] }
+  if last == adjective.key { return [slots.marker()] }
+  if answer.all(word => lexicon.degrees.has(word.key)) { return [slots.marker(), adjective] }
   size = amounts.quantity_size(answer)
   if size == 0 { return none }
 
   // A bare number is an age. Otherwise it's a score, or has lost its unit.
   if amounts.is_number(last) or (last == "half" and size == answer.size) {
-    return if adjective.key == "old" { [gaps.marker()] } else { none }
+    return if adjective.key == "old" { [slots.marker()] } else { none }
   }
 
   if spans.has(adjective.key) or dimensions.has(adjective.key) {
-    return if is_measure_of(adjective.key, answer) { [gaps.marker(), adjective] } else { none }
+    return if is_measure_of(adjective.key, answer) { [slots.marker(), adjective] } else { none }
   }
 
-  if adjective.key is "big" | "far" | "fast" | "heavy" | "large" { [gaps.marker()] } else { none }
+  if adjective.key is "big" | "far" | "fast" | "heavy" | "large" { [slots.marker()] } else { none }
 }

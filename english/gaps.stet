@@ -6,20 +6,6 @@ import ./times
 import ./verbs
 import ./words { Word, key_at, set_of }
 
-// Stands for the answer while a statement is built. No question can have this as one of its words.
-pub fn marker() -> Word { Word { text: "?", key: "?" } }
-
-// The same for an answer such as "always", which a search for the verb has to pass over.
-pub fn adverb_marker() -> Word { Word { ..marker(), key: "always" } }
-
-// Each step from here to the statement claims to keep the marker, so the answer always has a place.
-pub spec fn is_marker(word: Word) -> Bool { word.text == "?" and word.key is "?" | "always" }
-pub spec fn has_marker(phrase: [Word]) -> Bool { phrase.any(word => is_marker(word)) }
-
-pub spec fn is_filled(clause: Clause) -> Bool {
-  has_marker(clause.subject) or has_marker(clause.rest)
-}
-
 // These pass the question on to another verb, as in "what do you want to eat".
 const linking_verbs = set_of("""
   able agree agreed allowed expect expecting going have hope hoping intend intending like love need

@@ -7,6 +7,7 @@ import ./gaps
 import ./lexicon
 import ./verbs
 import ./words { Word, key_at, set_of }
+import ./slots
 
 // These take "by" and no article.
 const means = set_of("""
@@ -16,7 +17,7 @@ const means = set_of("""
   """)
 
 pub fn filled_with_manner(ask: Ask, answer: [Word]) -> Clause? {
-  claim if result is some(done) { gaps.is_filled(done) }
+  claim if result is some(done) { slots.is_filled(done) }
 
   if ask.preposition is not none { return none }
   clause = try ask.clause_before_adverbial()
@@ -27,13 +28,13 @@ pub fn filled_with_manner(ask: Ask, answer: [Word]) -> Clause? {
     })
 
     return if is_description and key_at(answer, 0) != "never" {
-      clause.inserting(at, [gaps.marker()])
+      clause.inserting(at, [slots.marker()])
     } else {
       none
     }
   }
 
-  phrase = words.split(try manner_lead_in(answer)) + [gaps.marker()]
+  phrase = words.split(try manner_lead_in(answer)) + [slots.marker()]
   is_adjective = answer.all(word => is_descriptive(word.key))
   at = if is_adjective { gaps.description(clause) } else { gaps.adverbial(clause) }
   clause.inserting(at, phrase)
@@ -60,12 +61,12 @@ fn is_descriptive(key: Str) -> Bool {
 const causes = set_of("business cost family illness injury price traffic weather work")
 
 pub fn filled_with_reason(ask: Ask, answer: [Word]) -> Clause? {
-  claim if result is some(done) { gaps.is_filled(done) }
+  claim if result is some(done) { slots.is_filled(done) }
 
   if ask.preposition is not none { return none }
   clause = try clauses.of_inverted(ask.remainder)
   if clause.rest.is_empty() { return none }
-  clause.inserting(clause.rest.size, words.split(try reason_lead_in(answer)) + [gaps.marker()])
+  clause.inserting(clause.rest.size, words.split(try reason_lead_in(answer)) + [slots.marker()])
 }
 
 fn reason_lead_in(answer: [Word]) -> Str? {

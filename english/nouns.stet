@@ -7,6 +7,7 @@ import ./clauses { Agreement, Clause }
 import ./gaps
 import ./lexicon
 import ./words { Word, key_at, set_of }
+import ./slots
 
 // A thing of these kinds is known by its number, as "room 12" is.
 const numbered = set_of("""
@@ -16,7 +17,7 @@ const numbered = set_of("""
 
 // Returns the words that take the place of "what" or "which" and its noun.
 pub fn thing(noun: [Word], answer: [Word]) -> List<Word>? {
-  claim if result is some(phrase) { gaps.has_marker(phrase) }
+  claim if result is some(phrase) { slots.has_marker(phrase) }
 
   // To "what type of cancer", "skin" isn't the whole of the thing's name, though "a mole" would be.
   asks_for_kind = key_at(noun, 0) is "kind" | "sort" | "type" and key_at(noun, 1) == "of"
@@ -24,9 +25,9 @@ pub fn thing(noun: [Word], answer: [Word]) -> List<Word>? {
 
   is_number = answer is [only] and only.is_figure() and not is_ordinal(only.key)
   if is_number and noun.size == 1 and numbered.has(noun[0].key) {
-    [noun[0], gaps.marker()]
+    [noun[0], slots.marker()]
   } else {
-    [gaps.marker()]
+    [slots.marker()]
   }
 }
 
@@ -146,7 +147,7 @@ fn is_share_of_several(share: Str, last: Str) -> Bool {
 
 // Puts a noun phrase where the question lacks one. It has no agreement if it can't be a subject.
 pub fn filled(ask: Ask, phrase: [Word], agreement: Agreement?, answer: [Word]) -> Clause? {
-  claim if result is some(done) and gaps.has_marker(phrase) { gaps.is_filled(done) }
+  claim if result is some(done) and slots.has_marker(phrase) { slots.is_filled(done) }
 
   if key_at(answer, 0) == "never" { return none }
   if ask.is_for_subject() {
@@ -196,7 +197,7 @@ fn after_stranded(take clause: Clause, at: Size, phrase: [Word], answer: [Word])
 // Puts a phrase after a preposition, unless the answer has brought that one itself. Returns none if
 // it has brought another, or turns the question down, as "alone" does for "who with".
 pub fn after(preposition: Str, phrase: [Word], answer: [Word]) -> List<Word>? {
-  claim if result is some(longer) and gaps.has_marker(phrase) { gaps.has_marker(longer) }
+  claim if result is some(longer) and slots.has_marker(phrase) { slots.has_marker(longer) }
 
   first = key_at(answer, 0)
   if first == preposition { return phrase }

@@ -13,9 +13,10 @@ import ./places
 import ./times
 import ./viewpoint { Person }
 import ./words { Word, key_at }
+import ./slots { Frame }
 
-// Returns the statement's text before the answer and after it. The answer itself is only read.
-pub fn frame(question: [Word], wording: Str, person: Person) -> (Text, Text)? {
+// Returns the statement's text around the answer. The answer itself is only read.
+pub fn frame(question: [Word], wording: Str, person: Person) -> Frame? {
   // One answer can't be placed among a list of choices.
   if question.any(word => word.key is "," | "or") { return none }
   if clauses.has_second_question(question) { return none }
@@ -26,12 +27,11 @@ pub fn frame(question: [Word], wording: Str, person: Person) -> (Text, Text)? {
   if asks_for_event and answers.may_be_clause(answer) { return none }
   clause = with_one_on(try filled(ask, answer), answer)
   if words.negation_count(wording) > 0 and says_too_much(clause, answer) { return none }
-  statement = words.join((try viewpoint.retold(clause, person)).affirmed())
-  (before, after) = statement.cut('?')
+  around = slots.frame_of((try viewpoint.retold(clause, person)).affirmed()) else never
+  if person == :first or not viewpoint.mentions_a_party(answer) { return around }
 
   // The "my" of an answer can't be changed, and the quotation marks show whose it is.
-  quote = if person != :first and viewpoint.mentions_a_party(answer) { "\"" } else { "" }
-  (before + quote, quote + (after else never))
+  Frame { before: around.before + "\"", after: "\"" + around.after }
 }
 
 // "Nobody must sign" would forbid what "nobody" only excused, and "everyone never comes" is
@@ -45,9 +45,9 @@ fn says_too_much(clause: Clause, answer: [Word]) -> Bool {
 // "The show is on" and "on Friday" share their "on". Another verb needs its own, as in "you put it
 // on on Monday".
 fn with_one_on(take clause: Clause, answer: [Word]) -> Clause {
-  claim if gaps.is_filled(old clause) { gaps.is_filled(result) }
+  claim if slots.is_filled(old clause) { slots.is_filled(result) }
 
-  answer_at = clause.rest.find_where(word => word.text == "?") else return clause
+  answer_at = clause.rest.find_where(word => word.is_answer) else return clause
   is_in_answer = key_at(answer, 0) == "on"
   if not (is_in_answer or key_at(clause.rest, answer_at - 1) == "on") { return clause }
   at = answer_at - if is_in_answer { 1 } else { 2 }
@@ -60,10 +60,10 @@ fn with_one_on(take clause: Clause, answer: [Word]) -> Clause {
 
 // Returns the clause that follows the question's opening, with a marker where the answer goes.
 fn filled(ask: Ask, answer: [Word]) -> Clause? {
-  claim if result is some(done) { gaps.is_filled(done) }
+  claim if result is some(done) { slots.is_filled(done) }
 
   match ask.topic {
-    :person => nouns.filled(ask, [gaps.marker()], nouns.agreement(answer), answer)
+    :person => nouns.filled(ask, [slots.marker()], nouns.agreement(answer), answer)
     :thing(noun) if times.asks_when(ask, noun) => times.filled(ask, answer)
     :thing(noun) =>
       nouns.filled(ask, try nouns.thing(noun, answer), nouns.agreement(answer), answer)

@@ -8,6 +8,7 @@ import ./lexicon
 import ./nouns
 import ./verbs
 import ./words { Word, key_at, set_of }
+import ./slots
 
 const motion_verbs = set_of("commute drive fly go move relocate return send ship travel")
 
@@ -86,7 +87,7 @@ fn lead_in(answer: [Word], verb: Str) -> Str? {
 }
 
 pub fn filled(ask: Ask, answer: [Word]) -> Clause? {
-  claim if result is some(done) { gaps.is_filled(done) }
+  claim if result is some(done) { slots.is_filled(done) }
 
   var clause = try ask.clause_before_adverbial()
   var asked = ask.preposition, stranded_at: Size? = none
@@ -101,15 +102,15 @@ pub fn filled(ask: Ask, answer: [Word]) -> Clause? {
   has_destination = key_at(clause.rest, at) == "to"
     and key_at(clause.rest, at + 1) is "school" | "college" | "university" | "church"
   if has_destination {
-    return clause.inserting(at + 2, words.split(try lead_in(answer, "")) + [gaps.marker()])
+    return clause.inserting(at + 2, words.split(try lead_in(answer, "")) + [slots.marker()])
   }
 
   particle_verb_at = particle_verb(clause)
   verb = verbs.find_any(key_at(clause.rest, particle_verb_at else gaps.main_verb(clause)))
   phrase = if asked is some(word) and word.key != "at" {
-    try nouns.after(word.key, [gaps.marker()], answer)
+    try nouns.after(word.key, [slots.marker()], answer)
   } else {
-    words.split(try lead_in(answer, verb?.base else "")) + [gaps.marker()]
+    words.split(try lead_in(answer, verb?.base else "")) + [slots.marker()]
   }
 
   after_object = particle_verb_at.map(verb_at => gaps.adverbial_after(clause, verb_at))

@@ -8,6 +8,7 @@ import ./lexicon
 import ./nouns
 import ./verbs
 import ./words { Word, key_at, set_of }
+import ./slots
 
 const weekdays = set_of("""
   monday tuesday wednesday thursday friday saturday sunday weekday weekend
@@ -143,7 +144,7 @@ fn may_end_in_particle(clause: Clause) -> Bool {
 }
 
 pub fn filled(ask: Ask, answer: [Word]) -> Clause? {
-  claim if result is some(done) { gaps.is_filled(done) }
+  claim if result is some(done) { slots.is_filled(done) }
 
   asks_for_hour =
     ask.topic is :thing(noun) and key_at(noun, noun.size - 1) is "time" | "hour" | "age"
@@ -158,9 +159,9 @@ pub fn filled(ask: Ask, answer: [Word]) -> Clause? {
 
   // The answer decides among "at", "on" and "in", but "until" or "by" is a part of the question.
   phrase = if asked is some(word) and word.key is not "at" | "on" | "in" {
-    try nouns.after(word.key, [gaps.marker()], answer)
+    try nouns.after(word.key, [slots.marker()], answer)
   } else {
-    words.split(preposition) + [gaps.marker()]
+    words.split(preposition) + [slots.marker()]
   }
 
   clause.inserting(gaps.adverbial(clause), phrase)

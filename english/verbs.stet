@@ -1,6 +1,7 @@
 // The verb list, and the forms of its verbs.
 
 import ../terms
+import ./slots
 import ./words
 
 // Whether a verb takes an object, which decides where an answer can go.
@@ -50,8 +51,10 @@ data Entry { verb: Verb, forms: Set<Form> }
 // The build tests this of the list. So a change of tense can't add a negation, or replace a
 // denial's "never" or the marker that stands for an answer.
 type Index = Map<Text, Entry>
-  where not (it.has("never") or it.has("?") or it.has("always")) and every _, entry in it {
-    words.negation_count(entry.verb.past) == 0
+  where every word, entry in it {
+    word != "never"
+      and not slots.is_marker_key(word)
+      and words.negation_count(entry.verb.past) == 0
       and words.negation_count(entry.verb.third_singular()) == 0
   }
 
@@ -64,7 +67,7 @@ const entries: Index = index_of([
 
 // Returns the verb that a lower-case word is the given form of.
 pub fn find(word: Str, form: Form) -> Verb? {
-  claim if word is "never" | "?" | "always" { result is none }
+  claim if word == "never" or slots.is_marker_key(word) { result is none }
   claim if result is some(verb) {
     terms.negations_in(verb.past) == 0 and terms.negations_in(verb.third_singular()) == 0
   }

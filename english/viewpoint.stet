@@ -8,6 +8,7 @@ import ./gaps
 import ./lexicon
 import ./verbs
 import ./words { Word, key_at, set_of }
+import ./slots
 
 pub type Pronoun = they | he | she
 pub type Person = first | second | third(Pronoun)
@@ -117,7 +118,7 @@ fn shares_pronoun(question: [Word], person: Person) -> Bool {
 
 // Returns none if a pronoun's role, or the verb that has to agree with it, is in doubt.
 pub fn retold(clause: Clause, person: Person) -> Clause? {
-  claim if result is some(told) and gaps.is_filled(clause) { gaps.is_filled(told) }
+  claim if result is some(told) and slots.is_filled(clause) { slots.is_filled(told) }
   claim if result is some(told) and clause.is_positive() { told.is_positive() }
 
   rest = try retold_phrase(clause.rest, person)
@@ -139,13 +140,13 @@ pub fn retold(clause: Clause, person: Person) -> Clause? {
 }
 
 fn retold_phrase(phrase: [Word], person: Person) -> List<Word>? {
-  claim if result is some(new) and gaps.has_marker(phrase) { gaps.has_marker(new) }
+  claim if result is some(new) and slots.has_marker(phrase) { slots.has_marker(new) }
   claim if result is some(new) and words.are_positive(phrase) { words.are_positive(new) }
 
   var told = copy phrase
   for at, word in phrase {
     invariant every i in 0..phrase.size {
-      if gaps.is_marker(phrase[i]) { told[i] == phrase[i] }
+      if slots.is_marker(phrase[i]) { told[i] == phrase[i] }
     }
 
     (stem, contraction) = word.key.cut('\'')
@@ -331,7 +332,7 @@ fn is_past(key: Str) -> Bool { verbs.has_form(key, :past) or lexicon.is_particip
 
 // Makes a verb that followed "I", "we" or "you" agree with its new subject.
 fn agreeing(verb: Word, agreement: Agreement) -> Word? {
-  claim if gaps.is_marker(verb) { result is none or result == verb }
+  claim if slots.is_marker(verb) { result is none or result == verb }
   claim if result is some(new) and verb.is_positive() { new.is_positive() }
 
   if clauses.auxiliary_of(verb.key) is some(auxiliary) {

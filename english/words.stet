@@ -5,7 +5,7 @@ import ../terms
 import ./contractions
 
 // The text is the word as it was written, and the key is the spelling that it's looked up by. A
-// word of an answer is marked while it stands in its question, and one that replaces it isn't.
+// word is marked if it holds the answer's place, and one that replaces it isn't. See slots.stet.
 pub data Word { text: Text, key: Text, is_answer: Bool = false }
 
 pub fn Word.new(text: Str) -> Word {
@@ -87,8 +87,13 @@ pub fn split(text: Str) -> List<Word> {
   words
 }
 
+pub fn Word.follows_space(self) -> Bool { @text != "," }
+
 pub fn join(words: [Word]) -> Text {
-  claim if words.any(word => word.text == "?") { result.has('?') }
+  claim every byte: u8 {
+    if words.any(word => word.text.has(byte)) { result.has(byte) }
+  }
+
   claim terms.negations_in(result) == negations_among(words)
 
   var text = ""
@@ -99,7 +104,7 @@ pub fn join(words: [Word]) -> Text {
     proof terms.negations_add_up(text, ' ', word.text)
     proof terms.negations_add_up(text, ',', "")
 
-    if at > 0 and word.text != "," { text.add(" ") }
+    if at > 0 and word.follows_space() { text.add(" ") }
     text.add(word.text)
   }
 

@@ -101,16 +101,16 @@ fn negated(take clause: Clause) -> List<Word>? {
   prove terms.negations_in("no longer") == 1
   adverb = key_at(clause.rest, 0)
   if is_plain and adverb is "ever" | "still" {
-    clause.rest[0] = Word {
-      text: if adverb == "ever" { "never" } else { "no longer" },
-      key: "never",
-    }
-
+    clause.rest[0] = negative_adverb(if adverb == "ever" { "never" } else { "no longer" })
     return clause.affirmed()
   }
 
   clause.denied()
 }
+
+// "No longer" isn't a listed word, so it takes the key of "never". The search for the verb then
+// passes over it, as in "he no longer smokes", and the proofs know that no tense can change it.
+fn negative_adverb(text: Str) -> Word { Word { text, key: "never" } }
 
 const universals = set_of("everybody everyone everything")
 
