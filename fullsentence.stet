@@ -66,18 +66,13 @@ pub fn restate(
     terms.has_stop(result.text)
   }
 
-  asked = unicode.trim(question)
-  given = answer else ""
-  statement: Draft? = match answers.reply_of(given) {
-    :skipped => return Sentence { text: asked, kind: :skipped }
-    _ if negation_count(asked) > 0 => none
-    :yes => from_yes_or_no(asked, true, person)
-    :no => from_yes_or_no(asked, false, person)
-    :other => from_wording(asked, answers.wording(given), person)
-  }
-
-  draft = statement else return Sentence { text: echo(asked, unicode.trim(given)), kind: :fallback }
-  draft.sentence(is_finished)
+  sentence_of(question, answer else "", is_finished, (asked, given, reply) => {
+    if reply == :other {
+      from_wording(asked, answers.wording(given), person)
+    } else {
+      from_yes_or_no(asked, reply == :yes, person)
+    }
+  })
 }
 
 // The same for a question that offers a choice, whose options are given in order.
@@ -119,17 +114,27 @@ pub fn restate_choice(
     terms.has_stop(result.text)
   }
 
-  asked = unicode.trim(question)
-  given = answer else ""
-  if answers.reply_of(given) == :skipped { return Sentence { text: asked, kind: :skipped } }
-  statement = if negation_count(asked) > 0 {
-    none
-  } else {
+  sentence_of(question, answer else "", is_finished, (asked, given, _) => {
     from_choice(asked, options, given, person)
+  })
+}
+
+// The steps that both calls share. A draft is only asked for where there's an answer and the
+// question isn't negative, and without one the sentence falls back.
+inline fn sentence_of(
+  question: Str,
+  answer: Str,
+  is_finished: Bool,
+  draft_of: fn(Str, Str, answers.Reply) -> Draft?,
+) -> Sentence {
+  asked = unicode.trim(question)
+  reply = answers.reply_of(answer)
+  if reply == :skipped { return Sentence { text: asked, kind: :skipped } }
+  if negation_count(asked) == 0 and draft_of(asked, answer, reply) is some(draft) {
+    return draft.sentence(is_finished)
   }
 
-  draft = statement else return Sentence { text: echo(asked, unicode.trim(given)), kind: :fallback }
-  draft.sentence(is_finished)
+  Sentence { text: echo(asked, unicode.trim(answer)), kind: :fallback }
 }
 
 // A finished sentence says what the plain one says.
