@@ -10,8 +10,7 @@ import ./english/answers
 import ./english/choices
 import ./english/lists { Listing }
 import ./english/open
-import ./english/parties
-import ./english/picks { Pick }
+import ./english/picks
 import ./english/slots { Frame }
 import ./english/viewpoint
 import ./english/words { negation_count }
@@ -203,36 +202,16 @@ fn from_choice(question: Str, options: [Text], answer: Str, person: Person) -> D
     }
   }
 
-  pick = (try picks.menu_of(options)).pick(unicode.trim(answer))
-  if pick?.is_unclear == true { return none }
-  match lists.search(question, options) {
-    :twice => none
-    :absent => from_unlisted(question, options, answer, try pick, person)
-    :once(listing) if not choices.is_yes_or_no_question(listing) => {
-      // Without options too, a yes or a no doesn't answer "which".
-      if answers.reply_of(answer) != :other { return none }
-      if parties.is_unclear_in_closing_list(listing, try pick, person) { return none }
-      from_wording(try listing.question_without_list(), (try pick).wording, person)
-    }
-    :once(listing) if pick is some(picked) and not choices.is_yes_or_no(picked, options) => {
-      statement_of(question, try choices.frame(listing, picked, person), picked.wording)
-    }
-    :once(listing) => from_sweep(question, listing, try answers.sweep_of(answer), person)
-  }
-}
-
-fn from_unlisted(
-  question: Str,
-  options: [Text],
-  answer: Str,
-  pick: Pick,
-  person: Person,
-) -> Draft? {
-  match answers.reply_of(answer) {
+  match try choices.reading_of(question, options, answer) {
     :yes => from_yes_or_no(question, true, person)
     :no => from_yes_or_no(question, false, person)
-    _ if parties.is_unclear_unlisted(options, pick, person) => none
-    :other | :skipped => from_wording(question, pick.wording, person)
+    :sweep(listing, sweep) => from_sweep(question, listing, sweep, person)
+    :pick(pick, place) if choices.refuses(pick, place, options, person) => none
+    :pick(pick, :unlisted) => from_wording(question, pick.wording, person)
+    :pick(pick, :closing(listing)) =>
+      from_wording(try listing.question_without_list(), pick.wording, person)
+    :pick(pick, :inside(listing, asked)) =>
+      statement_of(question, try choices.frame(listing, asked, pick, person), pick.wording)
   }
 }
 

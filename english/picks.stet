@@ -6,14 +6,14 @@ import ./lists { Listing }
 import ./tokens { Token, key_at }
 
 // Has each option's position under every key that names it, such as "a coffee" and "coffee". The
-// sizes say how many tokens an answer may spend on one option. An unclear key lacks its option's
+// sizes say how many tokens an answer may spend on one option. An ambiguous key lacks its option's
 // "a" and fits another option too, as "negative" fits "A negative" and "O negative".
-pub type Menu { positions: Map<Text, Size>, sizes: Set<Size>, unclear_keys: Set<Text> }
+pub type Menu { positions: Map<Text, Size>, sizes: Set<Size>, ambiguous_keys: Set<Text> }
 
 // The positions are those of the options that an answer names, in its order. The wording is the
-// answer without its courtesy and its stop, and may begin with an article. An unclear pick names
-// an option by an unclear key.
-pub data Pick { positions: List<Size>, wording: Text, has_article: Bool, is_unclear: Bool }
+// answer without its courtesy and its stop, and may begin with an article. An ambiguous pick names
+// an option by an ambiguous key.
+pub data Pick { positions: List<Size>, wording: Text, has_article: Bool, is_ambiguous: Bool }
 
 // The article that a pick takes from the question's list, if it brings none of its own.
 pub fn Pick.article_in(self, listing: Listing) -> Text? {
@@ -44,7 +44,7 @@ pub fn menu_of(options: [Text]) -> Menu? {
     }
   }
 
-  Menu { positions, sizes, unclear_keys: Set.of(after_a.filter(key => after_other.has(key))) }
+  Menu { positions, sizes, ambiguous_keys: Set.of(after_a.filter(key => after_other.has(key))) }
 }
 
 // An option goes by all of its words, as "5 p.m." and "a note of thanks" need to, and by those
@@ -106,7 +106,7 @@ fn Menu.reading(self, answer: Str, said: [Token]) -> Pick? {
     positions,
     wording: answer.first_bytes((try said.last()).end),
     has_article: tokens.has_article(said.first_items((try mentions.first()).size)),
-    is_unclear: mentions.any(mention => @unclear_keys.has(mention.key)),
+    is_ambiguous: mentions.any(mention => @ambiguous_keys.has(mention.key)),
   }
 }
 
