@@ -11,6 +11,7 @@ import ./english/choices
 import ./english/lists { Listing }
 import ./english/open
 import ./english/picks
+import ./english/pronouns
 import ./english/slots { Frame }
 import ./english/viewpoint
 import ./english/words { negation_count }
@@ -19,8 +20,8 @@ import ./terms
 
 // How a statement speaks of whoever answered: `:first` ("I"), `:second` ("you"), or `:third` with
 // a Pronoun, which is `:they`, `:he` or `:she`.
-pub type Person = viewpoint.Person
-pub type Pronoun = viewpoint.Pronoun
+pub type Person = pronouns.Person
+pub type Pronoun = pronouns.Pronoun
 
 pub type Kind =
   | confirmation  // The text is a statement made from a yes.

@@ -6,9 +6,9 @@ import ./clauses { Agreement, Clause }
 import ./gaps
 import ./lexicon
 import ./nouns
+import ./slots
 import ./subjects
 import ./words { Word, key_at, set_of }
-import ./slots
 
 const number_words = set_of("""
   zero one two three four five six seven eight nine ten eleven twelve thirteen fourteen fifteen

@@ -11,10 +11,10 @@ import ./gaps
 import ./lists { Listing }
 import ./parties
 import ./picks { Pick }
-import ./viewpoint { Person }
+import ./pronouns { Person }
+import ./slots { Frame }
 import ./words { Word, key_at }
 import ./yes_no
-import ./slots { Frame }
 
 // A yes or a no is one of the options here. A sweep, such as "both" or "neither", is said of all
 // that a yes-or-no question lists.

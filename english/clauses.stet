@@ -5,10 +5,10 @@ import ./gaps
 import ./gerunds
 import ./lexicon
 import ./participles
+import ./slots
 import ./subjects
 import ./verbs
 import ./words { Word, key_at, set_of }
-import ./slots
 
 pub type Tense = present | past
 

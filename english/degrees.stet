@@ -6,10 +6,10 @@ import ./clauses { Clause }
 import ./gaps
 import ./lexicon
 import ./nouns
+import ./slots
 import ./subjects
 import ./verbs
 import ./words { Word, key_at, set_of }
-import ./slots
 
 pub fn filled_with_duration(ask: Ask, answer: [Word]) -> Clause? {
   claim if result is some(done) { slots.is_filled(done) }

@@ -112,6 +112,8 @@ pub fn is_participle(key: Str) -> Bool {
     or (key.size > 3 and key.ends_with("ed") and not is_base_verb(key))
 }
 
+pub fn is_past(key: Str) -> Bool { verbs.has_form(key, :past) or is_participle(key) }
+
 pub fn is_gerund(key: Str) -> Bool {
   key.size > 4 and key.ends_with("ing") and not verb_like_nouns.has(key) and not is_base_verb(key)
 }

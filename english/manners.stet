@@ -5,9 +5,9 @@ import ./asks { Ask }
 import ./clauses { Clause }
 import ./gaps
 import ./lexicon
+import ./slots
 import ./verbs
 import ./words { Word, key_at, set_of }
-import ./slots
 
 // These take "by" and no article.
 const means = set_of("""

@@ -6,8 +6,8 @@ import ./asks { Ask }
 import ./clauses { Agreement, Clause }
 import ./gaps
 import ./lexicon
-import ./words { Word, key_at, set_of }
 import ./slots
+import ./words { Word, key_at, set_of }
 
 // A thing of these kinds is known by its number, as "room 12" is.
 const numbered = set_of("""

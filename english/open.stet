@@ -10,10 +10,11 @@ import ./lexicon
 import ./manners
 import ./nouns
 import ./places
-import ./times
-import ./viewpoint { Person }
-import ./words { Word, key_at }
+import ./pronouns { Person }
 import ./slots { Frame }
+import ./times
+import ./viewpoint
+import ./words { Word, key_at }
 
 // Returns the statement's text around the answer. The answer itself is only read.
 pub fn frame(question: [Word], wording: Str, person: Person) -> Frame? {

@@ -3,7 +3,8 @@
 
 import ./lists { Listing }
 import ./picks { Pick }
-import ./viewpoint { Person }
+import ./pronouns { Person }
+import ./viewpoint
 import ./words { Word }
 
 // Takes a question's words, with the pick in its list's place.

@@ -6,9 +6,9 @@ import ./clauses { Clause }
 import ./gaps
 import ./lexicon
 import ./nouns
+import ./slots
 import ./verbs
 import ./words { Word, key_at, set_of }
-import ./slots
 
 const motion_verbs = set_of("commute drive fly go move relocate return send ship travel")
 

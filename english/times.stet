@@ -6,9 +6,9 @@ import ./clauses { Clause }
 import ./gaps
 import ./lexicon
 import ./nouns
+import ./slots
 import ./verbs
 import ./words { Word, key_at, set_of }
-import ./slots
 
 const weekdays = set_of("""
   monday tuesday wednesday thursday friday saturday sunday weekday weekend

@@ -5,7 +5,8 @@ import ./amounts
 import ./clauses { Clause }
 import ./indefinites
 import ./lexicon
-import ./viewpoint { Person }
+import ./pronouns { Person }
+import ./viewpoint
 import ./words { Word, key_at, set_of }
 
 pub fn statement(question: [Word], is_yes: Bool, person: Person) -> List<Word>? {
