@@ -10,10 +10,10 @@ import ./english/answers
 import ./english/choices
 import ./english/lists { Listing }
 import ./english/open
+import ./english/parties
 import ./english/picks
 import ./english/pronouns
 import ./english/slots { Frame }
-import ./english/viewpoint
 import ./english/words { negation_count }
 import ./english/yes_no
 import ./terms
@@ -228,7 +228,7 @@ fn from_sweep(question: Str, listing: Listing, sweep: answers.Sweep, person: Per
     :both if listing.items.size != 2 => none
     :both | :all => {
       // The new "and" is in lower case, and would hide that the question was all in capitals.
-      _ = try viewpoint.words_to_retell(question, person)
+      _ = try parties.words_to_retell(question, person)
       from_yes_or_no(try choices.question_of_all(listing), true, person)
     }
   }
@@ -239,7 +239,7 @@ fn from_yes_or_no(question: Str, is_yes: Bool, person: Person) -> Draft? {
     terms.negations_in(draft.text) == if is_yes { 0 } else { 1 }
   }
 
-  asked = try viewpoint.words_to_retell(question, person)
+  asked = try parties.words_to_retell(question, person)
   statement = words.join(try yes_no.statement(asked, is_yes, person))
   text = capitalized_like(question, statement) + full_stop(question, statement)
   prove terms.negations_in(text) == terms.negations_in(statement) by {
@@ -250,7 +250,7 @@ fn from_yes_or_no(question: Str, is_yes: Bool, person: Person) -> Draft? {
 }
 
 fn from_wording(question: Str, wording: Str, person: Person) -> Draft? {
-  frame = try open.frame(try viewpoint.words_to_retell(question, person), wording, person)
+  frame = try open.frame(try parties.words_to_retell(question, person), wording, person)
   statement_of(question, frame, wording)
 }
 

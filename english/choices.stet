@@ -76,11 +76,11 @@ fn is_yes_or_no(pick: Pick, options: [Text]) -> Bool {
 // Whether a pick's statement would leave in doubt what was chosen, or who's who.
 pub fn refuses(pick: Pick, place: Place, options: [Text], person: Person) -> Bool {
   match place {
-    :unlisted => parties.is_unclear_unlisted(options, pick, person)
-    :closing(listing) => parties.is_unclear_in_closing_list(listing, pick, person)
+    :unlisted => parties.confused_by_unlisted_pick(options, pick, person)
+    :closing(listing) => parties.confused_by_closing_pick(listing, pick, person)
     :inside(listing, asked) => listing.leaves_choice_open()
       or (pick.positions.size > 1 and is_in_subject(listing, pick.wording))
-      or parties.is_unclear_in_list(listing, pick, asked, person)
+      or parties.confused_by_inside_pick(listing, asked, pick, person)
   }
 }
 

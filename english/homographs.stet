@@ -1,15 +1,10 @@
 // Notices a word that's only spelled like a pronoun, and so mustn't be put into another person.
 
 import ./clauses
+import ./country
 import ./gaps
 import ./lexicon
-import ./verbs
 import ./words { Word, key_at, set_of }
-
-// A transcript writes "US" in lower case before these too.
-const after_country = set_of("""
-  address army citizen citizens citizenship dollar dollars military passport resident residents visa
-  """)
 
 // These can have a Roman numeral. The second set has one only when it's a title.
 const graded = set_of("class level part phase stage type war")
@@ -21,8 +16,7 @@ pub fn is_part_of_noun(phrase: [Word], at: Size) -> Bool {
 
   before = key_at(phrase, at - 1)
   match phrase[at].key {
-    "us" if verbs.find_any(before)?.objects == some(:up_to_two) => false
-    "us" => lexicon.articles.has(before) or after_country.has(key_at(phrase, at + 1))
+    "us" => country.is_shown_at(phrase, at)
     "mine" => lexicon.articles.has(before)
       or key_at(phrase, at - 2) is "a" | "an"
       or before is "coal" | "copper" | "diamond" | "gold" | "salt"

@@ -9,6 +9,7 @@ import ./gaps
 import ./lexicon
 import ./manners
 import ./nouns
+import ./parties
 import ./places
 import ./pronouns { Person }
 import ./slots { Frame }
@@ -29,9 +30,7 @@ pub fn frame(question: [Word], wording: Str, person: Person) -> Frame? {
   clause = with_one_on(try filled(ask, answer), answer)
   if words.negation_count(wording) > 0 and says_too_much(clause, answer) { return none }
   around = slots.frame_of((try viewpoint.retold(clause, person)).affirmed()) else never
-  if person == :first or not viewpoint.mentions_a_party(answer) { return around }
-
-  // The "my" of an answer can't be changed, and the quotation marks show whose it is.
+  if not parties.needs_quoting(answer, person) { return around }
   Frame { before: around.before + "\"", after: "\"" + around.after }
 }
 

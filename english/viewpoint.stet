@@ -1,46 +1,14 @@
-// Retells a clause in the person that the caller chose.
+// Retells a clause in the person that the caller chose. parties.stet has checked already that a
+// listener could tell who's who.
 
-import unicode
 import ./clauses { Clause }
 import ./homographs
 import ./inflections
 import ./lexicon
-import ./pronouns { Party, Person, agreement_with, mention_in, parties_in, retold_as }
+import ./pronouns { Person, agreement_with, mention_in, parties_in, retold_as }
 import ./roles
 import ./slots
 import ./words { Word, key_at }
-
-// Returns a question's words, or none if a listener couldn't tell who's who once they were retold.
-pub fn words_to_retell(question: Str, person: Person) -> List<Word>? {
-  asked = try words.of_question(question)
-  if is_unclear(asked, question, person) { none } else { asked }
-}
-
-// The text is the asker's, and shows whether they wrote in capitals.
-pub fn is_unclear(asked: [Word], text: Str, person: Person) -> Bool {
-  match person {
-    :first => not text.chars.any(unicode.is_lower) and has_bare_us(asked)
-    :second => false
-    :third(_) => shares_pronoun(asked, person)
-  }
-}
-
-// Capitals hide whether "US" is the asker or the country, unless it has an article.
-fn has_bare_us(question: [Word]) -> Bool {
-  for at, word in question {
-    has_article = key_at(question, at - 1) is "the" | "a"
-    if not has_article and word.has_part(part => part == "us") { return true }
-  }
-
-  false
-}
-
-// As "he", "do you know his name" would give "he knows his name".
-fn shares_pronoun(question: [Word], person: Person) -> Bool {
-  new = retold_as(:you, person) else return false
-  question.any(word => word.has_part(part => part == new.subject or part == new.possessive))
-    and question.any(word => word.has_part(part => part == "you"))
-}
 
 // Returns none if a pronoun's role, or the verb that has to agree with it, is in doubt.
 pub fn retold(clause: Clause, person: Person) -> Clause? {
@@ -107,21 +75,4 @@ fn retold_phrase(phrase: [Word], person: Person) -> List<Word>? {
   changed_verb =
     told.count(inflections.is_third_singular) > phrase.count(inflections.is_third_singular)
   if changed_verb and lexicon.may_join_verbs(phrase) { none } else { told }
-}
-
-// Whether a phrase says "I", "my", "you" or the like.
-pub fn mentions_a_party(phrase: [Word]) -> Bool {
-  phrase.any(word => not parties_in(word).is_empty())
-}
-
-// Whom an answer speaks of where it stands in its question. "Type I" shows itself to be no one.
-pub fn parties_in_answer(question: [Word]) -> List<Party> {
-  var parties = List<Party>()
-  for at, word in question {
-    if word.is_answer and not homographs.is_part_of_noun(question, at) {
-      parties += parties_in(word)
-    }
-  }
-
-  parties
 }

@@ -3,6 +3,7 @@
 import unicode
 import ../terms
 import ./contractions
+import ./country
 
 // The text is the word as it was written, and the key is the spelling that it's looked up by. A
 // word is marked if it holds the answer's place, and one that replaces it isn't. See slots.stet.
@@ -16,7 +17,7 @@ pub fn Word.new(text: Str) -> Word {
 
 fn key_of(text: Str) -> Text {
   // In lower case, these abbreviations would be taken for pronouns.
-  if text is "US" | "IT" { return text }
+  if text == "IT" or country.is_in_capitals(text) { return text }
   var key = ""
   for c in text.chars { key.push_char(plain(c)) }
   key
