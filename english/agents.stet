@@ -19,7 +19,7 @@ pub fn clause_with(subject: [Word], agreement: Agreement, phrase: [Word]) -> Cla
   }
 
   // A past form is kept as it's spelled.
-  if verbs.has_form(first, :past) or lexicon.is_participle(first) {
+  if lexicon.is_past(first) {
     return Clause { subject, agreement, auxiliary: :absent, rest: phrase }
   }
 

@@ -32,9 +32,9 @@ const other_units =
   set_of("cents dollars euros feet kilometers kilometres meters metres miles pounds")
 
 pub fn is_number(key: Str) -> Bool {
-  is_figure = key.get(0) is some('0'..='9')
-    and key.chars.all(c => c is '0'..='9' | ',' | '.' | '-' | '–' | '/' | '+')
-  is_figure or key.split('-').all(part => number_words.has(part))
+  is_in_digits =
+    words.is_figure(key) and key.chars.all(c => c is '0'..='9' | ',' | '.' | '-' | '–' | '/' | '+')
+  is_in_digits or key.split('-').all(part => number_words.has(part))
 }
 
 // Whether a word can be in a number such as "at least twenty one".

@@ -80,10 +80,7 @@ const padding = set_of("""
 
 // Whether an answer only passes over its question.
 fn is_evasion(wording: Str) -> Bool {
-  said = unicode
-    .split_where(wording, c => not (unicode.is_letter(c) or unicode.is_digit(c)))
-    .filter(part => not part.is_empty())
-    .map(part => Word(part.lower_ascii()))
+  said = words.parts_of(wording, words.is_letter_or_digit).map(part => Word(part.lower_ascii()))
   if words.join(said) is "n a" | "next" | "next question" | "ask me later" | "who knows" {
     return true
   }
@@ -108,7 +105,7 @@ fn is_aside(word: Word) -> Bool {
 // Returns the words of an answer, if it could be a part of a statement.
 pub fn usable_words(wording: Str) -> List<Word>? {
   if wording.has_controls() or wording.has('?') or wording.ends_with(",") { return none }
-  if not wording.chars.any(c => unicode.is_letter(c) or unicode.is_digit(c)) { return none }
+  if not wording.chars.any(words.is_letter_or_digit) { return none }
   if is_evasion(wording) { return none }
   parts = words.split(wording)
   if wording.lower_ascii() is "nothing" | "nobody" | "no one" | "never" { return parts }
@@ -143,9 +140,7 @@ fn has_modal(answer: [Word]) -> Bool {
 pub fn may_be_clause(answer: [Word]) -> Bool {
   run = subjects.run_at(answer, 0) else return false
   answer[run.head + 1..].any(word => {
-    lexicon.is_participle(word.key)
-      or verbs.has_form(word.key, :past)
-      or verbs.has_form(word.key, :third_singular)
+    lexicon.is_past(word.key) or verbs.has_form(word.key, :third_singular)
   })
 }
 

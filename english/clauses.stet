@@ -1,5 +1,6 @@
 // Undoes a question's word order: "did you sleep well" becomes "you slept well".
 
+import unicode
 import ../terms
 import ./gaps
 import ./gerunds
@@ -159,7 +160,9 @@ fn has_joined_question(phrase: [Word]) -> Bool {
 // if yes give details", however it's punctuated.
 fn has_follow_up(phrase: [Word]) -> Bool {
   if not phrase.any(word => word.key.ends_with("if")) { return false }
-  parts = words.without_punctuation(phrase)
+
+  // Only letters count, so that "so,how" is two words.
+  parts = words.parts_of(words.join(phrase), unicode.is_letter).map(part => Word(part))
   var is_after_condition = false
   for at, part in parts {
     if is_after_condition and lexicon.question_words.has(part.key) { return true }

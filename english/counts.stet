@@ -64,10 +64,11 @@ fn only_ends_like_plural(key: Str) -> Bool {
     or key is "afterwards" | "nowadays" | "onwards" | "perhaps"
 }
 
-// A mark may hide a plural, as in "sons-in-law", "beds/cots" or "years'". "Gb/s" has none.
+// A mark may hide a plural, as in "sons-in-law", "beds/cots" or "years'". "Gb/s" has none. An
+// apostrophe stays in its part, to tell "hours" from "hour's".
 fn plurals_in(word: Word) -> Int {
-  unicode
-    .split_where(word.key, c => not (unicode.is_letter(c) or c.is_digit() or c == '\''))
+  words
+    .parts_of(word.key, c => unicode.is_letter(c) or c.is_digit() or c == '\'')
     .count(part => part.size > 1 and nouns.is_plural(part.trim_suffix("'")))
 }
 

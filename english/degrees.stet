@@ -90,7 +90,7 @@ fn is_measure_of(adjective: Str, answer: [Word]) -> Bool {
   before = key_at(measure, measure.size - 2)
   has_number = amounts.is_number(before)
   is_counted = has_number
-    or last.get(0) is some('0'..='9')
+    or words.is_figure(last)
     or amounts.quantity_size(measure) == measure.size - if before == "of" { 2 } else { 1 }
   if not is_counted { return false }
   unit = last.trim_chars(figure_chars)

@@ -53,7 +53,7 @@ fn is_noun_at(phrase: [Word], at: Int) -> Bool {
   word = phrase.get(at) else return false
 
   // "Room 12" can be a subject, but not "your 2026".
-  if word.is_figure() { return lexicon.is_content(key_at(phrase, at - 1)) }
+  if words.is_figure(word.key) { return lexicon.is_content(key_at(phrase, at - 1)) }
 
   // "Fred" only looks like a participle.
   if at == 0 and word.is_label() and word.key.ends_with("ed") { return true }

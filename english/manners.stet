@@ -24,7 +24,8 @@ pub fn filled_with_manner(ask: Ask, answer: [Word]) -> Clause? {
   if gaps.complement(clause) is some(at) {
     // Any word may describe something, but "your stay was 5" leaves out what the score was of.
     is_description = answer.all(word => {
-      (lexicon.is_content(word.key) and not word.is_figure()) or word.key is "and" | "really"
+      (lexicon.is_content(word.key) and not words.is_figure(word.key))
+        or word.key is "and" | "really"
     })
 
     return if is_description and key_at(answer, 0) != "never" {

@@ -23,7 +23,7 @@ pub fn thing(noun: [Word], answer: [Word]) -> List<Word>? {
   asks_for_kind = key_at(noun, 0) is "kind" | "sort" | "type" and key_at(noun, 1) == "of"
   if asks_for_kind and not is_whole_name(noun, answer) { return none }
 
-  is_number = answer is [only] and only.is_figure() and not is_ordinal(only.key)
+  is_number = answer is [only] and words.is_figure(only.key) and not is_ordinal(only.key)
   if is_number and noun.size == 1 and numbered.has(noun[0].key) {
     [noun[0], slots.marker()]
   } else {
@@ -38,7 +38,7 @@ fn is_whole_name(noun: [Word], answer: [Word]) -> Bool {
 }
 
 pub fn is_ordinal(key: Str) -> Bool {
-  key.get(0) is some('0'..='9') and key.last_bytes(2) is "st" | "nd" | "rd" | "th"
+  words.is_figure(key) and key.last_bytes(2) is "st" | "nd" | "rd" | "th"
 }
 
 // Each is a plural's ending and its singular's, where that isn't the plural less an "s" or "es". A

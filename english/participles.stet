@@ -111,7 +111,7 @@ fn ends_in_subject(predicate: [Word], is_status: Bool) -> Bool {
   var at = predicate.size - 2
   if not (is_pronoun or last.is_label()) {
     at = predicate.find_last_where(word => not lexicon.is_content(word.key)) else return false
-    if predicate[at + 1..].any(word => is_past(word.key)) { return false }
+    if predicate[at + 1..].any(word => lexicon.is_past(word.key)) { return false }
     if lexicon.begins_noun_phrase(predicate[at].key) { at -= 1 }
   }
 
@@ -123,8 +123,6 @@ fn ends_in_subject(predicate: [Word], is_status: Bool) -> Bool {
   if (is_status and not is_pronoun) or key_at(predicate, at - 1) == "looking" { return false }
   clause_openers.has(opener) or is_object(predicate, at)
 }
-
-fn is_past(key: Str) -> Bool { lexicon.is_participle(key) or verbs.has_form(key, :past) }
 
 // Tells "car" in "driving the car" from the last words of "going to drive" and "picking up".
 fn is_object(predicate: [Word], at: Int) -> Bool {

@@ -68,15 +68,17 @@ fn lead_in(answer: [Word], verb: Str) -> Str? {
   // The noun is "Hotel" in "the Grand Hotel, Lima", and "room" in "room 12".
   end = answer.find_where(word => word.key == "," or lexicon.prepositions.has(word.key))
     else answer.size
-  noun = key_at(answer, if key_at(answer, end - 1).get(0) is some('0'..='9') { 0 } else { end - 1 })
-  is_address = first.get(0) is some('0'..='9') and answer.size > 1 and noun != "floor"
+  noun = key_at(answer, if words.is_figure(key_at(answer, end - 1)) { 0 } else { end - 1 })
+  is_address = words.is_figure(first) and answer.size > 1 and noun != "floor"
   if is_address or take_at.has(noun) { return "at" }
   if take_on.has(noun) { return "on" }
   if take_in.has(noun) { return "in" }
 
   // What's left is a name, such as "Lima" or "the Netherlands", or a noun that isn't listed.
   name = answer.get(if first == "the" { 1 } else { 0 }) else return none
-  if name.is_figure() or lexicon.is_determiner(name.key) or business_verbs.has(verb) { return none }
+  if words.is_figure(name.key) or lexicon.is_determiner(name.key) or business_verbs.has(verb) {
+    return none
+  }
 
   // A transcript may have no capitals, and then only the question says that it's a name.
   if name.is_label() or (first != "the" and verb is "live" | "reside" | "grow") {

@@ -82,7 +82,7 @@ pub table retold_as(party: Party, person: Person) -> Party? {
 
 // Whom a word speaks of, even if it has marks in it, as "you/your" and "(my" do.
 pub fn parties_in(word: Word) -> List<Party> {
-  key = unicode.trim_where(word.key, c => not (unicode.is_letter(c) or unicode.is_digit(c)))
+  key = unicode.trim_where(word.key, c => not words.is_letter_or_digit(c))
 
   // An address speaks of no one, even if it's "example.com/me".
   if key.has('.') or key.has('@') { return [] }

@@ -85,7 +85,8 @@ fn closing_measure(phrase: [Word]) -> Size? {
   if not (is_noun or lexicon.demonstratives.has(noun.key)) { return none }
 
   // The first figure is the noun's in "is flight 123 two hours late".
-  is_numbered = phrase[noun_at + 1].is_figure() and amounts.is_number(key_at(phrase, noun_at + 2))
+  is_numbered =
+    words.is_figure(phrase[noun_at + 1].key) and amounts.is_number(key_at(phrase, noun_at + 2))
   noun_at + if is_numbered { 2 } else { 1 }
 }
 

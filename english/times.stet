@@ -73,7 +73,7 @@ fn is_clock_time(answer: [Word]) -> Bool {
   hour = answer.find_where(word => not amounts.is_number(word.key)) else answer.size
   if hour > 0 and clock_words.has(key_at(answer, hour)) { return true }
   if first is "half" | "quarter" { return key_at(answer, 1) is "past" | "to" }
-  first.get(0) is some('0'..='9')
+  words.is_figure(first)
     and not is_numeric_date(first)
     and (first.has(':') or clock_words.has(first.trim_start_chars(figure_chars)))
 }

@@ -33,15 +33,23 @@ pub fn Word.is_label(self) -> Bool {
   @text.chars.first() is some(c) and (unicode.is_upper(c) or c.is_digit())
 }
 
-pub fn Word.is_figure(self) -> Bool { @key.get(0) is some('0'..='9') }
+// Whether a word begins with a digit, as "12", "2nd" and "5pm" do.
+pub fn is_figure(key: Str) -> Bool { key.get(0) is some('0'..='9') }
+
+pub fn is_letter_or_digit(c: Char) -> Bool { unicode.is_letter(c) or unicode.is_digit(c) }
+
+// Cuts a text into its rows of the characters that pass a test, and drops whatever is between them.
+pub fn parts_of(text: Str, is_inside: fn(Char) -> Bool) -> List<Str> {
+  var parts = unicode.split_where(text, c => not is_inside(c))
+  parts.retain(part => not part.is_empty())
+  parts
+}
 
 // Tests each row of letters and digits in a word, in lower case, such as the two in "Any/all".
 pub fn Word.has_part(self, matches: fn(Str) -> Bool) -> Bool {
   // Most words are one such row already, and are quicker to test as they are.
   if @key.bytes.all(byte => byte is 'a'..='z') { return matches(@key) }
-  unicode
-    .split_where(@key.lower_ascii(), c => not (unicode.is_letter(c) or unicode.is_digit(c)))
-    .any(part => matches(part))
+  parts_of(@key.lower_ascii(), is_letter_or_digit).any(part => matches(part))
 }
 
 // Whether a word is this one, or ends in it after a mark, as "nut-free" ends in "free".
@@ -110,15 +118,6 @@ pub fn join(words: [Word]) -> Text {
   }
 
   text
-}
-
-// Returns each row of letters as a word, so that "so,how" is two.
-pub fn without_punctuation(phrase: [Word]) -> List<Word> {
-  text = join(phrase)
-  unicode
-    .split_where(text, c => not unicode.is_letter(c))
-    .filter(part => not part.is_empty())
-    .map(part => Word(part))
 }
 
 // Returns the words of a question, with contractions such as "what's" spelled out. Returns none if
