@@ -119,10 +119,10 @@ fn is_finite_verb(question: [Word], at: Size, is_first: Bool, has_auxiliary: Boo
   key = question[at].key
   before = question[at - 1].key
   if lexicon.is_determiner(before) or lexicon.prepositions.has(before) { return false }
-  is_past = verbs.has_form(key, :past) or (key.ends_with("ed") and lexicon.is_participle(key))
+  shows_past = verbs.has_form(key, :past) or (key.ends_with("ed") and lexicon.is_participle(key))
   is_present = verbs.has_form(key, :third_singular) or (not is_first and verbs.has_form(key, :base))
-  if before == "who" { return is_past or is_present }
-  if has_auxiliary or not (is_past or is_present) { return false }
+  if before == "who" { return shows_past or is_present }
+  if has_auxiliary or not (shows_past or is_present) { return false }
   next = key_at(question, at + 1)
   not lexicon.is_content(next) or not (is_first or verbs.find_any(next) is not none)
 }

@@ -77,7 +77,7 @@ const length_units = set_of("""
   metres mile miles mm px yard yards
   """)
 
-const figure_chars = ascii_set("0123456789.,")
+const number_chars = ascii_set("0123456789.,")
 
 // Whether an answer that begins with a quantity ends in a unit of this adjective.
 fn is_measure_of(adjective: Str, answer: [Word]) -> Bool {
@@ -93,7 +93,7 @@ fn is_measure_of(adjective: Str, answer: [Word]) -> Bool {
     or words.is_figure(last)
     or amounts.quantity_size(measure) == measure.size - if before == "of" { 2 } else { 1 }
   if not is_counted { return false }
-  unit = last.trim_chars(figure_chars)
+  unit = last.trim_chars(number_chars)
   is_time = amounts.is_time_unit(unit) or other_time_units.has(unit)
   if spans.has(adjective) { return is_time }
 

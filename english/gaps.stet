@@ -66,7 +66,7 @@ pub const strandable = set_of("about at by for from in into like of on through t
 // The "in" or "on" after one of these may need no object, as in "what time do you check in".
 const phrasal_verbs = set_of("check come get log move sign turn")
 
-pub fn ends_in_particle(clause: Clause) -> Bool {
+pub fn ends_in_phrasal_verb(clause: Clause) -> Bool {
   end = clause.main_size()
   key_at(clause.rest, end - 1) is "in" | "on"
     and verbs.find_any(key_at(clause.rest, main_verb(clause))) is some(verb)

@@ -31,8 +31,8 @@ const introducers = set_of("""
 
 // These take an object and then a participle, as in "getting the car repaired". The second set more
 // often takes just an object, as in "making the claim".
-const causatives = set_of("get getting have having keep keeping need needing want wanting")
-const occasional_causatives = set_of("leave leaving make making")
+const take_participle = set_of("get getting have having keep keeping need needing want wanting")
+const may_take_participle = set_of("leave leaving make making")
 
 // The phrase is the words after a form of "be", of which `size` were found to be the subject.
 pub fn closes_second_predicate(phrase: [Word], size: Size) -> Bool {
@@ -73,7 +73,7 @@ fn is_apart(participle: Str, predicate: [Word], subject: Subject) -> Bool {
   if predicate.size == 1 { return is_action and is_asked_of_subject }
 
   has_pronoun = lexicon.object_pronouns.has(last.key)
-  if predicate.any(word => causatives.has(word.key)) {
+  if predicate.any(word => take_participle.has(word.key)) {
     return not has_pronoun and (is_asked_of_subject or (is_action and subject == :vague))
   }
 
@@ -82,7 +82,7 @@ fn is_apart(participle: Str, predicate: [Word], subject: Subject) -> Bool {
     return is_status or (key_at(predicate, 1) == "by" and last.is_label())
   }
 
-  if predicate.any(word => occasional_causatives.has(word.key)) {
+  if predicate.any(word => may_take_participle.has(word.key)) {
     if has_pronoun or descriptions.has(participle) { return false }
     return is_status or subject != :definite
   }

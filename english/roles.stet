@@ -7,7 +7,7 @@ import ./verbs
 import ./words { Word, key_at, set_of }
 
 // These take an object and then a bare verb, as in "help you pack".
-const causatives = set_of("help helped helping helps let lets letting made make makes making")
+const take_bare_verb = set_of("help helped helping helps let lets letting made make makes making")
 
 // These are followed by a clause with no "that", as in "think you paid".
 const reporting_words = set_of("""
@@ -26,7 +26,7 @@ pub fn of_you(phrase: [Word], at: Size) -> Role? {
   before = key_at(phrase, at - 1)
   next = key_at(phrase, lexicon.after_adverbs(phrase, at + 1))
   if before is "and" | "or" or key_at(phrase, at + 1) is "both" | "all" | "two" { return none }
-  if causatives.has(before) { return :object }
+  if take_bare_verb.has(before) { return :object }
   opens_clause = reporting_words.has(before)
     or lexicon.subordinators.has(before)
     or lexicon.question_words.has(before)

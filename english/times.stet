@@ -75,10 +75,10 @@ fn is_clock_time(answer: [Word]) -> Bool {
   if first is "half" | "quarter" { return key_at(answer, 1) is "past" | "to" }
   words.is_figure(first)
     and not is_numeric_date(first)
-    and (first.has(':') or clock_words.has(first.trim_start_chars(figure_chars)))
+    and (first.has(':') or clock_words.has(first.trim_start_chars(hour_chars)))
 }
 
-const figure_chars = ascii_set("0123456789.")
+const hour_chars = ascii_set("0123456789.")
 const date_separators = ascii_set("-/.")
 
 const ordinal_words = set_of("""
@@ -131,7 +131,7 @@ fn ends_in_particle(ask: Ask, clause: Clause) -> Bool {
   match key_at(clause.rest, end - 1) {
     "in" if unit is not "month" | "year" => true
     "on" if unit is not "day" | "days" | "date" => true
-    else => gaps.ends_in_particle(clause)
+    else => gaps.ends_in_phrasal_verb(clause)
   }
 }
 
