@@ -1,4 +1,4 @@
-import ./helpers { choices, counted_nouns, said }
+import ./helpers { counted_nouns, list_of, said }
 
 test "the spec's example" {
   expect said("how many rooms do you need", "three") == "you need three rooms"
@@ -103,11 +103,11 @@ test "a count of one gets a real singular" {
 test "a counted noun agrees with each way of saying a number" {
   (singular, plural) = counted_nouns[each(0..counted_nouns.size)].cut(' ')
   question = "how many {plural else ""} do you have"
-  for number in choices("one|1|just one|at least one|one more|just 1 more") {
+  for number in list_of("one|1|just one|at least one|one more|just 1 more") {
     expect said(question, number) == "you have {number} {singular}"
   }
 
-  for number in choices("two|0|twenty one|two more|one or two|one or more|a few more") {
+  for number in list_of("two|0|twenty one|two more|one or two|one or more|a few more") {
     expect said(question, number) == "you have {number} {plural else ""}"
   }
 }

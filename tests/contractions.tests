@@ -1,9 +1,9 @@
 // A question word's "'s" may stand for "is" or "has". The question that's spelled out says what's
 // right.
 
-import ./helpers { choices, persons, said }
+import ./helpers { list_of, persons, said }
 
-const subjects = choices("he|she|Ann|your son|the driver")
+const subjects = list_of("he|she|Ann|your son|the driver")
 
 // Each has a _ where the subject goes, and then an answer.
 const with_has: List<(Text, Text)> = [

@@ -2,10 +2,10 @@
 
 import fullsentence { Person, Sentence, restate }
 import random
-import ./helpers { choices, chose, persons, said }
+import ./helpers { chose, list_of, persons, said }
 
 test "a yes to a declaration isn't read back as a yes to some of it" {
-  for question in choices("""
+  for question in list_of("""
     Are you free from any infectious disease?|Is the food free of anything harmful?
     |Do you deny any wrongdoing?|Do you guarantee to pay for any damage?
     |Do you commit to paying for any damage?|Do you release us from any claims?
@@ -42,19 +42,19 @@ test "a choice in a declaration falls back where its yes or its no would" {
 }
 
 // Each has a _ where an "any" or a "some" can go.
-const freedoms = choices("""
+const freedoms = list_of("""
   are you free from _|is the food free of _|ARE YOU FREE OF _|are you drug-free of _
   |have you been free from pain and from _ since then|is the free of charge bus taking _
   |do you confirm that you are free of _
   """)
 
-const declarations = choices("""
+const declarations = list_of("""
   do you deny _|do you admit/deny _|do you release us from _|do you guarantee to pay for _
   |do you pledge to report _|do you swear to report _|do you commit to paying for _
   |does the guarantee cover _|is the release of _ allowed|do you DENY that you took _
   """)
 
-const any_phrases = choices("any fault|anyone|anybody|anything|anywhere|ANY fault")
+const any_phrases = list_of("any fault|anyone|anybody|anything|anywhere|ANY fault")
 
 // What a question gives with a plain noun for its _, but with this phrase in the noun's place.
 fn told_with(pattern: Str, phrase: Str, answer: Str, person: Person) -> Text {
@@ -69,7 +69,7 @@ test "a yes to a declaration keeps its terms, or falls back" {
       expect said(pattern.replace("_", phrase), "yes", person) is none
     }
 
-    for phrase in choices("some fault|something|anytime|anyone's fault") {
+    for phrase in list_of("some fault|something|anytime|anyone's fault") {
       expect said(pattern.replace("_", phrase), "yes", person)
         == told_with(pattern, phrase, "yes", person)
     }
@@ -82,8 +82,8 @@ test "a yes to a declaration keeps its terms, or falls back" {
 
 test "a no has no \"any\" after \"free from\" or \"free of\", but may in another declaration" {
   person = persons[each(0..persons.size)]
-  for phrase in any_phrases + choices("anytime|anyone's fault") {
-    for pattern in freedoms + choices("are you free from pain without _") {
+  for phrase in any_phrases + list_of("anytime|anyone's fault") {
+    for pattern in freedoms + list_of("are you free from pain without _") {
       expect said(pattern.replace("_", phrase), "no", person) is none
     }
 
@@ -102,7 +102,7 @@ test "a no has no \"any\" after \"free from\" or \"free of\", but may in another
 }
 
 test "only those spellings count, and only before the \"any\"" {
-  for pattern in choices("""
+  for pattern in list_of("""
     have you denied _|have you released _|have you committed to _|did you commit _
     |are you free for _|are you free, of course, for _|are you carefree of _
     |do you buy eggs free-range from _|do you have _ free of charge|do you have _ to deny
@@ -114,16 +114,16 @@ test "only those spellings count, and only before the \"any\"" {
   }
 }
 
-const openings = choices("will|would|must|do|does|did|is|are|have")
-const subjects = choices("you|you|you|there|this|the food|the guarantee|the release|anyone")
-const vocabulary = choices("""
+const openings = list_of("will|would|must|do|does|did|is|are|have")
+const subjects = list_of("you|you|you|there|this|the food|the guarantee|the release|anyone")
+const vocabulary = list_of("""
   free from|free of|free|deny|release|guarantee|pledge|swear|commit to|commit|any|any|anyone|anything
   |some|some|something|be|to|of|pay|fault|harmful|agree|at all|ever|if|without|that|,
   """)
 
 // What follows the first of these openers in a question.
 fn after(question: Str, openers: Str) -> Str {
-  at = choices(openers).filter_map(opener => question.find_bytes(" {opener} ")).min() else return ""
+  at = list_of(openers).filter_map(opener => question.find_bytes(" {opener} ")).min() else return ""
   question[at..]
 }
 

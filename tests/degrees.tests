@@ -1,4 +1,4 @@
-import ./helpers { choices, said }
+import ./helpers { list_of, said }
 
 fn he(question: Str, answer: Str) -> Text? { said(question, answer, :third(:he)) }
 
@@ -65,12 +65,12 @@ test "an adjective isn't added to an answer that's no measure of it" {
   expect said("How old is your son?", "5 and a half") == "Your son is 5 and a half."
 }
 
-const ages = choices("two years|6 months|a week|18mo|3 yrs|2 years and 3 months|about ten days")
-const delays = choices("ten minutes|an hour|20 mins|half an hour|2hrs")
-const lengths = choices("six feet|180cm|1.8 m|5'11|5 feet 2 inches|a metre|two miles")
+const ages = list_of("two years|6 months|a week|18mo|3 yrs|2 years and 3 months|about ten days")
+const delays = list_of("ten minutes|an hour|20 mins|half an hour|2hrs")
+const lengths = list_of("six feet|180cm|1.8 m|5'11|5 feet 2 inches|a metre|two miles")
 
 const others =
-  choices("9pm|9 am|30s|30 next week|30 years of age|a secret|102 degrees|$5|2 o'clock")
+  list_of("9pm|9 am|30s|30 next week|30 years of age|a secret|102 degrees|$5|2 o'clock")
 
 test "a measure gets the adjective only if its unit is one of that adjective's" {
   (adjective, measures) = each(

@@ -1,7 +1,7 @@
 // A finished sentence has a capital and a full stop, however its question was written.
 
 import fullsentence { Kind, Person, Sentence, restate, restate_choice }
-import ./helpers { choices }
+import ./helpers { list_of }
 
 fn finished(question: Str, answer: Str?, person: Person = :second) -> (Kind, Text) {
   sentence = restate(question, answer, person, is_finished: true)
@@ -14,7 +14,7 @@ fn finished_choice(
   answer: Str?,
   person: Person = :second,
 ) -> (Kind, Text) {
-  sentence = restate_choice(question, choices(options), answer, person, is_finished: true)
+  sentence = restate_choice(question, list_of(options), answer, person, is_finished: true)
   (sentence.kind, sentence.text)
 }
 

@@ -10,9 +10,11 @@ pub fn said(question: Str, answer: Str, person: Person = :second) -> Text? {
   none
 }
 
-pub fn choices(list: Str) -> List<Text> { list.split('|').map(choice => Text(choice.trim())) }
+// The items of a text such as "tea|green tea".
+pub fn list_of(text: Str) -> List<Text> { text.split('|').map(item => Text(item.trim())) }
 
-// The same for a choice, whose options are parted by "|". A sentence has to be of the given kind.
+// The same as `said` for a choice, whose options are parted by "|". A sentence has to be of the
+// given kind.
 pub fn chose(
   question: Str,
   options: Str,
@@ -20,7 +22,7 @@ pub fn chose(
   person: Person = :second,
   kind: Kind = :statement,
 ) -> Text? {
-  sentence = restate_choice(question, choices(options), answer, person)
+  sentence = restate_choice(question, list_of(options), answer, person)
   if sentence.kind == kind { return sentence.text }
   expect sentence.kind == :fallback and sentence.text == "{question} {answer}"
   none
@@ -44,12 +46,12 @@ pub fn finished_form(plain: Sentence, wording: Str) -> Sentence {
     )
   }
 
-  if not choices(`.|!|."|!"`).any(ending => text.ends_with(ending)) { text.add(".") }
+  if not list_of(`.|!|."|!"`).any(ending => text.ends_with(ending)) { text.add(".") }
   Sentence { text, kind: plain.kind }
 }
 
 // Each is a singular and its plural, spelled out apart from the code's rules.
-pub const counted_nouns = choices("""
+pub const counted_nouns = list_of("""
   adult adults|child children|grandchild grandchildren|stepchild stepchildren|person people
   |salesperson salespeople|man men|woman women|policeman policemen|specimen specimens|mouse mice
   |goose geese|tooth teeth|foot feet|wife wives|midwife midwives|knife knives|leaf leaves

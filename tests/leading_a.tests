@@ -1,7 +1,7 @@
 // Options whose leading "a" may be a letter, and not an article that an answer can leave out.
 
 import random
-import ./helpers { choices, chose, persons }
+import ./helpers { chose, list_of, persons }
 
 const group = "Is your blood group A negative or O negative?"
 
@@ -22,11 +22,11 @@ test "an answer still picks with its letter, or without an article" {
 }
 
 // Each option is a first word and an ending.
-const first_words = choices("A|a|A|an|the|O|AB")
-const endings = choices("negative|positive|rhesus null")
+const first_words = list_of("A|a|A|an|the|O|AB")
+const endings = list_of("negative|positive|rhesus null")
 
 // Each has a _ where it lists its options, if it does.
-const questions = choices("Do you have _?|Which do you have, _?|Which do you have?")
+const questions = list_of("Do you have _?|Which do you have, _?|Which do you have?")
 
 fn is_article(word: Str) -> Bool { word is "A" | "a" | "an" | "the" }
 
@@ -51,7 +51,7 @@ test "an answer that lacks its option's \"a\" is read back only if it fits no ot
         continue
       }
 
-      named.push(choices("{ending}|{ending.upper_ascii()}|the {ending}")[rng.below(3)])
+      named.push(list_of("{ending}|{ending.upper_ascii()}|the {ending}")[rng.below(3)])
       has_rival = options.count(((_, other)) => other == ending) > 1
       if first is "A" | "a" and has_rival { fits_another = true }
     }

@@ -1,7 +1,7 @@
 // Yes-or-no questions that list more than their options, as when a dish has run out.
 
 import random
-import ./helpers { choices, chose, persons, said }
+import ./helpers { chose, list_of, persons, said }
 
 const dishes = "Do you want beef, chicken or fish?"
 
@@ -17,8 +17,8 @@ test "a comma inside the list, or before a closing \"please\", doesn't count" {
   expect chose("Do you want tea or coffee, please?", "tea|coffee", "tea", :first) == "I want tea."
 }
 
-const menu = choices("steak|salad|soup|omelette|fish pie")
-const questions = choices("""
+const menu = list_of("steak|salad|soup|omelette|fish pie")
+const questions = list_of("""
   Do you want _?|did you order _|Would you like _ today?|Can we bring you _, please?
   |Is there _ please?
   """)
@@ -51,7 +51,7 @@ test "a sentence names no dish that I didn't pick, wherever the options stand in
     expect (told is not none) == (options.size == listed.size)
     if told is some(text) { expect menu.filter(dish => text.contains(dish)) == [pick] }
     if options.size < listed.size {
-      for answer in choices("both|all|{options.join(" and ")}") {
+      for answer in list_of("both|all|{options.join(" and ")}") {
         expect chose(question, offered, answer, person) is none
       }
     }

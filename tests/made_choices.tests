@@ -2,7 +2,7 @@
 
 import fullsentence { Person, restate, restate_choice }
 import random
-import ./helpers { choices, chose, finished_form, persons, said }
+import ./helpers { chose, finished_form, list_of, persons, said }
 
 // The model's words are in lower case, and a comma or a stop is a word.
 fn without_article(words: [Text]) -> [Text] {
@@ -39,8 +39,8 @@ fn nth_phrase(vocabulary: [Text], n: Int) -> List<Text> {
 }
 
 test "of all answers of up to five words, just those that were offered are read back" {
-  options = choices("a pie|fish|fish and chips|chips and pie")
-  vocabulary = choices("pie|fish|chips|and|,|the|or")
+  options = list_of("a pie|fish|fish and chips|chips and pie")
+  vocabulary = list_of("pie|fish|chips|and|,|the|or")
   question = each("Do you want a pie, fish, fish and chips or chips and pie?", "What do you want?")
   for n in 1..=19_607 {
     phrase = nth_phrase(vocabulary, n)
@@ -52,9 +52,9 @@ test "of all answers of up to five words, just those that were offered are read 
 }
 
 // No option has another in it, or is in one of the questions.
-const menu = choices("milk|green tea|coffee|fish and chips|Earl Grey|crème brûlée|2 eggs|jam")
+const menu = list_of("milk|green tea|coffee|fish and chips|Earl Grey|crème brûlée|2 eggs|jam")
 
-const questions = choices("""
+const questions = list_of("""
   Would you like _?|Do you want _ with your lunch?|did you order _|Have you ever had any _?
   |Does your son want _ today?|Can we bring you _, please?|Is there _ in your room?|Must you have _?
   |Is your order _?|Can you take any _?|Do you know his _?|Are you allergic to _?|Do you still buy _?
@@ -105,7 +105,7 @@ test "a statement has just the options that were named, and is worded as a yes" 
 
 test "an answer with anything that wasn't offered falls back" (seed: u32) {
   var rng = random.new(seed)
-  for pattern in questions + choices("What do you want, _?|What do you want?") {
+  for pattern in questions + list_of("What do you want, _?|What do you want?") {
     options = some_of(edit rng, menu[1..], 2)
     var named = some_of(edit rng, options, 0)
     named.insert(
@@ -133,13 +133,13 @@ test "\"all\" is a yes to every option, and \"none\" is a no" (seed: u32) {
 
 test "a finished choice is the plain one, with a capital and a stop" (seed: u32) {
   var rng = random.new(seed)
-  for pattern in questions + choices("Is _ better?|What do you want, _?|What is best?") {
+  for pattern in questions + list_of("Is _ better?|What do you want, _?|What is best?") {
     options = some_of(edit rng, menu, 2)
     lower = pattern.lower_ascii().replace("_", listed(edit rng, options, "or"))
     question = lower.trim_suffix("?")
     person = persons[rng.below(persons.size)]
     several = listed(edit rng, some_of(edit rng, options, 1), "and")
-    for answer in choices("{options[0]}|{several}|both|all|none|no|yes|water|") {
+    for answer in list_of("{options[0]}|{several}|both|all|none|no|yes|water|") {
       expect restate_choice(question, options, answer, person, is_finished: true)
         == finished_form(restate_choice(question, options, answer, person), answer)
     }

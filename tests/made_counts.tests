@@ -1,23 +1,23 @@
 // Tries a pick of one on questions that are made from parts, whose right statement is known.
 
 import random
-import ./helpers { choices, chose, counted_nouns, persons, said }
+import ./helpers { chose, counted_nouns, list_of, persons, said }
 
 // A number in these counts its noun, and no verb has to agree with it.
-const counting = choices("""
+const counting = list_of("""
   Do you need _|Did your son buy _|Have you ever had _|Have you _|Are you bringing _|Will it be _
   |Is it _|Are you paying for _|Can we send you _|Did you give them _|Would you like to order _
   |Will you pick up _|Do you know if it was _|Will you stay there with _|DO YOU NEED _
   """)
 
 // In these it may be a name, or its noun is a verb's subject.
-const doubtful = choices("""
+const doubtful = list_of("""
   Do you have type _|Do you want the _|Do you need only _|Do you need at least _|Are _|Do _
   |Are there _|Will there be _|Is there room for _|Do you think there are _|Do you know if _
   """)
 
 // None of these has a plural before its first small word.
-const endings = choices("""
+const endings = list_of("""
   | today| upstairs| for your guests| of ours| each| that we sell| when it rains| and towels
   |, please| sometimes
   """)
@@ -61,11 +61,11 @@ test "it falls back before a plural, unless that's all that it can count" (seed:
   }
 }
 
-const plurals = choices("""
+const plurals = list_of("""
   beds|children|COPIES|people|books|cans|mines|years'|years’|beds/cots|beds/cot|beds*|sons-in-law
   """)
 
-const other_words = choices("""
+const other_words = list_of("""
   you|it|there|we|her|your|the|a|any|for|of|to|and|that|if|,|ever|be|are|have|need|book|think|coming
   |booked|room|type|double|ready|today
   """)
@@ -79,7 +79,7 @@ fn some_words(edit rng: random.Rng, most: Int) -> Text {
 
 test "whatever the question, my one is said as I said it, and no plural follows it" (seed: u32) {
   var rng = random.new(seed)
-  for opening in choices("Do|Do you|Does Ann|Did we|Is|Are|Are you|Are there|Have you|Can you") {
+  for opening in list_of("Do|Do you|Does Ann|Did we|Is|Are|Are you|Are there|Have you|Can you") {
     for plural in plurals {
       (list, options, one) = lists[rng.below(lists.size)]
       question = "{opening}{some_words(edit rng, 3)} {list} {plural}{some_words(edit rng, 3)}?"

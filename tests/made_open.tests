@@ -1,6 +1,6 @@
 // Word order, tense and person in open questions, for every combination of known parts.
 
-import ./helpers { choices, said }
+import ./helpers { list_of, said }
 import ./parts { Predicate, mistakes, tenses }
 
 // A question's opening, its verb's forms, the words after the verb, an answer, and then what the
@@ -103,7 +103,7 @@ test "a verb keeps its \"in\" or \"on\" and its object, and the place follows th
 
 test "so it does after another verb, and before a closing time or clause" {
   (verb, preposition) = particle_verbs[each(0..particle_verbs.size)]
-  for object in choices("in your things|on the radio|in two|in it|on Ann's new coat") {
+  for object in list_of("in your things|on the radio|in two|in it|on Ann's new coat") {
     action = "{verb.cut(' ').0} {object}"
     for ending in ["", " today", " last week", " when it rains"] {
       for lead in ["", "want to ", "get to ", "choose to ", "usually "] {
@@ -136,12 +136,12 @@ test "an answer goes before a closing time, and never into a verb or its object"
   (opening, answer, told) =
     each(("how", "card", "by card"), ("where", "Lima", "in Lima"), ("what time", "noon", "at noon"))
   for word in ["last", "next", "each", "every"] {
-    for time in choices("week|Monday|summer|May|time|night|lunchtime|morning|two weeks|other day") {
+    for time in list_of("week|Monday|summer|May|time|night|lunchtime|morning|two weeks|other day") {
       expect said("{opening} will you pay {word} {time}", answer)
         == "you will pay {told} {word} {time}"
     }
 
-    for object in choices("{word} month's rent|{word} bill|Ann's {word} bill") {
+    for object in list_of("{word} month's rent|{word} bill|Ann's {word} bill") {
       expect said("{opening} will you pay {object}", answer) == "you will pay {object} {told}"
     }
   }

@@ -1,6 +1,6 @@
 // Tense, agreement and person where the subject is the answer, "anyone" or an inner clause's "you".
 
-import ./helpers { choices, persons, said }
+import ./helpers { list_of, persons, said }
 import ./parts { Number, conjugated, retold, subjects, tenses }
 
 // Each is a question's opening and its number, an answer, and the subject that they make and its
@@ -139,7 +139,7 @@ test "a question that asks for its subject keeps its other words in their order"
     ("how many of the guests", "two", "two of the guests", plural_rests),
     ("who", "Ann", "Ann", singular_rests),
     ("which guest", "Ann", "Ann", singular_rests),
-    ("what time", "5pm", "5pm", choices("is best|is best for you|was best today")),
+    ("what time", "5pm", "5pm", list_of("is best|is best for you|was best today")),
   )
   for rest in rests {
     for at, person in persons {
@@ -152,11 +152,11 @@ test "a question that asks for its subject keeps its other words in their order"
   }
 }
 
-const plural_rests = choices("""
+const plural_rests = list_of("""
   are children|are adults|were smokers|are vegetarian|are full time students|are ready
   |have a car parked here|have an account registered|will help pay
   """)
-const singular_rests = choices("""
+const singular_rests = list_of("""
   is best|is best for you|has a car parked outside|has a room booked|will help pay|can help clean
   """)
 
@@ -195,11 +195,11 @@ test "a noun that's spelled like a verb is still a phrase" {
 
 test "a verb agrees with its answer's number, however that's shown" {
   tense = tenses[each(0..tenses.size)]
-  several = choices("""
+  several = list_of("""
     three of us|2 of them|all of us|some of my friends|most of the guests|two of my sons|Parents
     |Children|My Parents|my Friends|Two Guests
     """)
-  single = choices("one of us|one of my sons|James|my friend James|all of it|some of the food|Ann")
+  single = list_of("one of us|one of my sons|James|my friend James|all of it|some of the food|Ann")
   for (answers, number) in [(several, Number.like_they), (single, Number.like_she)] {
     for answer in answers {
       verb = "drive drives drove driven driving"

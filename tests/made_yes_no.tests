@@ -1,6 +1,6 @@
 // Word order, tense and person in yes-or-no questions, for every combination of known parts.
 
-import ./helpers { choices, said }
+import ./helpers { list_of, said }
 import ./parts { Predicate, mistakes, tenses }
 
 fn predicate(verb: Str, rest: Str) -> Predicate { Predicate { verb, asked: rest, told: rest } }
@@ -32,7 +32,7 @@ test "a yes or a no keeps the subject, the tense and the rest" {
 
 test "a measure goes with its adjective, and not with the subject" {
   hedge = each("", "over", "under", "at least", "more than", "about")
-  for measure in choices("""
+  for measure in list_of("""
     18 years old|one year old|twenty one years old|6 feet tall|two hours late|20 weeks pregnant
     """) {
     said_of = predicate("", "{hedge} {measure}".trim())

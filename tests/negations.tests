@@ -1,20 +1,20 @@
 // Which words make a question or an answer negative. The list here is kept apart from the code's.
 
 import fullsentence { Sentence, restate }
-import ./helpers { choices, persons, said }
+import ./helpers { list_of, persons, said }
 
-const plain_negations = choices("""
+const plain_negations = list_of("""
   no|not|never|none|nobody|nothing|nowhere|neither|nor|cannot|hardly|scarcely|barely|noone
   """)
 
-const contractions = choices("""
+const contractions = list_of("""
   ain't|aren't|can't|couldn't|didn't|doesn't|don't|hadn't|hasn't|haven't|isn't|mustn't|shouldn't
   |wasn't|weren't|won't|wouldn't|daren't|mightn't|needn't|oughtn't|shan't
   """)
 
 // Keyboards differ in their apostrophes, and a transcript may leave them out.
 const negations = plain_negations
-  + choices("nobody's|nothing’s|nobody'll|none've")
+  + list_of("nobody's|nothing’s|nobody'll|none've")
   + ["'", "’", "‘", "ʼ", "´", "`", ""].flat_map(
     mark => contractions.map(word => word.replace("'", mark))
   )
@@ -81,7 +81,7 @@ test "a negative answer to an open question falls back wherever a no would say t
     expect (said(question, answer) is not none) == is_safe
   }
 
-  for subject in choices("everyone|everybody|every guest|all guests|each guest|anyone") {
+  for subject in list_of("everyone|everybody|every guest|all guests|each guest|anyone") {
     expect said("how often {modal} {subject} come", "never") is none
     expect said("how often {modal} {subject} come", "often") is not none
   }

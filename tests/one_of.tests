@@ -1,10 +1,10 @@
 // A no to a question about "a parent" or "one of your parents", which is said of them all.
 
 import random
-import ./helpers { choices, chose, persons, said }
+import ./helpers { chose, list_of, persons, said }
 
 test "a no isn't read back as if it were about just one" {
-  for question in choices("""
+  for question in list_of("""
     Has one of your parents had cancer?|Have two of your relatives had cancer?
     |Have 2 drivers had an accident?|Does a family member have diabetes?
     """) {
@@ -22,22 +22,22 @@ test "a yes is still read back, and so is a no that's said of them all" {
     == "A family member has diabetes."
 }
 
-const with_article = choices("a guest|an adult|A guest|AN adult|a few guests|a dozen guests")
-const with_number = choices("""
+const with_article = list_of("a guest|an adult|A guest|AN adult|a few guests|a dozen guests")
+const with_number = list_of("""
   one guest|One of the guests|two guests|twenty-one guests|twenty one guests|2 guests|1,500 guests
   |2.5 guests|2-3 guests|2+ guests|50% of the guests|two-thirds of the guests|one/both of the guests
   """)
 
 // These only look like an article or a number, or have one later.
-const definite = choices("the two guests|guest 2|one-way travel|2nd class|24-hour care|Ann")
+const definite = list_of("the two guests|guest 2|one-way travel|2nd class|24-hour care|Ann")
 
 // Each has a _ for its subject.
-const patterns = choices("""
+const patterns = list_of("""
   has _ paid|had _ ever paid|did _ arrive|will _ arrive|can _ arrive|must _ arrive|was _ ready
   |was _ needed today|has _ needed help
   """)
 
-const needs = choices("was _ needed|was _ required?|will _ be REQUIRED|was _ needed, please")
+const needs = list_of("was _ needed|was _ required?|will _ be REQUIRED|was _ needed, please")
 
 test "a no falls back where the subject begins with an article or a number, and a yes doesn't" {
   person = persons[each(0..persons.size)]
@@ -54,8 +54,8 @@ test "a no falls back where the subject begins with an article or a number, and 
   }
 }
 
-const openings = choices("can|will|must|do|does|did|is|are|has|have")
-const vocabulary = choices("""
+const openings = list_of("can|will|must|do|does|did|is|are|has|have")
+const vocabulary = list_of("""
   smoke or drink|smoke or drink|ever|still|be|been|have|had|any|some|ill|needed|required|of|you|if
   """)
 

@@ -2,7 +2,7 @@
 // is known without any of the package's grammar.
 
 import fullsentence { Person }
-import ./helpers { choices, persons, said }
+import ./helpers { list_of, persons, said }
 
 // Which of a verb's forms a subject takes.
 pub type Number = like_i | like_she | like_they
@@ -97,7 +97,7 @@ pub fn conjugated(pattern: Str, number: Number, verb: Str) -> Text {
 
 // Each row has a word as each of `persons` says it, so a question has its second. "You" is an
 // object here.
-const pronouns = choices("""
+const pronouns = list_of("""
   my your their his her|me you them him her|mine yours theirs his hers|your our our our our
   |you us us us us
   """)

@@ -1,5 +1,5 @@
 import fullsentence { Pronoun, Sentence, restate }
-import ./helpers { choices, persons, said }
+import ./helpers { list_of, persons, said }
 
 fn first(question: Str) -> Text? { said(question, "yes", :first) }
 fn she(question: Str) -> Text? { said(question, "yes", :third(:she)) }
@@ -123,7 +123,7 @@ test "\"I\" is a numeral or the asker, whichever noun comes before it" {
 }
 
 test "\"us\", \"ME\" and \"mine\" are only swapped where they're the asker" {
-  for rest in choices("""
+  for rest in list_of("""
     have us citizenship|pay in us dollars|hold a valid us passport|live in Portland, ME|have ME
     |work in the coal mine|mine coal|own a big gold mine
     """) {
@@ -137,7 +137,7 @@ test "\"us\", \"ME\" and \"mine\" are only swapped where they're the asker" {
 }
 
 // Each has a _ where a pronoun can go.
-const marked = choices("_/Ann|Ann/_|Ann,_|_&Ann|_*|_…")
+const marked = list_of("_/Ann|Ann/_|Ann,_|_&Ann|_*|_…")
 
 test "a pronoun with a mark against it is never left in the wrong person" {
   pattern = marked[each(0..marked.size)]
@@ -201,17 +201,17 @@ test "a question with \"you\" falls back in just the person whose word it has" {
 
 test "no other word, and no answer, makes it fall back" {
   for person in persons {
-    for word in choices("him|them|hers|theirs|himself|the shed|this hero|heirs|HE1") {
+    for word in list_of("him|them|hers|theirs|himself|the shed|this hero|heirs|HE1") {
       expect said("Did you pay for {word}?", "yes", person) is not none
     }
 
-    for word in choices("he|she|they|his son|her son|their son") {
-      for rest in choices("your bill|yours|the young man") {
+    for word in list_of("he|she|they|his son|her son|their son") {
+      for rest in list_of("your bill|yours|the young man") {
         expect said("Did {word} pay {rest}?", "yes", person) is not none
       }
     }
 
-    for answer in choices("his son|her son|their son") {
+    for answer in list_of("his son|her son|their son") {
       expect said("Who did you pay?", answer, person) is not none
     }
   }
@@ -239,16 +239,16 @@ const in_capitals: List<(Text, Text)> = [
 test "in capitals, \"US\" falls back in just the first person, unless it has an article" {
   (pattern, answer) = in_capitals[each(0..in_capitals.size)]
   for person in persons {
-    for phrase in choices("US|US/ANN|US STAFF|US-BASED STAFF|A 2020 US AGENT") {
+    for phrase in list_of("US|US/ANN|US STAFF|US-BASED STAFF|A 2020 US AGENT") {
       expect (said(pattern.replace("_", phrase), answer, person) is none) == (person == :first)
     }
 
-    for phrase in choices("THE US|A US AGENT|A US-BASED AGENT|USERS|RUSS|U.S. STAFF") {
+    for phrase in list_of("THE US|A US AGENT|A US-BASED AGENT|USERS|RUSS|U.S. STAFF") {
       expect said(pattern.replace("_", phrase), answer, person)?.contains(phrase) == true
     }
 
     // One lower-case letter shows that the capitals of "US" were chosen.
-    for phrase in choices("US iPHONES|US CAFéS") {
+    for phrase in list_of("US iPHONES|US CAFéS") {
       expect said(pattern.replace("_", phrase), answer, person)?.contains(phrase) == true
     }
   }

@@ -1,7 +1,7 @@
 // Picks that speak of me or the asker, to a question that begins with a question word.
 
 import random
-import ./helpers { choices, chose, persons, said }
+import ./helpers { chose, list_of, persons, said }
 
 test "in the first person, my pick isn't read back as the other party's" {
   (question, options, answer) = each(
@@ -24,14 +24,14 @@ test "a pick is still read back where it's clear whose it is" {
 }
 
 // In the asker's words, these are for one of us, and in mine they'd be for the other.
-const for_either = choices("""
+const for_either = list_of("""
   you|yours|yourself|yourselves|your son|YOUR niece|we two|us|ours|ourselves|our staff|Ann/you
   |my/our agent|a friend of yours
   """)
 
 // Options that the question doesn't list may be in my words.
-const for_me = choices("I|me|mine|myself|my sister|MY aunt|a friend of mine")
-const for_neither = choices("Bo|his son|them|the US|type I|a coal mine|us citizens|me@example.com")
+const for_me = list_of("I|me|mine|myself|my sister|MY aunt|a friend of mine")
+const for_neither = list_of("Bo|his son|them|the US|type I|a coal mine|us citizens|me@example.com")
 
 test "a pick is never read back where it could be taken for the other party's" (seed: u32) {
   var rng = random.new(seed)
@@ -45,8 +45,8 @@ test "a pick is never read back where it could be taken for the other party's" (
     named = copy options[..1 + rng.below(2)]
     answer = named.join(" and ")
     rng.shuffle(edit options)
-    opening = choices("Who did you call|Who is it for|Who should we pay")[rng.below(3)]
-    closed = "{opening}{choices(",|:|?")[rng.below(3)]} {options.join(" or ")}?"
+    opening = list_of("Who did you call|Who is it for|Who should we pay")[rng.below(3)]
+    closed = "{opening}{list_of(",|:|?")[rng.below(3)]} {options.join(" or ")}?"
 
     // A "US" is in doubt where an option that's picked is spelled "us".
     has_either = named.any(option => for_either.has(option))

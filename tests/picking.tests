@@ -1,7 +1,7 @@
 // Which answers pick an option, tried on questions that don't list theirs.
 
 import fullsentence { Sentence, restate_choice }
-import ./helpers { choices, chose }
+import ./helpers { chose, list_of }
 
 fn wanted(options: Str, answer: Str) -> Text? { chose("What do you want?", options, answer) }
 
@@ -93,7 +93,7 @@ test "every answer falls back unless there are two options that can be told apar
 }
 
 test "a skip is still a skip, whatever the options" {
-  options = choices(each("tea|coffee", "tea", ""))
+  options = list_of(each("tea|coffee", "tea", ""))
   skipped = Sentence { text: "What do you want?", kind: :skipped }
   expect restate_choice(" What do you want? ", options, none) == skipped
   expect restate_choice("What do you want?", options, each("", " \n")) == skipped

@@ -1,4 +1,4 @@
-import ./helpers { choices, persons, said }
+import ./helpers { list_of, persons, said }
 
 fn yes(question: Str) -> Text? { said(question, "yes") }
 fn no(question: Str) -> Text? { said(question, "no") }
@@ -97,7 +97,7 @@ test "the terms that someone agrees to, or knows of, are never reworded" {
 }
 
 test "\"any\" becomes \"some\" where it asks whether there's some, and not where it says how much" {
-  for lead in choices("""
+  for lead in list_of("""
     are you aware of|do you know|did you understand|do you agree with|do you want to add
     |do you think that we made|do you have
     """) {
@@ -109,7 +109,7 @@ test "\"any\" becomes \"some\" where it asks whether there's some, and not where
   expect yes("Did you declare any goods you have?") == "You declared some goods you have."
   expect yes("Do you need any more?") == "You need some more."
   expect yes("Are there any more?") == "There are some more."
-  for question in choices("""
+  for question in list_of("""
     Are you any taller?|Is it any different?|Is it any use?|Do you feel any different?
     |Do you smoke any more?|Do you work there any more?
     """) {

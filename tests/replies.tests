@@ -1,10 +1,10 @@
 // Which answers are a yes or a no, as NOTES.md lists them.
 
 import fullsentence { Sentence, restate }
-import ./helpers { choices, said }
+import ./helpers { list_of, said }
 
-const yeses = choices("yes|yeah|yep|yup|y")
-const noes = choices("no|nope|nah|n")
+const yeses = list_of("yes|yeah|yep|yup|y")
+const noes = list_of("no|nope|nah|n")
 
 // The ways to write one word as a whole answer.
 fn spellings(word: Str) -> List<Text> {
@@ -40,7 +40,7 @@ test "a yes or a no is never the answer to an open question" {
 }
 
 test "an answer that passes over the question is neither a yes nor a no" {
-  for word in choices("""
+  for word in list_of("""
     pass|skip|skipped|next|later|n/a|na|idk|dunno|maybe|perhaps|depends|unsure|unknown|undecided
     |sorry|pardon|whatever|tbd|no comment|no answer|no idea|not sure|rather not say|-|?|.|please
     |thanks|thank you
@@ -52,7 +52,7 @@ test "an answer that passes over the question is neither a yes nor a no" {
 }
 
 test "nor is an answer that only resembles one" {
-  for answer in choices("""
+  for answer in list_of("""
     ye|yea|yess|yesterday|ok|okay|sure|true|1|not|none|never|now|nop|na|Noah|false|0|y/n|yes/no
     |yes no|no yes|yes?|no?|yes, no thanks|no, please do|no please stop|please no|nothanks|no thank
     """) {
@@ -62,7 +62,7 @@ test "nor is an answer that only resembles one" {
 
 test "a yes or a no with more after it falls back" {
   question = each("What do you want?", "Do you want tea?")
-  for word in choices("yes|yeah|yep|yup|no|nope|nah|Nope") {
+  for word in list_of("yes|yeah|yep|yup|no|nope|nah|Nope") {
     for more in [" tea", ", tea", ",tea", "; tea", ". Tea", "! Tea", " - tea"] {
       expect said(question, word + more) is none
     }
@@ -77,7 +77,7 @@ test "a lone letter inside an answer isn't a yes or a no" {
 test "an answer that evades an open question isn't put into a statement" {
   question = each("What is your name?", "Who is coming?", "Where do you live?", "How are you?")
   expect said(question, "Lima") is not none
-  for word in choices("""
+  for word in list_of("""
     depends|dunno|idk|maybe|n/a|na|pardon|pass|perhaps|skip|skipped|sorry|tba|tbd|undecided|unknown
     |unsure|what|whatever|whenever|wherever|um|uh|please|thanks|thank you
     """) {
@@ -103,10 +103,10 @@ test "nothing is said for someone who passes over a question, however it's put" 
   )
   expect said(question, answer) is not none
 
-  var passes = choices("next|next question|maybe later|ask me later|it depends|N.A.|who knows")
-  for start in choices("|just|I|I'll|I’d rather|let's|I want to|I prefer to|sorry,") {
-    for verb in choices("skip|pass|decline|refuse") {
-      for end in choices("|it|this|that one|this question|the question|on that|for now|to answer") {
+  var passes = list_of("next|next question|maybe later|ask me later|it depends|N.A.|who knows")
+  for start in list_of("|just|I|I'll|I’d rather|let's|I want to|I prefer to|sorry,") {
+    for verb in list_of("skip|pass|decline|refuse") {
+      for end in list_of("|it|this|that one|this question|the question|on that|for now|to answer") {
         passes.push("{start} {verb} {end}".trim())
       }
     }

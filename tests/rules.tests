@@ -2,7 +2,7 @@
 
 import fullsentence { Person, restate }
 import random
-import ./helpers { choices, finished_form, persons }
+import ./helpers { finished_form, list_of, persons }
 
 // Each row has a question's auxiliary and verb, and then what a yes and a no give for each person.
 const conjugations: List<(Text, Text, Text)> = [
@@ -218,17 +218,17 @@ test "a follow-up, a request or a prompt never ends up in a statement" {
   )
   expect restate("{first}?", answer).kind != :fallback
 
-  var endings = choices("y/n|Y/N|？|？ How often|！")
-  for link in choices("and|, and|,|but") {
-    for second in choices(
+  var endings = list_of("y/n|Y/N|？|？ How often|！")
+  for link in list_of("and|, and|,|but") {
+    for second in list_of(
       "how long|for how long|since when|with whom|up to what age|at what time"
     ) {
       endings.push("{link} {second}")
     }
   }
 
-  for link in choices("if so|, if so,|, if yes|and if yes|, If YES,") {
-    for request in choices("please specify|give details|explain|describe it|number of days") {
+  for link in list_of("if so|, if so,|, if yes|and if yes|, If YES,") {
+    for request in list_of("please specify|give details|explain|describe it|number of days") {
       endings.push("{link} {request}")
     }
   }

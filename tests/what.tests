@@ -1,4 +1,4 @@
-import ./helpers { choices, persons, said }
+import ./helpers { list_of, persons, said }
 
 fn second(question: Str, answer: Str) -> Text? { said(question, answer) }
 
@@ -117,7 +117,7 @@ test "an answer's \"my\" is quoted when it's in brackets too" {
 
 test "an answer that speaks of a party is quoted, whatever marks are around the pronoun" {
   pronoun = each("me", "my son", "us", "our son", "you", "mine")
-  for pattern in choices(
+  for pattern in list_of(
     "(_)|Ann (_)|Ann(_)|Ann/_|_/Ann|Ann,_|_; Ann|_&Ann|Ann+_|Ann -_|_. Ann|[_]"
   ) {
     answer = pattern.replace("_", pronoun)

@@ -1,4 +1,4 @@
-import ./helpers { choices, said }
+import ./helpers { list_of, said }
 
 // Returns what the statement has between its verb and the answer.
 fn lead_in(answer: Str) -> Text? {
@@ -167,7 +167,7 @@ test "\"be\" shares its closing \"on\" with an answer's, and keeps it before any
 }
 
 test "any other verb keeps its closing \"on\", even after a form of \"be\"" {
-  for action in choices("""
+  for action in list_of("""
     put it|log|be put|be switched|be going|be carrying it|be meeting|be able to move|have been turned
     |be safe to switch it
     """) {

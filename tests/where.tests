@@ -1,4 +1,4 @@
-import ./helpers { choices, said }
+import ./helpers { list_of, said }
 
 fn home(answer: Str) -> Text? { said("Where do you live?", answer) }
 
@@ -57,21 +57,21 @@ test "an answer that says where by itself gets no preposition, and a name gets o
     ("where is it", "it is"),
     ("where were you born", "you were born"),
   )
-  for distance in choices("2 miles|two miles|ten minutes|about 5 miles|an hour") {
-    for way in choices("away|from here|north of Lima|outside Lima") {
+  for distance in list_of("2 miles|two miles|ten minutes|about 5 miles|an hour") {
+    for way in list_of("away|from here|north of Lima|outside Lima") {
       expect said(question, "{distance} {way}") == "{start} {distance} {way}"
     }
   }
 
-  for answer in choices("just outside Lima|right here|north of Lima|back home|far away") {
+  for answer in list_of("just outside Lima|right here|north of Lima|back home|far away") {
     expect said(question, answer) == "{start} {answer}"
   }
 
-  for name in choices("Back Bay|Far Rockaway|North Berwick|Ten Mile") {
+  for name in list_of("Back Bay|Far Rockaway|North Berwick|Ten Mile") {
     expect said(question, name) == "{start} in {name}"
   }
 
-  for answer in choices("back|Back|alone|Alone|fine") { expect said(question, answer) is none }
+  for answer in list_of("back|Back|alone|Alone|fine") { expect said(question, answer) is none }
 }
 
 test "a place doesn't come between a verb and its \"in\" or \"on\"" {

@@ -2,7 +2,7 @@
 
 import fullsentence { Sentence, restate }
 import random
-import ./helpers { choices, persons, said }
+import ./helpers { list_of, persons, said }
 
 test "an \"any\" that may mean \"whichever\" isn't read back as \"some\" or as none" {
   expect said("Do you accept any card?", "yes") is none
@@ -23,11 +23,11 @@ test "any other \"any\" is still read back, and so is a yes that keeps its word"
 }
 
 // A yes turns each of the first into "some" where it asks whether there's some. It keeps the rest.
-const changing = choices("any room|any of them|anyone|anybody|anything|anywhere|ANY room")
-const unchanging = choices("anytime|anyone's room|any/all")
+const changing = list_of("any room|any of them|anyone|anybody|anything|anywhere|ANY room")
+const unchanging = list_of("anytime|anyone's room|any/all")
 
 // Each has a _ where one of those can go.
-const offers = choices("""
+const offers = list_of("""
   can you take _|could you take _|may we take _|CAN you take _|do you think you can take _
   |are you able to take _|are you willing to take _|are you able/willing to take _
   |would you be happy with _|are you available for _|does the available car take _
@@ -59,7 +59,7 @@ test "where \"any\" may mean \"whichever\", a no falls back, and a yes keeps it 
   for phrase in unchanging { expect_kept(pattern, phrase, "yes") }
 
   // These only look like those words.
-  for phrase in choices("anya|canyon|company") { expect_kept(pattern, phrase, each("yes", "no")) }
+  for phrase in list_of("anya|canyon|company") { expect_kept(pattern, phrase, each("yes", "no")) }
 }
 
 test "a yes only falls back if it's that \"any\" which would change" {
@@ -93,9 +93,9 @@ test "elsewhere, \"any\" asks whether there's some" {
   expect said("Is any room OK for you?", "no") == "No room is OK for you."
 }
 
-const openings = choices("can|could|may|will|would|must|do|does|did|is|are|have")
-const subjects = choices("you|you|you|we|there|the happy guest|any guest|anyone|anything|anytime")
-const vocabulary = choices("""
+const openings = list_of("can|could|may|will|would|must|do|does|did|is|are|have")
+const subjects = list_of("you|you|you|we|there|the happy guest|any guest|anyone|anything|anytime")
+const vocabulary = list_of("""
   any|any|anyone|anybody|anything|anywhere|anytime|can|may|able|willing|happy|available|accept
   |accepted|OK|fine|acceptable|be|to|work|take|room|shift|at all|yet|ever|if|without|that|for|,
   """)

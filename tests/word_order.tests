@@ -2,7 +2,7 @@
 // any grammar, since it's those two parts with the verb between them.
 
 import fullsentence { Person }
-import ./helpers { choices, said }
+import ./helpers { list_of, said }
 
 // How each person says "you" as a subject, and "your".
 const voices: List<(Person, Text, Text)> = [
@@ -35,10 +35,10 @@ fn check_yes_and_no(verb: Str, subject: Str, predicate: Str, outcome: Outcome) {
   check(question, "no", "{subject} {verb} not {predicate}", outcome)
 }
 
-const verdicts = choices("correct|accurate|complete|right|true")
+const verdicts = list_of("correct|accurate|complete|right|true")
 
 test "a subject keeps the above or below that points to it" {
-  subjects = choices("""
+  subjects = list_of("""
     the information|this|this address|the|your date of birth|the total
     |the contact information|your billing address|the meter reading|the information provided
     |the name as shown|the information you gave|what you wrote|the amount due|the price in the table
@@ -56,8 +56,8 @@ test "a subject keeps the above or below that points to it" {
 
 test "an above or below that compares stays after the verb" {
   preposition = each("above", "below")
-  for subject in choices("your temperature|the price|it|this|the level of noise") {
-    for level in choices("normal|average|zero|38|the limit|the right level|true north") {
+  for subject in list_of("your temperature|the price|it|this|the level of noise") {
+    for level in list_of("normal|average|zero|38|the limit|the right level|true north") {
       check_yes_and_no("is", subject, "{preposition} {level}", :restated)
     }
   }
@@ -65,17 +65,17 @@ test "an above or below that compares stays after the verb" {
 
 test "an above or below doesn't pull a predicate into the subject" {
   subject = each("your son", "it", "this")
-  for predicate in choices("getting the answers|the one|reading the words|ready and the form") {
+  for predicate in list_of("getting the answers|the one|reading the words|ready and the form") {
     check_yes_and_no("is", subject, "{predicate} above right", :restated_or_repeated)
   }
 }
 
 // The package knows each of these as a noun and as a verb.
-const nouns_or_verbs = choices("""
+const nouns_or_verbs = list_of("""
   booking|building|meeting|parking|rating|reading|setting|shipping|shopping|spending
   """)
 
-const agents = choices("""
+const agents = list_of("""
   your child|the product|this guest|the support team|your oldest child|your son's new school|Ann
   |Fred|Ann Lee|room 12|your son Tom
   """)
@@ -124,7 +124,7 @@ test "a verb that may be a noun is never made a part of the subject" {
 
 test "a noun that may be a verb is still read as a noun elsewhere" {
   word = nouns_or_verbs[each(0..nouns_or_verbs.size)]
-  for lead in choices("the|your|your first|your son's|your latest|the overall|your 2026") {
+  for lead in list_of("the|your|your first|your son's|your latest|the overall|your 2026") {
     subject = "{lead} {word}"
     check_yes_and_no("is", subject, "a problem", :restated)
     check("what is {subject}", "ABC", "{subject} is ABC", :restated)
@@ -152,11 +152,11 @@ test "a noun that may be a verb is still read as a noun elsewhere" {
 }
 
 const states =
-  choices("insured|hurt|fully vaccinated|paid|known|insured today|insured and licensed")
+  list_of("insured|hurt|fully vaccinated|paid|known|insured today|insured and licensed")
 
 test "a verb in -ing inside the subject isn't taken for the question's verb" {
   subject = each("the person", "the guest", "the company", "your friend")
-  actions = choices("""
+  actions = list_of("""
     driving the car|driving your car|driving it|driving cars|driving to work|living with Ann
     |living alone|checking in|staying in the room|juggling the clubs|currently using the car
     |driving the car or van|driving the car you rented|taking the car this week|going to drive
@@ -174,7 +174,7 @@ test "a verb in -ing inside the subject isn't taken for the question's verb" {
 }
 
 test "no other verb inside the subject is taken for the question's verb" {
-  subjects = choices("""
+  subjects = list_of("""
     the person driving|the person making the claim|the person having the operation
     |the van leaving the depot|the car being repaired|the car driven by Ann|the car parked outside
     |the car parked in the garage|the person responsible for the car|those driving the car
@@ -187,7 +187,7 @@ test "no other verb inside the subject is taken for the question's verb" {
 }
 
 test "a closing participle that belongs to the predicate leaves it whole" {
-  predicates = choices("""
+  predicates = list_of("""
     getting married|feeling very tired|getting properly treated|getting dressed and fed|being treated
     |being kept informed|planning to get married|going to be vaccinated|working or retired
     |getting the car repaired|having his eyes tested|keeping the door closed|leaving it unlocked
@@ -204,7 +204,7 @@ test "a closing participle that belongs to the predicate leaves it whole" {
   subject = each("your son", "the school", "Ann")
   for predicate in predicates { check_yes_and_no("is", subject, predicate, :restated) }
   for definite in ["he", "it", "your son", "Ann"] {
-    for predicate in choices("using the car provided|waking up tired|due to have the car cleaned") {
+    for predicate in list_of("using the car provided|waking up tired|due to have the car cleaned") {
       check_yes_and_no("is", definite, predicate, :restated)
     }
   }
