@@ -47,9 +47,7 @@ test one {
   "of your bags"      => "You have one of your bags."
 }
 
-fn second(question: Str, answer: Str) -> Text? { said(question, answer) }
-
-test second {
+test said {
   "How many did you buy?", "two"                      => "You bought two."
   "How many rooms do you need for May?", "two"        => "You need two rooms for May."
   "How many people are you booking for?", "about ten" => "You are booking for about ten people."

@@ -1,8 +1,6 @@
 import ./helpers { list_of, persons, said }
 
-fn second(question: Str, answer: Str) -> Text? { said(question, answer) }
-
-test second {
+test said {
   "What do you want?", "tea"                        => "You want tea."
   "What would you like to drink with lunch?", "tea" => "You would like to drink tea with lunch."
   "What did you buy for tomorrow?", "milk"          => "You bought milk for tomorrow."

@@ -34,9 +34,7 @@ test lead_in {
   "blue"             => none
 }
 
-fn second(question: Str, answer: Str) -> Text? { said(question, answer) }
-
-test second {
+test said {
   "When did you arrive in Lima?", "a week ago" => "You arrived in Lima a week ago."
   "When do you arrive?", "quarter to five"     => "You arrive at quarter to five."
   "When do you arrive?", "5.30pm"              => "You arrive at 5.30pm."
@@ -63,9 +61,9 @@ test second {
 }
 
 test "a verb's particle isn't dropped, or put in front of the time" {
-  expect second("When did you put it on?", "May") == "You put it on in May."
-  expect second("When is check in?", "5pm") == "Check in is at 5pm."
-  expect second("When can you come by?", "Monday") is none
+  expect said("When did you put it on?", "May") == "You put it on in May."
+  expect said("When is check in?", "5pm") == "Check in is at 5pm."
+  expect said("When can you come by?", "Monday") is none
 }
 
 test "a verb keeps its particle, and the time gets its own preposition" {
@@ -87,27 +85,27 @@ test "a verb keeps its particle, and the time gets its own preposition" {
     ("how soon", "noon", "at noon"),
     ("what time", "5", "at 5"),
   ] {
-    expect second("{opening} will you {action}", answer) == "you will {action} {told}"
+    expect said("{opening} will you {action}", answer) == "you will {action} {told}"
   }
 }
 
 test "so does a length of time, unless the closing word is its own" {
   state = each("in", "logged in", "staying in", "on", "going on", "leaving it on", "under")
   for (answer, told) in [("two days", "for two days"), ("since May", "since May")] {
-    expect second("how long have you been {state}", answer) == "you have been {state} {told}"
+    expect said("how long have you been {state}", answer) == "you have been {state} {told}"
   }
 
-  expect second("how long can you run a mile in", "8 minutes") == "you can run a mile in 8 minutes"
+  expect said("how long can you run a mile in", "8 minutes") == "you can run a mile in 8 minutes"
 }
 
 test "a closing word that may be a particle or the time's preposition falls back" {
   opening = each("when", "what time", "what day")
   for action in ["come by", "stop by", "drop by", "call by", "go through", "come through"] {
-    expect second("{opening} will it {action}", "noon") is none
+    expect said("{opening} will it {action}", "noon") is none
   }
 
-  expect second("{opening} will you pay by", "noon") == "you will pay by noon"
-  expect second("{opening} will you send it by", "noon") == "you will send it by noon"
+  expect said("{opening} will you pay by", "noon") == "you will pay by noon"
+  expect said("{opening} will you send it by", "noon") == "you will send it by noon"
 }
 
 test "a closing preposition that goes with the question's noun gives way to the answer's" {
@@ -118,14 +116,14 @@ test "a closing preposition that goes with the question's noun gives way to the 
     ("month", "in", "May", "in May"),
     ("year", "in", "2020", "in 2020"),
   )
-  expect second("what {noun} will you retire {preposition}", answer) == "you will retire {told}"
+  expect said("what {noun} will you retire {preposition}", answer) == "you will retire {told}"
 }
 
 test "a closing \"on\" isn't said twice after a form of \"be\"" {
-  expect second("When is your appointment on?", "Friday") == "Your appointment is on Friday."
-  expect second("When will the show be on?", "Friday") == "The show will be on Friday."
-  expect second("When is the show on?", "tonight") == "The show is on tonight."
-  expect second("When did you put it on?", "Monday") == "You put it on on Monday."
+  expect said("When is your appointment on?", "Friday") == "Your appointment is on Friday."
+  expect said("When will the show be on?", "Friday") == "The show will be on Friday."
+  expect said("When is the show on?", "tonight") == "The show is on tonight."
+  expect said("When did you put it on?", "Monday") == "You put it on on Monday."
 }
 
 // Each is a question's opening, an answer that needs or has an "on", and what's told of it.
@@ -156,14 +154,14 @@ test "\"be\" shares its closing \"on\" with an answer's, and keeps it before any
     ("is there a meeting", "there is a meeting"),
   )
   for (opening, answer, phrase) in answers_with_on {
-    expect second("{opening} {asked} on", answer) == "{told} {phrase}"
+    expect said("{opening} {asked} on", answer) == "{told} {phrase}"
   }
 
   for (answer, phrase) in [("tonight", "tonight"), ("5pm", "at 5pm"), ("May", "in May")] {
-    expect second("when {asked} on", answer) == "{told} on {phrase}"
+    expect said("when {asked} on", answer) == "{told} on {phrase}"
   }
 
-  expect second("until when {asked} on", "Friday") == "{told} on until Friday"
+  expect said("until when {asked} on", "Friday") == "{told} on until Friday"
 }
 
 test "any other verb keeps its closing \"on\", even after a form of \"be\"" {
@@ -173,10 +171,10 @@ test "any other verb keeps its closing \"on\", even after a form of \"be\"" {
     """) {
     for (opening, answer, phrase) in answers_with_on {
       if opening is not "when" | "how soon" | "what time" { continue }
-      expect second("{opening} will you {action} on", answer) == "you will {action} on {phrase}"
+      expect said("{opening} will you {action} on", answer) == "you will {action} on {phrase}"
     }
   }
 
-  expect second("when is it switched on", "Friday") == "it is switched on on Friday"
-  expect second("when is it going to come on", "Friday") == "it is going to come on on Friday"
+  expect said("when is it switched on", "Friday") == "it is switched on on Friday"
+  expect said("when is it going to come on", "Friday") == "it is going to come on on Friday"
 }

@@ -20,9 +20,7 @@ test home {
   "lima"                  => "You live in lima."
 }
 
-fn second(question: Str, answer: Str) -> Text? { said(question, answer) }
-
-test second {
+test said {
   "Where are you going on Monday?", "Lima"        => "You are going to Lima on Monday."
   "Where did you go yesterday?", "home"           => "You went home yesterday."
   "Where will you go next?", "Lima"               => "You will go to Lima next."
@@ -46,7 +44,7 @@ test second {
 }
 
 test "an answer that isn't a place's name isn't treated as one" {
-  expect second("Where is the pain?", "back") is none
+  expect said("Where is the pain?", "back") is none
   expect home("alone") is none
   expect home("2 miles away") == "You live 2 miles away."
 }
@@ -75,12 +73,12 @@ test "an answer that says where by itself gets no preposition, and a name gets o
 }
 
 test "a place doesn't come between a verb and its \"in\" or \"on\"" {
-  expect second("Where did you check in your bags?", "the airport")
+  expect said("Where did you check in your bags?", "the airport")
     == "You checked in your bags at the airport."
-  expect second("Where did you try on the dress?", "the shop")
+  expect said("Where did you try on the dress?", "the shop")
     == "You tried on the dress at the shop."
-  expect second("Where did you send in the form?", "the office")
+  expect said("Where did you send in the form?", "the office")
     == "You sent in the form to the office."
-  expect second("Where do you work in the morning?", "the shop")
+  expect said("Where do you work in the morning?", "the shop")
     == "You work at the shop in the morning."
 }
