@@ -1,8 +1,8 @@
 // Questions that ask for a declaration or a promise, whose "any" means "every".
 
-import fullsentence { Person, Sentence, restate }
+import fullsentence { Sentence, restate }
 import random
-import ./helpers { chose, list_of, persons, said }
+import ./helpers { chose, drawn, list_of, persons, random_question, said, told_with }
 
 test "a yes to a declaration isn't read back as a yes to some of it" {
   for question in list_of("""
@@ -56,12 +56,6 @@ const declarations = list_of("""
 
 const any_phrases = list_of("any fault|anyone|anybody|anything|anywhere|ANY fault")
 
-// What a question gives with a plain noun for its _, but with this phrase in the noun's place.
-fn told_with(pattern: Str, phrase: Str, answer: Str, person: Person) -> Text {
-  plain = said(pattern.replace("_", "tea"), answer, person) else panic("{pattern} is read")
-  plain.replace("tea", phrase)
-}
-
 test "a yes to a declaration keeps its terms, or falls back" {
   person = persons[each(0..persons.size)]
   for pattern in freedoms + declarations {
@@ -107,10 +101,8 @@ test "only those spellings count, and only before the \"any\"" {
     |are you free for _|are you free, of course, for _|are you carefree of _
     |do you buy eggs free-range from _|do you have _ free of charge|do you have _ to deny
     """) {
-    expect said(pattern.replace("_", "anything"), "yes")
-      == told_with(pattern, "something", "yes", :second)
-    expect said(pattern.replace("_", "something"), "no")
-      == told_with(pattern, "anything", "no", :second)
+    expect said(pattern.replace("_", "anything"), "yes") == told_with(pattern, "something", "yes")
+    expect said(pattern.replace("_", "something"), "no") == told_with(pattern, "anything", "no")
   }
 }
 
@@ -136,9 +128,8 @@ fn any_and_some(text: Str) -> List<Text> {
 test "a declaration is never read back as more or less, whatever its shape" (seed: u32) {
   var rng = random.new(seed)
   for _ in 0..100 {
-    var question = openings[rng.below(openings.size)] + " " + subjects[rng.below(subjects.size)]
-    for _ in 0..=rng.below(5) { question += " " + vocabulary[rng.below(vocabulary.size)] }
-    person = persons[rng.below(persons.size)]
+    question = random_question(edit rng, [openings, subjects], vocabulary, least: 1, most: 5)
+    person = drawn(edit rng, persons)
 
     declared = any_and_some(
       after(question, "free from|free of|deny|release|guarantee|pledge|swear|commit to")

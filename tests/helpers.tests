@@ -1,4 +1,5 @@
 import fullsentence { Kind, Person, Sentence, restate, restate_choice }
+import random
 
 pub const persons: List<Person> = [:first, :second, :third(:they), :third(:he), :third(:she)]
 
@@ -26,6 +27,31 @@ pub fn chose(
   if sentence.kind == kind { return sentence.text }
   expect sentence.kind == :fallback and sentence.text == "{question} {answer}"
   none
+}
+
+// What a pattern gives with a plain noun for its _, but with this phrase in the noun's place.
+pub fn told_with(pattern: Str, phrase: Str, answer: Str, person: Person = :second) -> Text {
+  plain = said(pattern.replace("_", "tea"), answer, person) else panic("{pattern} is read")
+  plain.replace("tea", phrase)
+}
+
+pub fn drawn<T: Copy + Owned>(edit rng: random.Rng, items: [T]) -> T {
+  items[rng.below(items.size)]
+}
+
+// Begins with one item from each of the starts, and goes on with some from the vocabulary. Most
+// such questions aren't English, but each is close enough to get well into the grammar.
+pub fn random_question(
+  edit rng: random.Rng,
+  starts: [List<Text>],
+  vocabulary: [Text],
+  least: Int,
+  most: Int,
+) -> Text {
+  var parts = List<Text>()
+  for items in starts { parts.push(drawn(edit rng, items)) }
+  for _ in 0..least + rng.below(most - least + 1) { parts.push(drawn(edit rng, vocabulary)) }
+  parts.join(" ").trim()
 }
 
 // A slow model of a finished sentence, given the plain one and the answer's wording. It takes a

@@ -1,7 +1,7 @@
 // Options whose leading "a" may be a letter, and not an article that an answer can leave out.
 
 import random
-import ./helpers { chose, list_of, persons }
+import ./helpers { chose, drawn, list_of, persons }
 
 const group = "Is your blood group A negative or O negative?"
 
@@ -36,7 +36,7 @@ test "an answer that lacks its option's \"a\" is read back only if it fits no ot
     // Two options can be told apart unless they have the same ending, and the same letter or none.
     var options = List<(Text, Text)>()
     while options.size < 3 {
-      (first, ending) = (first_words[rng.below(first_words.size)], endings[rng.below(endings.size)])
+      (first, ending) = (drawn(edit rng, first_words), drawn(edit rng, endings))
       has_twin = options.any(((word, other)) => {
         other == ending and (word == first or (is_article(word) and is_article(first)))
       })
@@ -61,7 +61,7 @@ test "an answer that lacks its option's \"a\" is read back only if it fits no ot
     answer = named.join(" and ") + ["", " please"][rng.below(2)]
     for question in questions {
       asked = question.replace("_", offered.join(" or "))
-      told = chose(asked, offered.join("|"), answer, persons[rng.below(persons.size)])
+      told = chose(asked, offered.join("|"), answer, drawn(edit rng, persons))
       expect (told is none) == fits_another
     }
   }

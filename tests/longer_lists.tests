@@ -1,7 +1,7 @@
 // Yes-or-no questions that list more than their options, as when a dish has run out.
 
 import random
-import ./helpers { chose, list_of, persons, said }
+import ./helpers { chose, drawn, list_of, persons, said }
 
 const dishes = "Do you want beef, chicken or fish?"
 
@@ -43,8 +43,8 @@ test "a sentence names no dish that I didn't pick, wherever the options stand in
     start = rng.below(listed.size - 1)
     options = listed[start..start + 2 + rng.below(listed.size - start - 1)]
     question = pattern.replace("_", list)
-    person = persons[rng.below(persons.size)]
-    pick = options[rng.below(options.size)]
+    person = drawn(edit rng, persons)
+    pick = drawn(edit rng, options)
     offered = options.join("|")
 
     told = chose(question, offered, pick, person)

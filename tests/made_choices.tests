@@ -2,7 +2,7 @@
 
 import fullsentence { Person, restate, restate_choice }
 import random
-import ./helpers { chose, finished_form, list_of, persons, said }
+import ./helpers { chose, drawn, finished_form, list_of, persons, said }
 
 // The model's words are in lower case, and a comma or a stop is a word.
 fn without_article(words: [Text]) -> [Text] {
@@ -91,7 +91,7 @@ test "a statement has just the options that were named, and is worded as a yes" 
     as_offered = listed(edit rng, named, "and")
     wording = if rng.below(2) == 0 { as_offered } else { as_offered.upper_ascii() }
     answer = wording + ["", ".", " please", ", thank you."][rng.below(4)]
-    person = persons[rng.below(persons.size)]
+    person = drawn(edit rng, persons)
 
     told = chose(question, options.join("|"), answer, person)
     expect told == said(pattern.replace("_", wording), "yes", person)
@@ -123,7 +123,7 @@ test "\"all\" is a yes to every option, and \"none\" is a no" (seed: u32) {
     options = some_of(edit rng, menu, 2)
     list = listed(edit rng, options, "or")
     question = pattern.replace("_", list)
-    person = persons[rng.below(persons.size)]
+    person = drawn(edit rng, persons)
     expect chose(question, options.join("|"), "all", person, :confirmation)
       == said(pattern.replace("_", list.replace(" or ", " and ")), "yes", person)
     expect chose(question, options.join("|"), "none", person, :denial)
@@ -137,7 +137,7 @@ test "a finished choice is the plain one, with a capital and a stop" (seed: u32)
     options = some_of(edit rng, menu, 2)
     lower = pattern.lower_ascii().replace("_", listed(edit rng, options, "or"))
     question = lower.trim_suffix("?")
-    person = persons[rng.below(persons.size)]
+    person = drawn(edit rng, persons)
     several = listed(edit rng, some_of(edit rng, options, 1), "and")
     for answer in list_of("{options[0]}|{several}|both|all|none|no|yes|water|") {
       expect restate_choice(question, options, answer, person, is_finished: true)

@@ -1,7 +1,7 @@
 // Tries a pick of one on questions that are made from parts, whose right statement is known.
 
 import random
-import ./helpers { chose, counted_nouns, list_of, persons, said }
+import ./helpers { chose, counted_nouns, drawn, list_of, persons, said }
 
 // A number in these counts its noun, and no verb has to agree with it.
 const counting = list_of("""
@@ -34,10 +34,10 @@ const lists: List<(Text, Text, Text)> = [
 test "a pick of one is worded as a yes to one of that thing" (seed: u32) {
   var rng = random.new(seed)
   for start in counting {
-    (singular, plural) = counted_nouns[rng.below(counted_nouns.size)].cut(' ')
-    (list, options, one) = lists[rng.below(lists.size)]
-    pattern = start + endings[rng.below(endings.size)] + "?"
-    person = persons[rng.below(persons.size)]
+    (singular, plural) = drawn(edit rng, counted_nouns).cut(' ')
+    (list, options, one) = drawn(edit rng, lists)
+    pattern = start + drawn(edit rng, endings) + "?"
+    person = drawn(edit rng, persons)
     answer = one + ["", ".", ", please"][rng.below(3)]
 
     told = said(pattern.replace("_", "{one} {singular}"), "yes", person)
@@ -49,9 +49,9 @@ test "a pick of one is worded as a yes to one of that thing" (seed: u32) {
 test "it falls back before a plural, unless that's all that it can count" (seed: u32) {
   var rng = random.new(seed)
   for start in counting + doubtful {
-    plural = counted_nouns[rng.below(counted_nouns.size)].cut(' ').1 else ""
+    plural = drawn(edit rng, counted_nouns).cut(' ').1 else ""
     if plural == "sheep" { continue }  // It doesn't look plural.
-    (list, options, one) = lists[rng.below(lists.size)]
+    (list, options, one) = drawn(edit rng, lists)
     pattern = start + ["", " included", " for you"][rng.below(3)] + "?"
     var phrases: List<Text> = ["double {plural}", "sports {plural}", "fully insured {plural}"]
     if doubtful.has(start) { phrases.push(plural) }
@@ -73,7 +73,7 @@ const other_words = list_of("""
 fn some_words(edit rng: random.Rng, most: Int) -> Text {
   vocabulary = other_words + plurals.first_items(5)
   var text = ""
-  for _ in 0..rng.below(most + 1) { text.add(" " + vocabulary[rng.below(vocabulary.size)]) }
+  for _ in 0..rng.below(most + 1) { text.add(" " + drawn(edit rng, vocabulary)) }
   text
 }
 
@@ -81,9 +81,9 @@ test "whatever the question, my one is said as I said it, and no plural follows 
   var rng = random.new(seed)
   for opening in list_of("Do|Do you|Does Ann|Did we|Is|Are|Are you|Are there|Have you|Can you") {
     for plural in plurals {
-      (list, options, one) = lists[rng.below(lists.size)]
+      (list, options, one) = drawn(edit rng, lists)
       question = "{opening}{some_words(edit rng, 3)} {list} {plural}{some_words(edit rng, 3)}?"
-      person = persons[rng.below(persons.size)]
+      person = drawn(edit rng, persons)
       text = chose(question, options, one, person) else continue
       after = text.cut_text("{one} ").1 else panic("\"{text}\" lacks the answer")
       expect not plurals.any(noun => after.starts_with(noun.cut('/').0))

@@ -1,7 +1,7 @@
 // A no to a question about "a parent" or "one of your parents", which is said of them all.
 
 import random
-import ./helpers { chose, list_of, persons, said }
+import ./helpers { chose, drawn, list_of, persons, random_question, said, told_with }
 
 test "a no isn't read back as if it were about just one" {
   for question in list_of("""
@@ -46,9 +46,9 @@ test "a no falls back where the subject begins with an article or a number, and 
       question = pattern.replace("_", subject)
       is_told = definite.has(subject) or (with_article.has(subject) and needs.has(pattern))
       for answer in ["yes", "no"] {
-        plain = said(pattern.replace("_", "tea"), answer, person) else panic("{pattern} is read")
+        told = told_with(pattern, subject, answer, person)
         expect said(question, answer, person)
-          == if is_told or answer == "yes" { some(plain.replace("tea", subject)) } else { none }
+          == if is_told or answer == "yes" { some(told) } else { none }
       }
     }
   }
@@ -63,12 +63,11 @@ test "no denial is said of just some, whatever the question's shape" (seed: u32)
   var rng = random.new(seed)
   subjects = with_article + with_number
   for _ in 0..100 {
-    subject = subjects[rng.below(subjects.size)]
-    var question = openings[rng.below(openings.size)] + " " + subject
-    for _ in 0..=rng.below(4) { question += " " + vocabulary[rng.below(vocabulary.size)] }
+    subject = drawn(edit rng, subjects)
+    question = random_question(edit rng, [openings, [subject]], vocabulary, least: 1, most: 4)
     is_need = question.ends_with("needed") or question.ends_with("required")
     if is_need and with_article.has(subject) { continue }
-    person = persons[rng.below(persons.size)]
+    person = drawn(edit rng, persons)
     expect said(question, "no", person) is none
     for answer in ["no", "neither", "none"] {
       expect chose(question, "smoke|drink", answer, person) is none

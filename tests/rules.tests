@@ -2,7 +2,7 @@
 
 import fullsentence { Person, restate }
 import random
-import ./helpers { finished_form, list_of, persons }
+import ./helpers { drawn, finished_form, list_of, persons, random_question }
 
 // Each row has a question's auxiliary and verb, and then what a yes and a no give for each person.
 const conjugations: List<(Text, Text, Text)> = [
@@ -49,36 +49,30 @@ test "every tense is kept, in every person" {
   expect persons.map(person => restate(question, "no", person).text).join("|") == denials
 }
 
-const openings = """
+const openings = list_of("""
   ||||||what|who|which room|what time|what day|what kind of|how many|how many nights|how many times
   |how much|how much tea|where|when|why|how|how long|how often|how old|in which city|by when|who's
-  """
-const auxiliaries = "do|does|did|is|are|were|have|has|can|will|must|might|don't|booked|lives|"
-const subjects = "you|you|you|I|we|it|there|this|anyone|your dog|the old room|all|any|Ann Lee|"
-const vocabulary = """
+  """)
+
+const auxiliaries =
+  list_of("do|does|did|is|are|were|have|has|can|will|must|might|don't|booked|lives|")
+
+const subjects =
+  list_of("you|you|you|I|we|it|there|this|anyone|your dog|the old room|all|any|Ann Lee|")
+
+const vocabulary = list_of("""
   need|want|like|go|going|give|pay|live|check|be|been|being|have|called|eating|juggle|last|think
   |to|to|in|for|with|of|from|at|per|up|a|the|your|you|you'd|us|me|I|it|that|and|,|if|when|any|some
   |ever|still|usually|yet|all|not|never|no|room|week|school|ready|very|tomorrow|12|é|’|'|please|.
-  """
-const phrases = """
+  """)
+
+const phrases = list_of("""
   three|one|a|a few|about ten|two rooms|a week|twice|$5|noon|May 5|5 p.m.|Lima|the|the garage|Ann
   |my sister|me|with Ann|to|of|,|, a|a ,|very|fine|never|nobody|card|because I was ill|I|寿司|12|.
-  """
+  """)
 
-fn pick(edit rng: random.Rng, choices: Str) -> Text {
-  all = choices.split('|').list()
-  all[rng.below(all.size)].trim()
-}
-
-// Most of these aren't English, but each is close enough to get well into the grammar.
 fn question_from(edit rng: random.Rng) -> Text {
-  var parts: List<Text> = [
-    pick(edit rng, openings),
-    pick(edit rng, auxiliaries),
-    pick(edit rng, subjects),
-  ]
-  for _ in 0..rng.below(6) { parts.push(pick(edit rng, vocabulary)) }
-  "{parts.join(" ").trim()}?"
+  random_question(edit rng, [openings, auxiliaries, subjects], vocabulary, least: 0, most: 5) + "?"
 }
 
 // This knows only the negations that these questions, and their statements, can have.
@@ -93,7 +87,7 @@ test "a no has one negation and a yes has none, or else the question is repeated
   for _ in 0..40 {
     question = question_from(edit rng)
     for (answer, negations) in [("yes", 0), ("no", 1)] {
-      sentence = restate(question, answer, persons[rng.below(persons.size)])
+      sentence = restate(question, answer, drawn(edit rng, persons))
       if sentence.kind == :fallback {
         expect sentence.text == "{question} {answer}"
       } else {
@@ -108,8 +102,8 @@ test "any other answer is kept, and no negation is added to it" (seed: u32) {
   var rng = random.new(seed)
   for _ in 0..80 {
     question = question_from(edit rng)
-    answer = pick(edit rng, phrases)
-    sentence = restate(question, answer, persons[rng.below(persons.size)])
+    answer = drawn(edit rng, phrases)
+    sentence = restate(question, answer, drawn(edit rng, persons))
     if sentence.kind == :fallback {
       expect sentence.text == "{question} {answer}"
     } else {
@@ -121,14 +115,15 @@ test "any other answer is kept, and no negation is added to it" (seed: u32) {
 }
 
 // None of these is a word that a question could put at the start of its statement.
-const replies = "yes|no||two|2|jam|eBay|éclairs|Bo|my sister|my sister!|5 p.m.|great!|never|noon"
+const replies =
+  list_of("yes|no||two|2|jam|eBay|éclairs|Bo|my sister|my sister!|5 p.m.|great!|never|noon")
 
 test "a finished sentence is the plain one, with a capital and a stop" (seed: u32) {
   var rng = random.new(seed)
   for _ in 0..80 {
     bare = question_from(edit rng).trim_suffix("?")
-    answer = pick(edit rng, replies)
-    person = persons[rng.below(persons.size)]
+    answer = drawn(edit rng, replies)
+    person = drawn(edit rng, persons)
     with_capital = bare.first_bytes(1).upper_ascii() + bare.trim_prefix(bare.first_bytes(1))
     for question in [Text(bare), "{bare}?", with_capital, "{with_capital}?"] {
       expect restate(question, answer, person, is_finished: true)

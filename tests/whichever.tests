@@ -2,7 +2,7 @@
 
 import fullsentence { Sentence, restate }
 import random
-import ./helpers { list_of, persons, said }
+import ./helpers { drawn, list_of, persons, random_question, said, told_with }
 
 test "an \"any\" that may mean \"whichever\" isn't read back as \"some\" or as none" {
   expect said("Do you accept any card?", "yes") is none
@@ -36,11 +36,11 @@ const offers = list_of("""
   |is _ OK|is _ ok|is _ O.K.|is _ okay|was _ fine|is _ acceptable|is _ OK, please
   """)
 
-// Expects what a question gets with a plain noun for its _, but with this phrase in its place.
+// Expects this phrase to be read back just as a plain noun would be, in every person.
 fn expect_kept(pattern: Str, phrase: Str, answer: Str) {
   for person in persons {
-    plain = said(pattern.replace("_", "tea"), answer, person) else panic("{pattern} is read")
-    expect said(pattern.replace("_", phrase), answer, person) == plain.replace("tea", phrase)
+    expect said(pattern.replace("_", phrase), answer, person)
+      == told_with(pattern, phrase, answer, person)
   }
 }
 
@@ -85,8 +85,7 @@ test "elsewhere, \"any\" asks whether there's some" {
   )
   for (any_form, some_form) in [("any guest", "some guest"), ("anyone", "someone")] {
     expect_kept(pattern, any_form, "no")
-    expect said(pattern.replace("_", any_form), "yes")
-      == said(pattern.replace("_", "tea"), "yes")?.replace("tea", some_form)
+    expect said(pattern.replace("_", any_form), "yes") == told_with(pattern, some_form, "yes")
   }
 
   expect said("Is any room available?", "no") == "No room is available."
@@ -118,11 +117,10 @@ fn choices_left_open(question: [Text]) -> List<Text> {
 test "a yes or a no to such a question never says more or less, whatever its shape" (seed: u32) {
   var rng = random.new(seed)
   for _ in 0..100 {
-    var question = openings[rng.below(openings.size)] + " " + subjects[rng.below(subjects.size)]
-    for _ in 0..=rng.below(5) { question += " " + vocabulary[rng.below(vocabulary.size)] }
+    question = random_question(edit rng, [openings, subjects], vocabulary, least: 1, most: 5)
     left_open = choices_left_open(question.words().map(word => Text(word)))
     if left_open.is_empty() { continue }
-    person = persons[rng.below(persons.size)]
+    person = drawn(edit rng, persons)
     expect said(question, "no", person) is none
     text = said(question, "yes", person) else continue
     kept = text.split_in(ascii_set(" ,"))
