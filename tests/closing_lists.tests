@@ -34,21 +34,22 @@ test "what remains is restated as it is without options" {
     ("Which do you want", "a single or a double", "single|double", "the double"),
     ("Which is better", "tea or coffee", "tea|coffee", "coffee and tea"),
     ("When do you leave", "9:30 or 5 p.m.", "9:30|5 p.m.", "5 p.m."),
-    ("Who will pay", "Ann or my sister", "Ann|my sister", "my sister"),
   )
   for person in persons {
-    // The list is the asker's, so that sister isn't mine.
-    if person == :first and answer == "my sister" {
-      expect chose("{question}, {list}?", options, answer, person) is none
-      continue
-    }
-
     expect chose("{question}, {list}?", options, answer, person)
       == restate("{question}?", answer, person).text
   }
 }
 
-test "and falls back, as the whole question, where it would without options" {
+test "the list is the asker's, so its \"my sister\" falls back in just the first person" {
+  for person in persons {
+    plain: Text? = restate("Who will pay?", "my sister", person).text
+    expect chose("Who will pay, Ann or my sister?", "Ann|my sister", "my sister", person)
+      == if person == :first { none } else { plain }
+  }
+}
+
+test "the whole question falls back where what remains would without options" {
   expect chose("When will you arrive, pizza or pasta?", "pizza|pasta", "pizza") is none
   expect chose("Which row do you want, M or N?", "M|N", "N") is none
   expect chose("Your day: Friday or Saturday?", days, "Friday") is none

@@ -99,7 +99,8 @@ const vocabulary = list_of("""
   |accepted|OK|fine|acceptable|be|to|work|take|room|shift|at all|yet|ever|if|without|that|for|,
   """)
 
-// The ticket's rule, read from a question's words alone. Its subject follows its first word.
+// A slow model that finds each "any" which may mean "whichever", from a question's words alone. Its
+// subject follows its first word.
 fn choices_left_open(question: [Text]) -> List<Text> {
   var found = List<Text>(), is_offered = false
   is_verdict = question[question.size - 1] is "OK" | "fine" | "acceptable"
