@@ -1,4 +1,4 @@
-// Defines the terms that the claims use, from NOTES.md. Nothing here is built, and none of it may
+// Defines the terms that the claims use, from README.md. Nothing here is built, and none of it may
 // be shared with the code that it judges, or one slip would change both.
 
 import unicode

@@ -1,4 +1,4 @@
-// Which answers are a yes or a no, as NOTES.md lists them.
+// Which answers are a yes or a no, as README.md lists them.
 
 import fullsentence { Sentence, restate }
 import ./helpers { list_of, said }
