@@ -89,8 +89,12 @@ pub proof fn negations_add_up(before: [u8], mark: u8, after: [u8]) {
   claim negations_in(before + [mark] + after) == negations_in(before) + negations_in(after)
 
   utf8_chars_join(before, [mark] + after)
+
+  // The mark is spelled as a space, so each side keeps its own words.
   prove spelling(mark) == [' ']
   prove spaced(before + [mark] + after) == spaced(before) + [' '] + spaced(after)
+
+  // The words of the whole are then those of one side followed by those of the other.
   parts_join(spaced(before), ' ', spaced(after))
 }
 
@@ -98,6 +102,7 @@ pub proof fn capital_keeps_negations(first: u8, rest: [u8]) {
   require 'a' <= first <= 'z'
   claim negations_in([first.upper_ascii()] + rest) == negations_in([first] + rest)
 
+  // A letter is spelled the same in either case.
   prove spelling(first) == spelling(first.upper_ascii())
   prove spaced([first.upper_ascii()] + rest) == spaced([first] + rest)
 }

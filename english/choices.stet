@@ -1,13 +1,12 @@
-// Questions that offer a choice. `reading_of` says what an answer to one means, and `refuses` has
-// every reason not to read back a pick. Where a yes-or-no question lists its options, a pick takes
-// the list's place, and the shorter question is worded as if it had been answered by yes.
+// Questions that offer a choice. `reading_of` says what an answer to one means, and `refuses` says
+// whether a pick would mislead. Where a yes-or-no question lists its options, a pick takes the
+// list's place, and the shorter question is worded as if it had been answered by yes.
 
 import unicode
 import ../terms
 import ./answers
 import ./clauses
 import ./counts
-import ./gaps
 import ./lists { Listing }
 import ./parties
 import ./picks { Pick }

@@ -2,7 +2,6 @@
 
 import unicode
 import ../terms
-import ./gaps
 import ./gerunds
 import ./lexicon
 import ./participles

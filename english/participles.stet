@@ -5,7 +5,6 @@ import ./clauses
 import ./gaps
 import ./lexicon
 import ./subjects
-import ./verbs
 import ./words { Word, key_at, set_of }
 
 // Forms ask whether someone or something is one of these, and they seldom just describe a noun.

@@ -49,7 +49,6 @@ fn drop_asking_words(edit clause: Clause) {
     _ = clause.rest.remove(at)
   }
 
-  prove terms.negations_in("already") == 0
   var size = indefinites.main_part_size(clause.rest)
   if key_at(clause.rest, size - 2) == "at" and key_at(clause.rest, size - 1) == "all" {
     clause.rest.remove_range(size - 2, size)
@@ -68,7 +67,6 @@ fn denial(question: [Word], take clause: Clause) -> List<Word>? {
 
   // Only this refusal depends on its place. It has to see an "any" that the last step brought in.
   if indefinites.is_free_from_any(clause) { return none }
-  prove if (old clause).is_positive() { clause.is_positive() }
   negated(clause)
 }
 
