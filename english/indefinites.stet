@@ -49,23 +49,23 @@ pub fn main_part_size(rest: [Word]) -> Size {
   end else rest.size
 }
 
-// Whether a yes would change an "any" that may not ask whether there's some.
-pub fn yes_would_mislead(question: [Word], clause: Clause) -> Bool {
-  if not (clause.subject.any(is_changed_by_yes) or clause.rest.any(is_changed_by_yes)) {
-    return false
-  }
+// Whether a yes would change an "any" that may not ask whether there's some. The size is that of
+// the clause's main part.
+pub fn yes_would_mislead(question: [Word], clause: Clause, size: Size) -> Bool {
+  require size <= clause.rest.size
 
-  main = clause.rest[..main_part_size(clause.rest)]
-  reworded = clause.subject + main
+  main = clause.rest[..size]
+  if has_any_of_degree(clause, size) { return true }
+  if not (clause.subject.any(is_changed_by_yes) or main.any(is_changed_by_yes)) { return false }
 
   // "Can anyone come?" may ask about someone or about everyone.
-  (clause.auxiliary is :modal(_) and reworded.any(is_changed_by_yes))
-    or (offers_subject(question) and clause.subject.any(is_changed_by_yes))
+  if clause.auxiliary is :modal(_) { return true }
+  reworded = clause.subject + main
+  declaration_in(reworded).any(is_changed_by_yes)
+    or (clause.subject.any(is_changed_by_yes) and offers_subject(question))
     or offer_in(reworded).any(is_changed_by_yes)
-    or promise_in(main).any(is_changed_by_yes)
-    or declaration_in(reworded).any(is_changed_by_yes)
     or has_any_of_no_amount(reworded)
-    or has_any_of_degree(clause, main.size)
+    or promise_in(main).any(is_changed_by_yes)
 }
 
 // Whether an "any" may mean "whichever", so that a no only rules out some.
@@ -78,16 +78,8 @@ pub fn is_free_from_any(clause: Clause) -> Bool {
   freedom_in(clause.subject + clause.rest).any(has_any_in_it)
 }
 
-// Rewords a clause for a yes. An answer keeps its own "any".
-pub fn use_some(edit clause: Clause) {
-  claim if (old clause).is_positive() { clause.is_positive() }
-
-  change_to_some(edit clause.subject)
-  size = main_part_size(clause.rest)
-  change_to_some(edit clause.rest[..size])
-}
-
-fn change_to_some(edit phrase: [Word]) {
+// Rewords a phrase for a yes. An answer keeps its own "any".
+pub fn use_some(edit phrase: [Word]) {
   claim if words.are_positive(old phrase) { words.are_positive(phrase) }
 
   for at in 0..phrase.size {

@@ -25,12 +25,13 @@ fn confirmation(question: [Word], take clause: Clause) -> List<Word>? {
   claim if result is some(told) and (old clause).is_positive() { words.negations_among(told) == 0 }
 
   if cannot_be_affirmed(clause) { return none }
-  drop_asking_words(edit clause)
+  size = drop_asking_words(edit clause)
 
   // Only this refusal depends on its place. It has to see that "any more at all" ends in "any
   // more", and it looks for the "any" that the next step changes.
-  if indefinites.yes_would_mislead(question, clause) { return none }
-  indefinites.use_some(edit clause)
+  if indefinites.yes_would_mislead(question, clause, size) { return none }
+  indefinites.use_some(edit clause.subject)
+  indefinites.use_some(edit clause.rest[..size])
   clause.affirmed()
 }
 
@@ -41,8 +42,10 @@ fn cannot_be_affirmed(clause: Clause) -> Bool {
       and at < indefinites.main_part_size(clause.rest))
 }
 
-// A yes leaves out "ever" and "at all", and says "already" for "yet".
-fn drop_asking_words(edit clause: Clause) {
+// A yes leaves out "ever" and "at all", and says "already" for "yet". Returns the size of the
+// main part that's left.
+fn drop_asking_words(edit clause: Clause) -> Size {
+  claim result <= clause.rest.size
   claim if (old clause).is_positive() { clause.is_positive() }
 
   if clause.rest[..clause.verb_position()].find_where(word => word.key == "ever") is some(at) {
@@ -56,6 +59,7 @@ fn drop_asking_words(edit clause: Clause) {
   }
 
   if key_at(clause.rest, size - 1) == "yet" { clause.rest[size - 1] = Word("already") }
+  size
 }
 
 fn denial(question: [Word], take clause: Clause) -> List<Word>? {
